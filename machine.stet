@@ -1,0 +1,155 @@
+// The invented machine that a switch is compiled for.
+//
+// It has one register, x, which holds the signed 64-bit value that's being switched on and never
+// changes. It starts at instruction 0, only jumps forward, and stops when it leaves for a
+// destination.
+
+// A place outside the switch. The caller chooses the numbers.
+pub type Destination = u32
+
+// The bytes that one entry of a jump table takes.
+pub const entry_size = 4
+
+// The number of values that one mask can tell apart.
+pub const mask_bits = 64
+
+// A range includes both of its ends. On a real processor, it's a subtraction and one unsigned
+// comparison.
+pub type Condition =
+  | equal(Int)
+  | at_most(Int)
+  | at_least(Int)
+  | within(Int, Int)
+  | outside(Int, Int)
+  // Holds if bit number x - base of the mask is set. It has the base and then the mask.
+  | bit_set(Int, u64)
+
+// Where a branch goes: out of the switch, or to the instruction with that index.
+pub type Target = exit(Destination) | instruction(Size)
+
+pub type Instruction =
+  // Goes to the target if the condition holds, and otherwise to the next instruction.
+  | branch(Condition, Target)
+  // Leaves for entry number x - base of a table. It has the base and then the table's index.
+  | jump_table(Int, Size)
+  | exit(Destination)
+
+pub data Code { instructions: List<Instruction> = [], tables: List<List<Destination>> = [] }
+
+// Where a value went, and how many branches and table jumps it ran on the way.
+pub data Outcome { destination: Destination, tests: Int }
+
+// What wrong code can do. Each case has the index of the instruction.
+pub type Fault = no_instruction(Int) | backward_jump(Int) | outside_table(Int) | outside_mask(Int)
+
+Fault is Shown {
+  fn text(self) -> Text {
+    match self {
+      :no_instruction(at) => "there is no instruction {at}"
+      :backward_jump(at) => "instruction {at} doesn't jump forward"
+      :outside_table(at) => "instruction {at} reads outside its table"
+      :outside_mask(at) => "instruction {at} reads outside its mask"
+    }
+  }
+}
+
+// Runs the code on one value.
+pub fn Code.run(self, x: Int) -> Outcome fails Fault {
+  claim never panics
+  claim terminates
+
+  var at: Size = 0, tests = 0
+  while at < @instructions.size {
+    invariant 0 <= tests <= at
+    decreases @instructions.size - at
+
+    match @instructions[at] {
+      :exit(destination) => return Outcome { destination, tests }
+      :jump_table(base, index) => {
+        destination = @table_entry(index, base, x) else fail :outside_table(at)
+        return Outcome { destination, tests: tests + 1 }
+      }
+      :branch(condition, target) => {
+        is_taken = condition.holds(x) else fail :outside_mask(at)
+        tests += 1
+        match target {
+          _ if not is_taken => at += 1
+          :exit(destination) => return Outcome { destination, tests }
+          :instruction(next) if next > at => at = next
+          :instruction(_) => fail :backward_jump(at)
+        }
+      }
+    }
+  }
+
+  fail :no_instruction(at)
+}
+
+fn Code.table_entry(self, index: Size, base: Int, x: Int) -> Destination? {
+  entries = try @tables.get(index)
+  try entries.get(try x.checked_sub(base))
+}
+
+// Returns none if a mask has no bit for x.
+fn Condition.holds(self, x: Int) -> Bool? {
+  match self {
+    :equal(value) => x == value
+    :at_most(high) => x <= high
+    :at_least(low) => x >= low
+    :within(low, high) => low <= x <= high
+    :outside(low, high) => x < low or x > high
+    :bit_set(base, mask) => {
+      bit = try x.checked_sub(base)
+      if 0 <= bit < mask_bits { ((mask >> bit) & 1) == 1 } else { none }
+    }
+  }
+}
+
+// The bytes that the instructions and the tables take together.
+pub fn Code.size(self) -> Int { @instructions.sum(each => each.size()) + @table_size() }
+
+// The bytes that the tables take.
+pub fn Code.table_size(self) -> Int { @tables.sum(entries => entries.size) * entry_size }
+
+// An opcode takes 1 byte, a value or a mask 8, and a target or a table's address 4.
+pub fn Instruction.size(self) -> Int {
+  match self {
+    :exit(_) => 5
+    :jump_table(_, _) | :branch(:equal(_) | :at_most(_) | :at_least(_), _) => 13
+    :branch(:within(_, _) | :outside(_, _) | :bit_set(_, _), _) => 21
+  }
+}
+
+// A listing, with a line for each instruction and then one for each table.
+pub Code is Shown {
+  fn text(self) -> Text {
+    var lines = List<Text>()
+    for at, instruction in @instructions { lines.push("{at}: {instruction_text(instruction)}") }
+    for index, entries in @tables { lines.push("table{index}: {entries}") }
+    lines.join("\n")
+  }
+}
+
+fn instruction_text(instruction: Instruction) -> Text {
+  match instruction {
+    :branch(condition, :exit(destination)) => "if {condition_text(condition)} exit {destination}"
+    :branch(condition, :instruction(at)) => "if {condition_text(condition)} goto {at}"
+    :jump_table(base, index) => "exit table{index}[{offset_text(base)}]"
+    :exit(destination) => "exit {destination}"
+  }
+}
+
+fn condition_text(condition: Condition) -> Text {
+  match condition {
+    :equal(value) => "x == {value}"
+    :at_most(high) => "x <= {high}"
+    :at_least(low) => "x >= {low}"
+    :within(low, high) => "x within {low}..={high}"
+    :outside(low, high) => "x outside {low}..={high}"
+    :bit_set(base, mask) => "bit {offset_text(base)} of 0x{mask.hex(1)}"
+  }
+}
+
+fn offset_text(base: Int) -> Text {
+  if base == 0 { "x" } else if base < 0 { "x + {-i128(base)}" } else { "x - {base}" }
+}
