@@ -1,0 +1,129 @@
+// The cases of a switch, and how they're merged into runs that cover every integer.
+
+import ./machine { Destination }
+
+// Sends the values from low to high, including both, to a destination. The frequency says how often
+// that happens, in any unit. For a range, it's the total for all of its values.
+pub data Case { low: Int, high: Int, destination: Destination, frequency: u64 = 1 }
+
+pub fn Case.value(value: Int, destination: Destination, frequency: u64 = 1) -> Case {
+  Case { low: value, high: value, destination, frequency }
+}
+
+pub fn Case.range(low: Int, high: Int, destination: Destination, frequency: u64 = 1) -> Case {
+  Case { low, high, destination, frequency }
+}
+
+fn Case.has(self, value: Int) -> Bool { @low <= value <= @high }
+
+// Two cases that send the same value to different destinations, by their indexes in the caller's
+// list.
+pub data Overlap { first: Int, second: Int, value: Int }
+
+// A range whose low is above its high could be meant as empty, as swapped or as wrapping around, so
+// it's refused, with its index.
+pub type Refusal = overlap(Overlap) | backward_range(Int)
+
+Refusal is Shown {
+  fn text(self) -> Text {
+    match self {
+      :overlap(Overlap { first, second, value }) =>
+        "cases {first} and {second} send {value} to different destinations"
+      :backward_range(index) => "case {index} ends before it starts"
+    }
+  }
+}
+
+// Neighboring values with one destination. Its weight is the total of their frequencies.
+pub data Run { low: Int, high: Int, destination: Destination, weight: F64 }
+
+// Returns runs in rising order that cover every integer once. No two neighbors have the same
+// destination, and at least one run has some weight.
+pub fn to_runs(cases: [Case], default: Destination, default_frequency: u64) -> List<Run> {
+  if cases.find_where(case => case.low > case.high) is some(index) {
+    fail Refusal.backward_range(index)
+  }
+
+  var runs = fill_gaps(merge(cases), default, default_frequency)
+
+  // Frequencies that are all 0 say nothing, and there would be no average to take.
+  if runs.all(run => run.weight == 0.0) {
+    for edit run in runs { run.weight = 1.0 }
+  }
+
+  runs
+}
+
+// Sorts the cases, and joins those that touch or overlap and have the same destination.
+fn merge(cases: [Case]) -> List<Run> {
+  var sorted = copy cases
+  if not sorted.is_sorted_by(case => case.low) { sorted.sort_by_int(case => case.low) }
+
+  var runs = List<Run>()
+  runs.reserve(sorted.size)
+  for Case { low, high, destination, frequency } in sorted {
+    if runs.last() is some(last) and low <= last.high and destination != last.destination {
+      fail Refusal.overlap(overlap_at(cases, low))
+    }
+
+    add_run(edit runs, Run { low, high, destination, weight: F64(frequency) })
+  }
+
+  runs
+}
+
+// Finds two of the caller's cases that disagree about a value that's known to be disputed.
+fn overlap_at(cases: [Case], value: Int) -> Overlap {
+  first = cases.find_where(case => case.has(value)) else panic("a disputed value has a case")
+  taken = cases[first].destination
+  second = cases.find_where(case => case.has(value) and case.destination != taken)
+    else panic("a disputed value has two destinations")
+
+  Overlap { first, second, value }
+}
+
+// Adds a run that starts no lower than the last one, and joins the two if it can.
+fn add_run(edit runs: List<Run>, run: Run) {
+  if edit runs.last() is some(last)
+      and last.destination == run.destination
+      and not has_gap(last, run) {
+    last.high = max(last.high, run.high)
+    last.weight += run.weight
+  } else {
+    runs.push(run)
+  }
+}
+
+fn has_gap(before: Run, after: Run) -> Bool {
+  before.high < after.low and before.high + 1 < after.low
+}
+
+// Sends the values that no case has to the default, and shares its frequency equally among the
+// gaps.
+fn fill_gaps(listed: [Run], default: Destination, default_frequency: u64) -> List<Run> {
+  var gap_count = 0
+  each_gap(listed, (_, _, _) => { gap_count += 1 })
+
+  var runs = List<Run>(), done = 0
+  runs.reserve(listed.size + gap_count)
+  each_gap(listed, (next, low, high) => {
+    for run in listed[done..next] { add_run(edit runs, run) }
+    done = next
+    weight = F64(default_frequency) / F64(gap_count)
+    add_run(edit runs, Run { low, high, destination: default, weight })
+  })
+
+  for run in listed[done..] { add_run(edit runs, run) }
+  runs
+}
+
+// Calls visit for each gap in order, with the index of the run after it, and its low and high.
+fn each_gap(listed: [Run], visit: fn(Int, Int, Int)) {
+  var low = Int.min_value()
+  for index, run in listed {
+    if low < run.low { visit(index, low, run.low - 1) }
+    low = run.high.checked_add(1) else return
+  }
+
+  visit(listed.size, low, Int.max_value())
+}

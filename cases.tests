@@ -1,0 +1,71 @@
+const lowest = Int.min_value()
+const highest = Int.max_value()
+
+fn runs_of(cases: [Case], default_frequency: u64 = 0) -> List<(Int, Int, Destination, F64)> {
+  to_runs(cases, 0, default_frequency).map(run => (run.low, run.high, run.destination, run.weight))
+}
+
+test "with no cases, everything goes to the default" {
+  expect runs_of([], 5) == [(lowest, highest, 0, 5.0)]
+}
+
+test "neighbors, repeats and overlaps with one destination are merged, in any order" {
+  cases = [
+    Case.value(7, 1, 1),
+    Case.range(1, 6, 1, 2),
+    Case.value(9, 1, 4),
+    Case.range(2, 3, 1, 8),
+    Case.value(10, 2, 16),
+    Case.value(7, 1, 32),
+  ]
+
+  expect runs_of(cases, 9) == [
+    (lowest, 0, 0, 3.0),
+    (1, 7, 1, 43.0),
+    (8, 8, 0, 3.0),
+    (9, 9, 1, 4.0),
+    (10, 10, 2, 16.0),
+    (11, highest, 0, 3.0),
+  ]
+}
+
+test "a case that goes to the default joins the gaps beside it, and keeps its frequency" {
+  expect runs_of([Case.value(5, 0, 100), Case.range(9, highest, 1)], 2)
+    == [(lowest, 8, 0, 102.0), (9, highest, 1, 1.0)]
+}
+
+test "the smallest and largest values aren't neighbors" {
+  expect runs_of([Case.value(highest, 1), Case.value(lowest, 1), Case.value(highest, 1)], 7)
+    == [(lowest, lowest, 1, 1.0), (lowest + 1, highest - 1, 0, 7.0), (highest, highest, 1, 2.0)]
+}
+
+test "a default that nothing reaches has no weight" {
+  expect runs_of([Case.range(lowest, highest, 1)], 7) == [(lowest, highest, 1, 1.0)]
+}
+
+test "if every frequency is 0, the runs count equally" {
+  expect runs_of([Case.range(0, highest, 1, 0)]) == [(lowest, -1, 0, 1.0), (0, highest, 1, 1.0)]
+}
+
+test "an overlap is found behind a shorter case, and named by the caller's indexes" {
+  cases = [Case.value(50, 2), Case.value(3, 1), Case.range(0, 50, 1)]
+  expect runs_of(cases) fails :overlap(Overlap { first: 0, second: 2, value: 50 })
+}
+
+test "a case that goes to the default can overlap too" {
+  expect runs_of([Case.range(lowest, highest, 0), Case.value(highest, 1)]) fails :overlap(Overlap {
+    first: 0,
+    second: 1,
+    value: highest,
+  })
+}
+
+test "a backward range is refused" {
+  expect runs_of([Case.value(1, 1), Case.range(5, 4, 1)]) fails :backward_range(1)
+}
+
+test "a refusal says what's wrong" {
+  overlap = Refusal.overlap(Overlap { first: 0, second: 2, value: -5 })
+  expect "{overlap}" == "cases 0 and 2 send -5 to different destinations"
+  expect "{Refusal.backward_range(3)}" == "case 3 ends before it starts"
+}
