@@ -1,0 +1,83 @@
+// A plain version of a switch, written from the spec, and the checks that hold code against it.
+
+import switches { Case, Code, Compiled, Destination, Options }
+
+pub data Switch { cases: List<Case>, default: Destination = 0, options: Options }
+
+fn has(case: Case, x: Int) -> Bool { case.low <= x and x <= case.high }
+
+fn destination_of(switch: Switch, x: Int) -> Destination {
+  switch.cases.first_where(case => has(case, x))?.destination else switch.default
+}
+
+pub fn disagree(a: Case, b: Case) -> Bool {
+  a.destination != b.destination and a.low <= b.high and b.low <= a.high
+}
+
+// Compiles a switch, and expects every rule to hold of the result.
+pub fn checked(switch: Switch) -> Compiled {
+  compiled = switches.compile(switch.cases, switch.default, switch.options)
+  code = compiled.code
+
+  // This bound holds whatever the frequencies are.
+  most_tests = 2 * switch.cases.size.bit_width() + 22
+  for x in telling_values(switch.cases, code) {
+    outcome = code.run(x)
+    expect (x, outcome.destination) == (x, destination_of(switch, x))
+    expect outcome.tests <= most_tests
+
+    // Otherwise the average would depend on which values of a range occur.
+    if switch.cases.first_where(case => has(case, x)) is some(case) {
+      expect outcome.tests == code.run(case.low).tests
+    }
+  }
+
+  expect compiled.size == code.size()
+  if average_tests(switch, code) is some(average) {
+    expect (compiled.expected_tests - average).abs() < 1e-9
+  }
+
+  compiled
+}
+
+// Returns each value where the cases or the code could change their answer, and those on both sides
+// of it. Neither changes between two of these, so agreeing on them is agreeing on every integer.
+fn telling_values(cases: [Case], code: Code) -> Set<Int> {
+  var spans = List<(Int, Int)>()  // Each has a first value and a count.
+  for x in [Int.min_value(), Int.max_value()] { spans.push((x, 1)) }
+  for case in cases { spans.extend([(case.low, 1), (case.high, 1)]) }
+  for instruction in code.instructions {
+    match instruction {
+      :branch(:equal(x) | :at_most(x) | :at_least(x), _) => spans.push((x, 1))
+      :branch(:within(low, high) | :outside(low, high), _) => spans.extend([(low, 1), (high, 1)])
+      :branch(:bit_set(base, _), _) => spans.push((base, 64))
+      :jump_table(base, index) => spans.push((base, code.tables[index].size))
+      :exit(_) => {}
+    }
+  }
+
+  var values = Set<Int>()
+  for (first, count) in spans {
+    for offset in -1..=count {
+      if first.checked_add(offset) is some(x) { values.add(x) }
+    }
+  }
+
+  values
+}
+
+// Runs the code once for each case and each gap. Returns none if nothing ever occurs.
+fn average_tests(switch: Switch, code: Code) -> F64? {
+  var gaps = Set.of(switch.cases.filter_map(case => case.high.checked_add(1)))
+  gaps.add(Int.min_value())
+  gaps.retain(x => not switch.cases.any(case => has(case, x)))
+
+  var visits = switch.cases.map(case => (case.low, F64(case.frequency)))
+  for x in gaps {
+    visits.push((x, F64(switch.options.default_frequency) / F64(gaps.size)))
+  }
+
+  total = visits.sum(((_, weight)) => weight)
+  if total == 0.0 { return none }
+  visits.sum(((x, weight)) => weight * F64(code.run(x).tests)) / total
+}

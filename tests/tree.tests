@@ -1,0 +1,71 @@
+// The shape of the search tree, on cases that are too far apart for any other technique.
+
+import random
+import switches { Case, Compiled, Options }
+import ./model { Switch, checked }
+
+fn compared(cases: [Case], default_frequency: u64 = 0) -> Compiled {
+  checked(Switch { cases, options: Options { default_frequency } })
+}
+
+fn scattered(frequencies: [u64]) -> List<Case> {
+  List.filled_by(frequencies.size, i => Case.value(i * 1000, u32(i + 1), frequencies[i]))
+}
+
+test "a switch with one destination needs no test" {
+  compiled = compared([])
+  expect "{compiled.code}" == "0: exit 0"
+  expect compiled.size == 5 and compiled.expected_tests == 0.0
+  expect "{compared([Case.range(Int.min_value(), Int.max_value(), 7)]).code}" == "0: exit 7"
+}
+
+test "one range takes one test, even if the default is far more common" {
+  compiled = compared([Case.range(3, 9, 1)], 1000)
+  expect "{compiled.code}" == "0: if x within 3..=9 exit 1\n1: exit 0"
+  expect compiled.size == 26 and compiled.expected_tests == 1.0
+}
+
+test "a few cases are tried in order of frequency" {
+  compiled = compared(scattered([10, 30, 60]))
+  expect "{compiled.code}" == """
+    0: if x == 2000 exit 3
+    1: if x == 1000 exit 2
+    2: if x == 0 exit 1
+    3: exit 0
+    """
+
+  expect compiled.expected_tests == 1.5
+}
+
+test "ranges with no gaps need no checks of their bounds" {
+  var cases = List.filled_by(8, i => Case.range(i * 1000, i * 1000 + 999, u32(i + 1)))
+  cases[0].low = Int.min_value()
+  cases[7].high = Int.max_value()
+  expect compared(cases).expected_tests == 3.0
+}
+
+test "cases that never occur are still searched by halves" {
+  var frequencies = List.filled(256, u64(0))
+  frequencies[100] = u64.max_value()
+  cases = scattered(frequencies)
+  code = compared(cases).code
+  expect code.run(100_000).tests == 1
+  expect cases.all(case => code.run(case.low).tests <= 11)
+}
+
+test "frequencies that keep halving don't make one long chain" {
+  cases = scattered(List.filled_by(64, i => u64.max_value() >> i))
+  code = compared(cases).code
+  expect code.run(0).tests == 1 and code.run(1000).tests == 2
+  expect cases.all(case => code.run(case.low).tests <= 22)
+}
+
+// No tree of two-way tests can average less than the entropy.
+test "the tree is within a test and a half of the best that's possible" (seed: Int) {
+  var rng = random.new(seed)
+  spread = rng.between(1, 30)
+  frequencies = List.filled_by(rng.between(1, 60), _ => u64(1 + rng.below(1 << rng.below(spread))))
+  total = frequencies.sum(count => F64(count))
+  entropy = frequencies.sum(count => F64(count) / total * (total / F64(count)).log2())
+  expect entropy - 1e-9 <= compared(scattered(frequencies)).expected_tests <= entropy + 1.5
+}
