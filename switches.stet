@@ -4,6 +4,7 @@
 pub module
 
 import ./cases
+import ./clusters
 import ./machine
 import ./tree
 
@@ -38,6 +39,6 @@ pub data Compiled {
 // may be in any order, and may overlap where they agree.
 pub fn compile(switch: [Case], default: Destination, options: Options) -> Compiled fails Refusal {
   runs = cases.to_runs(switch, default, options.default_frequency)
-  (code, expected_tests) = tree.write_code(runs)
+  (code, expected_tests) = tree.write_code(runs, clusters.find(runs, default))
   Compiled { size: code.size(), code, expected_tests }
 }

@@ -4,7 +4,9 @@
 // one of them, and that piece is right for it. The gaps that go to the default are pieces like any
 // other, so a node with one piece needs no test, and no bound is checked twice.
 
+import ./bit_tests
 import ./cases { Run }
+import ./clusters { Cluster, Technique }
 import ./machine { Code, Condition, Destination }
 
 // A piece with this share of a node's weight is tested for by itself, instead of halving the node.
@@ -15,9 +17,14 @@ const heavy_share = 0.3
 // that, cases that were never seen could end up in one long chain.
 const floor_share = 1.0 / 256.0
 
-type Piece { low: Int, high: Int, weight: F64, destination: Destination }
+// What to do with a value that's known to be in a piece. A cluster has the index of its first run,
+// and the index after its last.
+type Action = exit(Destination) | cluster(Technique, Size, Size)
+
+type Piece { low: Int, high: Int, weight: F64, action: Action }
 
 type Writer {
+  runs: [Run],
   code: Code = Code {},
   floor_weight: F64,
 
@@ -26,19 +33,39 @@ type Writer {
 }
 
 // Returns the code, and the number of tests that it runs on average.
-pub fn write_code(runs: [Run]) -> (Code, F64) {
-  var pieces =
-    runs.map(Run { low, high, weight, destination } => { Piece { low, high, weight, destination } })
-
+pub fn write_code(runs: [Run], clusters: [Cluster]) -> (Code, F64) {
+  var pieces = to_pieces(runs, clusters)
   total = pieces.sum(piece => piece.weight)
-  var writer = Writer { floor_weight: floor_share * total / F64(pieces.size) }
+  var writer = Writer { runs, floor_weight: floor_share * total / F64(pieces.size) }
   writer.write_node(edit pieces)
   (take writer.code, writer.weighted_tests / total)
 }
 
-// Each call passes on at most 70% of its weight, counting the floor, so the depth is logarithmic.
+// Returns a piece for each cluster, and one for each run that's in no cluster.
+fn to_pieces(runs: [Run], clusters: [Cluster]) -> List<Piece> {
+  var pieces = List<Piece>(), start = 0, next_cluster = 0
+  while runs.get(start) is some(run) {
+    var end = start + 1, action = Action.exit(run.destination)
+    if clusters.get(next_cluster) is some(cluster) and cluster.low == run.low {
+      while runs[end - 1].high < cluster.high { end += 1 }
+      action = :cluster(cluster.technique, start, end)
+      next_cluster += 1
+    }
+
+    weight = runs[start..end].sum(each => each.weight)
+    pieces.push(Piece { low: run.low, high: runs[end - 1].high, weight, action })
+    start = end
+  }
+
+  pieces
+}
+
+// allow(deep-input): a node passes on at most 70% of its weight, so the floor keeps it logarithmic.
 fn Writer.write_node(edit self, edit pieces: [Piece]) {
-  if pieces is [only] { return @code.instructions.push(:exit(only.destination)) }
+  claim terminates
+  decreases (pieces.size, 2)
+
+  if pieces is [only] { return @write_leaf(only.action) }
 
   var weight = 0.0, heaviest = 0
   for index, piece in pieces {
@@ -74,7 +101,12 @@ fn Writer.balance_point(self, pieces: [Piece], floored: F64) -> Int {
 
 // Tests for one piece, and then goes on with the others.
 fn Writer.single_out(edit self, edit pieces: [Piece], index: Int) {
-  condition = inside(pieces, index)
+  require pieces.size >= 2
+  decreases (pieces.size, 1)
+
+  // A cluster's code comes straight after its range check, so that it runs without a jump.
+  is_cluster = pieces[index].action is :cluster(_, _, _)
+  condition = if is_cluster { outside(pieces, index) } else { inside(pieces, index) }
 
   // Once the piece's values have left, two matching neighbors can be one piece across the hole.
   var rest_end = pieces.size
@@ -86,11 +118,15 @@ fn Writer.single_out(edit self, edit pieces: [Piece], index: Int) {
   }
 
   pieces[..=index].rotate_right(1)
-  @fork(condition, edit pieces[..1], edit pieces[1..rest_end])
+  if is_cluster {
+    @fork(condition, edit pieces[1..rest_end], edit pieces[..1])
+  } else {
+    @fork(condition, edit pieces[..1], edit pieces[1..rest_end])
+  }
 }
 
 fn neighbors_match(pieces: [Piece], index: Int) -> Bool {
-  0 < index < pieces.size - 1 and pieces[index - 1].destination == pieces[index + 1].destination
+  0 < index < pieces.size - 1 and pieces[index - 1].action == pieces[index + 1].action
 }
 
 // The shortest condition that holds for one piece and for none of the others.
@@ -103,10 +139,21 @@ fn inside(pieces: [Piece], index: Int) -> Condition {
   :within(low, high)
 }
 
+// The shortest condition that holds for all the pieces but one.
+fn outside(pieces: [Piece], index: Int) -> Condition {
+  if index == 0 { return :at_least(pieces[1].low) }
+  if index == pieces.size - 1 { return :at_most(pieces[index - 1].high) }
+
+  :outside(pieces[index].low, pieces[index].high)
+}
+
 // Writes a branch, the code that it falls through to, and then the code that it goes to.
 fn Writer.fork(edit self, condition: Condition, edit taken: [Piece], edit rest: [Piece]) {
-  if taken is [only] {
-    @code.instructions.push(:branch(condition, :exit(only.destination)))
+  require taken.size > 0, rest.size > 0
+  decreases (taken.size + rest.size, 0)
+
+  if taken is [only] and only.action is :exit(destination) {
+    @code.instructions.push(:branch(condition, :exit(destination)))
     return @write_node(edit rest)
   }
 
@@ -116,4 +163,23 @@ fn Writer.fork(edit self, condition: Condition, edit taken: [Piece], edit rest: 
   @write_node(edit rest)
   @code.instructions[at] = :branch(condition, :instruction(@code.instructions.size))
   @write_node(edit taken)
+}
+
+fn Writer.write_leaf(edit self, action: Action) {
+  match action {
+    :exit(destination) => @code.instructions.push(:exit(destination))
+    :cluster(:bit_tests, start, end) => @write_bit_tests(@runs[start..end])
+  }
+}
+
+// The last destination needs no test, since it has every value that's left.
+fn Writer.write_bit_tests(edit self, runs: [Run]) {
+  masks = bit_tests.masks(runs)
+  last = masks.size - 1
+  for index, mask in masks[..last] {
+    @weighted_tests += masks[index..].sum(each => each.weight)
+    @code.instructions.push(:branch(:bit_set(runs[0].low, mask.bits), :exit(mask.destination)))
+  }
+
+  @code.instructions.push(:exit(masks[last].destination))
 }

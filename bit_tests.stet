@@ -1,0 +1,54 @@
+// Bit tests settle a cluster of close cases that have few destinations, and need no table space.
+
+import ./cases { Run }
+import ./machine { Destination, mask_bits }
+
+// How many cases a cluster needs before bit tests beat comparisons, if it has one destination, two
+// or three. With more destinations they seldom do. These are the numbers that LLVM uses.
+const fewest_cases = [3, 5, 6]
+
+// The values in a cluster that go to one destination. Bit 0 is the cluster's lowest value.
+pub data Mask { bits: u64, destination: Destination, weight: F64 }
+
+// Returns how many cases, from the first on, are worth making into one cluster of bit tests. The
+// cases are runs in rising order, without those that go to the default.
+pub fn cluster_size(cases: [Run]) -> Int? {
+  var seen = [Destination(0); 3], seen_count = 0, best: Int? = none
+  for index, case in cases {
+    if i128(case.high) - cases[0].low >= mask_bits { break }
+    if not seen[..seen_count].has(case.destination) {
+      if seen_count == seen.size { break }
+      seen[seen_count] = case.destination
+      seen_count += 1
+    }
+
+    if index + 1 >= fewest_cases[seen_count - 1] { best = index + 1 }
+  }
+
+  best
+}
+
+// Returns a mask for each destination of a cluster's runs, including the default, heaviest first.
+pub fn masks(runs: [Run]) -> List<Mask> {
+  var found = List<Mask>()
+  for Run { low, high, destination, weight } in runs {
+    bits = bit_range(low - runs[0].low, high - runs[0].low)
+    if edit found.first_where(mask => mask.destination == destination) is some(mask) {
+      mask.bits |= bits
+      mask.weight += weight
+    } else {
+      found.push(Mask { bits, destination, weight })
+    }
+  }
+
+  found.sort_by(mask => -mask.weight)
+  found
+}
+
+// Returns a word with the bits from low to high set, including both.
+fn bit_range(low: Int, high: Int) -> u64 {
+  require 0 <= low <= high < mask_bits
+  claim every bit in 0..64 { (((result >> bit) & 1) == 1) == (low <= bit <= high) }
+
+  (u64.max_value() <<% low) & (u64.max_value() >> (mask_bits - 1 - high))
+}

@@ -1,0 +1,58 @@
+import switches { Case, Code, Compiled, Options }
+import ./model { Switch, checked }
+
+fn masked(cases: [Case]) -> Compiled {
+  checked(Switch { cases, options: Options { default_frequency: 0 } })
+}
+
+fn mask_count(code: Code) -> Int {
+  code.instructions.count(instruction => instruction is :branch(:bit_set(_, _), _))
+}
+
+test "a set of close values takes a range check and one bit test" {
+  compiled = masked([Case.range('\t', '\n', 1), Case.value('\r', 1), Case.value(' ', 1)])
+  expect "{compiled.code}" == """
+    0: if x outside 9..=32 exit 0
+    1: if bit x - 9 of 0x800013 exit 1
+    2: exit 0
+    """
+
+  expect compiled.size == 47 and compiled.expected_tests == 2.0
+}
+
+test "the commonest destination is tested first, and the last needs no test" {
+  frequencies = [u64(1), 5, 4]
+  compiled = masked(List.filled_by(9, i => Case.value(i, u32(1 + i % 3), frequencies[i % 3])))
+  expect "{compiled.code}" == """
+    0: if x outside 0..=8 exit 0
+    1: if bit x of 0x92 exit 2
+    2: if bit x of 0x124 exit 3
+    3: exit 1
+    """
+
+  expect compiled.expected_tests == 2.5
+}
+
+test "a mask holds 64 values and no more, anywhere among the integers" {
+  low = each(Int.min_value(), -32, Int.max_value() - 64)
+  expect mask_count(masked([low, low + 9, low + 63].map(x => Case.value(x, 1))).code) == 1
+  expect mask_count(masked([low + 1, low + 9, low + 64].map(x => Case.value(x, 1))).code) == 1
+  expect mask_count(masked([low, low + 9, low + 64].map(x => Case.value(x, 1))).code) == 0
+}
+
+// The masks for cases that are 5 apart, and take turns among some destinations.
+fn masks_for(case_count: Size, destinations: Int) -> Int {
+  mask_count(
+    masked(List.filled_by(case_count, i => Case.value(i * 5, u32(1 + i % destinations)))).code
+  )
+}
+
+test masks_for {
+  2, 1  => 0
+  3, 1  => 1
+  4, 2  => 0
+  5, 2  => 2
+  5, 3  => 0
+  6, 3  => 3
+  12, 4 => 0
+}
