@@ -37,6 +37,9 @@ Refusal is Shown {
 // Neighboring values with one destination. Its weight is the total of their frequencies.
 pub data Run { low: Int, high: Int, destination: Destination, weight: F64 }
 
+// The number of values, which can be as many as 2^64.
+pub fn Run.width(self) -> i128 { i128(@high) - @low + 1 }
+
 // Returns runs in rising order that cover every integer once. No two neighbors have the same
 // destination, and at least one run has some weight.
 pub fn to_runs(cases: [Case], default: Destination, default_frequency: u64) -> List<Run> {

@@ -1,0 +1,114 @@
+// Divides cases into as few parts as possible, where a part is one case or a dense stretch.
+//
+// A stretch's subset needn't be dense, so taking the longest one first can lose. The usual exact
+// method tries every start for every end. Here each start and each end gets a level, such that a
+// stretch is dense just when it ends no lower than it starts, and a Fenwick tree finds the best
+// start in logarithmic time.
+
+import ./cases { Run }
+
+// Comparisons settle fewer cases than this about as quickly as a table does.
+pub const fewest_cases = 4
+
+// A wider range would fill hundreds of bytes with one destination, to save a comparison or two.
+const widest_range = 64
+
+pub type Percent = Int where 1 <= it <= 100
+
+// The cases from index start up to, but not including, index end.
+pub data Stretch { start: Size, end: Size }
+
+// Returns the dense stretches inside another, in rising order. The cases are runs in rising order,
+// without those that go to the default.
+pub fn find(cases: [Run], within: Stretch, min_density: Percent) -> List<Stretch> {
+  var found = List<Stretch>(), start = within.start
+  for end in within.start..=within.end {
+    if end < within.end and cases[end].width() <= widest_range { continue }
+    if end - start >= fewest_cases {
+      for part in partition(cases[start..end], min_density) {
+        found.push(Stretch { start: start + part.start, end: start + part.end })
+      }
+    }
+
+    start = end + 1
+  }
+
+  found
+}
+
+// The best division of the cases before some index: its number of parts, and where the last starts.
+data Division { parts: Size, last_start: Size }
+
+fn partition(cases: [Run], min_density: Percent) -> List<Stretch> {
+  // A level is 100 for each value that has a case so far, less min_density for each value passed.
+  var start_levels = [i128(0); fewest_cases], filled = i128(0)
+  var starts = Starts.new(cases.size)
+  var best = List.filled(cases.size + 1, Division { parts: 0, last_start: 0 })
+  for index, case in cases {
+    start_levels[index % fewest_cases] = 100 * filled - i128(case.low) * min_density
+    filled += case.width()
+    end_level = 100 * filled - (i128(case.high) + 1) * min_density
+
+    // A start is held back until a stretch from it would have enough cases.
+    if Size.of(index + 1 - fewest_cases) is some(start) {
+      starts.add(best[start].parts, Start {
+        level: start_levels[start % fewest_cases],
+        index: start,
+      })
+    }
+
+    best[index + 1] = Division { parts: best[index].parts + 1, last_start: index }
+    if starts.first_at_most(end_level) is some(start) and best[start].parts < best[index].parts {
+      best[index + 1] = Division { parts: best[start].parts + 1, last_start: start }
+    }
+  }
+
+  stretches_of(best)
+}
+
+// Follows the best divisions back from the end.
+fn stretches_of(best: [Division]) -> List<Stretch> {
+  var stretches = List<Stretch>(), end = best.size - 1
+  while end > 0 {
+    start = best[end].last_start
+    if end - start > 1 { stretches.push(Stretch { start, end }) }
+    end = start
+  }
+
+  stretches.reverse()
+  stretches
+}
+
+data Start { level: i128, index: Size }
+
+// A Fenwick tree of the lowest start, by the number of parts before it. Node n, from 1, covers the
+// numbers from n less its lowest bit, up to n - 1.
+type Starts { nodes: List<Start>, most_parts: Size = 0 }
+
+fn Starts.new(case_count: Size) -> Starts {
+  unused = Start { level: i128.max_value(), index: 0 }
+  Starts { nodes: List.filled((1 << case_count.bit_width()) + 1, unused) }
+}
+
+fn Starts.add(edit self, parts_before: Size, start: Start) {
+  @most_parts = max(@most_parts, parts_before)
+  var node = parts_before + 1
+  while node < @nodes.size and start.level < @nodes[node].level {
+    @nodes[node] = start
+    node += node & -node
+  }
+}
+
+// Of the starts that are no higher than a level, returns one with the fewest parts before it.
+fn Starts.first_at_most(self, level: i128) -> Size? {
+  height = @most_parts.bit_width()
+  var found = @nodes[1 << height], passed = 0
+  if found.level > level { return none }
+
+  for bit in reverse 0..height {
+    node = passed + (1 << bit)
+    if @nodes[node].level <= level { found = @nodes[node] } else { passed = node }
+  }
+
+  found.index
+}
