@@ -28,6 +28,18 @@ pub fn cluster_size(cases: [Run]) -> Int? {
   best
 }
 
+// Whether a single bit test settles all of these cases. It does if they have one destination, or
+// have two and leave no gap for the default.
+pub fn fit_one_mask(cases: [Run]) -> Bool {
+  width = i128(cases[cases.size - 1].high) - cases[0].low + 1
+  if width > mask_bits { return false }
+
+  first = cases[0].destination
+  other = cases.first_where(case => case.destination != first) else return true
+  cases.sum(case => case.width()) == width
+    and cases.all(case => case.destination == first or case.destination == other.destination)
+}
+
 // Returns a mask for each destination of a cluster's runs, including the default, heaviest first.
 pub fn masks(runs: [Run]) -> List<Mask> {
   var found = List<Mask>()

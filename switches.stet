@@ -5,11 +5,13 @@ pub module
 
 import ./cases
 import ./clusters
+import ./dense
 import ./machine
 import ./tree
 
 pub type Case = cases.Case
 pub type Overlap = cases.Overlap
+pub type Percent = dense.Percent
 pub type Refusal = cases.Refusal
 
 pub type Code = machine.Code
@@ -21,6 +23,12 @@ pub type Outcome = machine.Outcome
 pub type Target = machine.Target
 
 pub data Options {
+  // The most bytes that all the jump tables may take together. An entry takes 4.
+  table_space: Size,
+
+  // The least share of a table's entries that must lead somewhere other than the default.
+  min_density: Percent = 40,
+
   // How often no case matches, in the same unit as the cases' frequencies.
   default_frequency: u64 = 1,
 }
@@ -39,6 +47,7 @@ pub data Compiled {
 // may be in any order, and may overlap where they agree.
 pub fn compile(switch: [Case], default: Destination, options: Options) -> Compiled fails Refusal {
   runs = cases.to_runs(switch, default, options.default_frequency)
-  (code, expected_tests) = tree.write_code(runs, clusters.find(runs, default))
+  found = clusters.find(runs, default, options.table_space, options.min_density)
+  (code, expected_tests) = tree.write_code(runs, found)
   Compiled { size: code.size(), code, expected_tests }
 }

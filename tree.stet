@@ -8,6 +8,7 @@ import ./bit_tests
 import ./cases { Run }
 import ./clusters { Cluster, Technique }
 import ./machine { Code, Condition, Destination }
+import ./tables
 
 // A piece with this share of a node's weight is tested for by itself, instead of halving the node.
 // The number is from Dagan, Filmus, Gabizon and Moran, "Twenty (simple) questions".
@@ -169,7 +170,14 @@ fn Writer.write_leaf(edit self, action: Action) {
   match action {
     :exit(destination) => @code.instructions.push(:exit(destination))
     :cluster(:bit_tests, start, end) => @write_bit_tests(@runs[start..end])
+    :cluster(:jump_table, start, end) => @write_table(@runs[start..end])
   }
+}
+
+fn Writer.write_table(edit self, runs: [Run]) {
+  @weighted_tests += runs.sum(run => run.weight)
+  @code.instructions.push(:jump_table(runs[0].low, @code.tables.size))
+  @code.tables.push(tables.entries(runs))
 }
 
 // The last destination needs no test, since it has every value that's left.

@@ -2,7 +2,7 @@ import switches { Case, Code, Compiled, Options }
 import ./model { Switch, checked }
 
 fn masked(cases: [Case]) -> Compiled {
-  checked(Switch { cases, options: Options { default_frequency: 0 } })
+  checked(Switch { cases, options: Options { table_space: 0, default_frequency: 0 } })
 }
 
 fn mask_count(code: Code) -> Int {

@@ -31,7 +31,12 @@ fn random_switch(edit rng: Rng) -> Switch {
   cases.append(rng.sample(cases, min(cases.size, 2)))
   rng.shuffle(edit cases)
 
-  options = Options { default_frequency: frequency(edit rng, profile) }
+  options = Options {
+    table_space: rng.below(pick(edit rng, [1, 100, 400, 1 << 56])),
+    min_density: pick(edit rng, [1, 10, 40, 40, 75, 100]),
+    default_frequency: frequency(edit rng, profile),
+  }
+
   Switch { cases, default: u32(rng.below(2)), options }
 }
 
@@ -67,7 +72,7 @@ test "so is every list of three ranges among the extreme values" {
     for b in ranges {
       for c in ranges {
         cases = List.filled_by(3, i => Case.range([a, b, c][i].0, [a, b, c][i].1, destinations[i]))
-        expect_right_verdict(Switch { cases, options: Options {} })
+        expect_right_verdict(Switch { cases, options: Options { table_space: 64 } })
       }
     }
   }

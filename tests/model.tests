@@ -32,6 +32,12 @@ pub fn checked(switch: Switch) -> Compiled {
     }
   }
 
+  expect code.tables.sum(entries => entries.size * 4) <= switch.options.table_space
+  for entries in code.tables {
+    filled = entries.count(entry => entry != switch.default)
+    expect filled * 100 >= entries.size * switch.options.min_density
+  }
+
   expect compiled.size == code.size()
   if average_tests(switch, code) is some(average) {
     expect (compiled.expected_tests - average).abs() < 1e-9

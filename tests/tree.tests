@@ -5,7 +5,7 @@ import switches { Case, Compiled, Options }
 import ./model { Switch, checked }
 
 fn compared(cases: [Case], default_frequency: u64 = 0) -> Compiled {
-  checked(Switch { cases, options: Options { default_frequency } })
+  checked(Switch { cases, options: Options { table_space: 0, default_frequency } })
 }
 
 fn scattered(frequencies: [u64]) -> List<Case> {

@@ -1,0 +1,72 @@
+import switches { Case, Compiled, Options, Percent }
+import ./model { Switch, checked }
+
+fn tabled(cases: [Case], table_space: Size = 4096, min_density: Percent = 40) -> Compiled {
+  checked(Switch { cases, options: Options { table_space, min_density, default_frequency: 0 } })
+}
+
+// Each value gets a destination of its own.
+fn distinct_cases(values: [Int]) -> List<Case> {
+  List.filled_by(values.size, i => Case.value(values[i], u32(i + 1)))
+}
+
+fn block(low: Int, count: Size, frequency: u64 = 1) -> List<Case> {
+  List.filled_by(count, i => Case.value(low + i, u32(i + 1), frequency))
+}
+
+// The first value and the number of entries of each table, in rising order.
+fn spans(compiled: Compiled) -> List<(Int, Int)> {
+  code = compiled.code
+  code.instructions
+    .filter_map(each => if each is :jump_table(base, index) {
+      (base, code.tables[index].size)
+    } else {
+      none
+    })
+    .sorted()
+}
+
+test "dense cases become a table behind one range check, and its holes go to the default" {
+  compiled =
+    tabled([Case.value(10, 1), Case.range(11, 13, 2), Case.value(15, 3), Case.value(16, 4)])
+  expect "{compiled.code}" == """
+    0: if x outside 10..=16 exit 0
+    1: exit table0[x - 10]
+    table0: [1, 2, 2, 2, 0, 3, 4]
+    """
+
+  expect compiled.size == 21 + 13 + 7 * 4 and compiled.expected_tests == 2.0
+}
+
+test "a table has to meet the density threshold" {
+  cases = distinct_cases([0, 1, 2, 9])
+  expect spans(tabled(cases, min_density: 40)) == [(0, 10)]
+  expect spans(tabled(cases, min_density: 41)) == []
+}
+
+test "cases that go to the default don't make a table denser" {
+  expect spans(tabled(distinct_cases([0, 1, 2, 20]) + [Case.range(3, 19, 0)])) == []
+}
+
+test "a table has to fit the space that remains" {
+  cases = block(0, 4) + block(1000, 4)
+  expect [0, 15, 16, 31, 32].map(space => spans(tabled(cases, space)).size) == [0, 0, 1, 1, 2]
+}
+
+test "tables can hold the smallest and largest values" {
+  (low, high) = (Int.min_value(), Int.max_value())
+  compiled = tabled(block(low, 5) + block(high - 4, 5), 1 << 56, 1)
+  expect spans(compiled) == [(low, 5), (high - 4, 5)]
+  expect compiled.code.run(low).destination == 1 and compiled.code.run(high).destination == 5
+}
+
+test "what one mask can settle takes no table space" {
+  one_destination = List.filled_by(8, i => Case.value(2 * i, 1))
+  two_without_gaps = List.filled_by(8, i => Case.value(i, u32(1 + i % 2)))
+  compiled = tabled(each(one_destination, two_without_gaps))
+  expect spans(compiled) == [] and compiled.expected_tests == 2.0
+}
+
+test "what would take two masks gets a table" {
+  expect spans(tabled(List.filled_by(8, i => Case.value(2 * i, u32(1 + i % 2))))) == [(0, 15)]
+}
