@@ -30,7 +30,7 @@ pub fn find(
     }
   }
 
-  for stretch in tables.choose(cases, candidates, table_space) {
+  for stretch in tables.choose(cases, candidates, table_space, min_density) {
     picked.push((stretch, :jump_table))
   }
 

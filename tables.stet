@@ -1,21 +1,91 @@
 // Decides which dense stretches of cases get the table space.
 
+import ./bit_tests
 import ./cases { Run }
-import ./dense { Stretch }
+import ./dense { Percent, Stretch }
 import ./machine { Destination, entry_size }
 
-// Returns the stretches that become tables.
-pub fn choose(cases: [Run], candidates: [Stretch], space: Size) -> List<Stretch> {
-  var chosen = List<Stretch>(), left = i128(space)
-  for stretch in candidates {
-    size = table_size(cases, stretch)
-    if size <= left {
-      chosen.push(stretch)
-      left -= size
+// Returns the stretches that become tables, in no particular order. If the space is short, it goes
+// to those that save the most tests for each byte, and a stretch that's too large is cut up.
+pub fn choose(
+  cases: [Run],
+  candidates: [Stretch],
+  space: Size,
+  min_density: Percent,
+) -> List<Stretch> {
+  if candidates.sum(stretch => table_size(cases, stretch)) <= space { return candidates }
+
+  // Cutting comes before ranking, so that a large cold stretch doesn't hide a hot part.
+  parts = candidates.flat_map(stretch => cut_to_fit(cases, stretch, space, min_density))
+  var chosen = List<Stretch>(), left = space
+  for part in best_first(cases, parts) {
+    for stretch in best_first(cases, cut_to_fit(cases, part, left, min_density)) {
+      size = table_size(cases, stretch)
+      if size <= left {
+        chosen.push(stretch)
+        left = Size(left - size)
+      }
     }
   }
 
   chosen
+}
+
+fn best_first(cases: [Run], stretches: [Stretch]) -> List<Stretch> {
+  var ranked = stretches.map(stretch => {
+    (tests_saved(cases[stretch.start..stretch.end]) / F64(table_size(cases, stretch)), stretch)
+  })
+
+  ranked.sort_by(((saving, _)) => -saving)
+  ranked.map(((_, stretch)) => stretch)
+}
+
+// Estimates the comparisons that it would take to tell some cases apart, from their entropy.
+fn tests_saved(cases: [Run]) -> F64 {
+  total = cases.sum(case => case.weight)
+  cases.sum(case => if case.weight > 0.0 {
+    case.weight * (total / case.weight).log2()
+  } else {
+    0.0
+  })
+}
+
+// Returns dense parts of a stretch that would each fit the space. No cut falls in the heaviest
+// window that fits.
+fn cut_to_fit(cases: [Run], stretch: Stretch, space: Size, min_density: Percent) -> List<Stretch> {
+  if table_size(cases, stretch) <= space { return [stretch] }
+  if space < dense.fewest_cases * entry_size { return [] }
+
+  heaviest = heaviest_window_start(cases, stretch, space)
+  var parts = List<Stretch>(), start = stretch.start
+  for end in stretch.start + 1..=stretch.end {
+    if end == heaviest
+        or end == stretch.end
+        or table_size(cases, Stretch { start, end: end + 1 }) > space {
+      parts.append(dense.find(cases, Stretch { start, end }, min_density))
+      start = end
+    }
+  }
+
+  // A part that has come down to one mask is left to the bit tests.
+  parts.retain(part => not bit_tests.fit_one_mask(cases[part.start..part.end]))
+  parts
+}
+
+// Slides a window as wide as the space along a stretch, and returns where it holds the most weight.
+fn heaviest_window_start(cases: [Run], stretch: Stretch, space: Size) -> Size {
+  var start = stretch.start, weight = 0.0, best_start = start, best_weight = 0.0
+  for last in stretch.start..stretch.end {
+    weight += cases[last].weight
+    while start <= last and table_size(cases, Stretch { start, end: last + 1 }) > space {
+      weight -= cases[start].weight
+      start += 1
+    }
+
+    if weight > best_weight { (best_start, best_weight) = (start, weight) }
+  }
+
+  best_start
 }
 
 // The bytes that a stretch's table would take.

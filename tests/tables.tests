@@ -70,3 +70,36 @@ test "what one mask can settle takes no table space" {
 test "what would take two masks gets a table" {
   expect spans(tabled(List.filled_by(8, i => Case.value(2 * i, u32(1 + i % 2))))) == [(0, 15)]
 }
+
+test "short space goes to the hotter cluster, wherever it is" {
+  expect spans(tabled(block(0, 8, 1) + block(1000, 8, 9), 32)) == [(1000, 8)]
+  expect spans(tabled(block(0, 8, 9) + block(1000, 8, 1), 32)) == [(0, 8)]
+}
+
+test "short space isn't spent on a cluster whose traffic is all one case" {
+  var lopsided = block(0, 8, 0)
+  lopsided[3].frequency = 1000
+  expect spans(tabled(lopsided + block(1000, 8, 1), 32)) == [(1000, 8)]
+}
+
+test "a cluster that's too large keeps a table for its hottest part" {
+  cases = block(0, 37, 1) + block(37, 10, 50) + block(47, 53, 1)
+  expect spans(tabled(cases, 40)) == [(37, 10)]
+}
+
+test "that part outranks a cluster that's warmer than the whole" {
+  cases = block(0, 200, 0) + block(200, 10, 50) + block(5000, 10, 20)
+  expect spans(tabled(cases, 40)) == [(200, 10)]
+}
+
+test "what one cluster leaves goes to part of the next" {
+  cases = block(0, 20, 1) + block(1000, 20, 9)
+  expect spans(tabled(cases, 120)) == [(0, 10), (1000, 20)]
+}
+
+test "a part has to meet the density threshold by itself" {
+  var cases = block(0, 30, 0)
+  for i in 0..4 { cases.push(Case.value(40 + 5 * i, u32(i + 1), 100)) }
+  expect spans(tabled(cases)) == [(0, 56)]
+  expect spans(tabled(cases, 64)) == [(0, 16)]
+}
