@@ -24,8 +24,11 @@ type Action = exit(Destination) | cluster(Technique, Size, Size)
 
 type Piece { low: Int, high: Int, weight: F64, action: Action }
 
+// What a node's pieces weigh, without and with the floor, and the index of the heaviest.
+type Node { weight: F64, floored: F64, heaviest: Size }
+
 type Writer {
-  runs: [Run],
+  runs: List<Run>,
   code: Code = Code {},
   floor_weight: F64,
 
@@ -34,7 +37,7 @@ type Writer {
 }
 
 // Returns the code, and the number of tests that it runs on average.
-pub fn write_code(runs: [Run], clusters: [Cluster]) -> (Code, F64) {
+pub fn write_code(take runs: List<Run>, clusters: [Cluster]) -> (Code, F64) {
   var pieces = to_pieces(runs, clusters)
   total = pieces.sum(piece => piece.weight)
   var writer = Writer { runs, floor_weight: floor_share * total / F64(pieces.size) }
@@ -68,14 +71,14 @@ fn Writer.write_node(edit self, edit pieces: [Piece]) {
 
   if pieces is [only] { return @write_leaf(only.action) }
 
-  var weight = 0.0, heaviest = 0
-  for index, piece in pieces {
-    weight += piece.weight
-    if piece.weight > pieces[heaviest].weight { heaviest = index }
+  var node = @weigh(pieces)
+  for _ in 0..@runs.size {  // No run gets a second shortcut.
+    if not @write_shortcut(edit pieces[node.heaviest], node) { break }
+    node = @weigh(pieces)
   }
 
+  Node { weight, floored, heaviest } = node
   @weighted_tests += weight
-  floored = weight + @floor_weight * F64(pieces.size)
   if pieces.size == 3 and neighbors_match(pieces, 1) {
     // One test settles all three, whatever they weigh.
     @single_out(edit pieces, 1)
@@ -85,6 +88,38 @@ fn Writer.write_node(edit self, edit pieces: [Piece]) {
     middle = @balance_point(pieces, floored)
     @fork(:at_least(pieces[middle].low), edit pieces[middle..], edit pieces[..middle])
   }
+}
+
+fn Writer.weigh(self, pieces: [Piece]) -> Node {
+  var weight = 0.0, heaviest = 0
+  for index, piece in pieces {
+    weight += piece.weight
+    if piece.weight > pieces[heaviest].weight { heaviest = index }
+  }
+
+  Node { weight, floored: weight + @floor_weight * F64(pieces.size), heaviest }
+}
+
+// Tests for a cluster's hottest run ahead of the cluster, and returns true, if that pays. It saves
+// the run at least one test and costs everything else one, so the run has to outweigh the rest.
+fn Writer.write_shortcut(edit self, edit piece: Piece, node: Node) -> Bool {
+  :cluster(_, start, end) = piece.action else return false
+  edit hot = @runs[start..end].max_by(run => run.weight) else panic("a cluster has runs")
+  if 2.0 * hot.weight <= node.floored { return false }
+
+  condition: Condition = if hot.low == hot.high {
+    :equal(hot.low)
+  } else {
+    :within(hot.low, hot.high)
+  }
+
+  @code.instructions.push(:branch(condition, :exit(hot.destination)))
+  @weighted_tests += node.weight
+
+  // The run stays in its cluster, where its values no longer arrive.
+  hot.weight = 0.0
+  piece.weight = @runs[start..end].sum(run => run.weight)
+  true
 }
 
 // Returns how many pieces to put on the left, so that the sides weigh as nearly the same as they
@@ -169,19 +204,21 @@ fn Writer.fork(edit self, condition: Condition, edit taken: [Piece], edit rest: 
 fn Writer.write_leaf(edit self, action: Action) {
   match action {
     :exit(destination) => @code.instructions.push(:exit(destination))
-    :cluster(:bit_tests, start, end) => @write_bit_tests(@runs[start..end])
-    :cluster(:jump_table, start, end) => @write_table(@runs[start..end])
+    :cluster(:bit_tests, start, end) => @write_bit_tests(start, end)
+    :cluster(:jump_table, start, end) => @write_table(start, end)
   }
 }
 
-fn Writer.write_table(edit self, runs: [Run]) {
+fn Writer.write_table(edit self, start: Size, end: Size) {
+  runs = @runs[start..end]
   @weighted_tests += runs.sum(run => run.weight)
   @code.instructions.push(:jump_table(runs[0].low, @code.tables.size))
   @code.tables.push(tables.entries(runs))
 }
 
 // The last destination needs no test, since it has every value that's left.
-fn Writer.write_bit_tests(edit self, runs: [Run]) {
+fn Writer.write_bit_tests(edit self, start: Size, end: Size) {
+  runs = @runs[start..end]
   masks = bit_tests.masks(runs)
   last = masks.size - 1
   for index, mask in masks[..last] {

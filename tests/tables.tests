@@ -103,3 +103,25 @@ test "a part has to meet the density threshold by itself" {
   expect spans(tabled(cases)) == [(0, 56)]
   expect spans(tabled(cases, 64)) == [(0, 16)]
 }
+
+test "a case that outweighs all the rest is tested ahead of its table" {
+  var cases = block(0, 7, 2)
+  cases[2].frequency = 60
+  cases[5].frequency = 30
+  compiled = tabled(cases)
+  expect "{compiled.code}" == """
+    0: if x == 2 exit 3
+    1: if x == 5 exit 6
+    2: if x outside 0..=6 exit 0
+    3: exit table0[x]
+    table0: [1, 2, 3, 4, 5, 6, 7]
+    """
+
+  expect compiled.expected_tests == 1.6
+}
+
+test "a case with just half of the traffic isn't" {
+  var cases = block(0, 5, 10)
+  cases[2].frequency = 40
+  expect tabled(cases).code.instructions.size == 2
+}
