@@ -100,12 +100,13 @@ fn Writer.weigh(self, pieces: [Piece]) -> Node {
   Node { weight, floored: weight + @floor_weight * F64(pieces.size), heaviest }
 }
 
-// Tests for a cluster's hottest run ahead of the cluster, and returns true, if that pays. It saves
-// the run at least one test and costs everything else one, so the run has to outweigh the rest.
+// Tests for a cluster's hottest run ahead of the cluster, and returns true, if that pays.
 fn Writer.write_shortcut(edit self, edit piece: Piece, node: Node) -> Bool {
   :cluster(_, start, end) = piece.action else return false
+  if piece.weight < heavy_share * node.floored { return false }
+
   edit hot = @runs[start..end].max_by(run => run.weight) else panic("a cluster has runs")
-  if 2.0 * hot.weight <= node.floored { return false }
+  if not shortcut_pays(hot.weight, piece.weight, node.floored) { return false }
 
   condition: Condition = if hot.low == hot.high {
     :equal(hot.low)
@@ -120,6 +121,21 @@ fn Writer.write_shortcut(edit self, edit piece: Piece, node: Node) -> Bool {
   hot.weight = 0.0
   piece.weight = @runs[start..end].sum(run => run.weight)
   true
+}
+
+// A shortcut saves the hot run at least one test. But the rest of its cluster still has to be told
+// apart from the node's other pieces. That costs all that remains one test at most, and about the
+// entropy if little of the cluster is left.
+fn shortcut_pays(hot: F64, cluster: F64, node: F64) -> Bool {
+  remaining = node - hot
+  share = min((cluster - hot) / remaining, 0.5)
+  entropy = if share > 0.0 {
+    -share * share.log2() - (1.0 - share) * (1.0 - share).log2()
+  } else {
+    0.0
+  }
+
+  hot >= heavy_share * node and hot > remaining * entropy
 }
 
 // Returns how many pieces to put on the left, so that the sides weigh as nearly the same as they

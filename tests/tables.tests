@@ -125,3 +125,11 @@ test "a case with just half of the traffic isn't" {
   cases[2].frequency = 40
   expect tabled(cases).code.instructions.size == 2
 }
+
+test "a smaller share is enough, if the rest of its cluster is cold" {
+  var cases = block(0, 8, 0) + [Case.value(1000, 1, 35), Case.value(2000, 2, 25)]
+  cases[2].frequency = 40
+  compiled = tabled(cases)
+  expect compiled.code.run(2).tests == 1 and spans(compiled) == [(0, 8)]
+  expect compiled.expected_tests == tabled(cases, 0).expected_tests
+}
