@@ -32,6 +32,9 @@ type Writer {
   code: Code = Code {},
   floor_weight: F64,
 
+  // The indexes of the runs that are tested for ahead of their clusters.
+  shortcuts: Set<Int> = Set(),
+
   // The total, over the tests written so far, of the weight that reaches each.
   weighted_tests: F64 = 0.0,
 }
@@ -67,25 +70,31 @@ fn to_pieces(runs: [Run], clusters: [Cluster]) -> List<Piece> {
 // allow(deep-input): a node passes on at most 70% of its weight, so the floor keeps it logarithmic.
 fn Writer.write_node(edit self, edit pieces: [Piece]) {
   claim terminates
-  decreases (pieces.size, 2)
+  decreases (pieces.size, 3)
 
-  if pieces is [only] { return @write_leaf(only.action) }
-
-  var node = @weigh(pieces)
+  var size = pieces.size, node = @weigh(pieces)
   for _ in 0..@runs.size {  // No run gets a second shortcut.
-    if not @write_shortcut(edit pieces[node.heaviest], node) { break }
-    node = @weigh(pieces)
+    invariant size <= pieces.size
+
+    if size == 1 or not @write_shortcut(edit pieces[node.heaviest], node) { break }
+    size = join_matching(edit pieces[..size])
+    node = @weigh(pieces[..size])
   }
 
-  Node { weight, floored, heaviest } = node
-  @weighted_tests += weight
+  if size == 1 { @write_leaf(pieces[0].action) } else { @write_choice(edit pieces[..size], node) }
+}
+
+fn Writer.write_choice(edit self, edit pieces: [Piece], node: Node) {
+  decreases (pieces.size, 2)
+
+  @weighted_tests += node.weight
   if pieces.size == 3 and neighbors_match(pieces, 1) {
     // One test settles all three, whatever they weigh.
     @single_out(edit pieces, 1)
-  } else if pieces[heaviest].weight + @floor_weight >= heavy_share * floored {
-    @single_out(edit pieces, heaviest)
+  } else if pieces[node.heaviest].weight + @floor_weight >= heavy_share * node.floored {
+    @single_out(edit pieces, node.heaviest)
   } else {
-    middle = @balance_point(pieces, floored)
+    middle = @balance_point(pieces, node.floored)
     @fork(:at_least(pieces[middle].low), edit pieces[middle..], edit pieces[..middle])
   }
 }
@@ -105,7 +114,8 @@ fn Writer.write_shortcut(edit self, edit piece: Piece, node: Node) -> Bool {
   :cluster(_, start, end) = piece.action else return false
   if piece.weight < heavy_share * node.floored { return false }
 
-  edit hot = @runs[start..end].max_by(run => run.weight) else panic("a cluster has runs")
+  offset = @runs[start..end].find_max_by(run => run.weight) else panic("a cluster has runs")
+  edit hot = @runs[start + offset]
   if not shortcut_pays(hot.weight, piece.weight, node.floored) { return false }
 
   condition: Condition = if hot.low == hot.high {
@@ -119,8 +129,40 @@ fn Writer.write_shortcut(edit self, edit piece: Piece, node: Node) -> Bool {
 
   // The run stays in its cluster, where its values no longer arrive.
   hot.weight = 0.0
+  @shortcuts.add(start + offset)
   piece.weight = @runs[start..end].sum(run => run.weight)
+  if @only_destination(start, end) is some(destination) { piece.action = :exit(destination) }
   true
+}
+
+// Returns a cluster's one destination, if shortcuts have left it with no other.
+fn Writer.only_destination(self, start: Size, end: Size) -> Destination? {
+  var found: Destination? = none
+  for index in start..end {
+    if @shortcuts.has(index) { continue }
+    if found is some(other) and other != @runs[index].destination { return none }
+    found = @runs[index].destination
+  }
+
+  found
+}
+
+// Joins neighbors that have the same action, and returns how many pieces are left at the front.
+fn join_matching(edit pieces: [Piece]) -> Size {
+  claim result <= pieces.size
+
+  var size: Size = 0
+  for index in 0..pieces.size {
+    if size > 0 and pieces[size - 1].action == pieces[index].action {
+      pieces[size - 1].high = pieces[index].high
+      pieces[size - 1].weight += pieces[index].weight
+    } else {
+      pieces[size] = pieces[index]
+      size += 1
+    }
+  }
+
+  size
 }
 
 // A shortcut saves the hot run at least one test. But the rest of its cluster still has to be told

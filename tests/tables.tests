@@ -133,3 +133,16 @@ test "a smaller share is enough, if the rest of its cluster is cold" {
   expect compiled.code.run(2).tests == 1 and spans(compiled) == [(0, 8)]
   expect compiled.expected_tests == tabled(cases, 0).expected_tests
 }
+
+test "a table isn't written if shortcuts leave it nothing to decide" {
+  compiled = tabled(List.filled_by(4, i => Case.value(2 * i, u32(i + 1), [u64(5), 60, 10, 25][i])))
+  expect "{compiled.code}" == """
+    0: if x == 2 exit 2
+    1: if x == 6 exit 4
+    2: if x == 4 exit 3
+    3: if x == 0 exit 1
+    4: exit 0
+    """
+
+  expect compiled.expected_tests == 1.6
+}
