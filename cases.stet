@@ -34,6 +34,27 @@ Refusal is Shown {
   }
 }
 
+// Whether no value is sent to two destinations.
+pub spec fn all_agree(cases: [Case]) -> Bool {
+  every a in cases {
+    every b in cases {
+      if max(a.low, b.low) <= min(a.high, b.high) { a.destination == b.destination }
+    }
+  }
+}
+
+// Whether the cases really have the fault that a refusal names.
+pub spec fn is_true_of(refusal: Refusal, cases: [Case]) -> Bool {
+  match refusal {
+    :backward_range(index) => cases.get(index) is some(case) and case.low > case.high
+    :overlap(Overlap { first, second, value }) => cases.get(first) is some(a)
+      and cases.get(second) is some(b)
+      and a.low <= value <= a.high
+      and b.low <= value <= b.high
+      and a.destination != b.destination
+  }
+}
+
 // Neighboring values with one destination. Its weight is the total of their frequencies.
 pub data Run { low: Int, high: Int, destination: Destination, weight: F64 }
 
@@ -43,6 +64,11 @@ pub fn Run.width(self) -> i128 { i128(@high) - @low + 1 }
 // Returns runs in rising order that cover every integer once. No two neighbors have the same
 // destination, and at least one run has some weight.
 pub fn to_runs(cases: [Case], default: Destination, default_frequency: u64) -> List<Run> {
+  claim if fails Refusal(refusal) { is_true_of(refusal, cases) }
+  claim if succeeds {
+    all_agree(cases) and every case in cases { case.low <= case.high }
+  }
+
   if cases.find_where(case => case.low > case.high) is some(index) {
     fail Refusal.backward_range(index)
   }
@@ -59,12 +85,24 @@ pub fn to_runs(cases: [Case], default: Destination, default_frequency: u64) -> L
 
 // Sorts the cases, and joins those that touch or overlap and have the same destination.
 fn merge(cases: [Case]) -> List<Run> {
+  proved require every case in cases { case.low <= case.high }
+  claim if succeeds { all_agree(cases) }
+
   var sorted = copy cases
   if not sorted.is_sorted_by(case => case.low) { sorted.sort_by_int(case => case.low) }
+  prove every i in 0..sorted.size {
+    every j in 0..i { sorted[j].low <= sorted[i].low }
+  }
+
+  prove every case in sorted { case.low <= case.high }
 
   var runs = List<Run>()
   runs.reserve(sorted.size)
-  for Case { low, high, destination, frequency } in sorted {
+  for at, Case { low, high, destination, frequency } in sorted {
+    invariant all_agree(sorted[..at])
+    invariant (runs.size == 0) == (at == 0)
+    invariant if runs.last() is some(last) { is_frontier(last, sorted[..at]) }
+
     if runs.last() is some(last) and low <= last.high and destination != last.destination {
       fail Refusal.overlap(overlap_at(cases, low))
     }
@@ -75,8 +113,28 @@ fn merge(cases: [Case]) -> List<Run> {
   runs
 }
 
+// Why a new case only has to be compared with the last run: that run reaches as far as any case so
+// far, one of its own cases gets there, and the cases that go elsewhere end before it starts.
+spec fn is_frontier(last: Run, done: [Case]) -> Bool {
+  (every case in done {
+    case.high <= last.high and (case.destination == last.destination or case.high < last.low)
+  })
+    and (any case in done {
+      case.high == last.high and case.destination == last.destination
+    })
+    and (any case in done { case.low == last.low })
+}
+
 // Finds two of the caller's cases that disagree about a value that's known to be disputed.
 fn overlap_at(cases: [Case], value: Int) -> Overlap {
+  proved require any a in cases {
+    any b in cases {
+      a.has(value) and b.has(value) and a.destination != b.destination
+    }
+  }
+
+  claim never panics
+
   first = cases.find_where(case => case.has(value)) else panic("a disputed value has a case")
   taken = cases[first].destination
   second = cases.find_where(case => case.has(value) and case.destination != taken)

@@ -46,6 +46,13 @@ pub data Compiled {
 // Returns code that sends each value to its case's destination, or else to the default. The cases
 // may be in any order, and may overlap where they agree.
 pub fn compile(switch: [Case], default: Destination, options: Options) -> Compiled fails Refusal {
+  // It's refused just when it's wrong, and for a true reason.
+  claim if succeeds {
+    cases.all_agree(switch) and every case in switch { case.low <= case.high }
+  }
+
+  claim if fails Refusal(refusal) { cases.is_true_of(refusal, switch) }
+
   runs = cases.to_runs(switch, default, options.default_frequency)
   found = clusters.find(runs, default, options.table_space, options.min_density)
   (code, expected_tests) = tree.write_code(runs, found)

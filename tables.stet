@@ -13,6 +13,8 @@ pub fn choose(
   space: Size,
   min_density: Percent,
 ) -> List<Stretch> {
+  claim result.sum(stretch => bytes_needed(cases, stretch)) <= space
+
   if candidates.sum(stretch => table_size(cases, stretch)) <= space { return candidates }
 
   // Cutting comes before ranking, so that a large cold stretch doesn't hide a hot part.
@@ -98,4 +100,10 @@ pub fn entries(runs: [Run]) -> List<Destination> {
   var filled = List<Destination>()
   for run in runs { filled.grow_by(Size(run.width()), run.destination) }
   filled
+}
+
+spec fn bytes_needed(cases: [Run], stretch: Stretch) -> Int {
+  first = cases.get(stretch.start) else return 0
+  last = cases.get(stretch.end - 1) else return 0
+  4 * (last.high - first.low + 1)
 }
