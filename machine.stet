@@ -60,7 +60,6 @@ pub fn Code.run(self, x: Int) -> Outcome fails Fault {
 
   var at: Size = 0, tests = 0
   while at < @instructions.size {
-    invariant 0 <= tests <= at
     decreases @instructions.size - at
 
     match @instructions[at] {

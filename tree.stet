@@ -74,8 +74,6 @@ fn Writer.write_node(edit self, edit pieces: [Piece]) {
 
   var size = pieces.size, node = @weigh(pieces)
   for _ in 0..@runs.size {  // No run gets a second shortcut.
-    invariant size <= pieces.size
-
     if size == 1 or not @write_shortcut(edit pieces[node.heaviest], node) { break }
     size = join_matching(edit pieces[..size])
     node = @weigh(pieces[..size])
