@@ -81,3 +81,12 @@ test "a mask has 64 bits" {
   code = Code { instructions: [:branch(:bit_set(0, 1), :exit(1)), :exit(0)] }
   expect code.run(64) fails :outside_mask(0)
 }
+
+fn fault_text(fault: Fault) -> Text { "{fault}" }
+
+test fault_text {
+  :no_instruction(3) => "there is no instruction 3"
+  :backward_jump(3)  => "instruction 3 doesn't jump forward"
+  :outside_table(3)  => "instruction 3 reads outside its table"
+  :outside_mask(3)   => "instruction 3 reads outside its mask"
+}
