@@ -19,3 +19,16 @@ SPEC.md leaves these open. Each has the answer that the package uses for now.
 5. All the tables together never take more space than I allowed.
 6. The size and the expected number of tests are those of the code that I was given.
 7. Common cases take few tests, and a rare case is never left at the end of a long chain.
+
+## Other rules that a user would notice
+- Cases that touch or overlap and have one destination are merged, and their frequencies are added.
+  The counts below are of merged cases, without those that go to the default.
+- If all the frequencies that can occur are 0, each merged case and each gap counts as 1.
+- If a switch has several faults, its first backward range is named. Otherwise the overlap at the
+  lowest value is.
+- A table needs at least 4 cases, and never holds a range of more than 64 values.
+- Bit tests span at most 64 values. They need 3 cases for one destination, 5 for two and 6 for three.
+- A dense cluster that one bit test settles gets that test, even if there's space for a table.
+- A case that has much of the traffic is tested ahead of its cluster. If that leaves the cluster
+  nothing to decide, it isn't written, and its table space isn't given to another.
+- A switch of n cases never takes more than 2b + 22 tests, where b is the number of bits in n.
