@@ -45,6 +45,8 @@ test "a default that nothing reaches has no weight" {
 
 test "if every frequency is 0, the runs count equally" {
   expect runs_of([Case.range(0, highest, 1, 0)]) == [(lowest, -1, 0, 1.0), (0, highest, 1, 1.0)]
+  expect runs_of([Case.value(0, 1, 0), Case.value(1, 2, 0), Case.value(2, 2, 0)])
+    == [(lowest, -1, 0, 1.0), (0, 0, 1, 1.0), (1, 2, 2, 1.0), (3, highest, 0, 1.0)]
 }
 
 test "an overlap is found behind a shorter case, and named by the caller's indexes" {
@@ -62,6 +64,16 @@ test "a case that goes to the default can overlap too" {
 
 test "a backward range is refused" {
   expect runs_of([Case.value(1, 1), Case.range(5, 4, 1)]) fails :backward_range(1)
+}
+
+test "of several faults, the first backward range is named" {
+  cases = [Case.value(1, 1), Case.value(1, 2), Case.range(9, 8, 1), Case.range(5, 4, 1)]
+  expect runs_of(cases) fails :backward_range(2)
+}
+
+test "of several overlaps, the one at the lowest value is named" {
+  cases = [Case.value(9, 1), Case.value(9, 2), Case.range(0, 5, 3), Case.range(4, 6, 4)]
+  expect runs_of(cases) fails :overlap(Overlap { first: 2, second: 3, value: 4 })
 }
 
 test "a refusal says what's wrong" {

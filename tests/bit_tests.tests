@@ -40,6 +40,21 @@ test "a mask holds 64 values and no more, anywhere among the integers" {
   expect mask_count(masked([low, low + 9, low + 64].map(x => Case.value(x, 1))).code) == 0
 }
 
+test "cases get bit tests before, between and after the dense clusters" {
+  var cases = List<Case>()
+  for low in [0, 2000, 4000] { cases.extend([0, 20, 40].map(x => Case.value(low + x, 1))) }
+  for low in [1000, 3000] {
+    cases.extend([0, 1, 2, 3].map(x => Case.value(low + x, u32(1 + x))))
+  }
+
+  code = checked(Switch { cases, options: Options { table_space: 32 } }).code
+  bases = code.instructions.filter_map(each => {
+    if each is :branch(:bit_set(base, _), _) { base } else { none }
+  })
+
+  expect bases.sorted() == [0, 2000, 4000] and code.tables.size == 2
+}
+
 // The masks for cases that are 5 apart, and take turns among some destinations.
 fn masks_for(case_count: Size, destinations: Int) -> Int {
   mask_count(

@@ -9,7 +9,7 @@ import ./model { Switch, checked, disagree }
 fn random_switch(edit rng: Rng) -> Switch {
   var cases = List<Case>()
   var next = i128(pick(edit rng, [Int.min_value(), Int.min_value() + 1, -100, 0, 1 << 40]))
-  profile = rng.below(4)
+  profile = rng.below(5)
   for _ in 0..rng.between(1, 5) {
     widest_gap = pick(edit rng, [0, 1, 3, 8, 30, 1 << 55])
     widest_range = pick(edit rng, [0, 0, 2, 100])
@@ -45,6 +45,7 @@ fn frequency(edit rng: Rng, profile: Int) -> u64 {
     0 => 1
     1 => u64(rng.below(100))
     2 => u64.max_value() >> rng.below(64)
+    3 => 0
     else => if rng.chance(0.1) { 1000 } else { 0 }
   }
 }

@@ -10,6 +10,11 @@ fn destination_of(switch: Switch, x: Int) -> Destination {
   switch.cases.first_where(case => has(case, x))?.destination else switch.default
 }
 
+// Whether a merged case or a gap starts at x.
+fn is_change(switch: Switch, x: Int) -> Bool {
+  x == Int.min_value() or destination_of(switch, x - 1) != destination_of(switch, x)
+}
+
 pub fn disagree(a: Case, b: Case) -> Bool {
   a.destination != b.destination and a.low <= b.high and b.low <= a.high
 }
@@ -26,10 +31,8 @@ pub fn checked(switch: Switch) -> Compiled {
     expect (x, outcome.destination) == (x, destination_of(switch, x))
     expect outcome.tests <= most_tests
 
-    // Otherwise the average would depend on which values of a range occur.
-    if switch.cases.first_where(case => has(case, x)) is some(case) {
-      expect outcome.tests == code.run(case.low).tests
-    }
+    // Otherwise the average would depend on which values of a range or a gap occur.
+    if not is_change(switch, x) { expect outcome.tests == code.run(x - 1).tests }
   }
 
   expect code.tables.sum(entries => entries.size * 4) <= switch.options.table_space
@@ -39,10 +42,7 @@ pub fn checked(switch: Switch) -> Compiled {
   }
 
   expect compiled.size == code.size()
-  if average_tests(switch, code) is some(average) {
-    expect (compiled.expected_tests - average).abs() < 1e-9
-  }
-
+  expect (compiled.expected_tests - average_tests(switch, code)).abs() < 1e-9
   compiled
 }
 
@@ -72,8 +72,8 @@ fn telling_values(cases: [Case], code: Code) -> Set<Int> {
   values
 }
 
-// Runs the code once for each case and each gap. Returns none if nothing ever occurs.
-fn average_tests(switch: Switch, code: Code) -> F64? {
+// Runs the code once for each case and each gap.
+fn average_tests(switch: Switch, code: Code) -> F64 {
   var gaps = Set.of(switch.cases.filter_map(case => case.high.checked_add(1)))
   gaps.add(Int.min_value())
   gaps.retain(x => not switch.cases.any(case => has(case, x)))
@@ -83,7 +83,12 @@ fn average_tests(switch: Switch, code: Code) -> F64? {
     visits.push((x, F64(switch.options.default_frequency) / F64(gaps.size)))
   }
 
+  // If nothing ever occurs, each merged case and each gap counts as 1.
+  if visits.all(((_, weight)) => weight == 0.0) {
+    starts = Set.of(visits.map(((x, _)) => x)).filter(x => is_change(switch, x))
+    visits = starts.map(x => (x, 1.0))
+  }
+
   total = visits.sum(((_, weight)) => weight)
-  if total == 0.0 { return none }
   visits.sum(((x, weight)) => weight * F64(code.run(x).tests)) / total
 }

@@ -44,6 +44,15 @@ test "a table has to meet the density threshold" {
   expect spans(tabled(cases, min_density: 41)) == []
 }
 
+test "the threshold is 40% unless I choose another" {
+  options = Options { table_space: 4096 }
+  just_enough = distinct_cases(List.filled_by(39, i => i) + [99])
+  expect spans(checked(Switch { cases: just_enough, options })) == [(0, 100)]
+
+  too_few = distinct_cases(List.filled_by(39, i => i) + [100])
+  expect spans(checked(Switch { cases: too_few, options })) == [(0, 39)]
+}
+
 test "cases that go to the default don't make a table denser" {
   expect spans(tabled(distinct_cases([0, 1, 2, 20]) + [Case.range(3, 19, 0)])) == []
 }
@@ -65,6 +74,13 @@ test "what one mask can settle takes no table space" {
   two_without_gaps = List.filled_by(8, i => Case.value(i, u32(1 + i % 2)))
   compiled = tabled(each(one_destination, two_without_gaps))
   expect spans(compiled) == [] and compiled.expected_tests == 2.0
+}
+
+test "nor does a part that's cut from a larger cluster, if one mask can settle it" {
+  hot = List.filled_by(8, i => Case.value(20 + i, u32(101 + i % 2), 50))
+  compiled = tabled(block(0, 20) + hot, 32)
+  expect spans(compiled) == [(0, 8)]
+  expect compiled.code.instructions.any(each => each is :branch(:bit_set(_, _), :exit(101 | 102)))
 }
 
 test "what would take two masks gets a table" {

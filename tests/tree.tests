@@ -37,6 +37,13 @@ test "a few cases are tried in order of frequency" {
   expect compiled.expected_tests == 1.5
 }
 
+test "a case and the default each have a frequency of 1 unless I give another" {
+  hot = Case.value(0, 1, frequency: 6)
+  plain = each(Case.value(9, 2), Case.range(9, 12, 2), Case { low: 9, high: 9, destination: 2 })
+  compiled = checked(Switch { cases: [hot, plain], options: Options { table_space: 0 } })
+  expect compiled.expected_tests == (6.0 * 1.0 + 1.0 * 2.0 + 1.0 * 2.0) / 8.0
+}
+
 test "ranges with no gaps need no checks of their bounds" {
   var cases = List.filled_by(8, i => Case.range(i * 1000, i * 1000 + 999, u32(i + 1)))
   cases[0].low = Int.min_value()
