@@ -55,6 +55,24 @@ pub spec fn is_true_of(refusal: Refusal, cases: [Case]) -> Bool {
   }
 }
 
+// Whether a refusal names the first backward range, or if there's none, the lowest value that's
+// sent to two destinations.
+pub spec fn is_first_fault(refusal: Refusal, cases: [Case]) -> Bool {
+  match refusal {
+    :backward_range(index) => every i, case in cases { i >= index or case.low <= case.high }
+    :overlap(overlap) =>
+      (every case in cases { case.low <= case.high }) and agree_below(cases, overlap.value)
+  }
+}
+
+spec fn agree_below(cases: [Case], value: Int) -> Bool {
+  every a in cases {
+    every b in cases {
+      if max(a.low, b.low) <= min(min(a.high, b.high), value - 1) { a.destination == b.destination }
+    }
+  }
+}
+
 // Neighboring values with one destination. Its weight is the total of their frequencies.
 pub data Run { low: Int, high: Int, destination: Destination, weight: F64 }
 
@@ -65,6 +83,7 @@ pub fn Run.width(self) -> i128 { i128(@high) - @low + 1 }
 // destination, and at least one run has some weight.
 pub fn to_runs(cases: [Case], default: Destination, default_frequency: u64) -> List<Run> {
   claim if fails Refusal(refusal) { is_true_of(refusal, cases) }
+  claim if fails Refusal(refusal) { is_first_fault(refusal, cases) }
   claim if succeeds {
     all_agree(cases) and every case in cases { case.low <= case.high }
   }
@@ -87,6 +106,9 @@ pub fn to_runs(cases: [Case], default: Destination, default_frequency: u64) -> L
 fn merge(cases: [Case]) -> List<Run> {
   proved require every case in cases { case.low <= case.high }
   claim if succeeds { all_agree(cases) }
+  claim if fails Refusal(refusal) {
+    is_true_of(refusal, cases) and is_first_fault(refusal, cases)
+  }
 
   var sorted = copy cases
   if not sorted.is_sorted_by(case => case.low) { sorted.sort_by_int(case => case.low) }
@@ -104,6 +126,8 @@ fn merge(cases: [Case]) -> List<Run> {
     invariant if runs.last() is some(last) { is_frontier(last, sorted[..at]) }
 
     if runs.last() is some(last) and low <= last.high and destination != last.destination {
+      prove agree_below(sorted, low)
+      prove agree_below(cases, low)
       fail Refusal.overlap(overlap_at(cases, low))
     }
 
@@ -134,6 +158,7 @@ fn overlap_at(cases: [Case], value: Int) -> Overlap {
   }
 
   claim never panics
+  claim result.value == value and is_true_of(:overlap(result), cases)
 
   first = cases.find_where(case => case.has(value)) else panic("a disputed value has a case")
   taken = cases[first].destination

@@ -52,6 +52,7 @@ pub fn compile(switch: [Case], default: Destination, options: Options) -> Compil
   }
 
   claim if fails Refusal(refusal) { cases.is_true_of(refusal, switch) }
+  claim if fails Refusal(refusal) { cases.is_first_fault(refusal, switch) }
 
   tested claim if succeeds {
     every x: Int {
