@@ -79,6 +79,44 @@ pub data Run { low: Int, high: Int, destination: Destination, weight: F64 }
 // The number of values, which can be as many as 2^64.
 pub fn Run.width(self) -> i128 { i128(@high) - @low + 1 }
 
+pub spec fn Run.has(self, x: Int) -> Bool { @low <= x <= @high }
+
+// Whether runs are in rising order, and no value is in two of them.
+pub spec fn are_rising(runs: [Run]) -> Bool {
+  (every run in runs { run.low <= run.high }) and every j in 0..runs.size {
+    every i in 0..j { runs[i].high < runs[j].low }
+  }
+}
+
+// Whether there are some runs, and each starts straight after the one before it.
+pub spec fn are_unbroken(runs: [Run]) -> Bool {
+  runs.size > 0
+    and are_rising(runs)
+    and every i in 1..runs.size { runs[i].low == runs[i - 1].high + 1 }
+}
+
+pub spec fn cover_all(runs: [Run]) -> Bool {
+  are_unbroken(runs)
+    and runs[0].low == Int.min_value()
+    and runs[runs.size - 1].high == Int.max_value()
+}
+
+// Whether the switch sends x to a destination.
+pub spec fn sends(cases: [Case], default: Destination, x: Int, destination: Destination) -> Bool {
+  cases_send(cases, x, destination)
+    or (destination == default and every case in cases { not (case.low <= x <= case.high) })
+}
+
+spec fn cases_send(cases: [Case], x: Int, destination: Destination) -> Bool {
+  any case in cases {
+    case.low <= x <= case.high and case.destination == destination
+  }
+}
+
+spec fn runs_send(runs: [Run], x: Int, destination: Destination) -> Bool {
+  any run in runs { run.has(x) and run.destination == destination }
+}
+
 // Returns runs in rising order that cover every integer once. No two neighbors have the same
 // destination, and at least one run has some weight.
 pub fn to_runs(cases: [Case], default: Destination, default_frequency: u64) -> List<Run> {
@@ -88,11 +126,29 @@ pub fn to_runs(cases: [Case], default: Destination, default_frequency: u64) -> L
     all_agree(cases) and every case in cases { case.low <= case.high }
   }
 
+  claim if succeeds { cover_all(result) }
+  claim if succeeds {
+    every run in result {
+      every x in run.low..=run.high { sends(cases, default, x, run.destination) }
+    }
+  }
+
   if cases.find_where(case => case.low > case.high) is some(index) {
     fail Refusal.backward_range(index)
   }
 
-  var runs = fill_gaps(merge(cases), default, default_frequency)
+  listed = merge(cases)
+  var runs = fill_gaps(listed, default, default_frequency)
+  prove every run in runs {
+    every x in run.low..=run.high { sends(cases, default, x, run.destination) }
+  } by {
+    prove runs_send(runs, x, run.destination)
+    prove every case in cases {
+      if case.low <= x <= case.high { runs_send(listed, x, case.destination) }
+    } by {
+      prove cases_send(cases, x, case.destination)
+    }
+  }
 
   // Frequencies that are all 0 say nothing, and there would be no average to take.
   if runs.all(run => run.weight == 0.0) {
@@ -110,6 +166,15 @@ fn merge(cases: [Case]) -> List<Run> {
     is_true_of(refusal, cases) and is_first_fault(refusal, cases)
   }
 
+  claim if succeeds { are_rising(result) }
+  claim if succeeds {
+    every x: Int {
+      every destination: Destination {
+        runs_send(result, x, destination) == cases_send(cases, x, destination)
+      }
+    }
+  }
+
   var sorted = copy cases
   if not sorted.is_sorted_by(case => case.low) { sorted.sort_by_int(case => case.low) }
   prove every i in 0..sorted.size {
@@ -124,6 +189,10 @@ fn merge(cases: [Case]) -> List<Run> {
     invariant all_agree(sorted[..at])
     invariant (runs.size == 0) == (at == 0)
     invariant if runs.last() is some(last) { is_frontier(last, sorted[..at]) }
+    invariant are_rising(runs)
+    invariant every x: Int {
+      every to: Destination { runs_send(runs, x, to) == cases_send(sorted[..at], x, to) }
+    }
 
     if runs.last() is some(last) and low <= last.high and destination != last.destination {
       prove agree_below(sorted, low)
@@ -170,6 +239,19 @@ fn overlap_at(cases: [Case], value: Int) -> Overlap {
 
 // Adds a run that starts no lower than the last one, and joins the two if it can.
 fn add_run(edit runs: List<Run>, run: Run) {
+  proved require are_rising(runs), run.low <= run.high
+  proved require if runs.last() is some(last) {
+    last.low <= run.low and (last.high < run.low or last.destination == run.destination)
+  }
+
+  claim are_rising(runs)
+  claim every x: Int {
+    every to: Destination {
+      runs_send(runs, x, to)
+        == (runs_send(old runs, x, to) or (run.has(x) and run.destination == to))
+    }
+  }
+
   if edit runs.last() is some(last)
       and last.destination == run.destination
       and not has_gap(last, run) {
@@ -187,29 +269,55 @@ fn has_gap(before: Run, after: Run) -> Bool {
 // Sends the values that no case has to the default, and shares its frequency equally among the
 // gaps.
 fn fill_gaps(listed: [Run], default: Destination, default_frequency: u64) -> List<Run> {
+  proved require are_rising(listed)
+  claim cover_all(result)
+  claim are_filled_from(result, listed, default)
+
   var gap_count = 0
-  each_gap(listed, (_, _, _) => { gap_count += 1 })
+  for index in 0..=listed.size {
+    if gap_before(listed, index) is not none { gap_count += 1 }
+  }
 
-  var runs = List<Run>(), done = 0
+  var runs = List<Run>()
   runs.reserve(listed.size + gap_count)
-  each_gap(listed, (next, low, high) => {
-    for run in listed[done..next] { add_run(edit runs, run) }
-    done = next
-    weight = F64(default_frequency) / F64(gap_count)
-    add_run(edit runs, Run { low, high, destination: default, weight })
-  })
+  for index in 0..listed.size + 1 {
+    invariant are_filled_from(runs, listed, default)
+    invariant (runs.size == 0) == (index == 0)
+    invariant index == 0 or (are_unbroken(runs) and runs[0].low == Int.min_value())
+    invariant index == 0
+      or runs[runs.size - 1].high == (listed.get(index - 1)?.high else Int.max_value())
 
-  for run in listed[done..] { add_run(edit runs, run) }
+    if gap_before(listed, index) is some((low, high)) {
+      weight = F64(default_frequency) / F64(gap_count)
+      prove every x in low..=high {
+        every run in listed { not run.has(x) }
+      }
+
+      add_run(edit runs, Run { low, high, destination: default, weight })
+    }
+
+    prove are_filled_from(runs, listed, default)
+    if listed.get(index) is some(run) { add_run(edit runs, run) }
+  }
+
   runs
 }
 
-// Calls visit for each gap in order, with the index of the run after it, and its low and high.
-fn each_gap(listed: [Run], visit: fn(Int, Int, Int)) {
-  var low = Int.min_value()
-  for index, run in listed {
-    if low < run.low { visit(index, low, run.low - 1) }
-    low = run.high.checked_add(1) else return
+// Whether the runs send each value where the listed ones do, or to the default if those lack it.
+spec fn are_filled_from(runs: [Run], listed: [Run], default: Destination) -> Bool {
+  every x: Int {
+    every to: Destination {
+      if runs_send(runs, x, to) {
+        runs_send(listed, x, to) or (to == default and every run in listed { not run.has(x) })
+      }
+    }
   }
+}
 
-  visit(listed.size, low, Int.max_value())
+// Returns the low and high of the gap just before a run, if there is one. The index after the last
+// run stands for the end of the integers.
+fn gap_before(listed: [Run], index: Int) -> (Int, Int)? {
+  low = if index > 0 { try listed[index - 1].high.checked_add(1) } else { Int.min_value() }
+  high = if index < listed.size { try listed[index].low.checked_sub(1) } else { Int.max_value() }
+  if low <= high { (low, high) } else { none }
 }
