@@ -7,6 +7,8 @@
 
 import ./cases { Run }
 
+part proofs/dense
+
 // Comparisons settle fewer cases than this about as quickly as a table does.
 pub const fewest_cases = 4
 
@@ -18,14 +20,58 @@ pub type Percent = Int where 1 <= it <= 100
 // The cases from index start up to, but not including, index end.
 pub data Stretch { start: Size, end: Size }
 
+pub spec fn Stretch.lies_in(self, cases: [Run]) -> Bool { @start < @end <= cases.size }
+
+// How many times a stretch has the case with this index, which is 0 or 1.
+pub spec fn Stretch.times(self, index: Int) -> Int {
+  if @start <= index < @end { 1 } else { 0 }
+}
+
+// How many of the stretches have the case with this index. If that's never more than 1, none of
+// them overlap, whatever order they're in.
+pub spec fn times_in(stretches: [Stretch], index: Int) -> Int {
+  stretches.sum(stretch => stretch.times(index))
+}
+
+// The number of values that some cases have.
+pub spec fn value_count(cases: [Run]) -> Int { cases.sum(case => case.high - case.low + 1) }
+
+// Whether a stretch has enough cases for a table, and they fill enough of it.
+pub spec fn is_dense(cases: [Run], stretch: Stretch, min_density: Int) -> Bool {
+  stretch.start + fewest_cases <= stretch.end <= cases.size
+    and 100 * value_count(cases[stretch.start..stretch.end])
+      >= min_density * (cases[stretch.end - 1].high - cases[stretch.start].low + 1)
+}
+
 // Returns the dense stretches inside another, in rising order. The cases are runs in rising order,
 // without those that go to the default.
 pub fn find(cases: [Run], within: Stretch, min_density: Percent) -> List<Stretch> {
+  proved require within.start <= within.end <= cases.size
+  claim every stretch in result { is_dense(cases, stretch, min_density) }
+  claim every index: Int { times_in(result, index) <= within.times(index) }
+
   var found = List<Stretch>(), start = within.start
-  for end in within.start..=within.end {
+  for end in within.start..within.end + 1 {
+    invariant within.start <= start <= end
+    invariant every stretch in found { is_dense(cases, stretch, min_density) }
+    invariant every index: Int {
+      times_in(found, index) <= if index < start { within.times(index) } else { 0 }
+    }
+
     if end < within.end and cases[end].width() <= widest_range { continue }
     if end - start >= fewest_cases {
-      for part in partition(cases[start..end], min_density) {
+      spec earlier = found
+      parts = partition(cases[start..end], min_density)
+      for at, part in parts {
+        invariant every stretch in found { is_dense(cases, stretch, min_density) }
+        invariant every index: Int {
+          times_in(found, index) == times_in(earlier, index) + times_in(parts[..at], index - start)
+        }
+
+        prove identical(
+          cases[start..end][part.start..part.end],
+          cases[start + part.start..start + part.end],
+        )
         found.push(Stretch { start: start + part.start, end: start + part.end })
       }
     }
@@ -40,11 +86,26 @@ pub fn find(cases: [Run], within: Stretch, min_density: Percent) -> List<Stretch
 data Division { parts: Size, last_start: Size }
 
 fn partition(cases: [Run], min_density: Percent) -> List<Stretch> {
+  claim every stretch in result { is_dense(cases, stretch, min_density) }
+  claim every index: Int {
+    times_in(result, index) <= if 0 <= index < cases.size { 1 } else { 0 }
+  }
+
   // A level is 100 for each value that has a case so far, less min_density for each value passed.
   var start_levels = [i128(0); fewest_cases], filled = i128(0)
   var starts = Starts.new(cases.size)
   var best = List.filled(cases.size + 1, Division { parts: 0, last_start: 0 })
   for index, case in cases {
+    invariant filled == value_count(cases[..index])
+    invariant -index * (1 << 64) <= filled <= index * (1 << 64)
+    invariant every start in max(index - fewest_cases, 0)..index {
+      start_levels[start % fewest_cases] == start_level(cases, start, min_density)
+    }
+
+    invariant every node in starts.nodes { is_start_for(node, cases, index, min_density) }
+    invariant best.size == cases.size + 1
+    invariant every end in 1..index + 1 { is_part(cases, best[end].last_start, end, min_density) }
+
     start_levels[index % fewest_cases] = 100 * filled - i128(case.low) * min_density
     filled += case.width()
     end_level = 100 * filled - (i128(case.high) + 1) * min_density
@@ -57,8 +118,13 @@ fn partition(cases: [Run], min_density: Percent) -> List<Stretch> {
       })
     }
 
+    prove every node in starts.nodes { is_start_for(node, cases, index + 1, min_density) }
+    prove end_level < i128.max_value()
     best[index + 1] = Division { parts: best[index].parts + 1, last_start: index }
     if starts.first_at_most(end_level) is some(start) and best[start].parts < best[index].parts {
+      prove start + fewest_cases <= index + 1
+        and start_level(cases, start, min_density) <= end_level
+      proof levels_show_density(cases, start, index + 1, min_density)
       best[index + 1] = Division { parts: best[start].parts + 1, last_start: start }
     }
   }
@@ -68,8 +134,22 @@ fn partition(cases: [Run], min_density: Percent) -> List<Stretch> {
 
 // Follows the best divisions back from the end.
 fn stretches_of(best: [Division]) -> List<Stretch> {
+  proved require best.size > 0, every end in 1..best.size { best[end].last_start < end }
+  claim every stretch in result { is_last_part(best, stretch) }
+  claim every index: Int {
+    times_in(result, index) <= if 0 <= index < best.size - 1 { 1 } else { 0 }
+  }
+
   var stretches = List<Stretch>(), end = best.size - 1
   while end > 0 {
+    invariant 0 <= end < best.size
+    invariant every stretch in stretches { is_last_part(best, stretch) }
+    invariant every index: Int {
+      times_in(stretches, index) <= if end <= index < best.size - 1 { 1 } else { 0 }
+    }
+
+    decreases end
+
     start = best[end].last_start
     if end - start > 1 { stretches.push(Stretch { start, end }) }
     end = start
@@ -91,6 +171,9 @@ fn Starts.new(case_count: Size) -> Starts {
 }
 
 fn Starts.add(edit self, parts_before: Size, start: Start) {
+  claim @nodes.size == old @nodes.size
+  claim every i, node in @nodes { node == start or node == (old @nodes)[i] }
+
   @most_parts = max(@most_parts, parts_before)
   var node = parts_before + 1
   while node < @nodes.size and start.level < @nodes[node].level {
@@ -101,6 +184,10 @@ fn Starts.add(edit self, parts_before: Size, start: Start) {
 
 // Of the starts that are no higher than a level, returns one with the fewest parts before it.
 fn Starts.first_at_most(self, level: i128) -> Size? {
+  claim if result is some(index) {
+    any node in @nodes { node.index == index and node.level <= level }
+  }
+
   height = @most_parts.bit_width()
   var found = @nodes[1 << height], passed = 0
   if found.level > level { return none }
