@@ -10,11 +10,19 @@ const fewest_cases = [3, 5, 6]
 // The values in a cluster that go to one destination. Bit 0 is the cluster's lowest value.
 pub data Mask { bits: u64, destination: Destination, weight: F64 }
 
+pub spec fn fit_a_word(runs: [Run]) -> Bool {
+  runs.size > 0 and runs[runs.size - 1].high - runs[0].low < mask_bits
+}
+
 // Returns how many cases, from the first on, are worth making into one cluster of bit tests. The
 // cases are runs in rising order, without those that go to the default.
 pub fn cluster_size(cases: [Run]) -> Int? {
+  claim if result is some(size) { 0 < size <= cases.size and fit_a_word(cases[..size]) }
+
   var seen = [Destination(0); 3], seen_count = 0, best: Int? = none
   for index, case in cases {
+    invariant if best is some(size) { 0 < size <= index and fit_a_word(cases[..size]) }
+
     if i128(case.high) - cases[0].low >= mask_bits { break }
     if not seen[..seen_count].has(case.destination) {
       if seen_count == seen.size { break }
@@ -31,6 +39,8 @@ pub fn cluster_size(cases: [Run]) -> Int? {
 // Whether a single bit test settles all of these cases. It does if they have one destination, or
 // have two and leave no gap for the default.
 pub fn fit_one_mask(cases: [Run]) -> Bool {
+  claim if result { fit_a_word(cases) }
+
   width = i128(cases[cases.size - 1].high) - cases[0].low + 1
   if width > mask_bits { return false }
 

@@ -81,6 +81,11 @@ pub fn Run.width(self) -> i128 { i128(@high) - @low + 1 }
 
 pub spec fn Run.has(self, x: Int) -> Bool { @low <= x <= @high }
 
+// How many of a run's values don't go to the default.
+pub spec fn Run.filled(self, default: Destination) -> Int {
+  if @destination == default { 0 } else { @high - @low + 1 }
+}
+
 // Whether runs are in rising order, and no value is in two of them.
 pub spec fn are_rising(runs: [Run]) -> Bool {
   (every run in runs { run.low <= run.high }) and every j in 0..runs.size {

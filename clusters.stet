@@ -1,15 +1,35 @@
 // Finds the clusters of cases that something better than comparisons can settle.
 
 import ./bit_tests
-import ./cases { Run }
-import ./dense { Percent, Stretch }
-import ./machine { Destination }
+import ./cases { Run, are_rising }
+import ./dense { Percent, Stretch, is_dense, times_in, value_count }
+import ./machine { Destination, mask_bits }
 import ./tables
+
+part proofs/clusters
 
 pub type Technique = bit_tests | jump_table
 
 // It starts where one run does, and ends where a later one does.
 pub data Cluster { low: Int, high: Int, technique: Technique }
+
+pub spec fn Cluster.table_size(self) -> Int {
+  if @technique is :jump_table { 4 * (@high - @low + 1) } else { 0 }
+}
+
+// Whether a cluster ends where a run does, and its technique may be used for it.
+pub spec fn Cluster.suits(self, runs: [Run], default: Destination, min_density: Int) -> Bool {
+  @low <= @high and (any run in runs { run.high == @high }) and match @technique {
+    :bit_tests => @high - @low < mask_bits
+    :jump_table =>
+      100 * filled_between(runs, default, @low, @high) >= min_density * (@high - @low + 1)
+  }
+}
+
+// How many values don't go to the default, in the runs that lie from low to high.
+pub spec fn filled_between(runs: [Run], default: Destination, low: Int, high: Int) -> Int {
+  runs.sum(run => if low <= run.low and run.high <= high { run.filled(default) } else { 0 })
+}
 
 // Returns clusters in rising order. The runs that none of them has are left to comparisons.
 pub fn find(
@@ -18,11 +38,55 @@ pub fn find(
   table_space: Size,
   min_density: Percent,
 ) -> List<Cluster> {
+  proved require are_rising(runs)
+  claim every cluster in result { cluster.suits(runs, default, min_density) }
+  claim result.sum(cluster => cluster.table_size()) <= table_space
+
   cases = runs.filter(run => run.destination != default)
+  proof cases_keep_order(runs, default)
+  picked = pick(cases, table_space, min_density)
+
+  // The cases that are left between those may still suit bit tests.
+  var clusters = List<Cluster>(), done = 0
+  for at, (stretch, technique) in picked {
+    invariant done == if at == 0 { 0 } else { picked[at - 1].0.end }
+    invariant every cluster in clusters { cluster.suits(cases, default, min_density) }
+    invariant clusters.sum(cluster => cluster.table_size()) == space_taken(cases, picked[..at])
+
+    add_bit_tests(edit clusters, cases, done, stretch.start)
+    proof if technique is :jump_table {
+      filled_is_of_slice(cases, default, stretch.start, stretch.end)
+      cases_are_filled(cases[stretch.start..stretch.end], default)
+    }
+
+    clusters.push(cluster_of(cases[stretch.start..stretch.end], technique))
+    done = stretch.end
+  }
+
+  add_bit_tests(edit clusters, cases, done, cases.size)
+  prove every cluster in clusters { cluster.suits(runs, default, min_density) } by {
+    default_adds_nothing(runs, default, cluster.low, cluster.high)
+  }
+
+  clusters
+}
+
+// Returns the dense stretches that get a table or a single mask, in rising order.
+fn pick(cases: [Run], table_space: Size, min_density: Percent) -> List<(Stretch, Technique)> {
+  claim all_fit(cases, result, min_density)
+  claim space_taken(cases, result) <= table_space
+  claim every i in 1..result.size { result[i - 1].0.end <= result[i].0.start }
 
   // One mask takes as few tests as a table, and none of its space.
   var picked = List<(Stretch, Technique)>(), candidates = List<Stretch>()
-  for stretch in dense.find(cases, Stretch { start: 0, end: cases.size }, min_density) {
+  found = dense.find(cases, Stretch { start: 0, end: cases.size }, min_density)
+  for at, stretch in found {
+    invariant all_fit(cases, picked, min_density) and space_taken(cases, picked) == 0
+    invariant tables.all_dense(cases, candidates, min_density)
+    invariant every index: Int {
+      times_picked(picked, index) + times_in(candidates, index) == times_in(found[..at], index)
+    }
+
     if bit_tests.fit_one_mask(cases[stretch.start..stretch.end]) {
       picked.push((stretch, :bit_tests))
     } else {
@@ -30,28 +94,41 @@ pub fn find(
     }
   }
 
-  for stretch in tables.choose(cases, candidates, table_space, min_density) {
+  spec masked = picked
+  chosen = tables.choose(cases, candidates, table_space, min_density)
+  for at, stretch in chosen {
+    invariant all_fit(cases, picked, min_density)
+    invariant space_taken(cases, picked)
+      == chosen[..at].sum(each => tables.bytes_needed(cases, each))
+    invariant every index: Int {
+      times_picked(picked, index) == times_picked(masked, index) + times_in(chosen[..at], index)
+    }
+
     picked.push((stretch, :jump_table))
   }
 
+  prove every index: Int { times_picked(picked, index) <= 1 }
   picked.sort_by_int(((stretch, _)) => stretch.start)
-
-  // The cases that are left between those may still suit bit tests.
-  var clusters = List<Cluster>(), done = 0
-  for (stretch, technique) in picked {
-    add_bit_tests(edit clusters, cases[done..stretch.start])
-    clusters.push(cluster_of(cases[stretch.start..stretch.end], technique))
-    done = stretch.end
+  prove all_fit(cases, picked, min_density)
+  prove every index: Int { times_picked(picked, index) <= 1 }
+  prove every i in 1..picked.size { picked[i - 1].0.end <= picked[i].0.start } by {
+    neighbors_are_counted(picked, i, picked[i].0.start)
   }
 
-  add_bit_tests(edit clusters, cases[done..])
-  clusters
+  picked
 }
 
-fn add_bit_tests(edit clusters: List<Cluster>, cases: [Run]) {
-  var start = 0
-  while start < cases.size {
-    if bit_tests.cluster_size(cases[start..]) is some(size) {
+// Adds clusters of bit tests for the cases from index first up to index end.
+fn add_bit_tests(edit clusters: List<Cluster>, cases: [Run], first: Size, end: Size) {
+  proved require are_rising(cases), first <= end <= cases.size
+  claim adds_only_masks(old clusters, clusters, cases)
+
+  var start = first
+  while start < end {
+    invariant first <= start and adds_only_masks(old clusters, clusters, cases)
+    decreases end - start
+
+    if bit_tests.cluster_size(cases[start..end]) is some(size) {
       clusters.push(cluster_of(cases[start..start + size], :bit_tests))
       start += size
     } else {

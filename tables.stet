@@ -2,7 +2,7 @@
 
 import ./bit_tests
 import ./cases { Run }
-import ./dense { Percent, Stretch }
+import ./dense { Percent, Stretch, is_dense, times_in }
 import ./machine { Destination, entry_size }
 
 // Returns the stretches that become tables, in no particular order. If the space is short, it goes
@@ -13,15 +13,38 @@ pub fn choose(
   space: Size,
   min_density: Percent,
 ) -> List<Stretch> {
+  proved require all_dense(cases, candidates, min_density)
   claim result.sum(stretch => bytes_needed(cases, stretch)) <= space
+  claim all_dense(cases, result, min_density)
+  claim every index: Int { times_in(result, index) <= times_in(candidates, index) }
 
   if candidates.sum(stretch => table_size(cases, stretch)) <= space { return candidates }
 
   // Cutting comes before ranking, so that a large cold stretch doesn't hide a hot part.
-  parts = candidates.flat_map(stretch => cut_to_fit(cases, stretch, space, min_density))
+  var parts = List<Stretch>()
+  for at, stretch in candidates {
+    invariant all_dense(cases, parts, min_density)
+    invariant every index: Int { times_in(parts, index) <= times_in(candidates[..at], index) }
+
+    parts.append(cut_to_fit(cases, stretch, space, min_density))
+  }
+
+  ranked = best_first(cases, parts)
   var chosen = List<Stretch>(), left = space
-  for part in best_first(cases, parts) {
-    for stretch in best_first(cases, cut_to_fit(cases, part, left, min_density)) {
+  for at, part in ranked {
+    invariant chosen.sum(stretch => bytes_needed(cases, stretch)) + left == space
+    invariant all_dense(cases, chosen, min_density)
+    invariant every index: Int { times_in(chosen, index) <= times_in(ranked[..at], index) }
+
+    spec earlier = chosen
+    cuts = best_first(cases, cut_to_fit(cases, part, left, min_density))
+    for cut, stretch in cuts {
+      invariant chosen.sum(each => bytes_needed(cases, each)) + left == space
+      invariant all_dense(cases, chosen, min_density)
+      invariant every index: Int {
+        times_in(chosen, index) <= times_in(earlier, index) + times_in(cuts[..cut], index)
+      }
+
       size = table_size(cases, stretch)
       if size <= left {
         chosen.push(stretch)
@@ -34,6 +57,10 @@ pub fn choose(
 }
 
 fn best_first(cases: [Run], stretches: [Stretch]) -> List<Stretch> {
+  proved require every stretch in stretches { stretch.lies_in(cases) }
+  claim every stretch in result { stretches.has(stretch) }
+  claim every index: Int { times_in(result, index) == times_in(stretches, index) }
+
   var ranked = stretches.map(stretch => {
     (tests_saved(cases[stretch.start..stretch.end]) / F64(table_size(cases, stretch)), stretch)
   })
@@ -55,12 +82,22 @@ fn tests_saved(cases: [Run]) -> F64 {
 // Returns dense parts of a stretch that would each fit the space. No cut falls in the heaviest
 // window that fits.
 fn cut_to_fit(cases: [Run], stretch: Stretch, space: Size, min_density: Percent) -> List<Stretch> {
+  proved require is_dense(cases, stretch, min_density)
+  claim all_dense(cases, result, min_density)
+  claim every index: Int { times_in(result, index) <= stretch.times(index) }
+
   if table_size(cases, stretch) <= space { return [stretch] }
   if space < dense.fewest_cases * entry_size { return [] }
 
   heaviest = heaviest_window_start(cases, stretch, space)
   var parts = List<Stretch>(), start = stretch.start
-  for end in stretch.start + 1..=stretch.end {
+  for end in stretch.start + 1..stretch.end + 1 {
+    invariant stretch.start <= start < end
+    invariant all_dense(cases, parts, min_density)
+    invariant every index: Int {
+      times_in(parts, index) <= if index < start { stretch.times(index) } else { 0 }
+    }
+
     if end == heaviest
         or end == stretch.end
         or table_size(cases, Stretch { start, end: end + 1 }) > space {
@@ -102,7 +139,11 @@ pub fn entries(runs: [Run]) -> List<Destination> {
   filled
 }
 
-spec fn bytes_needed(cases: [Run], stretch: Stretch) -> Int {
+pub spec fn all_dense(cases: [Run], stretches: [Stretch], min_density: Int) -> Bool {
+  every stretch in stretches { is_dense(cases, stretch, min_density) }
+}
+
+pub spec fn bytes_needed(cases: [Run], stretch: Stretch) -> Int {
   first = cases.get(stretch.start) else return 0
   last = cases.get(stretch.end - 1) else return 0
   4 * (last.high - first.low + 1)

@@ -1,0 +1,67 @@
+// Why what's known of the stretches of cases holds of the clusters of runs.
+
+part of clusters
+
+spec fn all_fit(cases: [Run], picked: [(Stretch, Technique)], min_density: Int) -> Bool {
+  every (stretch, technique) in picked {
+    is_dense(cases, stretch, min_density)
+      and (technique is :jump_table or bit_tests.fit_a_word(cases[stretch.start..stretch.end]))
+  }
+}
+
+spec fn space_taken(cases: [Run], picked: [(Stretch, Technique)]) -> Int {
+  picked.sum(each => if each.1 is :jump_table { tables.bytes_needed(cases, each.0) } else { 0 })
+}
+
+spec fn times_picked(picked: [(Stretch, Technique)], index: Int) -> Int {
+  picked.sum(each => each.0.times(index))
+}
+
+spec fn adds_only_masks(before: [Cluster], after: [Cluster], cases: [Run]) -> Bool {
+  after.sum(cluster => cluster.table_size()) == before.sum(cluster => cluster.table_size())
+    and before.is_prefix_of(after)
+    and every i in before.size..after.size {
+      after[i].technique is :bit_tests
+        and 0 <= after[i].high - after[i].low < mask_bits
+        and any case in cases { case.high == after[i].high }
+    }
+}
+
+proof fn neighbors_are_counted(picked: [(Stretch, Technique)], i: Int, index: Int) {
+  require 0 < i < picked.size
+  claim times_picked(picked, index) >= picked[i - 1].0.times(index) + picked[i].0.times(index)
+
+  prove times_picked(picked, index)
+    == times_picked(picked[..i], index) + times_picked(picked[i..], index)
+}
+
+spec fn without_default(runs: [Run], default: Destination) -> [Run] {
+  runs.filter(run => run.destination != default)
+}
+
+proof fn cases_keep_order(runs: [Run], default: Destination) {
+  require are_rising(runs)
+  claim are_rising(without_default(runs, default))
+}
+
+proof fn default_adds_nothing(runs: [Run], default: Destination, low: Int, high: Int) {
+  claim filled_between(without_default(runs, default), default, low, high)
+    == filled_between(runs, default, low, high)
+}
+
+proof fn cases_are_filled(cases: [Run], default: Destination) {
+  require every case in cases { case.destination != default }
+  claim cases.sum(case => case.filled(default)) == value_count(cases)
+}
+
+pub proof fn filled_is_of_slice(runs: [Run], default: Destination, start: Int, end: Int) {
+  require are_rising(runs), 0 <= start < end <= runs.size
+  claim filled_between(runs, default, runs[start].low, runs[end - 1].high)
+    == runs[start..end].sum(run => run.filled(default))
+
+  spec (low, high) = (runs[start].low, runs[end - 1].high)
+  prove filled_between(runs[..start], default, low, high) == 0
+  prove filled_between(runs[end..], default, low, high) == 0
+  prove filled_between(runs[start..end], default, low, high)
+    == runs[start..end].sum(run => run.filled(default))
+}
