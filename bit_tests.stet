@@ -1,7 +1,7 @@
 // Bit tests settle a cluster of close cases that have few destinations, and need no table space.
 
-import ./cases { Run }
-import ./machine { Destination, mask_bits }
+import ./cases { Run, are_rising, runs_send }
+import ./machine { Destination, has_bit, mask_bits }
 
 // How many cases a cluster needs before bit tests beat comparisons, if it has one destination, two
 // or three. With more destinations they seldom do. These are the numbers that LLVM uses.
@@ -50,10 +50,30 @@ pub fn fit_one_mask(cases: [Run]) -> Bool {
     and cases.all(case => case.destination == first or case.destination == other.destination)
 }
 
+// Whether some masks send the same values to the same destinations as some runs, if bit 0 is base.
+pub spec fn are_masks_of(masks: [Mask], runs: [Run], base: Int) -> Bool {
+  every bit in 0..mask_bits {
+    every to: Destination {
+      masks_send(masks, bit, to) == runs_send(runs, base + bit, to)
+    }
+  }
+}
+
+pub spec fn masks_send(masks: [Mask], bit: Int, destination: Destination) -> Bool {
+  any mask in masks { has_bit(mask.bits, bit) and mask.destination == destination }
+}
+
 // Returns a mask for each destination of a cluster's runs, including the default, heaviest first.
 pub fn masks(runs: [Run]) -> List<Mask> {
+  proved require are_rising(runs), fit_a_word(runs)
+  claim result.size > 0
+  claim are_masks_of(result, runs, runs[0].low)
+
   var found = List<Mask>()
-  for Run { low, high, destination, weight } in runs {
+  for at, Run { low, high, destination, weight } in runs {
+    invariant at == 0 or found.size > 0
+    invariant are_masks_of(found, runs[..at], runs[0].low)
+
     bits = bit_range(low - runs[0].low, high - runs[0].low)
     if edit found.first_where(mask => mask.destination == destination) is some(mask) {
       mask.bits |= bits
@@ -70,7 +90,7 @@ pub fn masks(runs: [Run]) -> List<Mask> {
 // Returns a word with the bits from low to high set, including both.
 fn bit_range(low: Int, high: Int) -> u64 {
   require 0 <= low <= high < mask_bits
-  claim every bit in 0..64 { (((result >> bit) & 1) == 1) == (low <= bit <= high) }
+  claim every bit in 0..64 { has_bit(result, bit) == (low <= bit <= high) }
 
   (u64.max_value() <<% low) & (u64.max_value() >> (mask_bits - 1 - high))
 }

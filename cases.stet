@@ -118,7 +118,7 @@ spec fn cases_send(cases: [Case], x: Int, destination: Destination) -> Bool {
   }
 }
 
-spec fn runs_send(runs: [Run], x: Int, destination: Destination) -> Bool {
+pub spec fn runs_send(runs: [Run], x: Int, destination: Destination) -> Bool {
   any run in runs { run.has(x) and run.destination == destination }
 }
 

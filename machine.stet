@@ -53,13 +53,81 @@ Fault is Shown {
   }
 }
 
+pub spec fn has_bit(mask: u64, bit: Int) -> Bool { 0 <= bit < 64 and ((mask >> bit) & 1) == 1 }
+
+// What a condition says of x, or none if it would read outside its mask.
+pub spec fn Condition.answer(self, x: Int) -> Bool? {
+  match self {
+    :equal(value) => x == value
+    :at_most(high) => x <= high
+    :at_least(low) => x >= low
+    :within(low, high) => low <= x <= high
+    :outside(low, high) => not (low <= x <= high)
+    :bit_set(base, mask) => if 0 <= x - base < 64 { has_bit(mask, x - base) } else { none }
+  }
+}
+
+// Where x goes if it starts at some instruction, or none if it meets a fault.
+pub spec fn Code.destination_from(self, at: Int, x: Int) -> Destination? {
+  decreases @instructions.size - at
+
+  if at < 0 or at >= @instructions.size { return none }
+  match @instructions[at] {
+    :exit(destination) => destination
+    :jump_table(base, index) => {
+      if index < @tables.size and 0 <= x - base < @tables[index].size {
+        @tables[index][x - base]
+      } else {
+        none
+      }
+    }
+    :branch(condition, target) => {
+      is_taken = condition.answer(x) else return none
+      match target {
+        _ if not is_taken => @destination_from(at + 1, x)
+        :exit(destination) => destination
+        :instruction(next) => if next > at { @destination_from(next, x) } else { none }
+      }
+    }
+  }
+}
+
+// Whether this has all of some earlier code's tables, and its instructions from an index on.
+pub spec fn Code.extends(self, earlier: Code, from: Int) -> Bool {
+  earlier.tables.is_prefix_of(@tables)
+    and 0 <= from
+    and earlier.instructions.size <= @instructions.size
+    and every i in from..earlier.instructions.size { @instructions[i] == earlier.instructions[i] }
+}
+
+// Jumps only go forward, so code that works still does after more is added, or what's before it is
+// changed.
+pub proof fn keeps_destination(earlier: Code, later: Code, from: Int, at: Int, x: Int) {
+  require later.extends(earlier, from), from <= at
+  claim if earlier.destination_from(at, x) is some(destination) {
+    later.destination_from(at, x) == destination
+  }
+
+  decreases earlier.instructions.size - at
+
+  if earlier.instructions.get(at) is some(:branch(_, target)) {
+    keeps_destination(earlier, later, from, at + 1, x)
+    if target is :instruction(next) and next > at {
+      keeps_destination(earlier, later, from, next, x)
+    }
+  }
+}
+
 // Runs the code on one value.
 pub fn Code.run(self, x: Int) -> Outcome fails Fault {
   claim never panics
   claim terminates
+  claim if succeeds { @destination_from(0, x) == result.destination }
+  claim if fails { @destination_from(0, x) is none }
 
   var at: Size = 0, tests = 0
   while at < @instructions.size {
+    invariant @destination_from(at, x) == @destination_from(0, x)
     decreases @instructions.size - at
 
     match @instructions[at] {

@@ -1,7 +1,7 @@
 // Decides which dense stretches of cases get the table space.
 
 import ./bit_tests
-import ./cases { Run }
+import ./cases { Run, are_unbroken }
 import ./dense { Percent, Stretch, is_dense, times_in }
 import ./machine { Destination, entry_size }
 
@@ -134,8 +134,30 @@ fn table_size(cases: [Run], stretch: Stretch) -> i128 {
 
 // Returns a table's entries, from its runs including those that go to the default.
 pub fn entries(runs: [Run]) -> List<Destination> {
+  proved require are_unbroken(runs)
+  claim result.size == runs[runs.size - 1].high - runs[0].low + 1
+  claim every run in runs {
+    every x in run.low..=run.high { result.get(x - runs[0].low) == run.destination }
+  }
+
+  claim every default: Destination {
+    result.count(entry => entry != default) == runs.sum(run => run.filled(default))
+  }
+
   var filled = List<Destination>()
-  for run in runs { filled.grow_by(Size(run.width()), run.destination) }
+  for at, run in runs {
+    invariant filled.size == if at == 0 { 0 } else { runs[at - 1].high - runs[0].low + 1 }
+    invariant every done in runs[..at] {
+      every x in done.low..=done.high { filled.get(x - runs[0].low) == done.destination }
+    }
+
+    invariant every default: Destination {
+      filled.count(entry => entry != default) == runs[..at].sum(done => done.filled(default))
+    }
+
+    filled.grow_by(Size(run.width()), run.destination)
+  }
+
   filled
 }
 
