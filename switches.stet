@@ -54,22 +54,27 @@ pub fn compile(switch: [Case], default: Destination, options: Options) -> Compil
   claim if fails Refusal(refusal) { cases.is_true_of(refusal, switch) }
   claim if fails Refusal(refusal) { cases.is_first_fault(refusal, switch) }
 
-  tested claim if succeeds {
+  // Every integer reaches its own case, or else the default, and meets no fault on the way.
+  claim if succeeds {
     every x: Int {
       result.code.run(x).destination
         == (switch.first_where(case => case.low <= x <= case.high)?.destination else default)
     }
   }
 
-  tested claim if succeeds { result.code.table_size() <= options.table_space }
-  tested claim if succeeds {
+  // The tables fit the space together, and each is dense enough.
+  claim if succeeds { result.code.table_size() <= options.table_space }
+  claim if succeeds {
     every entries in result.code.tables {
       100 * entries.count(entry => entry != default) >= options.min_density * entries.size
     }
   }
 
+  claim if succeeds { result.size == result.code.size() }
+
   runs = cases.to_runs(switch, default, options.default_frequency)
   found = clusters.find(runs, default, options.table_space, options.min_density)
-  (code, expected_tests) = tree.write_code(runs, found)
+  spec goal = tree.Goal { runs, default, min_density: options.min_density }
+  (code, expected_tests) = tree.write_code(runs, found, proof_only(goal))
   Compiled { size: code.size(), code, expected_tests }
 }

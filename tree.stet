@@ -5,10 +5,12 @@
 // other, so a node with one piece needs no test, and no bound is checked twice.
 
 import ./bit_tests
-import ./cases { Run }
-import ./clusters { Cluster, Technique }
-import ./machine { Code, Condition, Destination }
+import ./cases { Run, cover_all }
+import ./clusters { Cluster, Technique, filled_is_of_slice }
+import ./machine { Code, Condition, Destination, has_bit }
 import ./tables
+
+part proofs/pieces, proofs/writer
 
 // A piece with this share of a node's weight is tested for by itself, instead of halving the node.
 // The number is from Dagan, Filmus, Gabizon and Moran, "Twenty (simple) questions".
@@ -27,7 +29,17 @@ type Piece { low: Int, high: Int, weight: F64, action: Action }
 // What a node's pieces weigh, without and with the floor, and the index of the heaviest.
 type Node { weight: F64, floored: F64, heaviest: Size }
 
+// What the code is proved against: the runs as they were given, and what makes a table dense.
+pub spec data Goal { runs: List<Run>, default: Destination, min_density: Int }
+
+pub spec fn Goal.is_dense(self, entries: [Destination]) -> Bool {
+  100 * entries.count(entry => entry != @default) >= @min_density * entries.size
+}
+
+pub spec fn table_bytes(code: Code) -> Int { 4 * code.tables.sum(entries => entries.size) }
+
 type Writer {
+  goal: ProofOnly<Goal>,
   runs: List<Run>,
   code: Code = Code {},
   floor_weight: F64,
@@ -40,27 +52,63 @@ type Writer {
 }
 
 // Returns the code, and the number of tests that it runs on average.
-pub fn write_code(take runs: List<Run>, clusters: [Cluster]) -> (Code, F64) {
-  var pieces = to_pieces(runs, clusters)
+pub fn write_code(take runs: List<Run>, clusters: [Cluster], goal: ProofOnly<Goal>) -> (Code, F64) {
+  proved require identical(goal.runs, runs), cover_all(runs)
+  proved require every cluster in clusters { cluster.suits(runs, goal.default, goal.min_density) }
+  claim every x: Int {
+    any run in runs {
+      run.has(x) and result.0.destination_from(0, x) == run.destination
+    }
+  }
+
+  claim every entries in result.0.tables { goal.is_dense(entries) }
+  claim table_bytes(result.0) <= clusters.sum(cluster => cluster.table_size())
+
+  var pieces = to_pieces(runs, clusters, goal)
   total = pieces.sum(piece => piece.weight)
-  var writer = Writer { runs, floor_weight: floor_share * total / F64(pieces.size) }
+  var writer = Writer { goal, runs, floor_weight: floor_share * total / F64(pieces.size) }
+  spec (blank, all) = (writer, pieces)
   writer.write_node(edit pieces)
+  proof root_serves_all(blank, writer, all)
   (take writer.code, writer.weighted_tests / total)
 }
 
 // Returns a piece for each cluster, and one for each run that's in no cluster.
-fn to_pieces(runs: [Run], clusters: [Cluster]) -> List<Piece> {
+fn to_pieces(runs: [Run], clusters: [Cluster], goal: ProofOnly<Goal>) -> List<Piece> {
+  proved require identical(goal.runs, runs), cover_all(runs)
+  proved require every cluster in clusters { cluster.suits(runs, goal.default, goal.min_density) }
+  claim goal.are_sound(result)
+  claim every x: Int {
+    in_cluster(result, x) or exits(result, x, goal.destination(x))
+  }
+
+  claim space_for(result) <= clusters.sum(cluster => cluster.table_size())
+
   var pieces = List<Piece>(), start = 0, next_cluster = 0
   while runs.get(start) is some(run) {
+    invariant 0 <= start <= runs.size and 0 <= next_cluster <= clusters.size
+    invariant goal.are_pieces_up_to(pieces, start)
+    invariant space_for(pieces) == clusters[..next_cluster].sum(each => each.table_size())
+    decreases runs.size - start
+
     var end = start + 1, action = Action.exit(run.destination)
     if clusters.get(next_cluster) is some(cluster) and cluster.low == run.low {
-      while runs[end - 1].high < cluster.high { end += 1 }
+      while runs[end - 1].high < cluster.high {
+        invariant start < end <= runs.size and runs[end - 1].high <= cluster.high
+        decreases runs.size - end
+
+        end += 1
+      }
+
+      proof filled_is_of_slice(runs, goal.default, start, end)
       action = :cluster(cluster.technique, start, end)
       next_cluster += 1
     }
 
     weight = runs[start..end].sum(each => each.weight)
-    pieces.push(Piece { low: run.low, high: runs[end - 1].high, weight, action })
+    piece = Piece { low: run.low, high: runs[end - 1].high, weight, action }
+    proof next_piece_fits(goal, pieces, piece, start, end)
+    pieces.push(piece)
     start = end
   }
 
@@ -69,20 +117,31 @@ fn to_pieces(runs: [Run], clusters: [Cluster]) -> List<Piece> {
 
 // allow(deep-input): a node passes on at most 70% of its weight, so the floor keeps it logarithmic.
 fn Writer.write_node(edit self, edit pieces: [Piece]) {
+  proved require @can_write(pieces)
+  claim @has_written(old self, old pieces)
   claim terminates
   decreases (pieces.size, 3)
 
   var size = pieces.size, node = @weigh(pieces)
   for _ in 0..@runs.size {  // No run gets a second shortcut.
+    invariant node.heaviest < size <= pieces.size and @can_write(pieces[..size])
+    invariant @is_left_with(pieces[..size], old self, old pieces)
+
+    spec (before, had) = (self, pieces[..size])
     if size == 1 or not @write_shortcut(edit pieces[node.heaviest], node) { break }
-    size = join_matching(edit pieces[..size])
+    spec changed = pieces[..size]
+    size = join_matching(edit pieces[..size], @goal)
+    proof shortcut_is_branch(before, self, had, changed, node.heaviest, pieces[..size])
+    proof branch_leaves_rest(before, self, had, pieces[..size])
     node = @weigh(pieces[..size])
   }
 
-  if size == 1 { @write_leaf(pieces[0].action) } else { @write_choice(edit pieces[..size], node) }
+  if size == 1 { @write_leaf(pieces[0]) } else { @write_choice(edit pieces[..size], node) }
 }
 
 fn Writer.write_choice(edit self, edit pieces: [Piece], node: Node) {
+  proved require @can_write(pieces), pieces.size >= 2, node.heaviest < pieces.size
+  claim @has_written(old self, old pieces)
   decreases (pieces.size, 2)
 
   @weighted_tests += node.weight
@@ -93,11 +152,15 @@ fn Writer.write_choice(edit self, edit pieces: [Piece], node: Node) {
     @single_out(edit pieces, node.heaviest)
   } else {
     middle = @balance_point(pieces, node.floored)
-    @fork(:at_least(pieces[middle].low), edit pieces[middle..], edit pieces[..middle])
+    proof halves_split(@goal, pieces, middle)
+    condition = Condition.at_least(pieces[middle].low)
+    @fork(condition, edit pieces[middle..], edit pieces[..middle], proof_only(old pieces))
   }
 }
 
 fn Writer.weigh(self, pieces: [Piece]) -> Node {
+  claim pieces.size == 0 or result.heaviest < pieces.size
+
   var weight = 0.0, heaviest = 0
   for index, piece in pieces {
     weight += piece.weight
@@ -109,6 +172,10 @@ fn Writer.weigh(self, pieces: [Piece]) -> Node {
 
 // Tests for a cluster's hottest run ahead of the cluster, and returns true, if that pays.
 fn Writer.write_shortcut(edit self, edit piece: Piece, node: Node) -> Bool {
+  proved require @is_valid(), @goal.is_sound(piece)
+  claim result or (identical(self, old self) and identical(piece, old piece))
+  claim if result { @has_shortcut(old self, old piece, piece) }
+
   :cluster(_, start, end) = piece.action else return false
   if piece.weight < heavy_share * node.floored { return false }
 
@@ -130,13 +197,19 @@ fn Writer.write_shortcut(edit self, edit piece: Piece, node: Node) -> Bool {
   @shortcuts.add(start + offset)
   piece.weight = @runs[start..end].sum(run => run.weight)
   if @only_destination(start, end) is some(destination) { piece.action = :exit(destination) }
+  proof hot_run_has_shortcut(old self, self, old piece, piece, start + offset, condition)
   true
 }
 
 // Returns a cluster's one destination, if shortcuts have left it with no other.
 fn Writer.only_destination(self, start: Size, end: Size) -> Destination? {
+  proved require start <= end <= @runs.size
+  claim if result is some(only) { @all_go_to(start, end, only) }
+
   var found: Destination? = none
   for index in start..end {
+    invariant every i in start..index { @shortcuts.has(i) or found == @runs[i].destination }
+
     if @shortcuts.has(index) { continue }
     if found is some(other) and other != @runs[index].destination { return none }
     found = @runs[index].destination
@@ -146,11 +219,17 @@ fn Writer.only_destination(self, start: Size, end: Size) -> Destination? {
 }
 
 // Joins neighbors that have the same action, and returns how many pieces are left at the front.
-fn join_matching(edit pieces: [Piece]) -> Size {
+fn join_matching(edit pieces: [Piece], goal: ProofOnly<Goal>) -> Size {
+  proved require goal.are_sound(pieces)
   claim result <= pieces.size
+  claim goal.are_sound(pieces[..result]) and stand_for(pieces[..result], old pieces)
 
   var size: Size = 0
   for index in 0..pieces.size {
+    invariant size <= index and identical(pieces[index..], (old pieces)[index..])
+    invariant goal.are_joined(pieces[..size], (old pieces)[..index])
+
+    spec joined = pieces[..size]
     if size > 0 and pieces[size - 1].action == pieces[index].action {
       pieces[size - 1].high = pieces[index].high
       pieces[size - 1].weight += pieces[index].weight
@@ -158,6 +237,8 @@ fn join_matching(edit pieces: [Piece]) -> Size {
       pieces[size] = pieces[index]
       size += 1
     }
+
+    proof one_more_is_joined(goal, old pieces, index, joined, pieces[..size])
   }
 
   size
@@ -181,6 +262,8 @@ fn shortcut_pays(hot: F64, cluster: F64, node: F64) -> Bool {
 // Returns how many pieces to put on the left, so that the sides weigh as nearly the same as they
 // can.
 fn Writer.balance_point(self, pieces: [Piece], floored: F64) -> Int {
+  claim pieces.size < 2 or 0 < result < pieces.size
+
   var left = pieces[0].weight + @floor_weight
   for index in 1..pieces.size - 1 {
     weight = pieces[index].weight + @floor_weight
@@ -194,11 +277,36 @@ fn Writer.balance_point(self, pieces: [Piece], floored: F64) -> Int {
 // Tests for one piece, and then goes on with the others.
 fn Writer.single_out(edit self, edit pieces: [Piece], index: Int) {
   require pieces.size >= 2
+  proved require @can_write(pieces), 0 <= index < pieces.size
+  claim @has_written(old self, old pieces)
   decreases (pieces.size, 1)
 
   // A cluster's code comes straight after its range check, so that it runs without a jump.
   is_cluster = pieces[index].action is :cluster(_, _, _)
   condition = if is_cluster { outside(pieces, index) } else { inside(pieces, index) }
+
+  rest_end = move_to_front(edit pieces, index)
+  proof one_piece_splits(
+    @goal,
+    old pieces,
+    index,
+    condition,
+    is_cluster,
+    pieces[..1],
+    pieces[1..rest_end],
+  )
+  if is_cluster {
+    @fork(condition, edit pieces[1..rest_end], edit pieces[..1], proof_only(old pieces))
+  } else {
+    @fork(condition, edit pieces[..1], edit pieces[1..rest_end], proof_only(old pieces))
+  }
+}
+
+// Moves one piece to the front, and returns where the others end.
+fn move_to_front(edit pieces: [Piece], index: Int) -> Size {
+  proved require 0 <= index < pieces.size, pieces.size >= 2
+  claim 2 <= result <= pieces.size and identical(pieces[0], (old pieces)[index])
+  claim are_others(pieces[1..result], old pieces, index)
 
   // Once the piece's values have left, two matching neighbors can be one piece across the hole.
   var rest_end = pieces.size
@@ -210,11 +318,7 @@ fn Writer.single_out(edit self, edit pieces: [Piece], index: Int) {
   }
 
   pieces[..=index].rotate_right(1)
-  if is_cluster {
-    @fork(condition, edit pieces[1..rest_end], edit pieces[..1])
-  } else {
-    @fork(condition, edit pieces[..1], edit pieces[1..rest_end])
-  }
+  rest_end
 }
 
 fn neighbors_match(pieces: [Piece], index: Int) -> Bool {
@@ -223,6 +327,9 @@ fn neighbors_match(pieces: [Piece], index: Int) -> Bool {
 
 // The shortest condition that holds for one piece and for none of the others.
 fn inside(pieces: [Piece], index: Int) -> Condition {
+  proved require 0 <= index < pieces.size, are_apart(pieces)
+  claim singles_out(result, pieces, index, true)
+
   Piece { low, high, .. } = pieces[index]
   if low == high { return :equal(low) }
   if index == 0 { return :at_most(high) }
@@ -233,6 +340,9 @@ fn inside(pieces: [Piece], index: Int) -> Condition {
 
 // The shortest condition that holds for all the pieces but one.
 fn outside(pieces: [Piece], index: Int) -> Condition {
+  proved require 0 <= index < pieces.size, pieces.size >= 2, are_apart(pieces)
+  claim singles_out(result, pieces, index, false)
+
   if index == 0 { return :at_least(pieces[1].low) }
   if index == pieces.size - 1 { return :at_most(pieces[index - 1].high) }
 
@@ -240,47 +350,102 @@ fn outside(pieces: [Piece], index: Int) -> Condition {
 }
 
 // Writes a branch, the code that it falls through to, and then the code that it goes to.
-fn Writer.fork(edit self, condition: Condition, edit taken: [Piece], edit rest: [Piece]) {
+fn Writer.fork(
+  edit self,
+  condition: Condition,
+  edit taken: [Piece],
+  edit rest: [Piece],
+  whole: ProofOnly<List<Piece>>,
+) {
   require taken.size > 0, rest.size > 0
+  proved require @is_valid(), @goal.splits(condition, whole, taken, rest)
+  claim @has_written(old self, whole)
   decreases (taken.size + rest.size, 0)
 
   if taken is [only] and only.action is :exit(destination) {
     @code.instructions.push(:branch(condition, :exit(destination)))
+    proof exit_is_branch(old self, self, condition, whole, taken, rest)
+    proof branch_leaves_rest(old self, self, whole, rest)
     return @write_node(edit rest)
   }
 
   // The target isn't known until the rest has been written.
   at = @code.instructions.size
   @code.instructions.push(:branch(condition, :instruction(at)))
+  spec pushed = self
   @write_node(edit rest)
+  spec fallen = self
   @code.instructions[at] = :branch(condition, :instruction(@code.instructions.size))
+  spec patched = self
   @write_node(edit taken)
+  proof fork_is_right(
+    old self,
+    pushed,
+    fallen,
+    patched,
+    self,
+    condition,
+    whole,
+    old taken,
+    old rest,
+  )
 }
 
-fn Writer.write_leaf(edit self, action: Action) {
-  match action {
+fn Writer.write_leaf(edit self, piece: Piece) {
+  proved require @is_valid(), @goal.is_sound(piece)
+  claim @has_written(old self, [piece])
+
+  match piece.action {
     :exit(destination) => @code.instructions.push(:exit(destination))
     :cluster(:bit_tests, start, end) => @write_bit_tests(start, end)
     :cluster(:jump_table, start, end) => @write_table(start, end)
   }
+
+  proof leaf_is_right(old self, self, piece)
 }
 
 fn Writer.write_table(edit self, start: Size, end: Size) {
+  proved require @is_valid(), start < end <= @runs.size
+  proved require @goal.suits(:jump_table, start, end)
+  claim @has_settled(old self, start, end)
+  claim table_bytes(@code) == table_bytes(old @code) + 4 * @goal.width(start, end)
+
   runs = @runs[start..end]
+  proof same_values_fill_alike(runs, @goal.runs[start..end], @goal.default)
   @weighted_tests += runs.sum(run => run.weight)
   @code.instructions.push(:jump_table(runs[0].low, @code.tables.size))
   @code.tables.push(tables.entries(runs))
+  prove every x in runs[0].low..=runs[runs.size - 1].high {
+    @code.destination_from(old @code.instructions.size, x) == @goal.destination(x)
+  } by {
+    cluster_has_run(@goal, start, end, x)
+    prove runs[@goal.run_at(x) - start].has(x)
+  }
 }
 
 // The last destination needs no test, since it has every value that's left.
 fn Writer.write_bit_tests(edit self, start: Size, end: Size) {
+  proved require @is_valid(), start < end <= @runs.size
+  proved require @goal.suits(:bit_tests, start, end)
+  claim @has_settled(old self, start, end) and identical(@code.tables, old @code.tables)
+
+  spec at = @code.instructions.size
   runs = @runs[start..end]
   masks = bit_tests.masks(runs)
   last = masks.size - 1
   for index, mask in masks[..last] {
+    invariant @code.extends(old @code, 0) and @code.instructions.size == at + index
+    invariant has_bit_tests(@code, at, runs[0].low, masks[..index])
+
     @weighted_tests += masks[index..].sum(each => each.weight)
     @code.instructions.push(:branch(:bit_set(runs[0].low, mask.bits), :exit(mask.destination)))
   }
 
   @code.instructions.push(:exit(masks[last].destination))
+  prove every x in runs[0].low..=runs[runs.size - 1].high {
+    @code.destination_from(at, x) == @goal.destination(x)
+  } by {
+    cluster_has_run(@goal, start, end, x)
+    bit_tests_are_right(@code, at, masks, runs, @goal.run_at(x) - start, x)
+  }
 }

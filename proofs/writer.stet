@@ -1,0 +1,397 @@
+// What the code for a node does, and why each instruction that's written keeps that.
+
+part of tree
+
+// Whether two lists of runs differ only in their weights.
+spec fn have_same_values(a: [Run], b: [Run]) -> Bool {
+  a.size == b.size and every i in 0..a.size {
+    a[i].low == b[i].low and a[i].high == b[i].high and a[i].destination == b[i].destination
+  }
+}
+
+spec fn Writer.is_valid(self) -> Bool {
+  cover_all(@goal.runs)
+    and have_same_values(@runs, @goal.runs)
+    and every entries in @code.tables { @goal.is_dense(entries) }
+}
+
+spec fn Writer.can_write(self, pieces: [Piece]) -> Bool { @is_valid() and @goal.are_sound(pieces) }
+
+// Whether this is an earlier writer that has only added to its code.
+spec fn Writer.follows(self, earlier: Writer) -> Bool {
+  identical(@goal, earlier.goal) and @is_valid() and @code.extends(earlier.code, 0)
+}
+
+spec fn Writer.is_shortcut(self, x: Int) -> Bool { @shortcuts.has(@goal.run_at(x)) }
+
+// Whether a node with these pieces owes x its destination.
+spec fn Writer.serves(self, pieces: [Piece], x: Int) -> Bool {
+  exits(pieces, x, @goal.destination(x)) or (in_cluster(pieces, x) and not @is_shortcut(x))
+}
+
+// Whether what's been added since an earlier writer is a whole node for some pieces. It sends all
+// that they serve to the right place, and has no table or shortcut but for their clusters.
+spec fn Writer.has_written(self, earlier: Writer, pieces: [Piece]) -> Bool {
+  @follows(earlier)
+    and table_bytes(@code) <= table_bytes(earlier.code) + space_for(pieces)
+    and (every x: Int {
+      if @is_shortcut(x) { earlier.is_shortcut(x) or in_cluster(pieces, x) }
+    })
+    and every x: Int {
+      if earlier.serves(pieces, x) {
+        @code.destination_from(earlier.code.instructions.size, x) == @goal.destination(x)
+      }
+    }
+}
+
+// Whether a node for some pieces would finish the one that an earlier writer began for others.
+spec fn Writer.is_left_with(self, left: [Piece], earlier: Writer, pieces: [Piece]) -> Bool {
+  every later: Writer {
+    if later.has_written(self, left) { later.has_written(earlier, pieces) }
+  }
+}
+
+proof fn root_serves_all(blank: Writer, writer: Writer, pieces: [Piece]) {
+  require blank.code.instructions.size == 0, blank.shortcuts.size == 0
+  require writer.has_written(blank, pieces)
+  require every x: Int {
+    in_cluster(pieces, x) or exits(pieces, x, blank.goal.destination(x))
+  }
+
+  claim every x: Int {
+    any run in blank.goal.runs {
+      run.has(x) and writer.code.destination_from(0, x) == run.destination
+    }
+  } by {
+    prove blank.serves(pieces, x)
+    prove blank.goal.runs[blank.goal.run_at(x)].has(x)
+  }
+}
+
+// Branches that leave the switch.
+
+// Whether all that's been added since an earlier writer is one branch, to this destination.
+spec fn Writer.has_added(self, earlier: Writer, condition: Condition, to: Destination) -> Bool {
+  @follows(earlier)
+    and identical(@code.tables, earlier.code.tables)
+    and @code.instructions.size == earlier.code.instructions.size + 1
+    and @code.instructions[earlier.code.instructions.size] == :branch(condition, :exit(to))
+}
+
+// Whether it's a branch that's right for the values that take it, and leaves the rest to a node.
+spec fn Writer.has_branched(self, earlier: Writer, pieces: [Piece], rest: [Piece]) -> Bool {
+  @code.instructions.last() is some(:branch(condition, :exit(to)))
+    and @has_added(earlier, condition, to)
+    and space_for(rest) <= space_for(pieces)
+    and (every x: Int {
+      if @is_shortcut(x) { earlier.is_shortcut(x) or in_cluster(pieces, x) }
+    })
+    and (every x: Int {
+      if in_cluster(rest, x) { in_cluster(pieces, x) }
+    })
+    and every x: Int {
+      if earlier.serves(pieces, x) {
+        (condition.answer(x) == true and to == @goal.destination(x))
+          or (condition.answer(x) == false and @serves(rest, x))
+      }
+    }
+}
+
+proof fn branch_leaves_rest(earlier: Writer, writer: Writer, pieces: [Piece], rest: [Piece]) {
+  require writer.has_branched(earlier, pieces, rest)
+  claim writer.is_left_with(rest, earlier, pieces)
+
+  prove every later: Writer {
+    if later.has_written(writer, rest) { later.has_written(earlier, pieces) }
+  } by {
+    rest_finishes_branch(earlier, writer, later, pieces, rest)
+  }
+}
+
+proof fn rest_finishes_branch(
+  earlier: Writer,
+  writer: Writer,
+  later: Writer,
+  pieces: [Piece],
+  rest: [Piece],
+) {
+  require writer.has_branched(earlier, pieces, rest), later.has_written(writer, rest)
+  claim later.has_written(earlier, pieces)
+
+  spec at = earlier.code.instructions.size
+  prove later.code.instructions[at] == writer.code.instructions[at]
+  prove later.follows(earlier)
+  prove every x: Int {
+    if earlier.serves(pieces, x) {
+      later.code.destination_from(at, x) == later.goal.destination(x)
+    }
+  } by {
+    unfold later.code.destination_from(at, x)
+  }
+}
+
+proof fn exit_is_branch(
+  earlier: Writer,
+  writer: Writer,
+  condition: Condition,
+  whole: [Piece],
+  taken: [Piece],
+  rest: [Piece],
+) {
+  require earlier.goal.splits(condition, whole, taken, rest), taken.size == 1
+  require taken[0].action is :exit(to) and writer.has_added(earlier, condition, to)
+  require identical(writer.shortcuts, earlier.shortcuts)
+  claim writer.has_branched(earlier, whole, rest)
+}
+
+// Shortcuts.
+
+spec fn Writer.all_go_to(self, start: Int, end: Int, destination: Destination) -> Bool {
+  0 <= start
+    and end <= @runs.size
+    and every i in start..end { @shortcuts.has(i) or @runs[i].destination == destination }
+}
+
+// Whether all that's been added since an earlier writer is a shortcut for part of a cluster, and
+// what's left of that is a piece that's right for its other values.
+spec fn Writer.has_shortcut(self, earlier: Writer, cluster: Piece, left: Piece) -> Bool {
+  @code.instructions.last() is some(:branch(condition, :exit(to)))
+    and @has_added(earlier, condition, to)
+    and cluster.action is :cluster(_, _, _)
+    and left.low == cluster.low
+    and left.high == cluster.high
+    and (left.action == cluster.action or left.action is :exit(_))
+    and (every x: Int {
+      if condition.answer(x) == false {
+        @is_shortcut(x) == earlier.is_shortcut(x)
+      } else {
+        condition.answer(x) == true and cluster.has(x) and to == @goal.destination(x)
+      }
+    })
+    and every x: Int {
+      if left.action is :exit(only) and left.has(x) and not @is_shortcut(x) {
+        only == @goal.destination(x)
+      }
+    }
+}
+
+proof fn hot_run_has_shortcut(
+  earlier: Writer,
+  writer: Writer,
+  cluster: Piece,
+  left: Piece,
+  index: Int,
+  condition: Condition,
+) {
+  require earlier.goal.is_sound(cluster), left.low == cluster.low, left.high == cluster.high
+  require cluster.action is :cluster(_, start, end)
+    and start <= index < end
+    and (left.action == cluster.action
+      or (left.action is :exit(only) and writer.all_go_to(start, end, only)))
+  require writer.has_added(earlier, condition, earlier.goal.runs[index].destination)
+  require every x: Int { condition.answer(x) == earlier.goal.runs[index].has(x) }
+  require every i: Int {
+    writer.shortcuts.has(i) == (i == index or earlier.shortcuts.has(i))
+  }
+
+  claim writer.has_shortcut(earlier, cluster, left)
+
+  spec goal = earlier.goal
+  prove every x: Int { goal.runs[index].has(x) == (goal.run_at(x) == index) }
+  if cluster.action is :cluster(_, start, end) {
+    prove every x: Int { cluster.has(x) == (start <= goal.run_at(x) < end) }
+  }
+}
+
+proof fn shortcut_is_branch(
+  earlier: Writer,
+  writer: Writer,
+  pieces: [Piece],
+  changed: [Piece],
+  index: Int,
+  rest: [Piece],
+) {
+  require 0 <= index < pieces.size == changed.size, stand_for(rest, changed)
+  require identical(changed, pieces.with_item_at(index, changed[index]))
+  require writer.has_shortcut(earlier, pieces[index], changed[index])
+  claim writer.has_branched(earlier, pieces, rest)
+
+  prove space_for(changed) <= space_for(pieces)
+  prove every x: Int {
+    if in_cluster(changed, x) { in_cluster(pieces, x) }
+  }
+
+  prove every x: Int {
+    if pieces[index].has(x) { in_cluster(pieces, x) }
+  }
+
+  prove every x: Int {
+    if exits(pieces, x, writer.goal.destination(x)) {
+      exits(changed, x, writer.goal.destination(x))
+    }
+  }
+
+  prove every x: Int {
+    if in_cluster(pieces, x) and not writer.is_shortcut(x) { writer.serves(changed, x) }
+  }
+}
+
+// Branches to other code.
+
+// The writers are those before the branch, after it, after the code that it falls through to, once
+// it has its target, and after the code there.
+proof fn fork_is_right(
+  earlier: Writer,
+  pushed: Writer,
+  fallen: Writer,
+  patched: Writer,
+  writer: Writer,
+  condition: Condition,
+  whole: [Piece],
+  taken: [Piece],
+  rest: [Piece],
+) {
+  spec (at, target) = (earlier.code.instructions.size, fallen.code.instructions.size)
+
+  require earlier.goal.splits(condition, whole, taken, rest)
+  require pushed.differs_at(earlier, at), pushed.code.instructions.size == at + 1
+  require fallen.has_written(pushed, rest)
+  require patched.differs_at(fallen, at), patched.code.instructions.size == target
+  require patched.code.instructions[at] is :branch(written, :instruction(next))
+    and written == condition
+    and next == target
+  require writer.has_written(patched, taken)
+
+  claim writer.has_written(earlier, whole)
+
+  prove writer.follows(earlier)
+  prove writer.code.extends(fallen.code, at + 1)
+  prove writer.code.instructions[at] == patched.code.instructions[at]
+  prove every x: Int {
+    if earlier.serves(whole, x) {
+      writer.code.destination_from(at, x) == writer.goal.destination(x)
+    }
+  } by {
+    unfold writer.code.destination_from(at, x)
+    if condition.answer(x) == true {
+      prove patched.serves(taken, x)
+    } else {
+      prove pushed.serves(rest, x)
+      machine.keeps_destination(fallen.code, writer.code, at + 1, at + 1, x)
+    }
+  }
+}
+
+// Whether two writers differ only in the instruction at an index, which the other may lack.
+spec fn Writer.differs_at(self, other: Writer, at: Int) -> Bool {
+  identical(@goal, other.goal)
+    and identical(@shortcuts, other.shortcuts)
+    and identical(@code.tables, other.code.tables)
+    and other.code.instructions.size <= @code.instructions.size
+    and every i, instruction in other.code.instructions {
+      i == at or @code.instructions[i] == instruction
+    }
+}
+
+// Leaves.
+
+// Whether what's been added since an earlier writer is right for the runs from start up to end.
+spec fn Writer.has_settled(self, earlier: Writer, start: Int, end: Int) -> Bool {
+  @follows(earlier)
+    and identical(@shortcuts, earlier.shortcuts)
+    and 0 <= start < end <= @goal.runs.size
+    and every x in @goal.runs[start].low..=@goal.runs[end - 1].high {
+      @code.destination_from(earlier.code.instructions.size, x) == @goal.destination(x)
+    }
+}
+
+proof fn leaf_is_right(earlier: Writer, writer: Writer, piece: Piece) {
+  require earlier.goal.is_sound(piece), writer.follows(earlier)
+  require identical(writer.shortcuts, earlier.shortcuts)
+  require table_bytes(writer.code) == table_bytes(earlier.code) + piece.space()
+  require match piece.action {
+    :exit(to) => writer.code.instructions.get(earlier.code.instructions.size) == :exit(to)
+    :cluster(_, start, end) => writer.has_settled(earlier, start, end)
+  }
+
+  claim writer.has_written(earlier, [piece])
+}
+
+proof fn same_values_fill_alike(a: [Run], b: [Run], default: Destination) {
+  require have_same_values(a, b)
+  claim a.sum(run => run.filled(default)) == b.sum(run => run.filled(default))
+
+  if a.size > 0 {
+    same_values_fill_alike(a[..a.size - 1], b[..b.size - 1], default)
+  }
+}
+
+// Whether the instructions from an index on test each of some masks in turn.
+spec fn has_bit_tests(code: Code, at: Int, base: Int, masks: [bit_tests.Mask]) -> Bool {
+  0 <= at and at + masks.size <= code.instructions.size and every i, mask in masks {
+    code.instructions[at + i] is :branch(:bit_set(from, bits), :exit(to))
+      and from == base
+      and bits == mask.bits
+      and to == mask.destination
+  }
+}
+
+proof fn bit_tests_are_right(
+  code: Code,
+  at: Int,
+  masks: [bit_tests.Mask],
+  runs: [Run],
+  index: Int,
+  x: Int,
+) {
+  spec last = masks.size - 1
+
+  require cases.are_rising(runs), bit_tests.fit_a_word(runs)
+  require 0 <= index < runs.size, runs[index].has(x)
+  require last >= 0, bit_tests.are_masks_of(masks, runs, runs[0].low)
+  require has_bit_tests(code, at, runs[0].low, masks[..last])
+  require code.instructions.get(at + last) == :exit(masks[last].destination)
+
+  claim code.destination_from(at, x) == runs[index].destination
+
+  spec (bit, to) = (x - runs[0].low, runs[index].destination)
+  prove 0 <= bit < 64
+  prove cases.runs_send(runs, runs[0].low + bit, to)
+  prove bit_tests.masks_send(masks, bit, to)
+  prove every mask in masks {
+    if has_bit(mask.bits, bit) { mask.destination == to }
+  } by {
+    prove bit_tests.masks_send(masks, bit, mask.destination)
+    prove cases.runs_send(runs, runs[0].low + bit, mask.destination)
+  }
+
+  first_mask_decides(code, at, runs[0].low, masks, 0, x, to)
+}
+
+proof fn first_mask_decides(
+  code: Code,
+  at: Int,
+  base: Int,
+  masks: [bit_tests.Mask],
+  from: Int,
+  x: Int,
+  to: Destination,
+) {
+  spec last = masks.size - 1
+
+  require 0 <= from <= last, has_bit_tests(code, at, base, masks[..last])
+  require code.instructions.get(at + last) == :exit(masks[last].destination)
+  require every mask in masks {
+    if has_bit(mask.bits, x - base) { mask.destination == to }
+  }
+
+  require any i in from..masks.size { has_bit(masks[i].bits, x - base) }
+
+  claim code.destination_from(at + from, x) == to
+
+  decreases last - from
+
+  if not has_bit(masks[from].bits, x - base) {
+    first_mask_decides(code, at, base, masks, from + 1, x, to)
+  }
+}
