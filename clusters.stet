@@ -39,6 +39,7 @@ pub fn find(
   min_density: Percent,
 ) -> List<Cluster> {
   proved require are_rising(runs)
+  claim never panics
   claim every cluster in result { cluster.suits(runs, default, min_density) }
   claim result.sum(cluster => cluster.table_size()) <= table_space
 
@@ -73,6 +74,8 @@ pub fn find(
 
 // Returns the dense stretches that get a table or a single mask, in rising order.
 fn pick(cases: [Run], table_space: Size, min_density: Percent) -> List<(Stretch, Technique)> {
+  proved require are_rising(cases)
+  claim never panics
   claim all_fit(cases, result, min_density)
   claim space_taken(cases, result) <= table_space
   claim every i in 1..result.size { result[i - 1].0.end <= result[i].0.start }

@@ -47,6 +47,7 @@ pub spec fn is_dense(cases: [Run], stretch: Stretch, min_density: Int) -> Bool {
 // without those that go to the default.
 pub fn find(cases: [Run], within: Stretch, min_density: Percent) -> List<Stretch> {
   proved require within.start <= within.end <= cases.size
+  claim never panics
   claim every stretch in result { is_dense(cases, stretch, min_density) }
   claim every index: Int { times_in(result, index) <= within.times(index) }
 
@@ -86,6 +87,7 @@ pub fn find(cases: [Run], within: Stretch, min_density: Percent) -> List<Stretch
 data Division { parts: Size, last_start: Size }
 
 fn partition(cases: [Run], min_density: Percent) -> List<Stretch> {
+  claim never panics
   claim every stretch in result { is_dense(cases, stretch, min_density) }
   claim every index: Int {
     times_in(result, index) <= if 0 <= index < cases.size { 1 } else { 0 }
@@ -103,7 +105,9 @@ fn partition(cases: [Run], min_density: Percent) -> List<Stretch> {
     }
 
     invariant every node in starts.nodes { is_start_for(node, cases, index, min_density) }
-    invariant best.size == cases.size + 1
+    invariant starts.nodes.size == (1 << cases.size.bit_width()) + 1
+    invariant starts.most_parts <= index
+    invariant best.size == cases.size + 1 and every end in 0..index + 1 { best[end].parts <= end }
     invariant every end in 1..index + 1 { is_part(cases, best[end].last_start, end, min_density) }
 
     start_levels[index % fewest_cases] = 100 * filled - i128(case.low) * min_density
@@ -171,7 +175,7 @@ fn Starts.new(case_count: Size) -> Starts {
 }
 
 fn Starts.add(edit self, parts_before: Size, start: Start) {
-  claim @nodes.size == old @nodes.size
+  claim @nodes.size == old @nodes.size and @most_parts == max(old @most_parts, parts_before)
   claim every i, node in @nodes { node == start or node == (old @nodes)[i] }
 
   @most_parts = max(@most_parts, parts_before)
@@ -184,6 +188,8 @@ fn Starts.add(edit self, parts_before: Size, start: Start) {
 
 // Of the starts that are no higher than a level, returns one with the fewest parts before it.
 fn Starts.first_at_most(self, level: i128) -> Size? {
+  proved require 1 << @most_parts.bit_width() < @nodes.size
+  claim never panics
   claim if result is some(index) {
     any node in @nodes { node.index == index and node.level <= level }
   }

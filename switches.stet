@@ -46,11 +46,12 @@ pub data Compiled {
 // Returns code that sends each value to its case's destination, or else to the default. The cases
 // may be in any order, and may overlap where they agree.
 pub fn compile(switch: [Case], default: Destination, options: Options) -> Compiled fails Refusal {
-  // It's refused just when it's wrong, and for a true reason.
-  claim if succeeds {
-    cases.all_agree(switch) and every case in switch { case.low <= case.high }
-  }
+  // It always answers. The tree's depth is logarithmic, but that's only tested.
+  claim terminates
+  claim never panics except ["deep recursion"]
 
+  // It's refused just when it's wrong, and for a true reason.
+  claim succeeds == (cases.all_agree(switch) and every case in switch { case.low <= case.high })
   claim if fails Refusal(refusal) { cases.is_true_of(refusal, switch) }
   claim if fails Refusal(refusal) { cases.is_first_fault(refusal, switch) }
 
@@ -74,6 +75,7 @@ pub fn compile(switch: [Case], default: Destination, options: Options) -> Compil
 
   runs = cases.to_runs(switch, default, options.default_frequency)
   found = clusters.find(runs, default, options.table_space, options.min_density)
+  prove every cluster in found { cluster.table_size() <= options.table_space }
   spec goal = tree.Goal { runs, default, min_density: options.min_density }
   (code, expected_tests) = tree.write_code(runs, found, proof_only(goal))
   Compiled { size: code.size(), code, expected_tests }

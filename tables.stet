@@ -1,7 +1,7 @@
 // Decides which dense stretches of cases get the table space.
 
 import ./bit_tests
-import ./cases { Run, are_unbroken }
+import ./cases { Run, are_rising, are_unbroken }
 import ./dense { Percent, Stretch, is_dense, times_in }
 import ./machine { Destination, entry_size }
 
@@ -13,7 +13,8 @@ pub fn choose(
   space: Size,
   min_density: Percent,
 ) -> List<Stretch> {
-  proved require all_dense(cases, candidates, min_density)
+  proved require are_rising(cases), all_dense(cases, candidates, min_density)
+  claim never panics
   claim result.sum(stretch => bytes_needed(cases, stretch)) <= space
   claim all_dense(cases, result, min_density)
   claim every index: Int { times_in(result, index) <= times_in(candidates, index) }
@@ -58,6 +59,7 @@ pub fn choose(
 
 fn best_first(cases: [Run], stretches: [Stretch]) -> List<Stretch> {
   proved require every stretch in stretches { stretch.lies_in(cases) }
+  claim never panics
   claim every stretch in result { stretches.has(stretch) }
   claim every index: Int { times_in(result, index) == times_in(stretches, index) }
 
@@ -83,6 +85,7 @@ fn tests_saved(cases: [Run]) -> F64 {
 // window that fits.
 fn cut_to_fit(cases: [Run], stretch: Stretch, space: Size, min_density: Percent) -> List<Stretch> {
   proved require is_dense(cases, stretch, min_density)
+  claim never panics
   claim all_dense(cases, result, min_density)
   claim every index: Int { times_in(result, index) <= stretch.times(index) }
 
@@ -113,8 +116,13 @@ fn cut_to_fit(cases: [Run], stretch: Stretch, space: Size, min_density: Percent)
 
 // Slides a window as wide as the space along a stretch, and returns where it holds the most weight.
 fn heaviest_window_start(cases: [Run], stretch: Stretch, space: Size) -> Size {
+  proved require stretch.lies_in(cases)
+  claim never panics
+
   var start = stretch.start, weight = 0.0, best_start = start, best_weight = 0.0
   for last in stretch.start..stretch.end {
+    invariant stretch.start <= start <= last
+
     weight += cases[last].weight
     while start <= last and table_size(cases, Stretch { start, end: last + 1 }) > space {
       weight -= cases[start].weight
@@ -134,7 +142,8 @@ fn table_size(cases: [Run], stretch: Stretch) -> i128 {
 
 // Returns a table's entries, from its runs including those that go to the default.
 pub fn entries(runs: [Run]) -> List<Destination> {
-  proved require are_unbroken(runs)
+  proved require are_unbroken(runs), runs[runs.size - 1].high - runs[0].low < Size.largest()
+  claim never panics
   claim result.size == runs[runs.size - 1].high - runs[0].low + 1
   claim every run in runs {
     every x in run.low..=run.high { result.get(x - runs[0].low) == run.destination }

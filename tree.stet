@@ -55,6 +55,7 @@ type Writer {
 pub fn write_code(take runs: List<Run>, clusters: [Cluster], goal: ProofOnly<Goal>) -> (Code, F64) {
   proved require identical(goal.runs, runs), cover_all(runs)
   proved require every cluster in clusters { cluster.suits(runs, goal.default, goal.min_density) }
+  proved require every cluster in clusters { cluster.table_size() <= Size.largest() }
   claim every x: Int {
     any run in runs {
       run.has(x) and result.0.destination_from(0, x) == run.destination
@@ -77,6 +78,7 @@ pub fn write_code(take runs: List<Run>, clusters: [Cluster], goal: ProofOnly<Goa
 fn to_pieces(runs: [Run], clusters: [Cluster], goal: ProofOnly<Goal>) -> List<Piece> {
   proved require identical(goal.runs, runs), cover_all(runs)
   proved require every cluster in clusters { cluster.suits(runs, goal.default, goal.min_density) }
+  proved require every cluster in clusters { cluster.table_size() <= Size.largest() }
   claim goal.are_sound(result)
   claim every x: Int {
     in_cluster(result, x) or exits(result, x, goal.destination(x))
