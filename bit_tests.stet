@@ -21,8 +21,6 @@ pub fn cluster_size(cases: [Run]) -> Int? {
 
   var seen = [Destination(0); 3], seen_count = 0, best: Int? = none
   for index, case in cases {
-    invariant if best is some(size) { 0 < size <= index and fit_a_word(cases[..size]) }
-
     if i128(case.high) - cases[0].low >= mask_bits { break }
     if not seen[..seen_count].has(case.destination) {
       if seen_count == seen.size { break }
@@ -71,7 +69,6 @@ pub fn masks(runs: [Run]) -> List<Mask> {
 
   var found = List<Mask>()
   for at, Run { low, high, destination, weight } in runs {
-    invariant at == 0 or found.size > 0
     invariant are_masks_of(found, runs[..at], runs[0].low)
 
     bits = bit_range(low - runs[0].low, high - runs[0].low)

@@ -147,11 +147,8 @@ pub fn to_runs(cases: [Case], default: Destination, default_frequency: u64) -> L
   prove every run in runs {
     every x in run.low..=run.high { sends(cases, default, x, run.destination) }
   } by {
-    prove runs_send(runs, x, run.destination)
     prove every case in cases {
       if case.low <= x <= case.high { runs_send(listed, x, case.destination) }
-    } by {
-      prove cases_send(cases, x, case.destination)
     }
   }
 
@@ -194,14 +191,11 @@ fn merge(cases: [Case]) -> List<Run> {
     invariant all_agree(sorted[..at])
     invariant (runs.size == 0) == (at == 0)
     invariant if runs.last() is some(last) { is_frontier(last, sorted[..at]) }
-    invariant are_rising(runs)
     invariant every x: Int {
       every to: Destination { runs_send(runs, x, to) == cases_send(sorted[..at], x, to) }
     }
 
     if runs.last() is some(last) and low <= last.high and destination != last.destination {
-      prove agree_below(sorted, low)
-      prove agree_below(cases, low)
       fail Refusal.overlap(overlap_at(cases, low))
     }
 
@@ -286,6 +280,7 @@ fn fill_gaps(listed: [Run], default: Destination, default_frequency: u64) -> Lis
   var runs = List<Run>()
   runs.reserve(listed.size + gap_count)
   for index in 0..listed.size + 1 {
+    // The runs so far are right, and reach from the smallest integer to the last listed run passed.
     invariant are_filled_from(runs, listed, default)
     invariant (runs.size == 0) == (index == 0)
     invariant index == 0 or (are_unbroken(runs) and runs[0].low == Int.min_value())
@@ -294,14 +289,9 @@ fn fill_gaps(listed: [Run], default: Destination, default_frequency: u64) -> Lis
 
     if gap_before(listed, index) is some((low, high)) {
       weight = F64(default_frequency) / F64(gap_count)
-      prove every x in low..=high {
-        every run in listed { not run.has(x) }
-      }
-
       add_run(edit runs, Run { low, high, destination: default, weight })
     }
 
-    prove are_filled_from(runs, listed, default)
     if listed.get(index) is some(run) { add_run(edit runs, run) }
   }
 

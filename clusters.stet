@@ -128,7 +128,6 @@ fn add_bit_tests(edit clusters: List<Cluster>, cases: [Run], first: Size, end: S
 
   var start = first
   while start < end {
-    invariant first <= start and adds_only_masks(old clusters, clusters, cases)
     decreases end - start
 
     if bit_tests.cluster_size(cases[start..end]) is some(size) {

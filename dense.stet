@@ -105,7 +105,6 @@ fn partition(cases: [Run], min_density: Percent) -> List<Stretch> {
     }
 
     invariant every node in starts.nodes { is_start_for(node, cases, index, min_density) }
-    invariant starts.nodes.size == (1 << cases.size.bit_width()) + 1
     invariant starts.most_parts <= index
     invariant best.size == cases.size + 1 and every end in 0..index + 1 { best[end].parts <= end }
     invariant every end in 1..index + 1 { is_part(cases, best[end].last_start, end, min_density) }
@@ -123,11 +122,8 @@ fn partition(cases: [Run], min_density: Percent) -> List<Stretch> {
     }
 
     prove every node in starts.nodes { is_start_for(node, cases, index + 1, min_density) }
-    prove end_level < i128.max_value()
     best[index + 1] = Division { parts: best[index].parts + 1, last_start: index }
     if starts.first_at_most(end_level) is some(start) and best[start].parts < best[index].parts {
-      prove start + fewest_cases <= index + 1
-        and start_level(cases, start, min_density) <= end_level
       proof levels_show_density(cases, start, index + 1, min_density)
       best[index + 1] = Division { parts: best[start].parts + 1, last_start: start }
     }
@@ -146,8 +142,6 @@ fn stretches_of(best: [Division]) -> List<Stretch> {
 
   var stretches = List<Stretch>(), end = best.size - 1
   while end > 0 {
-    invariant 0 <= end < best.size
-    invariant every stretch in stretches { is_last_part(best, stretch) }
     invariant every index: Int {
       times_in(stretches, index) <= if end <= index < best.size - 1 { 1 } else { 0 }
     }

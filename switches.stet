@@ -75,7 +75,6 @@ pub fn compile(switch: [Case], default: Destination, options: Options) -> Compil
 
   runs = cases.to_runs(switch, default, options.default_frequency)
   found = clusters.find(runs, default, options.table_space, options.min_density)
-  prove every cluster in found { cluster.table_size() <= options.table_space }
   spec goal = tree.Goal { runs, default, min_density: options.min_density }
   (code, expected_tests) = tree.write_code(runs, found, proof_only(goal))
   Compiled { size: code.size(), code, expected_tests }

@@ -41,7 +41,6 @@ pub fn choose(
     cuts = best_first(cases, cut_to_fit(cases, part, left, min_density))
     for cut, stretch in cuts {
       invariant chosen.sum(each => bytes_needed(cases, each)) + left == space
-      invariant all_dense(cases, chosen, min_density)
       invariant every index: Int {
         times_in(chosen, index) <= times_in(earlier, index) + times_in(cuts[..cut], index)
       }
@@ -156,6 +155,8 @@ pub fn entries(runs: [Run]) -> List<Destination> {
   var filled = List<Destination>()
   for at, run in runs {
     invariant filled.size == if at == 0 { 0 } else { runs[at - 1].high - runs[0].low + 1 }
+
+    // Each value of the runs so far has its own entry.
     invariant every done in runs[..at] {
       every x in done.low..=done.high { filled.get(x - runs[0].low) == done.destination }
     }

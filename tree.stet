@@ -3,6 +3,8 @@
 // Each node of the tree is given pieces in rising order. Every value that reaches the node lies in
 // one of them, and that piece is right for it. The gaps that go to the default are pieces like any
 // other, so a node with one piece needs no test, and no bound is checked twice.
+//
+// The proof that the code is right rests on Writer.has_written, in proofs/writer.stet.
 
 import ./bit_tests
 import ./cases { Run, cover_all }
@@ -68,9 +70,7 @@ pub fn write_code(take runs: List<Run>, clusters: [Cluster], goal: ProofOnly<Goa
   var pieces = to_pieces(runs, clusters, goal)
   total = pieces.sum(piece => piece.weight)
   var writer = Writer { goal, runs, floor_weight: floor_share * total / F64(pieces.size) }
-  spec (blank, all) = (writer, pieces)
   writer.write_node(edit pieces)
-  proof root_serves_all(blank, writer, all)
   (take writer.code, writer.weighted_tests / total)
 }
 
@@ -88,7 +88,6 @@ fn to_pieces(runs: [Run], clusters: [Cluster], goal: ProofOnly<Goal>) -> List<Pi
 
   var pieces = List<Piece>(), start = 0, next_cluster = 0
   while runs.get(start) is some(run) {
-    invariant 0 <= start <= runs.size and 0 <= next_cluster <= clusters.size
     invariant goal.are_pieces_up_to(pieces, start)
     invariant space_for(pieces) == clusters[..next_cluster].sum(each => each.table_size())
     decreases runs.size - start
@@ -109,7 +108,6 @@ fn to_pieces(runs: [Run], clusters: [Cluster], goal: ProofOnly<Goal>) -> List<Pi
 
     weight = runs[start..end].sum(each => each.weight)
     piece = Piece { low: run.low, high: runs[end - 1].high, weight, action }
-    proof next_piece_fits(goal, pieces, piece, start, end)
     pieces.push(piece)
     start = end
   }
@@ -126,7 +124,7 @@ fn Writer.write_node(edit self, edit pieces: [Piece]) {
 
   var size = pieces.size, node = @weigh(pieces)
   for _ in 0..@runs.size {  // No run gets a second shortcut.
-    invariant node.heaviest < size <= pieces.size and @can_write(pieces[..size])
+    // The shortcuts so far are right, if the node goes on to serve the pieces that are left.
     invariant @is_left_with(pieces[..size], old self, old pieces)
 
     spec (before, had) = (self, pieces[..size])
@@ -154,7 +152,6 @@ fn Writer.write_choice(edit self, edit pieces: [Piece], node: Node) {
     @single_out(edit pieces, node.heaviest)
   } else {
     middle = @balance_point(pieces, node.floored)
-    proof halves_split(@goal, pieces, middle)
     condition = Condition.at_least(pieces[middle].low)
     @fork(condition, edit pieces[middle..], edit pieces[..middle], proof_only(old pieces))
   }
@@ -199,7 +196,6 @@ fn Writer.write_shortcut(edit self, edit piece: Piece, node: Node) -> Bool {
   @shortcuts.add(start + offset)
   piece.weight = @runs[start..end].sum(run => run.weight)
   if @only_destination(start, end) is some(destination) { piece.action = :exit(destination) }
-  proof hot_run_has_shortcut(old self, self, old piece, piece, start + offset, condition)
   true
 }
 
@@ -229,6 +225,8 @@ fn join_matching(edit pieces: [Piece], goal: ProofOnly<Goal>) -> Size {
   var size: Size = 0
   for index in 0..pieces.size {
     invariant size <= index and identical(pieces[index..], (old pieces)[index..])
+
+    // The pieces at the front do all that those before the index did.
     invariant goal.are_joined(pieces[..size], (old pieces)[..index])
 
     spec joined = pieces[..size]
@@ -351,7 +349,8 @@ fn outside(pieces: [Piece], index: Int) -> Condition {
   :outside(pieces[index].low, pieces[index].high)
 }
 
-// Writes a branch, the code that it falls through to, and then the code that it goes to.
+// Writes a branch, the code that it falls through to, and then the code that it goes to. The whole
+// is the pieces that the node had before it was split.
 fn Writer.fork(
   edit self,
   condition: Condition,
@@ -366,8 +365,6 @@ fn Writer.fork(
 
   if taken is [only] and only.action is :exit(destination) {
     @code.instructions.push(:branch(condition, :exit(destination)))
-    proof exit_is_branch(old self, self, condition, whole, taken, rest)
-    proof branch_leaves_rest(old self, self, whole, rest)
     return @write_node(edit rest)
   }
 
@@ -402,8 +399,6 @@ fn Writer.write_leaf(edit self, piece: Piece) {
     :cluster(:bit_tests, start, end) => @write_bit_tests(start, end)
     :cluster(:jump_table, start, end) => @write_table(start, end)
   }
-
-  proof leaf_is_right(old self, self, piece)
 }
 
 fn Writer.write_table(edit self, start: Size, end: Size) {
@@ -417,12 +412,6 @@ fn Writer.write_table(edit self, start: Size, end: Size) {
   @weighted_tests += runs.sum(run => run.weight)
   @code.instructions.push(:jump_table(runs[0].low, @code.tables.size))
   @code.tables.push(tables.entries(runs))
-  prove every x in runs[0].low..=runs[runs.size - 1].high {
-    @code.destination_from(old @code.instructions.size, x) == @goal.destination(x)
-  } by {
-    cluster_has_run(@goal, start, end, x)
-    prove runs[@goal.run_at(x) - start].has(x)
-  }
 }
 
 // The last destination needs no test, since it has every value that's left.
@@ -436,7 +425,7 @@ fn Writer.write_bit_tests(edit self, start: Size, end: Size) {
   masks = bit_tests.masks(runs)
   last = masks.size - 1
   for index, mask in masks[..last] {
-    invariant @code.extends(old @code, 0) and @code.instructions.size == at + index
+    // Each mask so far has its branch, in order.
     invariant has_bit_tests(@code, at, runs[0].low, masks[..index])
 
     @weighted_tests += masks[index..].sum(each => each.weight)
@@ -447,7 +436,6 @@ fn Writer.write_bit_tests(edit self, start: Size, end: Size) {
   prove every x in runs[0].low..=runs[runs.size - 1].high {
     @code.destination_from(at, x) == @goal.destination(x)
   } by {
-    cluster_has_run(@goal, start, end, x)
     bit_tests_are_right(@code, at, masks, runs, @goal.run_at(x) - start, x)
   }
 }

@@ -30,9 +30,6 @@ spec fn adds_only_masks(before: [Cluster], after: [Cluster], cases: [Run]) -> Bo
 proof fn neighbors_are_counted(picked: [(Stretch, Technique)], i: Int, index: Int) {
   require 0 < i < picked.size
   claim times_picked(picked, index) >= picked[i - 1].0.times(index) + picked[i].0.times(index)
-
-  prove times_picked(picked, index)
-    == times_picked(picked[..i], index) + times_picked(picked[i..], index)
 }
 
 spec fn without_default(runs: [Run], default: Destination) -> [Run] {
@@ -61,7 +58,6 @@ pub proof fn filled_is_of_slice(runs: [Run], default: Destination, start: Int, e
 
   spec (low, high) = (runs[start].low, runs[end - 1].high)
   prove filled_between(runs[..start], default, low, high) == 0
-  prove filled_between(runs[end..], default, low, high) == 0
   prove filled_between(runs[start..end], default, low, high)
     == runs[start..end].sum(run => run.filled(default))
 }

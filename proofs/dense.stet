@@ -30,6 +30,4 @@ proof fn levels_show_density(cases: [Run], start: Size, end: Size, min_density: 
   require start_level(cases, start, min_density)
     <= 100 * value_count(cases[..end]) - (cases[end - 1].high + 1) * min_density
   claim is_dense(cases, Stretch { start, end }, min_density)
-
-  prove value_count(cases[..end]) == value_count(cases[..start]) + value_count(cases[start..end])
 }

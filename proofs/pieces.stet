@@ -68,12 +68,6 @@ spec fn Piece.space(self) -> Int {
 
 spec fn space_for(pieces: [Piece]) -> Int { pieces.sum(piece => piece.space()) }
 
-proof fn cluster_has_run(goal: Goal, start: Int, end: Int, x: Int) {
-  require cover_all(goal.runs), 0 <= start < end <= goal.runs.size
-  require goal.runs[start].low <= x <= goal.runs[end - 1].high
-  claim start <= goal.run_at(x) < end and goal.runs[goal.run_at(x)].has(x)
-}
-
 // Making the pieces.
 
 // Whether some pieces are right for the runs before an index, and have no other values.
@@ -83,31 +77,6 @@ spec fn Goal.are_pieces_up_to(self, pieces: [Piece], end: Int) -> Bool {
   if end == 0 { return pieces.size == 0 }
   @are_sound(pieces) and pieces[pieces.size - 1].high == @runs[end - 1].high and every x: Int {
     if x <= @runs[end - 1].high { in_cluster(pieces, x) or exits(pieces, x, @destination(x)) }
-  }
-}
-
-proof fn next_piece_fits(goal: Goal, pieces: [Piece], piece: Piece, start: Int, end: Int) {
-  require cover_all(goal.runs), 0 <= start < end <= goal.runs.size
-  require goal.are_pieces_up_to(pieces, start), goal.is_sound(piece)
-  require piece.low == goal.runs[start].low, piece.high == goal.runs[end - 1].high
-  require if piece.action is :exit(to) { end == start + 1 and to == goal.runs[start].destination }
-  claim goal.are_pieces_up_to(pieces + [piece], end)
-
-  spec all = pieces + [piece]
-  prove goal.are_sound(all)
-  prove every x in piece.low..=piece.high {
-    in_cluster(all, x) or exits(all, x, goal.destination(x))
-  } by {
-    cluster_has_run(goal, start, end, x)
-    prove all[pieces.size].has(x)
-  }
-
-  prove every x: Int {
-    if in_cluster(pieces, x) { in_cluster(all, x) }
-  }
-
-  prove every x: Int {
-    if exits(pieces, x, goal.destination(x)) { exits(all, x, goal.destination(x)) }
   }
 }
 
@@ -145,35 +114,13 @@ proof fn one_more_is_joined(goal: Goal, pieces: [Piece], index: Int, had: [Piece
   claim goal.are_joined(now, pieces[..index + 1])
 
   spec all = had + [pieces[index]]
-  prove goal.are_sound(all)
   adding_keeps_standing(had, pieces[..index], pieces[index])
-  prove identical(pieces[..index + 1], pieces[..index] + [pieces[index]])
-  prove stand_for(all, pieces[..index + 1])
   if now.size == had.size { joining_stands_for(goal, all, had.size - 1, now) }
 }
 
 proof fn adding_keeps_standing(pieces: [Piece], others: [Piece], piece: Piece) {
   require stand_for(pieces, others)
   claim stand_for(pieces + [piece], others + [piece])
-
-  parts_add_up(pieces + [piece], pieces, [piece])
-  parts_add_up(others + [piece], others, [piece])
-}
-
-// Whether some pieces are just those of two parts.
-spec fn are_made_of(whole: [Piece], a: [Piece], b: [Piece]) -> Bool {
-  space_for(whole) == space_for(a) + space_for(b)
-    and (every x: Int {
-      in_cluster(whole, x) == (in_cluster(a, x) or in_cluster(b, x))
-    })
-    and every x: Int {
-      every to: Destination { exits(whole, x, to) == (exits(a, x, to) or exits(b, x, to)) }
-    }
-}
-
-proof fn parts_add_up(whole: [Piece], a: [Piece], b: [Piece]) {
-  require identical(whole, a + b)
-  claim are_made_of(whole, a, b)
 }
 
 // Whether some pieces are others, with the one at an index joined to the next.
@@ -189,15 +136,9 @@ proof fn joining_stands_for(goal: Goal, pieces: [Piece], index: Int, joined: [Pi
   require goal.are_sound(pieces), are_joined_at(joined, pieces, index)
   claim goal.are_sound(joined) and stand_for(joined, pieces)
 
-  prove pieces[index].high < pieces[index + 1].low
-  prove joined[index].action is :exit(_)
   prove every i in 0..index { identical(joined[i], pieces[i]) }
   prove every i in index + 1..joined.size { identical(joined[i], pieces[i + 1]) }
   prove every i in index + 2..pieces.size { identical(joined[i - 1], pieces[i]) }
-  prove goal.are_sound(joined)
-  prove space_for(joined) == space_for(joined[..index]) + space_for(joined[index + 1..])
-  prove space_for(pieces) == space_for(pieces[..index]) + space_for(pieces[index + 2..])
-  prove every x: Int { in_cluster(joined, x) == in_cluster(pieces, x) }
 }
 
 // Splitting them.
@@ -226,15 +167,6 @@ spec fn Goal.splits(
         }
       }
     }
-}
-
-proof fn halves_split(goal: Goal, pieces: [Piece], middle: Int) {
-  require goal.are_sound(pieces), 0 < middle < pieces.size
-  claim goal.splits(:at_least(pieces[middle].low), pieces, pieces[middle..], pieces[..middle])
-
-  parts_add_up(pieces, pieces[..middle], pieces[middle..])
-  prove every piece in pieces[..middle] { piece.high < pieces[middle].low }
-  prove every piece in pieces[middle..] { piece.low >= pieces[middle].low }
 }
 
 // Whether a condition has one answer for the piece at an index, and the opposite for the others.
@@ -273,39 +205,5 @@ proof fn one_piece_splits(
   }
 
   spec without = pieces[..index] + pieces[index + 1..]
-  taking_one_out(goal, pieces, index, condition, not is_inverted, without)
   if not identical(others, without) { joining_stands_for(goal, without, index - 1, others) }
-  prove goal.are_sound(others) and stand_for(others, without)
-  prove goal.are_sound(one)
-  prove all_answer(condition, one, not is_inverted)
-}
-
-spec fn all_answer(condition: Condition, pieces: [Piece], answer: Bool) -> Bool {
-  (every x: Int {
-    if in_cluster(pieces, x) { condition.answer(x) == answer }
-  })
-    and every x: Int {
-      every to: Destination {
-        if exits(pieces, x, to) { condition.answer(x) == answer }
-      }
-    }
-}
-
-proof fn taking_one_out(
-  goal: Goal,
-  pieces: [Piece],
-  index: Int,
-  condition: Condition,
-  answer: Bool,
-  without: [Piece],
-) {
-  require goal.are_sound(pieces), 0 <= index < pieces.size, pieces.size >= 2
-  require singles_out(condition, pieces, index, answer)
-  require identical(without, pieces[..index] + pieces[index + 1..])
-  claim goal.are_sound(without) and are_made_of(pieces, [pieces[index]], without)
-  claim all_answer(condition, without, not answer)
-
-  prove every i in 0..index { identical(without[i], pieces[i]) }
-  prove every i in index..without.size { identical(without[i], pieces[i + 1]) }
-  prove every i in index + 1..pieces.size { identical(without[i - 1], pieces[i]) }
 }

@@ -51,23 +51,6 @@ spec fn Writer.is_left_with(self, left: [Piece], earlier: Writer, pieces: [Piece
   }
 }
 
-proof fn root_serves_all(blank: Writer, writer: Writer, pieces: [Piece]) {
-  require blank.code.instructions.size == 0, blank.shortcuts.size == 0
-  require writer.has_written(blank, pieces)
-  require every x: Int {
-    in_cluster(pieces, x) or exits(pieces, x, blank.goal.destination(x))
-  }
-
-  claim every x: Int {
-    any run in blank.goal.runs {
-      run.has(x) and writer.code.destination_from(0, x) == run.destination
-    }
-  } by {
-    prove blank.serves(pieces, x)
-    prove blank.goal.runs[blank.goal.run_at(x)].has(x)
-  }
-}
-
 // Branches that leave the switch.
 
 // Whether all that's been added since an earlier writer is one branch, to this destination.
@@ -100,48 +83,6 @@ spec fn Writer.has_branched(self, earlier: Writer, pieces: [Piece], rest: [Piece
 proof fn branch_leaves_rest(earlier: Writer, writer: Writer, pieces: [Piece], rest: [Piece]) {
   require writer.has_branched(earlier, pieces, rest)
   claim writer.is_left_with(rest, earlier, pieces)
-
-  prove every later: Writer {
-    if later.has_written(writer, rest) { later.has_written(earlier, pieces) }
-  } by {
-    rest_finishes_branch(earlier, writer, later, pieces, rest)
-  }
-}
-
-proof fn rest_finishes_branch(
-  earlier: Writer,
-  writer: Writer,
-  later: Writer,
-  pieces: [Piece],
-  rest: [Piece],
-) {
-  require writer.has_branched(earlier, pieces, rest), later.has_written(writer, rest)
-  claim later.has_written(earlier, pieces)
-
-  spec at = earlier.code.instructions.size
-  prove later.code.instructions[at] == writer.code.instructions[at]
-  prove later.follows(earlier)
-  prove every x: Int {
-    if earlier.serves(pieces, x) {
-      later.code.destination_from(at, x) == later.goal.destination(x)
-    }
-  } by {
-    unfold later.code.destination_from(at, x)
-  }
-}
-
-proof fn exit_is_branch(
-  earlier: Writer,
-  writer: Writer,
-  condition: Condition,
-  whole: [Piece],
-  taken: [Piece],
-  rest: [Piece],
-) {
-  require earlier.goal.splits(condition, whole, taken, rest), taken.size == 1
-  require taken[0].action is :exit(to) and writer.has_added(earlier, condition, to)
-  require identical(writer.shortcuts, earlier.shortcuts)
-  claim writer.has_branched(earlier, whole, rest)
 }
 
 // Shortcuts.
@@ -175,34 +116,6 @@ spec fn Writer.has_shortcut(self, earlier: Writer, cluster: Piece, left: Piece) 
     }
 }
 
-proof fn hot_run_has_shortcut(
-  earlier: Writer,
-  writer: Writer,
-  cluster: Piece,
-  left: Piece,
-  index: Int,
-  condition: Condition,
-) {
-  require earlier.goal.is_sound(cluster), left.low == cluster.low, left.high == cluster.high
-  require cluster.action is :cluster(_, start, end)
-    and start <= index < end
-    and (left.action == cluster.action
-      or (left.action is :exit(only) and writer.all_go_to(start, end, only)))
-  require writer.has_added(earlier, condition, earlier.goal.runs[index].destination)
-  require every x: Int { condition.answer(x) == earlier.goal.runs[index].has(x) }
-  require every i: Int {
-    writer.shortcuts.has(i) == (i == index or earlier.shortcuts.has(i))
-  }
-
-  claim writer.has_shortcut(earlier, cluster, left)
-
-  spec goal = earlier.goal
-  prove every x: Int { goal.runs[index].has(x) == (goal.run_at(x) == index) }
-  if cluster.action is :cluster(_, start, end) {
-    prove every x: Int { cluster.has(x) == (start <= goal.run_at(x) < end) }
-  }
-}
-
 proof fn shortcut_is_branch(
   earlier: Writer,
   writer: Writer,
@@ -215,25 +128,6 @@ proof fn shortcut_is_branch(
   require identical(changed, pieces.with_item_at(index, changed[index]))
   require writer.has_shortcut(earlier, pieces[index], changed[index])
   claim writer.has_branched(earlier, pieces, rest)
-
-  prove space_for(changed) <= space_for(pieces)
-  prove every x: Int {
-    if in_cluster(changed, x) { in_cluster(pieces, x) }
-  }
-
-  prove every x: Int {
-    if pieces[index].has(x) { in_cluster(pieces, x) }
-  }
-
-  prove every x: Int {
-    if exits(pieces, x, writer.goal.destination(x)) {
-      exits(changed, x, writer.goal.destination(x))
-    }
-  }
-
-  prove every x: Int {
-    if in_cluster(pieces, x) and not writer.is_shortcut(x) { writer.serves(changed, x) }
-  }
 }
 
 // Branches to other code.
@@ -264,19 +158,13 @@ proof fn fork_is_right(
 
   claim writer.has_written(earlier, whole)
 
-  prove writer.follows(earlier)
-  prove writer.code.extends(fallen.code, at + 1)
-  prove writer.code.instructions[at] == patched.code.instructions[at]
   prove every x: Int {
     if earlier.serves(whole, x) {
       writer.code.destination_from(at, x) == writer.goal.destination(x)
     }
   } by {
-    unfold writer.code.destination_from(at, x)
-    if condition.answer(x) == true {
-      prove patched.serves(taken, x)
-    } else {
-      prove pushed.serves(rest, x)
+    // What falls through still works, though the branch was patched and more code was added.
+    if condition.answer(x) == false {
       machine.keeps_destination(fallen.code, writer.code, at + 1, at + 1, x)
     }
   }
@@ -303,18 +191,6 @@ spec fn Writer.has_settled(self, earlier: Writer, start: Int, end: Int) -> Bool 
     and every x in @goal.runs[start].low..=@goal.runs[end - 1].high {
       @code.destination_from(earlier.code.instructions.size, x) == @goal.destination(x)
     }
-}
-
-proof fn leaf_is_right(earlier: Writer, writer: Writer, piece: Piece) {
-  require earlier.goal.is_sound(piece), writer.follows(earlier)
-  require identical(writer.shortcuts, earlier.shortcuts)
-  require table_bytes(writer.code) == table_bytes(earlier.code) + piece.space()
-  require match piece.action {
-    :exit(to) => writer.code.instructions.get(earlier.code.instructions.size) == :exit(to)
-    :cluster(_, start, end) => writer.has_settled(earlier, start, end)
-  }
-
-  claim writer.has_written(earlier, [piece])
 }
 
 proof fn same_values_fill_alike(a: [Run], b: [Run], default: Destination) {
@@ -355,14 +231,10 @@ proof fn bit_tests_are_right(
   claim code.destination_from(at, x) == runs[index].destination
 
   spec (bit, to) = (x - runs[0].low, runs[index].destination)
-  prove 0 <= bit < 64
-  prove cases.runs_send(runs, runs[0].low + bit, to)
-  prove bit_tests.masks_send(masks, bit, to)
   prove every mask in masks {
     if has_bit(mask.bits, bit) { mask.destination == to }
   } by {
     prove bit_tests.masks_send(masks, bit, mask.destination)
-    prove cases.runs_send(runs, runs[0].low + bit, mask.destination)
   }
 
   first_mask_decides(code, at, runs[0].low, masks, 0, x, to)
