@@ -1,6 +1,6 @@
 // A plain version of a switch, written from the spec, and the checks that hold code against it.
 
-import switches { Case, Code, Compiled, Destination, Options }
+import switches { Case, Code, Compiled, Destination, Instruction, Options }
 
 pub data Switch { cases: List<Case>, default: Destination = 0, options: Options }
 
@@ -39,11 +39,31 @@ pub fn checked(switch: Switch) -> Compiled {
   for entries in code.tables {
     filled = entries.count(entry => entry != switch.default)
     expect filled * 100 >= entries.size * switch.options.min_density
+
+    // Neighboring entries with one destination are one merged case.
+    merged = entries.chunks_by(entry => entry).filter(chunk => chunk[0] != switch.default)
+    expect merged.size >= 4 and merged.all(chunk => chunk.size <= 64)
   }
 
-  expect compiled.size == code.size()
-  expect (compiled.expected_tests - average_tests(switch, code)).abs() < 1e-9
+  entry_count = code.tables.sum(entries => entries.size)
+  expect compiled.size == code.instructions.sum(bytes_of) + 4 * entry_count
+
+  shares = traffic(switch)
+  average = shares.sum(((x, share)) => share * F64(code.run(x).tests))
+  expect (compiled.expected_tests - average).abs() < 1e-9
+
+  // A good average could hide a common case that's slow.
+  for (x, share) in shares { expect F64(code.run(x).tests) <= 4.0 - 2.0 * share.log2() }
   compiled
+}
+
+// These are the sizes that README.md gives.
+table bytes_of(instruction: Instruction) -> Int {
+  :exit(_)                                   => 5
+  :jump_table(_, _)                          => 13
+  :branch(:equal(_) | :at_most(_) | :at_least(_), _) => 13
+  :branch(:within(_, _) | :outside(_, _), _) => 21
+  :branch(:bit_set(_, _), _)                 => 21
 }
 
 // Returns each value where the cases or the code could change their answer, and those on both sides
@@ -72,8 +92,8 @@ fn telling_values(cases: [Case], code: Code) -> Set<Int> {
   values
 }
 
-// Runs the code once for each case and each gap.
-fn average_tests(switch: Switch, code: Code) -> F64 {
+// Returns a value of each case and each gap, with its share of the traffic.
+fn traffic(switch: Switch) -> List<(Int, F64)> {
   var gaps = Set.of(switch.cases.filter_map(case => case.high.checked_add(1)))
   gaps.add(Int.min_value())
   gaps.retain(x => not switch.cases.any(case => has(case, x)))
@@ -90,5 +110,5 @@ fn average_tests(switch: Switch, code: Code) -> F64 {
   }
 
   total = visits.sum(((_, weight)) => weight)
-  visits.sum(((x, weight)) => weight * F64(code.run(x).tests)) / total
+  visits.map(((x, weight)) => (x, weight / total))
 }

@@ -67,6 +67,18 @@ test "frequencies that keep halving don't make one long chain" {
   expect cases.all(case => code.run(case.low).tests <= 22)
 }
 
+// The tree is deepest when each case has just enough of what's left to be tested for by itself.
+test "nor do those that fall at any other rate, above many cases that never occur" {
+  ratio = each(0.55, 0.65, 0.69, 0.699, 0.71, 0.8)
+  is_reversed = each(false, true)
+  var frequencies =
+    List.filled_by(255, i => u64((1e18 * ratio.powi(i)).to_int() else panic("it fits")))
+  if is_reversed { frequencies.reverse() }
+  cases = scattered(frequencies)
+  code = compared(cases).code
+  expect cases.all(case => code.run(case.low).tests <= 2 * 8 + 22)
+}
+
 // No tree of two-way tests can average less than the entropy.
 test "the tree is within a test and a half of the best that's possible" (seed: Int) {
   var rng = random.new(seed)
