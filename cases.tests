@@ -49,6 +49,11 @@ test "if every frequency is 0, the runs count equally" {
     == [(lowest, -1, 0, 1.0), (0, 0, 1, 1.0), (1, 2, 2, 1.0), (3, highest, 0, 1.0)]
 }
 
+test "they don't if just the default occurs, however thinly it's shared" {
+  expect runs_of([Case.value(0, 1, 0)], 1)
+    == [(lowest, -1, 0, 0.5), (0, 0, 1, 0.0), (1, highest, 0, 0.5)]
+}
+
 test "an overlap is found behind a shorter case, and named by the caller's indexes" {
   cases = [Case.value(50, 2), Case.value(3, 1), Case.range(0, 50, 1)]
   expect runs_of(cases) fails :overlap(Overlap { first: 0, second: 2, value: 50 })

@@ -55,6 +55,19 @@ test "cases get bit tests before, between and after the dense clusters" {
   expect bases.sorted() == [0, 2000, 4000] and code.tables.size == 2
 }
 
+test "a cluster of bit tests can start at the case after another's last" {
+  expect mask_count(masked([0, 20, 40, 100, 120, 140].map(x => Case.value(x, 1))).code) == 2
+}
+
+test "a cluster at either end of the integers checks just its other bound" {
+  (low, high) = (Int.min_value(), Int.max_value())
+  lowest = masked([low, low + 9, low + 20].map(x => Case.value(x, 1))).code
+  expect lowest.instructions[0] == :branch(:at_least(low + 21), :exit(0))
+
+  highest = masked([high - 20, high - 9, high].map(x => Case.value(x, 1))).code
+  expect highest.instructions[0] == :branch(:at_most(high - 21), :exit(0))
+}
+
 // The masks for cases that are 5 apart, and take turns among some destinations.
 fn masks_for(case_count: Size, destinations: Int) -> Int {
   mask_count(

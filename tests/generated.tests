@@ -57,6 +57,22 @@ test "every rule holds for switches of mixed shapes" (seed: Int) {
   for _ in 0..5 { _ = checked(random_switch(edit rng)) }
 }
 
+// Random frequencies seldom give a cluster so many shortcuts that it joins its neighbors.
+test "every rule holds for a small cluster with every mix of cold, warm and hot cases" {
+  levels = [u64(0), 10, 100, 1000]
+  destinations = each([u32(1), 2, 3, 4], [u32(1), 1, 1, 1], [u32(1), 2, 1, 2])
+  step = each(1, 2)
+  options = Options { table_space: 64, default_frequency: each(u64(0), 3) }
+  for mix in 0..256 {
+    var cases = List.filled_by(4, i => {
+      Case.value(step * i, destinations[i], levels[(mix >> (2 * i)) & 3])
+    })
+
+    cases.extend([Case.range(-500, -1, 1), Case.value(1000, 5), Case.value(2000, 6)])
+    _ = checked(Switch { cases, options })
+  }
+}
+
 test "a switch is refused just when it's wrong, and for a true reason" (switch: Switch) {
   expect_right_verdict(switch)
 }

@@ -72,7 +72,8 @@ test "tables can hold the smallest and largest values" {
 test "what one mask can settle takes no table space" {
   one_destination = List.filled_by(8, i => Case.value(2 * i, 1))
   two_without_gaps = List.filled_by(8, i => Case.value(i, u32(1 + i % 2)))
-  compiled = tabled(each(one_destination, two_without_gaps))
+  whole_word_of_ranges = List.filled_by(4, i => Case.range(16 * i, 16 * i + 15, u32(1 + i % 2)))
+  compiled = tabled(each(one_destination, two_without_gaps, whole_word_of_ranges))
   expect spans(compiled) == [] and compiled.expected_tests == 2.0
 }
 
@@ -92,6 +93,11 @@ test "short space goes to the hotter cluster, wherever it is" {
   expect spans(tabled(block(0, 8, 9) + block(1000, 8, 1), 32)) == [(0, 8)]
 }
 
+test "two small clusters get it, if they save more together than a large one" {
+  cases = block(0, 8, 2) + block(1000, 4, 4) + block(2000, 4, 4)
+  expect spans(tabled(cases, 32)) == [(1000, 4), (2000, 4)]
+}
+
 test "short space isn't spent on a cluster whose traffic is all one case" {
   var lopsided = block(0, 8, 0)
   lopsided[3].frequency = 1000
@@ -103,6 +109,11 @@ test "a cluster that's too large keeps a table for its hottest part" {
   expect spans(tabled(cases, 40)) == [(37, 10)]
 }
 
+test "that part can be the smallest table, and start with its coldest case" {
+  cases = block(0, 9, 0) + [Case.value(9, 50, 10)] + block(10, 3, 11) + block(13, 9, 0)
+  expect spans(tabled(cases, 16)) == [(9, 4)]
+}
+
 test "that part outranks a cluster that's warmer than the whole" {
   cases = block(0, 200, 0) + block(200, 10, 50) + block(5000, 10, 20)
   expect spans(tabled(cases, 40)) == [(200, 10)]
@@ -111,6 +122,11 @@ test "that part outranks a cluster that's warmer than the whole" {
 test "what one cluster leaves goes to part of the next" {
   cases = block(0, 20, 1) + block(1000, 20, 9)
   expect spans(tabled(cases, 120)) == [(0, 10), (1000, 20)]
+}
+
+test "and to the hottest part of it" {
+  cases = block(0, 12, 1) + block(12, 8, 3) + block(1000, 20, 9)
+  expect spans(tabled(cases, 112)) == [(12, 8), (1000, 20)]
 }
 
 test "a part has to meet the density threshold by itself" {
