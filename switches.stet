@@ -46,7 +46,7 @@ pub data Compiled {
 // Returns code that sends each value to its case's destination, or else to the default. The cases
 // may be in any order, and may overlap where they agree.
 pub fn compile(switch: [Case], default: Destination, options: Options) -> Compiled fails Refusal {
-  // It always answers. The tree's depth is logarithmic, but that's only tested.
+  // It always answers, unless the stack runs out. That the tree stays shallow is only tested.
   claim terminates
   claim never panics except ["deep recursion"]
 
@@ -65,6 +65,10 @@ pub fn compile(switch: [Case], default: Destination, options: Options) -> Compil
 
   // The tables fit the space together, and each is dense enough.
   claim if succeeds { result.code.table_size() <= options.table_space }
+  claim if succeeds {
+    4 * result.code.tables.sum(entries => entries.size) <= options.table_space
+  }
+
   claim if succeeds {
     every entries in result.code.tables {
       100 * entries.count(entry => entry != default) >= options.min_density * entries.size
