@@ -3,8 +3,8 @@
 ## Open questions
 SPEC.md leaves these open. Each has the answer that the package uses for now.
 
-- **Is a jump through a table a test?** Yes. Each instruction that chooses where to go counts as one,
-  so a table behind a range check costs two.
+- **Is a jump through a table a test?** Yes. Each instruction that chooses where to go counts as
+  one, so a table behind a range check costs two.
 - **What is density?** The share of a table's entries that lead somewhere other than the default. A
   range counts once for each of its values.
 - **Where does the default's frequency fall?** It's shared equally among the gaps between the cases,
@@ -27,8 +27,12 @@ SPEC.md leaves these open. Each has the answer that the package uses for now.
 - If a switch has several faults, its first backward range is named. Otherwise the overlap at the
   lowest value is.
 - A table needs at least 4 cases, and never holds a range of more than 64 values.
-- Bit tests span at most 64 values. They need 3 cases for one destination, 5 for two and 6 for three.
+- Bit tests span at most 64 values. They need 3 cases for one destination, 5 for two and 6 for
+  three.
 - A dense cluster that one bit test settles gets that test, even if there's space for a table.
+- A part that's cut from a cluster that's too large gets no table either, if one bit test would
+  settle it. It's left to the usual rule for bit tests, so it may get more than one, or comparisons.
 - A case that has much of the traffic is tested ahead of its cluster. If that leaves the cluster
   nothing to decide, it isn't written, and its table space isn't given to another.
 - A switch of n cases never takes more than 2b + 22 tests, where b is the number of bits in n.
+- A case that has a share p of the traffic never takes more than 2 log2(1/p) + 4 tests.

@@ -82,23 +82,44 @@ Steps 3 and 4 are heuristics, so the average isn't always the lowest possible, a
 doesn't always lower it. Compiling takes n log n time: 0.2 to 0.7 s for a million shuffled cases.
 
 ## What's proved
-- A switch is never accepted if it has a backward range, or overlapping cases with different
-  destinations. A refusal always names a fault that's really there.
-- The clusters that are chosen for tables fit the table space together. Writing their tables is only
-  tested.
-- The recursion that writes the search tree always ends.
-- `code.run` ends and never panics, on any code. It fails with a `Fault` if the code jumps backward,
-  runs off its end, or reads outside a table or a mask. That much is checked on every run.
+These hold for every switch and every choice of options. They're claims on `compile`, in
+switches.stet, about the code that it returns.
+- Every integer reaches its own case, or else the default, including the smallest and the largest.
+  On the way, the code never jumps backward, runs off its end, or reads outside a table or a mask.
+- Every table meets the density threshold, and all the tables together fit the table space, at 4
+  bytes for each entry.
+- A switch is refused just when it has a backward range, or overlapping cases with different
+  destinations. The refusal names a fault that's really there: the first backward range, or else two
+  cases that disagree at the lowest disputed value.
+- `compile` always ends, and never panics unless it runs out of stack. So it returns code for every
+  valid switch that it has the stack and the memory for.
+
+`code.run` also ends and never panics, on any code. It fails with a `Fault` if the code is wrong in
+one of the ways above.
+
+The proofs stop here:
+- They're about the machine that `code.run` defines. Its listing is only tested, and translating the
+  code for a real processor is up to you.
+- The size is proved to be `code.size()`. That this counts the bytes listed above is only tested.
+  The prover lists it and `code.table_size()` as assumed to return, but `compile` calls both itself.
+- The search tree is written by a recursion. That it stays shallow is only tested, and the stack is
+  checked as it runs.
+- Nothing is proved about frequencies, or about which technique is chosen. Code with no tables at
+  all would satisfy every claim.
 
 ## What's only tested
-- Every integer reaches its own case or the default, without a fault. Generated switches are held
-  against a plain list of cases, at every value where either could change its answer, which covers
-  all 2^64 values for each of those switches (tests/model.tests).
-- Every table meets the density threshold, and the written tables fit the space.
-- The size and the expected number of tests are those of the code, and no value takes more than a
-  logarithmic number of tests.
+Generated and handwritten switches are held against a plain list of cases, at every value where
+either could change its answer (tests/model.tests). That checks the rules on destinations, density
+and space again, and also that:
+- The size and the expected number of tests are those of the code.
+- No value takes more than a logarithmic number of tests, and common cases take few. NOTES.md has
+  both bounds.
+- A table has at least 4 cases, and no range of more than 64 values.
+
+Other tests check that:
 - No division has fewer parts than step 2's, and scattered cases average within 1.5 tests of their
   entropy.
-- `compile` doesn't panic. Its indexes and arithmetic are checked as it runs, where they aren't proved.
+- Neighbors are merged, the defaults are those above, and examples get the tables, bit tests and
+  shortcuts that NOTES.md describes.
 
 test/large.stet checks and times switches of a million cases.
