@@ -97,6 +97,9 @@ switches.stet, about the code that it returns.
 `code.run` also ends and never panics, on any code. It fails with a `Fault` if the code is wrong in
 one of the ways above.
 
+`stet add` reports guards, panics and loops that its quick check couldn't rule out. The claims above
+rule them out for every call of `compile`.
+
 The proofs stop here:
 - They're about the machine that `code.run` defines. Its listing is only tested, and translating the
   code for a real processor is up to you.
