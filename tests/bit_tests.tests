@@ -33,6 +33,18 @@ test "the commonest destination is tested first, and the last needs no test" {
   expect compiled.expected_tests == 2.5
 }
 
+test "a destination that's been tested ahead of its cluster gets no mask" {
+  compiled = masked([Case.value(0, 2, 96)] + [10, 20, 30, 40].map(x => Case.value(x, 1)))
+  expect "{compiled.code}" == """
+    0: if x == 0 exit 2
+    1: if x outside 0..=40 exit 0
+    2: if bit x of 0x10040100400 exit 1
+    3: exit 0
+    """
+
+  expect compiled.size == 60 and compiled.expected_tests == 1.08
+}
+
 test "a mask holds 64 values and no more, anywhere among the integers" {
   low = each(Int.min_value(), -32, Int.max_value() - 64)
   expect mask_count(masked([low, low + 9, low + 63].map(x => Case.value(x, 1))).code) == 1
