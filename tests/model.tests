@@ -1,6 +1,6 @@
 // A plain version of a switch, written from the spec, and the checks that hold code against it.
 
-import switches { Case, Code, Compiled, Destination, Instruction, Options }
+import switches { Case, Code, Compiled, Condition, Destination, Instruction, Options }
 
 pub data Switch { cases: List<Case>, default: Destination = 0, options: Options }
 
@@ -26,6 +26,7 @@ pub fn checked(switch: Switch) -> Compiled {
 
   // This bound holds whatever the frequencies are.
   most_tests = 2 * switch.cases.size.bit_width() + 22
+  var steps_taken = Set<Step>()
   for x in telling_values(switch.cases, code) {
     outcome = code.run(x)
     expect (x, outcome.destination) == (x, destination_of(switch, x))
@@ -33,7 +34,14 @@ pub fn checked(switch: Switch) -> Compiled {
 
     // Otherwise the average would depend on which values of a range or a gap occur.
     if not is_change(switch, x) { expect outcome.tests == code.run(x - 1).tests }
+
+    steps = steps_of(code, x)
+    expect outcome.tests == steps.count(step => code.instructions[step.at] is not :exit(_))
+    steps_taken.extend(steps)
   }
+
+  // Nothing is wasted: some value reaches each instruction, and each branch goes both ways.
+  expect possible_steps(code).filter(step => not steps_taken.has(step)) == []
 
   expect code.tables.sum(entries => entries.size * 4) <= switch.options.table_space
   for entries in code.tables {
@@ -55,6 +63,47 @@ pub fn checked(switch: Switch) -> Compiled {
   // A good average could hide a common case that's slow.
   for (x, share) in shares { expect F64(code.run(x).tests) <= 4.0 - 2.0 * share.log2() }
   compiled
+}
+
+// An instruction that a value runs, and whether it goes anywhere but on to the next.
+data Step { at: Int, jumps: Bool }
+
+fn possible_steps(code: Code) -> List<Step> {
+  var steps = List<Step>()
+  for at, instruction in code.instructions {
+    steps.push(Step { at, jumps: true })
+    if instruction is :branch(_, _) { steps.push(Step { at, jumps: false }) }
+  }
+
+  steps
+}
+
+fn steps_of(code: Code, x: Int) -> List<Step> {
+  var steps = List<Step>(), at = 0
+  loop {
+    match code.instructions[at] {
+      :branch(condition, _) if not holds(condition, x) => {
+        steps.push(Step { at, jumps: false })
+        at += 1
+      }
+      :branch(_, :instruction(next)) => {
+        steps.push(Step { at, jumps: true })
+        at = next
+      }
+      else => return steps + [Step { at, jumps: true }]
+    }
+  }
+}
+
+fn holds(condition: Condition, x: Int) -> Bool {
+  match condition {
+    :equal(value) => x == value
+    :at_most(high) => x <= high
+    :at_least(low) => x >= low
+    :within(low, high) => low <= x <= high
+    :outside(low, high) => not (low <= x <= high)
+    :bit_set(base, mask) => (mask >> (x - base)) % 2 == 1
+  }
 }
 
 // These are the sizes that README.md gives.
