@@ -34,5 +34,7 @@ SPEC.md leaves these open. Each has the answer that the package uses for now.
   settle it. It's left to the usual rule for bit tests, so it may get more than one, or comparisons.
 - A case that has much of the traffic is tested ahead of its cluster. If that leaves the cluster
   nothing to decide, it isn't written, and its table space isn't given to another.
+- Some value reaches each instruction, and each branch can go both ways. So a destination whose
+  cases were all tested ahead of their cluster gets no bit test.
 - A switch of n cases never takes more than 2b + 22 tests, where b is the number of bits in n.
 - A case that has a share p of the traffic never takes more than 2 log2(1/p) + 4 tests.

@@ -115,6 +115,7 @@ Generated and handwritten switches are held against a plain list of cases, at ev
 either could change its answer (tests/model.tests). That checks the rules on destinations, density
 and space again, and also that:
 - The size and the expected number of tests are those of the code.
+- Some value reaches each instruction, and each branch can go both ways.
 - No value takes more than a logarithmic number of tests, and common cases take few. NOTES.md has
   both bounds.
 - A table has at least 4 cases, and no range of more than 64 values.

@@ -414,7 +414,8 @@ fn Writer.write_table(edit self, start: Size, end: Size) {
   @code.tables.push(tables.entries(runs))
 }
 
-// The last destination needs no test, since it has every value that's left.
+// A destination that shortcuts have settled gets no mask. The last of the others needs no test,
+// since it has every value that's left.
 fn Writer.write_bit_tests(edit self, start: Size, end: Size) {
   proved require @is_valid(), start < end <= @runs.size
   proved require @goal.suits(:bit_tests, start, end)
@@ -422,20 +423,52 @@ fn Writer.write_bit_tests(edit self, start: Size, end: Size) {
 
   spec at = @code.instructions.size
   runs = @runs[start..end]
-  masks = bit_tests.masks(runs)
-  last = masks.size - 1
-  for index, mask in masks[..last] {
-    // Each mask so far has its branch, in order.
-    invariant has_bit_tests(@code, at, runs[0].low, masks[..index])
-
-    @weighted_tests += masks[index..].sum(each => each.weight)
-    @code.instructions.push(:branch(:bit_set(runs[0].low, mask.bits), :exit(mask.destination)))
+  all = bit_tests.masks(runs)
+  left = @destinations_left(start, end)
+  masks = all.filter(mask => left.has(mask.destination))
+  prove every bit: Int {
+    every to: Destination {
+      bit_tests.masks_send(masks, bit, to) == (bit_tests.masks_send(all, bit, to) and left.has(to))
+    }
   }
 
-  @code.instructions.push(:exit(masks[last].destination))
+  for index, mask in masks {
+    // Each mask so far has its instruction, in order.
+    invariant @code.instructions.size == at + index
+    invariant has_bit_tests(@code, at, runs[0].low, masks, index)
+
+    if index == masks.size - 1 {
+      @code.instructions.push(:exit(mask.destination))
+    } else {
+      @weighted_tests += masks[index..].sum(each => each.weight)
+      @code.instructions.push(:branch(:bit_set(runs[0].low, mask.bits), :exit(mask.destination)))
+    }
+  }
+
   prove every x in runs[0].low..=runs[runs.size - 1].high {
-    @code.destination_from(at, x) == @goal.destination(x)
+    if not @is_shortcut(x) { @code.destination_from(at, x) == @goal.destination(x) }
   } by {
-    bit_tests_are_right(@code, at, masks, runs, @goal.run_at(x) - start, x)
+    if not @is_shortcut(x) {
+      prove start <= @goal.run_at(x) < end
+      prove left.has(@goal.destination(x))
+      prove runs[@goal.run_at(x) - start].has(x)
+      prove runs[@goal.run_at(x) - start].destination == @goal.destination(x)
+      bit_tests_are_right(@code, at, all, masks, runs, @goal.run_at(x) - start, x)
+    }
   }
+}
+
+// Returns the destinations of a cluster's runs that no shortcut has taken.
+fn Writer.destinations_left(self, start: Size, end: Size) -> List<Destination> {
+  proved require start <= end <= @runs.size
+  claim every i in start..end { @shortcuts.has(i) or result.has(@runs[i].destination) }
+
+  var left = List<Destination>()
+  for index in start..end {
+    invariant every i in start..index { @shortcuts.has(i) or left.has(@runs[i].destination) }
+
+    if not @shortcuts.has(index) { left.push_unique(@runs[index].destination) }
+  }
+
+  left
 }

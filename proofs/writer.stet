@@ -183,13 +183,16 @@ spec fn Writer.differs_at(self, other: Writer, at: Int) -> Bool {
 
 // Leaves.
 
-// Whether what's been added since an earlier writer is right for the runs from start up to end.
+// Whether what's been added since an earlier writer is right for the runs from start up to end,
+// apart from those that shortcuts have taken.
 spec fn Writer.has_settled(self, earlier: Writer, start: Int, end: Int) -> Bool {
   @follows(earlier)
     and identical(@shortcuts, earlier.shortcuts)
     and 0 <= start < end <= @goal.runs.size
     and every x in @goal.runs[start].low..=@goal.runs[end - 1].high {
-      @code.destination_from(earlier.code.instructions.size, x) == @goal.destination(x)
+      if not @is_shortcut(x) {
+        @code.destination_from(earlier.code.instructions.size, x) == @goal.destination(x)
+      }
     }
 }
 
@@ -202,42 +205,54 @@ proof fn same_values_fill_alike(a: [Run], b: [Run], default: Destination) {
   }
 }
 
-// Whether the instructions from an index on test each of some masks in turn.
-spec fn has_bit_tests(code: Code, at: Int, base: Int, masks: [bit_tests.Mask]) -> Bool {
-  0 <= at and at + masks.size <= code.instructions.size and every i, mask in masks {
-    code.instructions[at + i] is :branch(:bit_set(from, bits), :exit(to))
-      and from == base
-      and bits == mask.bits
-      and to == mask.destination
+// Whether the instructions from an index on are those for the first few of some masks. Each mask
+// has a test, but for the last of all.
+spec fn has_bit_tests(code: Code, at: Int, base: Int, masks: [bit_tests.Mask], count: Int) -> Bool {
+  0 <= at and count <= masks.size and at + count <= code.instructions.size and every i in 0..count {
+    if i == masks.size - 1 {
+      code.instructions[at + i] == :exit(masks[i].destination)
+    } else {
+      code.instructions[at + i] is :branch(:bit_set(from, bits), :exit(to))
+        and from == base
+        and bits == masks[i].bits
+        and to == masks[i].destination
+    }
   }
 }
 
+// Of all the masks for some runs, it's enough to test those that are kept, if one of them has x.
 proof fn bit_tests_are_right(
   code: Code,
   at: Int,
-  masks: [bit_tests.Mask],
+  all: [bit_tests.Mask],
+  kept: [bit_tests.Mask],
   runs: [Run],
   index: Int,
   x: Int,
 ) {
-  spec last = masks.size - 1
-
   require cases.are_rising(runs), bit_tests.fit_a_word(runs)
   require 0 <= index < runs.size, runs[index].has(x)
-  require last >= 0, bit_tests.are_masks_of(masks, runs, runs[0].low)
-  require has_bit_tests(code, at, runs[0].low, masks[..last])
-  require code.instructions.get(at + last) == :exit(masks[last].destination)
-
-  claim code.destination_from(at, x) == runs[index].destination
 
   spec (bit, to) = (x - runs[0].low, runs[index].destination)
-  prove every mask in masks {
-    if has_bit(mask.bits, bit) { mask.destination == to }
-  } by {
-    prove bit_tests.masks_send(masks, bit, mask.destination)
+
+  require bit_tests.are_masks_of(all, runs, runs[0].low)
+  require bit_tests.masks_send(kept, bit, to) == bit_tests.masks_send(all, bit, to)
+  require every other: Destination {
+    if bit_tests.masks_send(kept, bit, other) { bit_tests.masks_send(all, bit, other) }
   }
 
-  first_mask_decides(code, at, runs[0].low, masks, 0, x, to)
+  require has_bit_tests(code, at, runs[0].low, kept, kept.size)
+
+  claim code.destination_from(at, x) == to
+
+  prove every mask in kept {
+    if has_bit(mask.bits, bit) { mask.destination == to }
+  } by {
+    prove bit_tests.masks_send(kept, bit, mask.destination)
+  }
+
+  prove bit_tests.masks_send(all, bit, to)
+  first_mask_decides(code, at, runs[0].low, kept, 0, x, to)
 }
 
 proof fn first_mask_decides(
@@ -249,10 +264,7 @@ proof fn first_mask_decides(
   x: Int,
   to: Destination,
 ) {
-  spec last = masks.size - 1
-
-  require 0 <= from <= last, has_bit_tests(code, at, base, masks[..last])
-  require code.instructions.get(at + last) == :exit(masks[last].destination)
+  require 0 <= from < masks.size, has_bit_tests(code, at, base, masks, masks.size)
   require every mask in masks {
     if has_bit(mask.bits, x - base) { mask.destination == to }
   }
@@ -261,7 +273,7 @@ proof fn first_mask_decides(
 
   claim code.destination_from(at + from, x) == to
 
-  decreases last - from
+  decreases masks.size - from
 
   if not has_bit(masks[from].bits, x - base) {
     first_mask_decides(code, at, base, masks, from + 1, x, to)
