@@ -84,6 +84,11 @@ test "nor does a part that's cut from a larger cluster, if one mask can settle i
   expect compiled.code.instructions.any(each => each is :branch(:bit_set(_, _), :exit(101 | 102)))
 }
 
+test "such a part gets its mask, even if it's as small as a table can be" {
+  hot = List.filled_by(4, i => Case.value(20 + i, u32(101 + i % 2), 50))
+  expect tabled(block(0, 20, 0) + hot, 16).expected_tests == 2.0
+}
+
 test "what would take two masks gets a table" {
   expect spans(tabled(List.filled_by(8, i => Case.value(2 * i, u32(1 + i % 2))))) == [(0, 15)]
 }
