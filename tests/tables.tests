@@ -89,6 +89,22 @@ test "such a part gets its mask, even if it's as small as a table can be" {
   expect tabled(block(0, 20, 0) + hot, 16).expected_tests == 2.0
 }
 
+test "what one mask can settle isn't left to comparisons, wherever it is in a larger cluster" {
+  // They have one destination and gaps between them, or two destinations and no gaps.
+  (destinations, gap) = each((1, 1), (2, 0))
+  (count, width, low) = (each(4..9), each(1, 3), each(0, 1, 20))
+  hot = List.filled_by(count, i => {
+    first = low + i * (width + gap)
+    Case.range(first, first + width - 1, u32(101 + i % destinations), 50)
+  })
+
+  end = hot[count - 1].high + 1
+  code = tabled(block(0, low, 0) + hot + block(end, 20, 0), each(0, 4 * (end - low))).code
+  expect code.instructions.all(instruction => {
+    if instruction is :branch(check, :exit(101 | 102)) { check is :bit_set(_, _) } else { true }
+  })
+}
+
 test "what would take two masks gets a table" {
   expect spans(tabled(List.filled_by(8, i => Case.value(2 * i, u32(1 + i % 2))))) == [(0, 15)]
 }
