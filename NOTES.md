@@ -28,10 +28,11 @@ SPEC.md leaves these open. Each has the answer that the package uses for now.
   lowest value is.
 - A table needs at least 4 cases, and never holds a range of more than 64 values.
 - Bit tests span at most 64 values. They need 3 cases for one destination, 5 for two and 6 for
-  three.
+  three. 4 are enough for two destinations if they leave no gap, since one bit test settles those.
 - A dense cluster that one bit test settles gets that test, even if there's space for a table.
 - A part that's cut from a cluster that's too large gets no table either, if one bit test would
-  settle it. It's left to the usual rule for bit tests, so it may get more than one, or comparisons.
+  settle it. It's left to the usual rule for bit tests, which works upward from the lowest case. So
+  its neighbors may join it or split it, and then it gets more than one, or some comparisons.
 - A case that has much of the traffic is tested ahead of its cluster. If that leaves the cluster
   nothing to decide, it isn't written, and its table space isn't given to another.
 - Some value reaches each instruction, and each branch can go both ways. So a destination whose

@@ -1,6 +1,7 @@
 // Bit tests settle a cluster of close cases that have few destinations, and need no table space.
 
 import ./cases { Run, are_rising, runs_send }
+import ./dense
 import ./machine { Destination, has_bit, mask_bits }
 
 // How many cases a cluster needs before bit tests beat comparisons, if it has one destination, two
@@ -28,7 +29,12 @@ pub fn cluster_size(cases: [Run]) -> Int? {
       seen_count += 1
     }
 
-    if index + 1 >= fewest_cases[seen_count - 1] { best = index + 1 }
+    // Cases that would be enough for a table are enough for the one mask that can replace it.
+    count = index + 1
+    if count >= fewest_cases[seen_count - 1]
+        or (count >= dense.fewest_cases and fit_one_mask(cases[..count])) {
+      best = count
+    }
   }
 
   best
