@@ -24,10 +24,14 @@ pub fn checked(switch: Switch) -> Compiled {
   compiled = switches.compile(switch.cases, switch.default, switch.options)
   code = compiled.code
 
+  values = telling_values(switch.cases, code)
+  starts = values.filter(x => is_change(switch, x)).keys().sorted()
+
   // This bound holds whatever the frequencies are.
-  most_tests = 2 * switch.cases.size.bit_width() + 22
+  merged_count = starts.count(x => destination_of(switch, x) != switch.default)
+  most_tests = 2 * merged_count.bit_width() + 22
   var steps_taken = Set<Step>()
-  for x in telling_values(switch.cases, code) {
+  for x in values {
     outcome = code.run(x)
     expect (x, outcome.destination) == (x, destination_of(switch, x))
     expect outcome.tests <= most_tests
@@ -61,7 +65,15 @@ pub fn checked(switch: Switch) -> Compiled {
   expect (compiled.expected_tests - average).abs() < 1e-9
 
   // A good average could hide a common case that's slow.
-  for (x, share) in shares { expect F64(code.run(x).tests) <= 4.0 - 2.0 * share.log2() }
+  var merged_shares = List.filled(starts.size, 0.0)
+  for (x, share) in shares {
+    merged_shares[starts.partition_point(start => start <= x) - 1] += share
+  }
+
+  for index, x in starts {
+    expect F64(code.run(x).tests) <= 4.0 - 2.0 * merged_shares[index].log2()
+  }
+
   compiled
 }
 
