@@ -426,6 +426,8 @@ fn Writer.write_bit_tests(edit self, start: Size, end: Size) {
   all = bit_tests.masks(runs)
   left = @destinations_left(start, end)
   masks = all.filter(mask => left.has(mask.destination))
+
+  // Each destination that's left keeps all of its bits.
   prove every bit: Int {
     every to: Destination {
       bit_tests.masks_send(masks, bit, to) == (bit_tests.masks_send(all, bit, to) and left.has(to))
@@ -449,10 +451,6 @@ fn Writer.write_bit_tests(edit self, start: Size, end: Size) {
     if not @is_shortcut(x) { @code.destination_from(at, x) == @goal.destination(x) }
   } by {
     if not @is_shortcut(x) {
-      prove start <= @goal.run_at(x) < end
-      prove left.has(@goal.destination(x))
-      prove runs[@goal.run_at(x) - start].has(x)
-      prove runs[@goal.run_at(x) - start].destination == @goal.destination(x)
       bit_tests_are_right(@code, at, all, masks, runs, @goal.run_at(x) - start, x)
     }
   }
@@ -465,8 +463,6 @@ fn Writer.destinations_left(self, start: Size, end: Size) -> List<Destination> {
 
   var left = List<Destination>()
   for index in start..end {
-    invariant every i in start..index { @shortcuts.has(i) or left.has(@runs[i].destination) }
-
     if not @shortcuts.has(index) { left.push_unique(@runs[index].destination) }
   }
 

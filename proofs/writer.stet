@@ -251,7 +251,6 @@ proof fn bit_tests_are_right(
     prove bit_tests.masks_send(kept, bit, mask.destination)
   }
 
-  prove bit_tests.masks_send(all, bit, to)
   first_mask_decides(code, at, runs[0].low, kept, 0, x, to)
 }
 
