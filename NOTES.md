@@ -9,6 +9,18 @@ SPEC.md leaves these open. Each has the answer that the package uses for now.
   range counts once for each of its values.
 - **Where does the default's frequency fall?** It's shared equally among the gaps between the cases,
   including the two at the ends. A caller who knows better can list cases that go to the default.
+- **May table space make the code worse?** Yes. A table that fits is taken, even if it breaks up
+  better bit tests. The even numbers below 64, alternating between two destinations, take 2.51 tests
+  and 68 bytes with no space, but 2.75 and 226 with 128 bytes. The worst loss seen is 1.6 tests. The
+  alternative is to compile without tables too and keep the better, which takes about twice as long.
+- **Should the hot part of a cluster that's too large be promised its one mask?** No. A cold
+  neighbor can join its bit tests, and then it takes 2.5 tests where 2 would do. A mask for every
+  such part is worse: 200 alternating cases would take 6.76 tests and not 3.08. The alternative is a
+  mask for a part with over half of its cluster's traffic, which helps some switches and hurts
+  others.
+- **Should a table that isn't written give its space to another?** No, so some space may go unused
+  while a colder cluster gets comparisons. The alternative is to share out the space again and
+  write the tree a second time.
 
 ## Rules that must always hold
 1. Every integer reaches its own case, or else the default, including the smallest and the largest.

@@ -47,7 +47,7 @@ destination is any u32. A frequency is a count in any unit, and is 1 if you leav
 
 | Option | What it says | Default |
 |-|-|-|
-| `table_space` | The most bytes for all the tables together, at 4 for each entry | Required |
+| `table_space` | The most bytes for all the tables together, at 4 for each entry, from 0 to 2^56 | Required |
 | `min_density` | The least percentage of a table's entries that don't go to the default, from 1 to 100 | 40 |
 | `default_frequency` | How often no case matches | 1 |
 
@@ -79,7 +79,7 @@ Tables and masks have no bounds checks of their own, since earlier branches keep
    (tree.stet).
 
 Steps 3 and 4 are heuristics, so the average isn't always the lowest possible, and more table space
-doesn't always lower it. Compiling takes n log n time: 0.2 to 0.7 s for a million shuffled cases.
+can even raise it. Compiling takes n log n time: 0.2 to 0.7 s for a million shuffled cases.
 
 ## What's proved
 These hold for every switch and every choice of options. They're claims on `compile`, in
@@ -103,6 +103,7 @@ rule them out for every call of `compile`.
 The proofs stop here:
 - They're about the machine that `code.run` defines. Its listing is only tested, and translating the
   code for a real processor is up to you.
+- They only cover the instructions that some value reaches. That there are no others is only tested.
 - The size is proved to be `code.size()`. That this counts the bytes listed above is only tested.
   The prover lists it and `code.table_size()` as assumed to return, but `compile` calls both itself.
 - The search tree is written by a recursion. That it stays shallow is only tested, and the stack is
