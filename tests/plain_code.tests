@@ -1,0 +1,56 @@
+// How code that may use tables compares with the plain code, which has a table space of 0.
+
+import switches { Case, Compiled, Options }
+import ./model { Switch, checked }
+
+fn compiled(cases: [Case], table_space: Size, default_frequency: u64 = 1) -> Compiled {
+  checked(Switch { cases, options: Options { table_space, default_frequency } })
+}
+
+// Each row has a value, its destination and its frequency.
+fn values(rows: [(Int, u32, u64)]) -> List<Case> {
+  rows.map(((value, destination, frequency)) => Case.value(value, destination, frequency))
+}
+
+fn even_numbers() -> List<Case> { List.filled_by(32, i => Case.value(2 * i, u32(1 + i % 2))) }
+
+test "short space doesn't buy code that's slower and larger" {
+  result = compiled(even_numbers(), 128)
+  expect result.size <= 68 and result.expected_tests <= 2.512
+}
+
+test "nor does ample space" {
+  result = compiled(values([(0, 1, 1), (2, 1, 2), (3, 4, 100), (4, 1, 100)]), 256)
+  expect result.size <= 52 and result.expected_tests <= 1.520
+}
+
+test "space doesn't buy more bytes for the same tests" {
+  result = compiled(values([(0, 2, 1), (3, 2, 1), (6, 2, 1), (8, 3, 1)]), 256, 0)
+  expect result.size <= 65 and result.expected_tests <= 2.0
+}
+
+test "or more tests for the same bytes" {
+  result = compiled(values([(0, 1, 1), (2, 6, 10), (4, 2, 1), (5, 3, 10), (8, 2, 1)]), 256, 0)
+  expect result.size <= 70 and result.expected_tests <= 1.827
+}
+
+test "a table may spend bytes to save tests" {
+  result = compiled(even_numbers(), 252)
+  expect result.code.tables.map(entries => entries.size) == [63]
+  expect result.size == 286 and result.expected_tests.to_fixed(3) == "1.998"
+}
+
+test "a table may spend tests to save bytes" {
+  cases = values([(0, 1, 1), (1, 2, 1), (2, 1, 1), (3, 2, 50), (4, 5, 50)])
+  (result, plain) = (compiled(cases, 256, 0), compiled(cases, 0, 0))
+  expect result.code.tables.size == 1 and result.size == 54 and result.expected_tests == 2.0
+  expect plain.size == 73 and plain.expected_tests.to_fixed(3) == "1.573"
+}
+
+test "the example in README.md keeps its table" {
+  rest = values([(10, 1, 1), (15, 3, 1), (16, 4, 1), (500, 5, 20)])
+  masked = [1000, 1007, 1030].map(x => Case.value(x, 6))
+  result = compiled(rest + [Case.range(11, 13, 2)] + masked, 256)
+  expect result.code.tables == [[1, 2, 2, 2, 0, 3, 4]]
+  expect result.size == 122 and result.expected_tests.to_fixed(2) == "1.69"
+}
