@@ -74,6 +74,13 @@ pub fn checked(switch: Switch) -> Compiled {
     expect F64(code.run(x).tests) <= 4.0 - 2.0 * merged_shares[index].log2()
   }
 
+  // Table space only makes the code larger if it makes it faster, and slower if it makes it
+  // smaller.
+  plain_options = Options { ..switch.options, table_space: 0 }
+  plain = switches.compile(switch.cases, switch.default, plain_options)
+  if compiled.size > plain.size { expect compiled.expected_tests < plain.expected_tests }
+  if compiled.expected_tests > plain.expected_tests + 1e-9 { expect compiled.size < plain.size }
+
   compiled
 }
 
