@@ -9,10 +9,11 @@ SPEC.md leaves these open. Each has the answer that the package uses for now.
   range counts once for each of its values.
 - **Where does the default's frequency fall?** It's shared equally among the gaps between the cases,
   including the two at the ends. A caller who knows better can list cases that go to the default.
-- **May table space make the code worse?** Yes. A table that fits is taken, even if it breaks up
-  better bit tests. The even numbers below 64, alternating between two destinations, take 2.51 tests
-  and 68 bytes with no space, but 2.75 and 226 with 128 bytes. The worst loss seen is 1.6 tests. The
-  alternative is to compile without tables too and keep the better, which takes about twice as long.
+- **Is it enough that compiling takes the time with tables plus the time without?** Yes. That's
+  about twice as long as writing the code once. But tables are quick to write, so a switch that's
+  nearly all table takes 2 to 3 times as long with 10 to 100 cases, and 3 to 4 times with 10,000 or
+  more: 230 ms and not 55 for a million sorted ones. The alternative is to skip the plain code when
+  a bound shows that it can't win. Rule 8 would then rest on that bound, which would need a proof.
 - **Should the hot part of a cluster that's too large be promised its one mask?** No. A cold
   neighbor can join its bit tests, and then it takes 2.5 tests where 2 would do. A mask for every
   such part is worse: 200 alternating cases would take 6.76 tests and not 3.08. The alternative is a
@@ -31,6 +32,8 @@ SPEC.md leaves these open. Each has the answer that the package uses for now.
 5. All the tables together never take more space than I allowed.
 6. The size and the expected number of tests are those of the code that I was given.
 7. Common cases take few tests, and a rare case is never left at the end of a long chain.
+8. If allowing table space makes my code slower than allowing none, it makes it smaller. If it makes
+   it larger, it makes it faster.
 
 ## Other rules that a user would notice
 - Cases that touch or overlap and have one destination are merged, and their frequencies are added.
@@ -38,6 +41,10 @@ SPEC.md leaves these open. Each has the answer that the package uses for now.
 - If all the frequencies that can occur are 0, each merged case and each gap counts as 1.
 - If a switch has several faults, its first backward range is named. Otherwise the overlap at the
   lowest value is.
+- The code with tables is kept unless the plain code beats it, so it's kept in a tie. The rules
+  below say how each of the two is written.
+- Two averages count as equal if they differ by at most 8(n + 1) / 2^52 of the larger, where n counts
+  the cases as they were listed. Rounding can't explain more than that.
 - A table needs at least 4 cases, and never holds a range of more than 64 values.
 - Bit tests span at most 64 values. They need 3 cases for one destination, 5 for two and 6 for
   three. 4 are enough for two destinations if they leave no gap, since one bit test settles those.

@@ -54,6 +54,17 @@ destination is any u32. A frequency is a count in any unit, and is 1 if you leav
 `compile` fails with `:overlap`, which names two cases and a value that they send to different
 destinations, or with `:backward_range`, which names a case whose low is above its high.
 
+## What table space promises
+The *plain code* is what you'd get for the same cases, default and other options with a table space
+of 0. It *beats* other code if it's no worse in size or in expected tests, and better in at least
+one. A difference that's only rounding in the average counts as equal.
+
+You're never given code that the plain code beats. Tables may spend bytes to save tests, or tests to
+save bytes, so you can set one limit for all of your switches.
+
+Nothing is promised between two limits that are both above 0. The larger one may give code that's
+both slower and larger.
+
 ## The machine
 It has one register, x, starts at instruction 0 and only jumps forward. Translate
 `code.instructions` and `code.tables` for your own target, or try a value with `code.run(x)`. A
@@ -77,17 +88,22 @@ Tables and masks have no bounds checks of their own, since earlier branches keep
    bit tests (bit_tests.stet), and the rest get comparisons.
 4. A search tree joins them. Each node tests for something heavy, or else halves the weight
    (tree.stet).
+5. If there's table space, steps 2 to 4 are also done without it. That plain code is returned if it
+   beats the other (switches.stet).
 
-Steps 3 and 4 are heuristics, so the average isn't always the lowest possible, and more table space
-can even raise it. Compiling takes n log n time: 0.2 to 0.7 s for a million shuffled cases.
+Steps 3 and 4 are heuristics, so the average isn't always the lowest possible. Compiling takes
+n log n time. A million shuffled cases take 0.2 to 0.7 s with no table space, and 0.3 to 1.3 s with
+some.
 
 ## What's proved
 These hold for every switch and every choice of options. They're claims on `compile`, in
-switches.stet, about the code that it returns.
+switches.stet and proved.stet, about what it returns.
 - Every integer reaches its own case, or else the default, including the smallest and the largest.
   On the way, the code never jumps backward, runs off its end, or reads outside a table or a mask.
 - Every table meets the density threshold, and all the tables together fit the table space, at 4
   bytes for each entry.
+- If the returned size is above the plain code's, the returned average is below it. If the average
+  is above the plain code's by more than NOTES.md's margin for rounding, the size is below it.
 - A switch is refused just when it has a backward range, or overlapping cases with different
   destinations. The refusal names a fault that's really there: the first backward range, or else two
   cases that disagree at the lowest disputed value.
@@ -108,13 +124,14 @@ The proofs stop here:
   The prover lists it and `code.table_size()` as assumed to return, but `compile` calls both itself.
 - The search tree is written by a recursion. That it stays shallow is only tested, and the stack is
   checked as it runs.
-- Nothing is proved about frequencies, or about which technique is chosen. Code with no tables at
-  all would satisfy every claim.
+- The returned averages are compared, but that each is right for its code is only tested.
+- Nothing else is proved about frequencies, or about which technique is chosen. Code with no tables
+  at all would satisfy every claim.
 
 ## What's only tested
 Generated and handwritten switches are held against a plain list of cases, at every value where
-either could change its answer (tests/model.tests). That checks the rules on destinations, density
-and space again, and also that:
+either could change its answer (tests/model.tests). That checks the rules on destinations,
+density, space and the plain code again, and also that:
 - The size and the expected number of tests are those of the code.
 - Some value reaches each instruction, and each branch can go both ways.
 - No value takes more than a logarithmic number of tests, and common cases take few. NOTES.md has

@@ -3,7 +3,7 @@
 
 pub module
 
-import ./cases
+import ./cases { Run }
 import ./clusters
 import ./dense
 import ./machine
@@ -44,7 +44,8 @@ pub data Compiled {
 }
 
 // Returns code that sends each value to its case's destination, or else to the default. The cases
-// may be in any order, and may overlap where they agree.
+// may be in any order, and may overlap where they agree. The code for a table space of 0 never
+// beats it, as proved.stet claims.
 pub fn compile(switch: [Case], default: Destination, options: Options) -> Compiled fails Refusal {
   // It always answers, unless the stack runs out. That the tree stays shallow is only tested.
   claim terminates
@@ -78,8 +79,35 @@ pub fn compile(switch: [Case], default: Destination, options: Options) -> Compil
   claim if succeeds { result.size == result.code.size() }
 
   runs = cases.to_runs(switch, default, options.default_frequency)
+  if options.table_space == 0 { return compile_runs(runs, default, options) }
+
+  // Tables are chosen before the tree is shaped, so only the finished code shows if they paid.
+  plain = compile_runs(runs, default, Options { ..options, table_space: 0 })
+  tabled = compile_runs(runs, default, options)
+  if beats(plain, tabled, switch.size) { plain } else { tabled }
+}
+
+fn compile_runs(take runs: List<Run>, default: Destination, options: Options) -> Compiled {
+  proved require cases.cover_all(runs)
+
   found = clusters.find(runs, default, options.table_space, options.min_density)
   spec goal = tree.Goal { runs, default, min_density: options.min_density }
   (code, expected_tests) = tree.write_code(runs, found, proof_only(goal))
   Compiled { size: code.size(), code, expected_tests }
+}
+
+// Whether some code is no worse than other code in size or in tests, and better in at least one.
+fn beats(code: Compiled, other: Compiled, case_count: Size) -> Bool {
+  code.size <= other.size
+    and not is_faster(other, code, case_count)
+    and (code.size < other.size or is_faster(code, other, case_count))
+}
+
+// Whether some code takes fewer tests than other code, by more than rounding could explain. On its
+// way into an average, a frequency is rounded at most 8 times for each case and 8 more, by half an
+// epsilon each time. A fixed margin would hide real differences where frequencies are large.
+fn is_faster(code: Compiled, other: Compiled, case_count: Size) -> Bool {
+  rounding = 8.0 * (F64(case_count) + 1.0) * F64.epsilon() * other.expected_tests
+  code.expected_tests < other.expected_tests
+    and other.expected_tests - code.expected_tests > rounding
 }
