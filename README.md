@@ -139,6 +139,8 @@ density, space and the plain code again, and also that:
 - A table has at least 4 cases, and no range of more than 64 values.
 
 Other tests check that:
+- The code with tables is kept unless the plain code beats it, judged in exact arithmetic on small
+  switches. Rounding decides nothing there, and a real difference of 1e-12 does.
 - No division has fewer parts than step 2's, and scattered cases average within 1.5 tests of their
   entropy.
 - Neighbors are merged, the defaults are those above, and examples get the tables, bit tests and

@@ -54,3 +54,28 @@ test "the example in README.md keeps its table" {
   expect result.code.tables == [[1, 2, 2, 2, 0, 3, 4]]
   expect result.size == 122 and result.expected_tests.to_fixed(2) == "1.69"
 }
+
+test "code that ties with the plain code on both counts is kept" {
+  cases = values([(0, 4, 66), (1, 1, 11), (2, 2, 99), (3, 1, 13)])
+  (result, plain) = (compiled(cases, 32, 3), compiled(cases, 0, 3))
+  expect result.size == plain.size and result.expected_tests == plain.expected_tests
+  expect result.code != plain.code
+}
+
+test "so is code that only rounding makes slower" {
+  cases = values([(0, 1, 27), (1, 2, 16), (4, 3, 2), (5, 1, 6)])
+  (result, plain) = (compiled(cases, 32, 2), compiled(cases, 0, 2))
+  expect result.size == plain.size and 0.0 < result.expected_tests - plain.expected_tests < 1e-15
+}
+
+// The table's 80 bytes take 2 tests, and the plain code's 70 take 2.0000000000000004.
+test "a larger table that only rounding makes faster isn't kept" {
+  cases = values([(0, 1, 2), (2, 1, 10), (3, 4, 1), (5, 2, 1), (8, 3, 8)])
+  expect compiled(cases, 32) == compiled(cases, 0)
+}
+
+test "a real saving counts, even if a very common case makes it tiny" {
+  cases = values([(0, 1, 1), (3, 1, 1), (6, 1, 1), (9, 4, 1), (1000, 9, 1_000_000_000_000)])
+  (result, plain) = (compiled(cases, 256, 4), compiled(cases, 0, 4))
+  expect result.size > plain.size and 0.0 < plain.expected_tests - result.expected_tests < 1e-11
+}
