@@ -62,6 +62,14 @@ fn verify(sorted: [Case], options: Options, compiled: Compiled) -> Int {
   most_tests
 }
 
+fn verify_unbeaten(compiled: Compiled, plain: Compiled) {
+  tests_saved = plain.expected_tests - compiled.expected_tests
+  if (compiled.size > plain.size and tests_saved <= 0.0)
+      or (compiled.size == plain.size and tests_saved < -1e-6) {
+    fail WrongCode { problem: "the plain code beats it" }
+  }
+}
+
 fn main() {
   var rng = random.new(1)
   for shape in Shape.all {
@@ -69,12 +77,14 @@ fn main() {
       sorted = make_cases(edit rng, shape, profile)
       var shuffled = copy sorted
       rng.shuffle(edit shuffled)
+      plain = switches.compile(shuffled, default, Options { table_space: 0, default_frequency: 0 })
       for table_space in [0, 10_000, 1 << 30] {
         options = Options { table_space, default_frequency: 0 }
         start = Clock.monotonic()
         compiled = switches.compile(shuffled, default, options)
         elapsed = Clock.monotonic() - start
         most_tests = verify(sorted, options, compiled)
+        verify_unbeaten(compiled, plain)
         tests = "{compiled.expected_tests.to_fixed(2)} tests on average, {most_tests} at most"
         title = "{shape.name}, {profile.name}, space {table_space}"
         Console.print("{title}: {elapsed.ms()} ms, {compiled.size} bytes, {tests}")
