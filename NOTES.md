@@ -1,27 +1,13 @@
 # Notes
 
 ## Open questions
-SPEC.md leaves these open. Each has the answer that the package uses for now.
+This has the answer that the package uses for now.
 
-- **Is a jump through a table a test?** Yes. Each instruction that chooses where to go counts as
-  one, so a table behind a range check costs two.
-- **What is density?** The share of a table's entries that lead somewhere other than the default. A
-  range counts once for each of its values.
-- **Where does the default's frequency fall?** It's shared equally among the gaps between the cases,
-  including the two at the ends. A caller who knows better can list cases that go to the default.
 - **Is it enough that compiling takes the time with tables plus the time without?** Yes. That's
   about twice as long as writing the code once. But tables are quick to write, so a switch that's
   nearly all table takes 2 to 3 times as long with 10 to 100 cases, and 3 to 4 times with 10,000 or
   more: 230 ms and not 55 for a million sorted ones. The alternative is to skip the plain code when
   a bound shows that it can't win. Rule 8 would then rest on that bound, which would need a proof.
-- **Should the hot part of a cluster that's too large be promised its one mask?** No. A cold
-  neighbor can join its bit tests, and then it takes 2.5 tests where 2 would do. A mask for every
-  such part is worse: 200 alternating cases would take 6.76 tests and not 3.08. The alternative is a
-  mask for a part with over half of its cluster's traffic, which helps some switches and hurts
-  others.
-- **Should a table that isn't written give its space to another?** No, so some space may go unused
-  while a colder cluster gets comparisons. The alternative is to share out the space again and
-  write the tree a second time.
 
 ## Rules that must always hold
 1. Every integer reaches its own case, or else the default, including the smallest and the largest.
@@ -36,6 +22,12 @@ SPEC.md leaves these open. Each has the answer that the package uses for now.
    it larger, it makes it faster.
 
 ## Other rules that a user would notice
+- Each instruction that chooses where to go is one test, including a jump through a table. So a
+  table behind a range check costs two.
+- Density is the share of a table's entries that don't go to the default. A range counts once for
+  each of its values.
+- The default's frequency is shared equally among the gaps between the cases, including the two at
+  the ends. A caller who knows better can list cases that go to the default.
 - Cases that touch or overlap and have one destination are merged, and their frequencies are added.
   The counts below are of merged cases, without those that go to the default.
 - If all the frequencies that can occur are 0, each merged case and each gap counts as 1.
@@ -52,8 +44,11 @@ SPEC.md leaves these open. Each has the answer that the package uses for now.
 - A part that's cut from a cluster that's too large gets no table either, if one bit test would
   settle it. It's left to the usual rule for bit tests, which works upward from the lowest case. So
   its neighbors may join it or split it, and then it gets more than one, or some comparisons.
+  Even a hot part isn't promised its one mask.
 - A case that has much of the traffic is tested ahead of its cluster. If that leaves the cluster
-  nothing to decide, it isn't written, and its table space isn't given to another.
+  nothing to decide, it isn't written.
+- A table that isn't written doesn't pass its space on, so some space may go unused while a colder
+  cluster gets comparisons.
 - Some value reaches each instruction, and each branch can go both ways. So a destination whose
   cases were all tested ahead of their cluster gets no bit test.
 - A switch of n cases never takes more than 2b + 22 tests, where b is the number of bits in n.
