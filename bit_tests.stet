@@ -50,7 +50,7 @@ pub fn fit_one_mask(cases: [Run]) -> Bool {
 
   first = cases[0].destination
   other = cases.first_where(case => case.destination != first) else return true
-  cases.sum(case => case.width()) == width
+  not cases[1..].any(case => case.follows_default)
     and cases.all(case => case.destination == first or case.destination == other.destination)
 }
 
@@ -74,7 +74,7 @@ pub fn masks(runs: [Run]) -> List<Mask> {
   claim are_masks_of(result, runs, runs[0].low)
 
   var found = List<Mask>()
-  for at, Run { low, high, destination, weight } in runs {
+  for at, Run { low, high, destination, weight, .. } in runs {
     invariant are_masks_of(found, runs[..at], runs[0].low)
 
     bits = bit_range(low - runs[0].low, high - runs[0].low)

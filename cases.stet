@@ -73,17 +73,31 @@ spec fn agree_below(cases: [Case], value: Int) -> Bool {
   }
 }
 
-// Neighboring values with one destination. Its weight is the total of their frequencies.
-pub data Run { low: Int, high: Int, destination: Destination, weight: F64 }
+// Neighboring values with one destination. Values with only impossible ones between them are
+// neighbors, so a run starts and ends at possible values, but may have others inside it.
+pub data Run {
+  low: Int,
+  high: Int,
+  destination: Destination,
 
-// The number of values, which can be as many as 2^64.
+  // The total of the values' frequencies.
+  weight: F64,
+
+  // How many of the integers from low to high are impossible.
+  holes: u64 = 0,
+
+  // Whether the run before this one goes to the default.
+  follows_default: Bool = false,
+}
+
+// The number of integers from low to high, which can be as many as 2^64.
 pub fn Run.width(self) -> i128 { i128(@high) - @low + 1 }
 
 pub spec fn Run.has(self, x: Int) -> Bool { @low <= x <= @high }
 
-// How many of a run's values don't go to the default.
+// How many of a run's values are possible, and don't go to the default.
 pub spec fn Run.filled(self, default: Destination) -> Int {
-  if @destination == default { 0 } else { @high - @low + 1 }
+  if @destination == default { 0 } else { @high - @low + 1 - @holes }
 }
 
 // Whether runs are in rising order, and no value is in two of them.
@@ -150,6 +164,10 @@ pub fn to_runs(cases: [Case], default: Destination, default_frequency: u64) -> L
     prove every case in cases {
       if case.low <= x <= case.high { runs_send(listed, x, case.destination) }
     }
+  }
+
+  for index in 1..runs.size {
+    runs[index].follows_default = runs[index - 1].destination == default
   }
 
   // Frequencies that are all 0 say nothing, and there would be no average to take.

@@ -33,8 +33,10 @@ pub spec fn times_in(stretches: [Stretch], index: Int) -> Int {
   stretches.sum(stretch => stretch.times(index))
 }
 
-// The number of values that some cases have.
-pub spec fn value_count(cases: [Run]) -> Int { cases.sum(case => case.high - case.low + 1) }
+// The number of possible values that some cases have.
+pub spec fn value_count(cases: [Run]) -> Int {
+  cases.sum(case => case.high - case.low + 1 - case.holes)
+}
 
 // Whether a stretch has enough cases for a table, and they fill enough of it.
 pub spec fn is_dense(cases: [Run], stretch: Stretch, min_density: Int) -> Bool {
@@ -93,13 +95,14 @@ fn partition(cases: [Run], min_density: Percent) -> List<Stretch> {
     times_in(result, index) <= if 0 <= index < cases.size { 1 } else { 0 }
   }
 
-  // A level is 100 for each value that has a case so far, less min_density for each value passed.
+  // A level is 100 for each possible value of the cases so far, less min_density for each integer
+  // passed.
   var start_levels = [i128(0); fewest_cases], filled = i128(0)
   var starts = Starts.new(cases.size)
   var best = List.filled(cases.size + 1, Division { parts: 0, last_start: 0 })
   for index, case in cases {
     invariant filled == value_count(cases[..index])
-    invariant -index * (1 << 64) <= filled <= index * (1 << 64)
+    invariant -index * (1 << 65) <= filled <= index * (1 << 64)
     invariant every start in max(index - fewest_cases, 0)..index {
       start_levels[start % fewest_cases] == start_level(cases, start, min_density)
     }
@@ -110,7 +113,7 @@ fn partition(cases: [Run], min_density: Percent) -> List<Stretch> {
     invariant every end in 1..index + 1 { is_part(cases, best[end].last_start, end, min_density) }
 
     start_levels[index % fewest_cases] = 100 * filled - i128(case.low) * min_density
-    filled += case.width()
+    filled += case.width() - case.holes
     end_level = 100 * filled - (i128(case.high) + 1) * min_density
 
     // A start is held back until a stretch from it would have enough cases.

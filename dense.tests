@@ -15,6 +15,12 @@ test "a stretch that's exactly at the threshold is dense" {
   expect found_in(singles([0, 1, 2, 10]), 40) == []
 }
 
+test "the impossible values inside a case count as empty" {
+  cases = [Run { ..range(0, 9), holes: 8 }] + singles([10, 20, 30])
+  expect found_in(cases, 16) == [(0, 4)]
+  expect found_in(cases, 17) == []
+}
+
 test "a stretch stops short, if that lets the next one start" {
   expect found_in(singles([0, 1, 2, 3, 9, 12, 14, 16]), 50) == [(0, 4), (4, 8)]
 }

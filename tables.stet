@@ -1,7 +1,7 @@
 // Decides which dense stretches of cases get the table space.
 
 import ./bit_tests
-import ./cases { Run, are_rising, are_unbroken }
+import ./cases { Run, are_rising }
 import ./dense { Percent, Stretch, is_dense, times_in }
 import ./machine { Destination, entry_size }
 
@@ -139,9 +139,10 @@ fn table_size(cases: [Run], stretch: Stretch) -> i128 {
   (i128(cases[stretch.end - 1].high) - cases[stretch.start].low + 1) * entry_size
 }
 
-// Returns a table's entries, from its runs including those that go to the default.
+// Returns a table's entries, from its runs including those that go to the default. The impossible
+// values between two runs go where the second one does.
 pub fn entries(runs: [Run]) -> List<Destination> {
-  proved require are_unbroken(runs), runs[runs.size - 1].high - runs[0].low < Size.largest()
+  proved require are_rising(runs), runs[runs.size - 1].high - runs[0].low < Size.largest()
   claim never panics
   claim result.size == runs[runs.size - 1].high - runs[0].low + 1
   claim every run in runs {
@@ -149,7 +150,7 @@ pub fn entries(runs: [Run]) -> List<Destination> {
   }
 
   claim every default: Destination {
-    result.count(entry => entry != default) == runs.sum(run => run.filled(default))
+    result.count(entry => entry != default) >= runs.sum(run => run.filled(default))
   }
 
   var filled = List<Destination>()
@@ -162,10 +163,10 @@ pub fn entries(runs: [Run]) -> List<Destination> {
     }
 
     invariant every default: Destination {
-      filled.count(entry => entry != default) == runs[..at].sum(done => done.filled(default))
+      filled.count(entry => entry != default) >= runs[..at].sum(done => done.filled(default))
     }
 
-    filled.grow_by(Size(run.width()), run.destination)
+    filled.grow_to(run.high - runs[0].low + 1, run.destination)
   }
 
   filled

@@ -1,0 +1,12 @@
+test "one mask settles two destinations, unless the default comes between their cases" {
+  after_default = each(0..4)
+  cases = List.filled_by(4, i => Run {
+    low: 5 * i,
+    high: 5 * i,
+    destination: u32(1 + i % 2),
+    weight: 1.0,
+    follows_default: i == after_default,
+  })
+
+  expect fit_one_mask(cases) == (after_default == 0)
+}
