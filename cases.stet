@@ -1,6 +1,7 @@
-// The cases of a switch, and how they're merged into runs that cover every integer.
+// The cases of a switch, and how they're merged into runs that cover every possible value.
 
 import ./machine { Destination }
+import ./values { Range, ValueSet }
 
 // Sends the values from low to high, including both, to a destination. The frequency says how often
 // that happens, in any unit. For a range, it's the total for all of its values.
@@ -16,13 +17,41 @@ pub fn Case.range(low: Int, high: Int, destination: Destination, frequency: u64 
 
 fn Case.has(self, value: Int) -> Bool { @low <= value <= @high }
 
+// The values that can occur. The code needn't be right for any others.
+pub type Possible =
+  | every_integer
+  // They may be in any order, and may touch or overlap.
+  | ranges(List<Range>)
+  // Only the values that the cases list, including the cases that go to the default.
+  | listed
+
+pub spec fn Possible.has(self, cases: [Case], x: Int) -> Bool {
+  match self {
+    :every_integer => Int.min_value() <= x <= Int.max_value()
+    :ranges(ranges) => any range in ranges { range.low <= x <= range.high }
+    :listed => is_listed(cases, x)
+  }
+}
+
+pub spec fn Possible.has_backward_range(self) -> Bool {
+  self is :ranges(ranges) and any range in ranges { range.low > range.high }
+}
+
+pub spec fn is_listed(cases: [Case], x: Int) -> Bool {
+  any case in cases { case.low <= x <= case.high }
+}
+
 // Two cases that send the same value to different destinations, by their indexes in the caller's
 // list.
 pub data Overlap { first: Int, second: Int, value: Int }
 
 // A range whose low is above its high could be meant as empty, as swapped or as wrapping around, so
 // it's refused, with its index.
-pub type Refusal = overlap(Overlap) | backward_range(Int)
+pub type Refusal =
+  | overlap(Overlap)
+  | backward_range(Int)
+  | backward_possible_range(Int)
+  | no_possible_value
 
 Refusal is Shown {
   fn text(self) -> Text {
@@ -30,6 +59,8 @@ Refusal is Shown {
       :overlap(Overlap { first, second, value }) =>
         "cases {first} and {second} send {value} to different destinations"
       :backward_range(index) => "case {index} ends before it starts"
+      :backward_possible_range(index) => "possible range {index} ends before it starts"
+      :no_possible_value => "no value is possible"
     }
   }
 }
@@ -43,25 +74,40 @@ pub spec fn all_agree(cases: [Case]) -> Bool {
   }
 }
 
-// Whether the cases really have the fault that a refusal names.
-pub spec fn is_true_of(refusal: Refusal, cases: [Case]) -> Bool {
+pub spec fn are_valid(cases: [Case]) -> Bool {
+  all_agree(cases) and every case in cases { case.low <= case.high }
+}
+
+spec fn Overlap.is_in(self, cases: [Case]) -> Bool {
+  cases.get(@first) is some(a)
+    and cases.get(@second) is some(b)
+    and a.low <= @value <= a.high
+    and b.low <= @value <= b.high
+    and a.destination != b.destination
+}
+
+// Whether a switch really has the fault that a refusal names.
+pub spec fn is_true_of(refusal: Refusal, cases: [Case], possible: Possible) -> Bool {
   match refusal {
     :backward_range(index) => cases.get(index) is some(case) and case.low > case.high
-    :overlap(Overlap { first, second, value }) => cases.get(first) is some(a)
-      and cases.get(second) is some(b)
-      and a.low <= value <= a.high
-      and b.low <= value <= b.high
-      and a.destination != b.destination
+    :overlap(overlap) => overlap.is_in(cases)
+    :backward_possible_range(index) =>
+      possible is :ranges(ranges) and ranges.get(index) is some(range) and range.low > range.high
+    :no_possible_value => every x: Int { not possible.has(cases, x) }
   }
 }
 
 // Whether a refusal names the first backward range, or if there's none, the lowest value that's
-// sent to two destinations.
-pub spec fn is_first_fault(refusal: Refusal, cases: [Case]) -> Bool {
+// sent to two destinations. Faults in the possible values come after those in the cases.
+pub spec fn is_first_fault(refusal: Refusal, cases: [Case], possible: Possible) -> Bool {
   match refusal {
     :backward_range(index) => every i, case in cases { i >= index or case.low <= case.high }
     :overlap(overlap) =>
       (every case in cases { case.low <= case.high }) and agree_below(cases, overlap.value)
+    :backward_possible_range(index) => are_valid(cases)
+      and possible is :ranges(ranges)
+      and every i, range in ranges { i >= index or range.low <= range.high }
+    :no_possible_value => are_valid(cases) and not possible.has_backward_range()
   }
 }
 
@@ -136,11 +182,16 @@ pub spec fn runs_send(runs: [Run], x: Int, destination: Destination) -> Bool {
   any run in runs { run.has(x) and run.destination == destination }
 }
 
-// Returns runs in rising order that cover every integer once. No two neighbors have the same
+// Returns runs in rising order that cover every possible value once. No two neighbors have the same
 // destination, and at least one run has some weight.
-pub fn to_runs(cases: [Case], default: Destination, default_frequency: u64) -> List<Run> {
-  claim if fails Refusal(refusal) { is_true_of(refusal, cases) }
-  claim if fails Refusal(refusal) { is_first_fault(refusal, cases) }
+pub fn to_runs(
+  cases: [Case],
+  default: Destination,
+  default_frequency: u64,
+  possible: Possible,
+) -> List<Run> {
+  claim if fails Refusal(refusal) { is_true_of(refusal, cases, possible) }
+  claim if fails Refusal(refusal) { is_first_fault(refusal, cases, possible) }
   claim if succeeds {
     all_agree(cases) and every case in cases { case.low <= case.high }
   }
@@ -156,14 +207,24 @@ pub fn to_runs(cases: [Case], default: Destination, default_frequency: u64) -> L
     fail Refusal.backward_range(index)
   }
 
-  listed = merge(cases)
-  var runs = fill_gaps(listed, default, default_frequency)
+  // Dead cases can be refused like any others, but mustn't add their frequencies to a run.
+  var listed = merge(cases)
+  values = possible_values(possible, listed)
+  if cases.any(case => case.is_dead(values)) {
+    listed = merge(cases.filter(case => not case.is_dead(values)))
+  }
+
+  var runs = fill_gaps(listed, values, default, default_frequency)
   prove every run in runs {
     every x in run.low..=run.high { sends(cases, default, x, run.destination) }
   } by {
     prove every case in cases {
       if case.low <= x <= case.high { runs_send(listed, x, case.destination) }
     }
+  }
+
+  for edit run in runs {
+    run.holes = u64(run.width() - values.count(run.low, run.high))
   }
 
   for index in 1..runs.size {
@@ -178,12 +239,33 @@ pub fn to_runs(cases: [Case], default: Destination, default_frequency: u64) -> L
   runs
 }
 
+fn possible_values(possible: Possible, listed: [Run]) -> ValueSet {
+  ranges: List<Range> = match possible {
+    :every_integer => [Range(Int.min_value(), Int.max_value())]
+    :ranges(given) => given
+    :listed => listed.map(run => Range(run.low, run.high))
+  }
+
+  if ranges.find_where(range => range.low > range.high) is some(index) {
+    fail Refusal.backward_possible_range(index)
+  }
+
+  if ranges.is_empty() { fail Refusal.no_possible_value }
+  ValueSet.of(ranges)
+}
+
+fn Case.is_dead(self, values: ValueSet) -> Bool {
+  proved require @low <= @high
+
+  values.trim(@low, @high) is none
+}
+
 // Sorts the cases, and joins those that touch or overlap and have the same destination.
 fn merge(cases: [Case]) -> List<Run> {
   proved require every case in cases { case.low <= case.high }
   claim if succeeds { all_agree(cases) }
   claim if fails Refusal(refusal) {
-    is_true_of(refusal, cases) and is_first_fault(refusal, cases)
+    refusal is :overlap(overlap) and overlap.is_in(cases) and agree_below(cases, overlap.value)
   }
 
   claim if succeeds { are_rising(result) }
@@ -244,7 +326,7 @@ fn overlap_at(cases: [Case], value: Int) -> Overlap {
   }
 
   claim never panics
-  claim result.value == value and is_true_of(:overlap(result), cases)
+  claim result.value == value and result.is_in(cases)
 
   first = cases.find_where(case => case.has(value)) else panic("a disputed value has a case")
   taken = cases[first].destination
@@ -283,16 +365,21 @@ fn has_gap(before: Run, after: Run) -> Bool {
   before.high < after.low and before.high + 1 < after.low
 }
 
-// Sends the values that no case has to the default, and shares its frequency equally among the
-// gaps.
-fn fill_gaps(listed: [Run], default: Destination, default_frequency: u64) -> List<Run> {
+// Cuts the listed runs down to the possible values, and sends the rest of those to the default. Its
+// frequency is shared equally among the gaps.
+fn fill_gaps(
+  listed: [Run],
+  values: ValueSet,
+  default: Destination,
+  default_frequency: u64,
+) -> List<Run> {
   proved require are_rising(listed)
   claim cover_all(result)
   claim are_filled_from(result, listed, default)
 
   var gap_count = 0
   for index in 0..=listed.size {
-    if gap_before(listed, index) is not none { gap_count += 1 }
+    if gap_before(listed, index, values) is not none { gap_count += 1 }
   }
 
   var runs = List<Run>()
@@ -305,15 +392,27 @@ fn fill_gaps(listed: [Run], default: Destination, default_frequency: u64) -> Lis
     invariant index == 0
       or runs[runs.size - 1].high == (listed.get(index - 1)?.high else Int.max_value())
 
-    if gap_before(listed, index) is some((low, high)) {
+    if gap_before(listed, index, values) is some(Range { low, high }) {
       weight = F64(default_frequency) / F64(gap_count)
-      add_run(edit runs, Run { low, high, destination: default, weight })
+      add_neighbor(edit runs, Run { low, high, destination: default, weight })
     }
 
-    if listed.get(index) is some(run) { add_run(edit runs, run) }
+    if listed.get(index) is some(run) and values.trim(run.low, run.high) is some(kept) {
+      add_neighbor(edit runs, Run { ..run, low: kept.low, high: kept.high })
+    }
   }
 
   runs
+}
+
+// Adds a run that starts at the next possible value, and joins it to the last one if it can.
+fn add_neighbor(edit runs: List<Run>, run: Run) {
+  if edit runs.last() is some(last) and last.destination == run.destination {
+    last.high = run.high
+    last.weight += run.weight
+  } else {
+    runs.push(run)
+  }
 }
 
 // Whether the runs send each value where the listed ones do, or to the default if those lack it.
@@ -327,10 +426,10 @@ spec fn are_filled_from(runs: [Run], listed: [Run], default: Destination) -> Boo
   }
 }
 
-// Returns the low and high of the gap just before a run, if there is one. The index after the last
-// run stands for the end of the integers.
-fn gap_before(listed: [Run], index: Int) -> (Int, Int)? {
+// Returns the lowest and highest possible values of the gap just before a run, if it has any. The
+// index after the last run stands for the end of the integers.
+fn gap_before(listed: [Run], index: Int, values: ValueSet) -> Range? {
   low = if index > 0 { try listed[index - 1].high.checked_add(1) } else { Int.min_value() }
   high = if index < listed.size { try listed[index].low.checked_sub(1) } else { Int.max_value() }
-  if low <= high { (low, high) } else { none }
+  if low <= high { values.trim(low, high) } else { none }
 }

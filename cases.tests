@@ -1,8 +1,13 @@
 const lowest = Int.min_value()
 const highest = Int.max_value()
 
-fn runs_of(cases: [Case], default_frequency: u64 = 0) -> List<(Int, Int, Destination, F64)> {
-  to_runs(cases, 0, default_frequency).map(run => (run.low, run.high, run.destination, run.weight))
+fn runs_of(
+  cases: [Case],
+  default_frequency: u64 = 0,
+  possible: Possible = :every_integer,
+) -> List<(Int, Int, Destination, F64)> {
+  to_runs(cases, 0, default_frequency, possible)
+    .map(run => (run.low, run.high, run.destination, run.weight))
 }
 
 test "with no cases, everything goes to the default" {
@@ -54,6 +59,23 @@ test "they don't if just the default occurs, however thinly it's shared" {
     == [(lowest, -1, 0, 0.5), (0, 0, 1, 0.0), (1, highest, 0, 0.5)]
 }
 
+test "cases and gaps are cut down to their possible values, and merge across the others" {
+  cases = [Case.range(-5, 1, 1, 2), Case.range(9, 11, 1, 3), Case.value(25, 2, 50)]
+  possible = Possible.ranges([Range(0, 1), Range(10, 19), Range(30, 39)])
+  expect runs_of(cases, 4, possible) == [(0, 11, 1, 5.0), (12, 39, 0, 4.0)]
+}
+
+test "a dead case's frequency is dropped, even where it touches or overlaps a live one" {
+  cases = [Case.range(0, 5, 1, 2), Case.value(each(3, 6), 1, 100), Case.value(9, 2)]
+  possible = Possible.ranges([Range(0, 0), Range(5, 5), Range(9, 9)])
+  expect runs_of(cases, 7, possible) == [(0, 5, 1, 2.0), (9, 9, 2, 1.0)]
+}
+
+test "the runs count equally if only dead cases and an impossible default have frequencies" {
+  cases = [Case.value(0, 1, 0), Case.value(1, 2, 0), Case.value(2, 3, 100)]
+  expect runs_of(cases, 7, :ranges([Range(0, 1)])) == [(0, 0, 1, 1.0), (1, 1, 2, 1.0)]
+}
+
 test "an overlap is found behind a shorter case, and named by the caller's indexes" {
   cases = [Case.value(50, 2), Case.value(3, 1), Case.range(0, 50, 1)]
   expect runs_of(cases) fails :overlap(Overlap { first: 0, second: 2, value: 50 })
@@ -85,4 +107,6 @@ test "a refusal says what's wrong" {
   overlap = Refusal.overlap(Overlap { first: 0, second: 2, value: -5 })
   expect "{overlap}" == "cases 0 and 2 send -5 to different destinations"
   expect "{Refusal.backward_range(3)}" == "case 3 ends before it starts"
+  expect "{Refusal.backward_possible_range(3)}" == "possible range 3 ends before it starts"
+  expect "{Refusal.no_possible_value}" == "no value is possible"
 }

@@ -8,10 +8,13 @@ import ./clusters
 import ./dense
 import ./machine
 import ./tree
+import ./values
 
 pub type Case = cases.Case
 pub type Overlap = cases.Overlap
 pub type Percent = dense.Percent
+pub type Possible = cases.Possible
+pub type Range = values.Range
 pub type Refusal = cases.Refusal
 
 pub type Code = machine.Code
@@ -26,11 +29,15 @@ pub data Options {
   // The most bytes that all the jump tables may take together. An entry takes 4.
   table_space: Size,
 
-  // The least share of a table's entries that must lead somewhere other than the default.
+  // The least share of a table's entries that must be possible, and not lead to the default.
   min_density: Percent = 40,
 
   // How often no case matches, in the same unit as the cases' frequencies.
   default_frequency: u64 = 1,
+
+  // The values that can occur. Any other may reach any destination, or read outside a table or a
+  // mask.
+  possible: Possible = :every_integer,
 }
 
 pub data Compiled {
@@ -43,9 +50,9 @@ pub data Compiled {
   expected_tests: F64,
 }
 
-// Returns code that sends each value to its case's destination, or else to the default. The cases
-// may be in any order, and may overlap where they agree. The code for a table space of 0 never
-// beats it, as proved.stet claims.
+// Returns code that sends each possible value to its case's destination, or else to the default.
+// The cases may be in any order, and may overlap where they agree. The code for a table space of 0
+// never beats it, as proved.stet claims.
 pub fn compile(switch: [Case], default: Destination, options: Options) -> Compiled fails Refusal {
   // It always answers, unless the stack runs out. That the tree stays shallow is only tested.
   claim terminates
@@ -53,8 +60,8 @@ pub fn compile(switch: [Case], default: Destination, options: Options) -> Compil
 
   // It's refused just when it's wrong, and for a true reason.
   claim succeeds == (cases.all_agree(switch) and every case in switch { case.low <= case.high })
-  claim if fails Refusal(refusal) { cases.is_true_of(refusal, switch) }
-  claim if fails Refusal(refusal) { cases.is_first_fault(refusal, switch) }
+  claim if fails Refusal(refusal) { cases.is_true_of(refusal, switch, options.possible) }
+  claim if fails Refusal(refusal) { cases.is_first_fault(refusal, switch, options.possible) }
 
   // Every integer reaches its own case, or else the default, and meets no fault on the way.
   claim if succeeds {
@@ -78,7 +85,7 @@ pub fn compile(switch: [Case], default: Destination, options: Options) -> Compil
 
   claim if succeeds { result.size == result.code.size() }
 
-  runs = cases.to_runs(switch, default, options.default_frequency)
+  runs = cases.to_runs(switch, default, options.default_frequency, options.possible)
   if options.table_space == 0 { return compile_runs(runs, default, options) }
 
   // Tables are chosen before the tree is shaped, so only the finished code shows if they paid.

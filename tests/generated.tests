@@ -1,7 +1,7 @@
 // Holds many switches of many shapes against the plain version.
 
 import random { Rng }
-import switches { Case, Options }
+import switches { Case, Compiled, Options, Possible, Range }
 import ./model { Switch, checked, disagree }
 
 // Returns stretches of dense, holey and scattered cases, in no order. They may reach either end of
@@ -40,6 +40,22 @@ fn random_switch(edit rng: Rng) -> Switch {
   Switch { cases, default: u32(rng.below(2)), options }
 }
 
+// Returns some ranges that overlap, swallow, miss and split the cases.
+fn random_ranges(edit rng: Rng, cases: [Case]) -> List<Range> {
+  ends = cases.flat_map(case => [case.low, case.high]) + [Int.min_value(), 0, Int.max_value()]
+  reach = pick(edit rng, [0, 1, 4, 40])
+  List.filled_by(pick(edit rng, [1, 3, ends.size, 2 * ends.size]), _ => {
+    a = pick(edit rng, ends).saturating_add(rng.between(-reach, reach))
+    b = if rng.chance(1.0 / F64(ends.size)) {
+      pick(edit rng, ends)
+    } else {
+      a.saturating_add(rng.between(0, reach))
+    }
+
+    Range(min(a, b), max(a, b))
+  })
+}
+
 fn frequency(edit rng: Rng, profile: Int) -> u64 {
   match profile {
     0 => 1
@@ -57,12 +73,62 @@ test "every rule holds for switches of mixed shapes" (seed: Int) {
   for _ in 0..5 { _ = checked(random_switch(edit rng)) }
 }
 
+test "they hold if only some ranges are possible" (seed: Int) {
+  var rng = random.new(seed)
+  for _ in 0..5 {
+    var switch = random_switch(edit rng)
+    switch.options.possible = :ranges(random_ranges(edit rng, switch.cases))
+    _ = checked(switch)
+  }
+}
+
+test "they hold if only the listed values are" (seed: Int) {
+  var rng = random.new(seed)
+  for _ in 0..5 {
+    var switch = random_switch(edit rng)
+    switch.options.possible = :listed
+    expect_right_verdict(switch)
+  }
+}
+
+// Returns the same values as other ranges, some of which touch or overlap.
+fn rewritten(edit rng: Rng, ranges: [Range]) -> Possible {
+  var parts = List<Range>()
+  for Range { low, high } in ranges {
+    cut = pick(edit rng, [low, Int((i128(low) + high) / 2), high])
+    parts.push(Range(low, cut))
+    parts.push(Range(if cut < high { cut + rng.below(2) } else { cut }, high))
+  }
+
+  rng.shuffle(edit parts)
+  :ranges(parts)
+}
+
+fn compile_for(switch: Switch, possible: Possible) -> Compiled {
+  switches.compile(switch.cases, switch.default, Options { ..switch.options, possible })
+}
+
+test "the result doesn't depend on how the possible values are written" (seed: Int) {
+  var rng = random.new(seed)
+  switch = random_switch(edit rng)
+  all = rewritten(edit rng, [Range(Int.min_value(), Int.max_value())])
+  expect compile_for(switch, all) == compile_for(switch, :every_integer)
+
+  ranges = random_ranges(edit rng, switch.cases)
+  expect compile_for(switch, rewritten(edit rng, ranges)) == compile_for(switch, :ranges(ranges))
+
+  if switch.cases.is_empty() { return }
+  listed = rewritten(edit rng, switch.cases.map(case => Range(case.low, case.high)))
+  expect compile_for(switch, listed) == compile_for(switch, :listed)
+}
+
 // Random frequencies seldom give a cluster so many shortcuts that it joins its neighbors.
 test "every rule holds for a small cluster with every mix of cold, warm and hot cases" {
   levels = [u64(0), 10, 100, 1000]
   destinations = each([u32(1), 2, 3, 4], [u32(1), 1, 1, 1], [u32(1), 2, 1, 2])
   step = each(1, 2)
-  options = Options { table_space: 64, default_frequency: each(u64(0), 3) }
+  possible = each(Possible.every_integer, :listed, :ranges([Range(0, 6)]), :ranges([Range(0, 9)]))
+  options = Options { table_space: 64, default_frequency: each(u64(0), 3), possible }
   for mix in 0..256 {
     var cases = List.filled_by(4, i => {
       Case.value(step * i, destinations[i], levels[(mix >> (2 * i)) & 3])
@@ -97,6 +163,13 @@ test "so is every list of three ranges among the extreme values" {
 
 fn expect_right_verdict(switch: Switch) {
   cases = switch.cases
+  are_valid = cases.all(a => a.low <= a.high and not cases.any(b => disagree(a, b)))
+  (backward, is_empty): (Int?, Bool) = match switch.options.possible {
+    :every_integer => (none, false)
+    :ranges(ranges) => (ranges.find_where(range => range.low > range.high), ranges.is_empty())
+    :listed => (none, cases.is_empty())
+  }
+
   _ = switches.compile(cases, switch.default, switch.options) catch refusal {
     match refusal {
       :backward_range(index) => expect cases[index].low > cases[index].high
@@ -105,11 +178,13 @@ fn expect_right_verdict(switch: Switch) {
         expect a.destination != b.destination
         expect a.low <= overlap.value <= a.high and b.low <= overlap.value <= b.high
       }
+      :backward_possible_range(index) => expect are_valid and backward == index
+      :no_possible_value => expect are_valid and is_empty
     }
 
     return
   }
 
-  expect cases.all(a => a.low <= a.high and not cases.any(b => disagree(a, b)))
+  expect are_valid and backward is none and not is_empty
   _ = checked(switch)
 }

@@ -10,10 +10,15 @@ fn destination_of(switch: Switch, x: Int) -> Destination {
   switch.cases.first_where(case => has(case, x))?.destination else switch.default
 }
 
-// Whether a merged case or a gap starts at x.
-fn is_change(switch: Switch, x: Int) -> Bool {
-  x == Int.min_value() or destination_of(switch, x - 1) != destination_of(switch, x)
+fn is_possible(switch: Switch, x: Int) -> Bool {
+  match switch.options.possible {
+    :every_integer => true
+    :ranges(ranges) => ranges.any(range => range.low <= x and x <= range.high)
+    :listed => is_listed(switch, x)
+  }
 }
+
+fn is_listed(switch: Switch, x: Int) -> Bool { switch.cases.any(case => has(case, x)) }
 
 pub fn disagree(a: Case, b: Case) -> Bool {
   a.destination != b.destination and a.low <= b.high and b.low <= a.high
@@ -24,8 +29,16 @@ pub fn checked(switch: Switch) -> Compiled {
   compiled = switches.compile(switch.cases, switch.default, switch.options)
   code = compiled.code
 
-  values = telling_values(switch.cases, code)
-  starts = values.filter(x => is_change(switch, x)).keys().sorted()
+  // Values with only impossible ones between them are neighbors here too.
+  telling = telling_values(switch, code)
+  values = telling.filter(x => is_possible(switch, x))
+  merged = values.chunks_by(x => destination_of(switch, x))
+  starts = merged.map(chunk => chunk[0])
+
+  // Otherwise the average would depend on which values of a range or a gap occur.
+  for chunk in merged {
+    expect chunk.all(x => code.run(x).tests == code.run(chunk[0]).tests)
+  }
 
   // This bound holds whatever the frequencies are.
   merged_count = starts.count(x => destination_of(switch, x) != switch.default)
@@ -36,31 +49,37 @@ pub fn checked(switch: Switch) -> Compiled {
     expect (x, outcome.destination) == (x, destination_of(switch, x))
     expect outcome.tests <= most_tests
 
-    // Otherwise the average would depend on which values of a range or a gap occur.
-    if not is_change(switch, x) { expect outcome.tests == code.run(x - 1).tests }
-
     steps = steps_of(code, x)
     expect outcome.tests == steps.count(step => code.instructions[step.at] is not :exit(_))
     steps_taken.extend(steps)
   }
 
-  // Nothing is wasted: some value reaches each instruction, and each branch goes both ways.
+  // Nothing is wasted: a possible value reaches each instruction, and each branch goes both ways.
   expect possible_steps(code).filter(step => not steps_taken.has(step)) == []
 
+  // Even an impossible value never loops, or runs off the end.
+  for x in telling {
+    _ = code.run(x) catch fault { expect fault is :outside_table(_) | :outside_mask(_) }
+  }
+
   expect code.tables.sum(entries => entries.size * 4) <= switch.options.table_space
-  for entries in code.tables {
-    filled = entries.count(entry => entry != switch.default)
+  for index, entries in code.tables {
+    [base] = bases_of(code, index) else panic("each table has one jump")
+    used = values.filter(x => base <= x <= base + (entries.size - 1)).map(x => entries[x - base])
+    filled = used.count(entry => entry != switch.default)
     expect filled * 100 >= entries.size * switch.options.min_density
 
-    // Neighboring entries with one destination are one merged case.
-    merged = entries.chunks_by(entry => entry).filter(chunk => chunk[0] != switch.default)
-    expect merged.size >= 4 and merged.all(chunk => chunk.size <= 64)
+    held = merged.filter(chunk => {
+      base <= chunk[0] <= base + (entries.size - 1) and entries[chunk[0] - base] != switch.default
+    })
+
+    expect held.size >= 4 and held.all(chunk => chunk[chunk.size - 1] - chunk[0] < 64)
   }
 
   entry_count = code.tables.sum(entries => entries.size)
   expect compiled.size == code.instructions.sum(bytes_of) + 4 * entry_count
 
-  shares = traffic(switch)
+  shares = traffic(switch, values)
   average = shares.sum(((x, share)) => share * F64(code.run(x).tests))
   expect (compiled.expected_tests - average).abs() < 1e-9
 
@@ -82,6 +101,12 @@ pub fn checked(switch: Switch) -> Compiled {
   if compiled.expected_tests > plain.expected_tests + 1e-9 { expect compiled.size < plain.size }
 
   compiled
+}
+
+fn bases_of(code: Code, table_index: Int) -> List<Int> {
+  code.instructions.filter_map(each => {
+    if each is :jump_table(base, index) and index == table_index { base } else { none }
+  })
 }
 
 // An instruction that a value runs, and whether it goes anywhere but on to the next.
@@ -134,12 +159,17 @@ table bytes_of(instruction: Instruction) -> Int {
   :branch(:bit_set(_, _), _)                 => 21
 }
 
-// Returns each value where the cases or the code could change their answer, and those on both sides
-// of it. Neither changes between two of these, so agreeing on them is agreeing on every integer.
-fn telling_values(cases: [Case], code: Code) -> Set<Int> {
+// Returns each value where the switch or the code could change its answer, and those on both sides
+// of it, in rising order. Neither changes between two of these, so agreeing on them is agreeing on
+// every integer.
+fn telling_values(switch: Switch, code: Code) -> List<Int> {
   var spans = List<(Int, Int)>()  // Each has a first value and a count.
   for x in [Int.min_value(), Int.max_value()] { spans.push((x, 1)) }
-  for case in cases { spans.extend([(case.low, 1), (case.high, 1)]) }
+  for case in switch.cases { spans.extend([(case.low, 1), (case.high, 1)]) }
+  if switch.options.possible is :ranges(ranges) {
+    for range in ranges { spans.extend([(range.low, 1), (range.high, 1)]) }
+  }
+
   for instruction in code.instructions {
     match instruction {
       :branch(:equal(x) | :at_most(x) | :at_least(x), _) => spans.push((x, 1))
@@ -157,24 +187,28 @@ fn telling_values(cases: [Case], code: Code) -> Set<Int> {
     }
   }
 
-  values
+  values.keys().sorted()
 }
 
-// Returns a value of each case and each gap, with its share of the traffic.
-fn traffic(switch: Switch) -> List<(Int, F64)> {
-  var gaps = Set.of(switch.cases.filter_map(case => case.high.checked_add(1)))
-  gaps.add(Int.min_value())
-  gaps.retain(x => not switch.cases.any(case => has(case, x)))
+// Returns a value of each live case and each gap, with its share of the traffic. The values are the
+// telling ones that are possible.
+fn traffic(switch: Switch, values: [Int]) -> List<(Int, F64)> {
+  gaps = values
+    .chunks_by(x => is_listed(switch, x))
+    .map(chunk => chunk[0])
+    .filter(x => not is_listed(switch, x))
 
-  var visits = switch.cases.map(case => (case.low, F64(case.frequency)))
+  var visits = switch.cases.filter_map(case => {
+    (try values.first_where(x => has(case, x)), F64(case.frequency))
+  })
+
   for x in gaps {
     visits.push((x, F64(switch.options.default_frequency) / F64(gaps.size)))
   }
 
   // If nothing ever occurs, each merged case and each gap counts as 1.
   if visits.all(((_, weight)) => weight == 0.0) {
-    starts = Set.of(visits.map(((x, _)) => x)).filter(x => is_change(switch, x))
-    visits = starts.map(x => (x, 1.0))
+    visits = values.chunks_by(x => destination_of(switch, x)).map(chunk => (chunk[0], 1.0))
   }
 
   total = visits.sum(((_, weight)) => weight)
