@@ -182,23 +182,30 @@ pub spec fn runs_send(runs: [Run], x: Int, destination: Destination) -> Bool {
   any run in runs { run.has(x) and run.destination == destination }
 }
 
-// Returns runs in rising order that cover every possible value once. No two neighbors have the same
-// destination, and at least one run has some weight.
-pub fn to_runs(
+// What a switch does with its possible values.
+pub data Analysis {
+  // They're in rising order, and cover every possible value once. No two neighbors have the same
+  // destination, and at least one run has some weight.
+  runs: List<Run>,
+  dead_cases: List<Int>,
+  lowest_unlisted: Int?,
+}
+
+pub fn analyze(
   cases: [Case],
   default: Destination,
   default_frequency: u64,
   possible: Possible,
-) -> List<Run> {
+) -> Analysis {
   claim if fails Refusal(refusal) { is_true_of(refusal, cases, possible) }
   claim if fails Refusal(refusal) { is_first_fault(refusal, cases, possible) }
   claim if succeeds {
     all_agree(cases) and every case in cases { case.low <= case.high }
   }
 
-  claim if succeeds { cover_all(result) }
+  claim if succeeds { cover_all(result.runs) }
   claim if succeeds {
-    every run in result {
+    every run in result.runs {
       every x in run.low..=run.high { sends(cases, default, x, run.destination) }
     }
   }
@@ -210,7 +217,8 @@ pub fn to_runs(
   // Dead cases can be refused like any others, but mustn't add their frequencies to a run.
   var listed = merge(cases)
   values = possible_values(possible, listed)
-  if cases.any(case => case.is_dead(values)) {
+  dead_cases = find_dead(cases, values)
+  if not dead_cases.is_empty() {
     listed = merge(cases.filter(case => not case.is_dead(values)))
   }
 
@@ -236,7 +244,7 @@ pub fn to_runs(
     for edit run in runs { run.weight = 1.0 }
   }
 
-  runs
+  Analysis { runs, dead_cases, lowest_unlisted: lowest_in_gaps(listed, values) }
 }
 
 fn possible_values(possible: Possible, listed: [Run]) -> ValueSet {
@@ -252,6 +260,15 @@ fn possible_values(possible: Possible, listed: [Run]) -> ValueSet {
 
   if ranges.is_empty() { fail Refusal.no_possible_value }
   ValueSet.of(ranges)
+}
+
+fn find_dead(cases: [Case], values: ValueSet) -> List<Int> {
+  var dead = List<Int>()
+  for index, case in cases {
+    if case.is_dead(values) { dead.push(index) }
+  }
+
+  dead
 }
 
 fn Case.is_dead(self, values: ValueSet) -> Bool {
@@ -424,6 +441,14 @@ spec fn are_filled_from(runs: [Run], listed: [Run], default: Destination) -> Boo
       }
     }
   }
+}
+
+fn lowest_in_gaps(listed: [Run], values: ValueSet) -> Int? {
+  for index in 0..listed.size + 1 {
+    if gap_before(listed, index, values) is some(gap) { return gap.low }
+  }
+
+  none
 }
 
 // Returns the lowest and highest possible values of the gap just before a run, if it has any. The

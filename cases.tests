@@ -6,7 +6,7 @@ fn runs_of(
   default_frequency: u64 = 0,
   possible: Possible = :every_integer,
 ) -> List<(Int, Int, Destination, F64)> {
-  to_runs(cases, 0, default_frequency, possible)
+  analyze(cases, 0, default_frequency, possible).runs
     .map(run => (run.low, run.high, run.destination, run.weight))
 }
 

@@ -7,7 +7,9 @@ pub proof fn table_space_does_no_harm(switch: [Case], default: Destination, opti
   claim if compile(switch, default, options) returns given {
     compile(switch, default, Options { ..options, table_space: 0 }) returns plain
       and (if given.size > plain.size { given.expected_tests < plain.expected_tests })
-      and (if is_slower(given, plain, switch.size) { given.size < plain.size })
+      and (if is_slower(given, plain, switch.size - given.dead_cases.size) {
+        given.size < plain.size
+      })
   }
 }
 

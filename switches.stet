@@ -3,7 +3,7 @@
 
 pub module
 
-import ./cases { Run }
+import ./cases { Analysis }
 import ./clusters
 import ./dense
 import ./machine
@@ -48,6 +48,12 @@ pub data Compiled {
 
   // The branches and table jumps that a value runs, averaged by frequency.
   expected_tests: F64,
+
+  // The indexes of the cases that have no possible value, in rising order.
+  dead_cases: List<Int>,
+
+  // The lowest possible value that no case lists, or none if the switch is exhaustive.
+  lowest_unlisted: Int?,
 }
 
 // Returns code that sends each possible value to its case's destination, or else to the default.
@@ -85,22 +91,30 @@ pub fn compile(switch: [Case], default: Destination, options: Options) -> Compil
 
   claim if succeeds { result.size == result.code.size() }
 
-  runs = cases.to_runs(switch, default, options.default_frequency, options.possible)
-  if options.table_space == 0 { return compile_runs(runs, default, options) }
+  Options { table_space, min_density, default_frequency, possible } = options
+  analysis = cases.analyze(switch, default, default_frequency, possible)
+  if table_space == 0 { return compile_runs(analysis, default, 0, min_density) }
 
   // Tables are chosen before the tree is shaped, so only the finished code shows if they paid.
-  plain = compile_runs(runs, default, Options { ..options, table_space: 0 })
-  tabled = compile_runs(runs, default, options)
-  if beats(plain, tabled, switch.size) { plain } else { tabled }
+  live_count = switch.size - analysis.dead_cases.size
+  plain = compile_runs(analysis, default, 0, min_density)
+  tabled = compile_runs(analysis, default, table_space, min_density)
+  if beats(plain, tabled, live_count) { plain } else { tabled }
 }
 
-fn compile_runs(take runs: List<Run>, default: Destination, options: Options) -> Compiled {
-  proved require cases.cover_all(runs)
+fn compile_runs(
+  take analysis: Analysis,
+  default: Destination,
+  table_space: Size,
+  min_density: Percent,
+) -> Compiled {
+  proved require cases.cover_all(analysis.runs)
 
-  found = clusters.find(runs, default, options.table_space, options.min_density)
-  spec goal = tree.Goal { runs, default, min_density: options.min_density }
+  Analysis { runs, dead_cases, lowest_unlisted } = take analysis
+  found = clusters.find(runs, default, table_space, min_density)
+  spec goal = tree.Goal { runs, default, min_density }
   (code, expected_tests) = tree.write_code(runs, found, proof_only(goal))
-  Compiled { size: code.size(), code, expected_tests }
+  Compiled { size: code.size(), code, expected_tests, dead_cases, lowest_unlisted }
 }
 
 // Whether some code is no worse than other code in size or in tests, and better in at least one.

@@ -25,8 +25,8 @@ test "the code with tables is kept unless the plain code beats it in exact arith
   for _ in 0..100 {
     switch = close_cases(edit rng)
     options = Options { table_space: rng.between(1, 64), default_frequency: u64(rng.below(6)) }
-    runs = cases.to_runs(switch, 0, options.default_frequency, options.possible)
-    tabled = compile_runs(runs, 0, options)
+    analysis = cases.analyze(switch, 0, options.default_frequency, options.possible)
+    tabled = compile_runs(analysis, 0, options.table_space, options.min_density)
     plain = compile(switch, 0, Options { ..options, table_space: 0 })
 
     extra_bytes = tabled.size - plain.size

@@ -122,6 +122,17 @@ test "the result doesn't depend on how the possible values are written" (seed: I
   expect compile_for(switch, listed) == compile_for(switch, :listed)
 }
 
+test "dead cases make no difference to the code" (seed: Int) {
+  var rng = random.new(seed)
+  switch = random_switch(edit rng)
+  possible = Possible.ranges(random_ranges(edit rng, switch.cases))
+  compiled = compile_for(switch, possible)
+
+  var live = copy switch
+  for index in reverse compiled.dead_cases { _ = live.cases.remove(index) }
+  expect compile_for(live, possible) == Compiled { ..compiled, dead_cases: [] }
+}
+
 // Random frequencies seldom give a cluster so many shortcuts that it joins its neighbors.
 test "every rule holds for a small cluster with every mix of cold, warm and hot cases" {
   levels = [u64(0), 10, 100, 1000]

@@ -35,6 +35,10 @@ pub fn checked(switch: Switch) -> Compiled {
   merged = values.chunks_by(x => destination_of(switch, x))
   starts = merged.map(chunk => chunk[0])
 
+  indexes = List.filled_by(switch.cases.size, i => i)
+  expect compiled.dead_cases == indexes.filter(i => not values.any(x => has(switch.cases[i], x)))
+  expect compiled.lowest_unlisted == values.filter(x => not is_listed(switch, x)).min()
+
   // Otherwise the average would depend on which values of a range or a gap occur.
   for chunk in merged {
     expect chunk.all(x => code.run(x).tests == code.run(chunk[0]).tests)
