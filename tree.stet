@@ -1,8 +1,8 @@
 // Joins the pieces of a switch with a weighted search tree, and writes the code.
 //
-// Each node of the tree is given pieces in rising order. Every value that reaches the node lies in
-// one of them, and that piece is right for it. The gaps that go to the default are pieces like any
-// other, so a node with one piece needs no test, and no bound is checked twice.
+// Each node of the tree is given pieces in rising order. Every possible value that reaches the node
+// lies in one of them, and that piece is right for it. The gaps that go to the default are pieces
+// like any other, so a node with one piece needs no test, and no bound is checked twice.
 //
 // The proof that the code is right rests on Writer.has_written, in proofs/writer.stet.
 
@@ -179,24 +179,31 @@ fn Writer.write_shortcut(edit self, edit piece: Piece, node: Node) -> Bool {
   if piece.weight < heavy_share * node.floored { return false }
 
   offset = @runs[start..end].find_max_by(run => run.weight) else panic("a cluster has runs")
-  edit hot = @runs[start + offset]
-  if not shortcut_pays(hot.weight, piece.weight, node.floored) { return false }
+  index = start + offset
+  if not shortcut_pays(@runs[index].weight, piece.weight, node.floored) { return false }
 
-  condition: Condition = if hot.low == hot.high {
-    :equal(hot.low)
-  } else {
-    :within(hot.low, hot.high)
-  }
-
+  condition = inside_run(@runs, index)
+  edit hot = @runs[index]
   @code.instructions.push(:branch(condition, :exit(hot.destination)))
   @weighted_tests += node.weight
 
   // The run stays in its cluster, where its values no longer arrive.
   hot.weight = 0.0
-  @shortcuts.add(start + offset)
+  @shortcuts.add(index)
   piece.weight = @runs[start..end].sum(run => run.weight)
   if @only_destination(start, end) is some(destination) { piece.action = :exit(destination) }
   true
+}
+
+// A condition that holds for one run and for none of the others. It leaves out a bound that would
+// only keep out impossible values.
+fn inside_run(runs: [Run], index: Size) -> Condition {
+  Run { low, high, .. } = runs[index]
+  if low == high { return :equal(low) }
+  if index == 0 and low > Int.min_value() { return :at_most(high) }
+  if index == runs.size - 1 and high < Int.max_value() { return :at_least(low) }
+
+  :within(low, high)
 }
 
 // Returns a cluster's one destination, if shortcuts have left it with no other.

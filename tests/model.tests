@@ -61,6 +61,13 @@ pub fn checked(switch: Switch) -> Compiled {
   // Nothing is wasted: a possible value reaches each instruction, and each branch goes both ways.
   expect possible_steps(code).filter(step => not steps_taken.has(step)) == []
 
+  // Nor does either half of a range check keep out impossible values alone.
+  for instruction in code.instructions {
+    :branch(:within(low, high) | :outside(low, high), _) = instruction else continue
+    expect low == Int.min_value() or values[0] < low
+    expect high == Int.max_value() or high < values[values.size - 1]
+  }
+
   // Even an impossible value never loops, or runs off the end.
   for x in telling {
     _ = code.run(x) catch fault { expect fault is :outside_table(_) | :outside_mask(_) }

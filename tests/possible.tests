@@ -1,6 +1,6 @@
 // Switches on values that can't be just any integer.
 
-import switches { Case, Compiled, Options, Overlap, Possible, Range }
+import switches { Case, Compiled, Condition, Options, Overlap, Possible, Range }
 import ./model { Switch, checked }
 
 const usual = Options { table_space: 256 }
@@ -78,6 +78,18 @@ test "impossible values count toward the 64 that a table allows one case" {
   cases = sent([0, high], 1) + [2, 3, 4].map(i => Case.value(high + i, u32(i)))
   result = compiled(cases, :listed, Options { table_space: 1000, min_density: 1 })
   expect result.code.tables.is_empty() == (high == 64)
+}
+
+test "a hot range at either end of the possible values checks just its other bound" {
+  (hot, check) = each((0, Condition.at_most(3)), (7, Condition.at_least(1028)))
+  var cases = List.filled_by(8, i => {
+    low = 1000 * (i / 4) + 4 * i
+    Case.range(low, low + 3, u32(1 + i % 2))
+  })
+
+  cases[hot].frequency = 1000
+  code = compiled(cases, :listed).code
+  expect code.instructions[0] == :branch(check, :exit(cases[hot].destination))
 }
 
 test "dead cases are dropped and reported, and the others keep their whole frequencies" {
