@@ -231,12 +231,10 @@ pub fn analyze(
     }
   }
 
-  for edit run in runs {
-    run.holes = u64(run.width() - values.count(run.low, run.high))
-  }
-
-  for index in 1..runs.size {
-    runs[index].follows_default = runs[index - 1].destination == default
+  if not values.has_every_integer() {
+    for edit run in runs {
+      run.holes = u64(run.width() - values.count(run.low, run.high))
+    }
   }
 
   // Frequencies that are all 0 say nothing, and there would be no average to take.
@@ -249,7 +247,7 @@ pub fn analyze(
 
 fn possible_values(possible: Possible, listed: [Run]) -> ValueSet {
   ranges: List<Range> = match possible {
-    :every_integer => [Range(Int.min_value(), Int.max_value())]
+    :every_integer => return ValueSet.every_integer()
     :ranges(given) => given
     :listed => listed.map(run => Range(run.low, run.high))
   }
@@ -263,6 +261,8 @@ fn possible_values(possible: Possible, listed: [Run]) -> ValueSet {
 }
 
 fn find_dead(cases: [Case], values: ValueSet) -> List<Int> {
+  if values.has_every_integer() { return [] }
+
   var dead = List<Int>()
   for index, case in cases {
     if case.is_dead(values) { dead.push(index) }
@@ -415,7 +415,8 @@ fn fill_gaps(
     }
 
     if listed.get(index) is some(run) and values.trim(run.low, run.high) is some(kept) {
-      add_neighbor(edit runs, Run { ..run, low: kept.low, high: kept.high })
+      follows_default = runs.last()?.destination == default
+      add_neighbor(edit runs, Run { ..run, low: kept.low, high: kept.high, follows_default })
     }
   }
 

@@ -17,6 +17,10 @@ spec fn are_apart(ranges: [Range]) -> Bool {
   }
 }
 
+pub fn ValueSet.every_integer() -> ValueSet {
+  ValueSet { ranges: [Range(Int.min_value(), Int.max_value())] }
+}
+
 // The ranges may be in any order, and may touch or overlap.
 pub fn ValueSet.of(take ranges: List<Range>) -> ValueSet {
   proved require every range in ranges { range.low <= range.high }
@@ -35,9 +39,16 @@ pub fn ValueSet.of(take ranges: List<Range>) -> ValueSet {
   ValueSet { ranges: joined }
 }
 
+// This set is the default, so it's worth skipping the work that only the others need.
+pub fn ValueSet.has_every_integer(self) -> Bool {
+  @ranges is [only] and only == Range(Int.min_value(), Int.max_value())
+}
+
 // Returns the lowest and the highest of its values from low to high, if it has any there.
-pub fn ValueSet.trim(self, low: Int, high: Int) -> Range? {
+pub inline fn ValueSet.trim(self, low: Int, high: Int) -> Range? {
   proved require low <= high
+
+  if @has_every_integer() { return Range(low, high) }
 
   met = @ranges_that_meet(low, high)
   Range(max(low, (try met.first()).low), min(high, (try met.last()).high))
