@@ -1,7 +1,9 @@
 // The cases of a switch, and how they're merged into runs that cover every possible value.
 
 import ./machine { Destination }
-import ./values { Range, ValueSet }
+import ./values { Range, ValueSet, counts_add, in_ranges }
+
+part proofs/cases
 
 // Sends the values from low to high, including both, to a destination. The frequency says how often
 // that happens, in any unit. For a range, it's the total for all of its values.
@@ -33,8 +35,12 @@ pub spec fn Possible.has(self, cases: [Case], x: Int) -> Bool {
   }
 }
 
-pub spec fn Possible.has_backward_range(self) -> Bool {
+spec fn Possible.has_backward_range(self) -> Bool {
   self is :ranges(ranges) and any range in ranges { range.low > range.high }
+}
+
+pub spec fn Possible.is_valid(self, cases: [Case]) -> Bool {
+  not @has_backward_range() and any x: Int { @has(cases, x) }
 }
 
 pub spec fn is_listed(cases: [Case], x: Int) -> Bool {
@@ -153,17 +159,13 @@ pub spec fn are_rising(runs: [Run]) -> Bool {
   }
 }
 
-// Whether there are some runs, and each starts straight after the one before it.
-pub spec fn are_unbroken(runs: [Run]) -> Bool {
-  runs.size > 0
-    and are_rising(runs)
-    and every i in 1..runs.size { runs[i].low == runs[i - 1].high + 1 }
+// Whether there are some runs, in rising order, and each has as many holes as it says.
+pub spec fn are_runs_of(runs: [Run], values: ValueSet) -> Bool {
+  runs.size > 0 and are_rising(runs) and every run in runs { run.has_true_holes(values) }
 }
 
-pub spec fn cover_all(runs: [Run]) -> Bool {
-  are_unbroken(runs)
-    and runs[0].low == Int.min_value()
-    and runs[runs.size - 1].high == Int.max_value()
+pub spec fn Run.has_true_holes(self, values: ValueSet) -> Bool {
+  @holes == @high - @low + 1 - values.count_in(@low, @high + 1)
 }
 
 // Whether the switch sends x to a destination.
@@ -182,11 +184,49 @@ pub spec fn runs_send(runs: [Run], x: Int, destination: Destination) -> Bool {
   any run in runs { run.has(x) and run.destination == destination }
 }
 
+pub spec fn in_runs(runs: [Run], x: Int) -> Bool {
+  any run in runs { run.has(x) }
+}
+
+// Whether each possible value is in a run, which sends it where the switch does.
+pub spec fn are_right_for(
+  runs: [Run],
+  cases: [Case],
+  values: ValueSet,
+  default: Destination,
+) -> Bool {
+  every x: Int {
+    if values.has(x) {
+      in_runs(runs, x) and every run in runs {
+        if run.has(x) { sends(cases, default, x, run.destination) }
+      }
+    }
+  }
+}
+
+// Whether some indexes are those of the cases that have no possible value, in rising order.
+pub spec fn are_the_dead(indexes: [Int], cases: [Case], values: ValueSet) -> Bool {
+  (every i in 1..indexes.size { indexes[i - 1] < indexes[i] })
+    and (every index in indexes { 0 <= index < cases.size })
+    and every index, case in cases { indexes.has(index) != case.is_live(values) }
+}
+
+spec fn Case.is_live(self, values: ValueSet) -> Bool {
+  any x in @low..=@high { values.has(x) }
+}
+
+pub spec fn is_lowest_unlisted(lowest: Int?, cases: [Case], values: ValueSet) -> Bool {
+  (if lowest is some(x) { values.has(x) and not is_listed(cases, x) }) and every x: Int {
+    if values.has(x) and not is_listed(cases, x) { lowest is some(found) and found <= x }
+  }
+}
+
 // What a switch does with its possible values.
 pub data Analysis {
   // They're in rising order, and cover every possible value once. No two neighbors have the same
   // destination, and at least one run has some weight.
   runs: List<Run>,
+  values: ProofOnly<ValueSet>,
   dead_cases: List<Int>,
   lowest_unlisted: Int?,
 }
@@ -199,15 +239,17 @@ pub fn analyze(
 ) -> Analysis {
   claim if fails Refusal(refusal) { is_true_of(refusal, cases, possible) }
   claim if fails Refusal(refusal) { is_first_fault(refusal, cases, possible) }
+  claim if succeeds { are_valid(cases) and possible.is_valid(cases) }
   claim if succeeds {
-    all_agree(cases) and every case in cases { case.low <= case.high }
+    every x: Int { result.values.has(x) == possible.has(cases, x) }
   }
 
-  claim if succeeds { cover_all(result.runs) }
+  claim if succeeds { are_runs_of(result.runs, result.values) }
+  claim if succeeds { are_right_for(result.runs, cases, result.values, default) }
+  claim if succeeds { are_the_dead(result.dead_cases, cases, result.values) }
+  claim if succeeds { result.dead_cases.size <= cases.size }
   claim if succeeds {
-    every run in result.runs {
-      every x in run.low..=run.high { sends(cases, default, x, run.destination) }
-    }
+    is_lowest_unlisted(result.lowest_unlisted, cases, result.values)
   }
 
   if cases.find_where(case => case.low > case.high) is some(index) {
@@ -216,36 +258,37 @@ pub fn analyze(
 
   // Dead cases can be refused like any others, but mustn't add their frequencies to a run.
   var listed = merge(cases)
-  values = possible_values(possible, listed)
+  proof runs_list_alike(listed, cases)
+  values = possible_values(possible, listed, proof_only(cases))
   dead_cases = find_dead(cases, values)
-  if not dead_cases.is_empty() {
-    listed = merge(cases.filter(case => not case.is_dead(values)))
-  }
+  if not dead_cases.is_empty() { listed = merge_live(cases, values) }
 
   var runs = fill_gaps(listed, values, default, default_frequency)
-  prove every run in runs {
-    every x in run.low..=run.high { sends(cases, default, x, run.destination) }
-  } by {
-    prove every case in cases {
-      if case.low <= x <= case.high { runs_send(listed, x, case.destination) }
-    }
-  }
-
-  if not values.has_every_integer() {
-    for edit run in runs {
-      run.holes = u64(run.width() - values.count(run.low, run.high))
-    }
-  }
+  proof filled_runs_are_right(runs, listed, cases, values, default)
+  spec filled = runs
+  count_holes(edit runs, values)
 
   // Frequencies that are all 0 say nothing, and there would be no average to take.
   if runs.all(run => run.weight == 0.0) {
     for edit run in runs { run.weight = 1.0 }
   }
 
-  Analysis { runs, dead_cases, lowest_unlisted: lowest_in_gaps(listed, values) }
+  proof same_runs_are_right(runs, filled, cases, values, default)
+  lowest_unlisted = lowest_in_gaps(listed, values)
+  proof gaps_are_unlisted(listed, cases, values)
+  Analysis { runs, values: proof_only(values), dead_cases, lowest_unlisted }
 }
 
-fn possible_values(possible: Possible, listed: [Run]) -> ValueSet {
+fn possible_values(possible: Possible, listed: [Run], cases: ProofOnly<List<Case>>) -> ValueSet {
+  proved require are_valid(cases), are_rising(listed)
+  proved require every x: Int { in_runs(listed, x) == is_listed(cases, x) }
+  claim if fails Refusal(refusal) { is_true_of(refusal, cases, possible) }
+  claim if fails Refusal(refusal) { is_first_fault(refusal, cases, possible) }
+  claim if succeeds { possible.is_valid(cases) }
+  claim if succeeds {
+    every x: Int { result.has(x) == possible.has(cases, x) }
+  }
+
   ranges: List<Range> = match possible {
     :every_integer => return ValueSet.every_integer()
     :ranges(given) => given
@@ -256,15 +299,24 @@ fn possible_values(possible: Possible, listed: [Run]) -> ValueSet {
     fail Refusal.backward_possible_range(index)
   }
 
+  prove every x: Int { in_ranges(ranges, x) == possible.has(cases, x) }
   if ranges.is_empty() { fail Refusal.no_possible_value }
+  prove possible.has(cases, ranges[0].low)
   ValueSet.of(ranges)
 }
 
 fn find_dead(cases: [Case], values: ValueSet) -> List<Int> {
+  proved require every case in cases { case.low <= case.high }
+  claim are_the_dead(result, cases, values) and result.size <= cases.size
+
   if values.has_every_integer() { return [] }
 
   var dead = List<Int>()
   for index, case in cases {
+    invariant dead.size <= index and every earlier in dead { 0 <= earlier < index }
+    invariant every i in 1..dead.size { dead[i - 1] < dead[i] }
+    invariant every i in 0..index { dead.has(i) != cases[i].is_live(values) }
+
     if case.is_dead(values) { dead.push(index) }
   }
 
@@ -273,8 +325,46 @@ fn find_dead(cases: [Case], values: ValueSet) -> List<Int> {
 
 fn Case.is_dead(self, values: ValueSet) -> Bool {
   proved require @low <= @high
+  claim result != @is_live(values)
 
   values.trim(@low, @high) is none
+}
+
+fn merge_live(cases: [Case], values: ValueSet) -> List<Run> {
+  proved require are_valid(cases)
+  claim succeeds and are_rising(result) and send_alike(result, cases, values)
+
+  live = cases.filter(case => not case.is_dead(values))
+  prove every case in live { cases.has(case) }
+  prove every case in cases {
+    if case.is_live(values) { live.has(case) }
+  }
+
+  prove every x: Int {
+    every to: Destination {
+      if values.has(x) { cases_send(live, x, to) == cases_send(cases, x, to) }
+    }
+  }
+
+  merge(live)
+}
+
+fn count_holes(edit runs: List<Run>, values: ValueSet) {
+  proved require are_rising(runs), are_uncounted(runs, values)
+  claim never panics
+  claim have_same_spans(runs, old runs) and every run in runs { run.has_true_holes(values) }
+
+  if values.has_every_integer() {
+    prove every run in runs { run.has_true_holes(values) } by {
+      counts_add(values, run.low, run.low, run.high + 1)
+    }
+
+    return
+  }
+
+  for edit run in runs {
+    run.holes = u64(run.width() - values.count(run.low, run.high))
+  }
 }
 
 // Sorts the cases, and joins those that touch or overlap and have the same destination.
@@ -391,8 +481,8 @@ fn fill_gaps(
   default_frequency: u64,
 ) -> List<Run> {
   proved require are_rising(listed)
-  claim cover_all(result)
-  claim are_filled_from(result, listed, default)
+  claim are_rising(result) and are_uncounted(result, values)
+  claim are_filled_below(result, listed, values, default, Int.max_value() + 1)
 
   var gap_count = 0
   for index in 0..=listed.size {
@@ -402,21 +492,31 @@ fn fill_gaps(
   var runs = List<Run>()
   runs.reserve(listed.size + gap_count)
   for index in 0..listed.size + 1 {
-    // The runs so far are right, and reach from the smallest integer to the last listed run passed.
-    invariant are_filled_from(runs, listed, default)
-    invariant (runs.size == 0) == (index == 0)
-    invariant index == 0 or (are_unbroken(runs) and runs[0].low == Int.min_value())
-    invariant index == 0
-      or runs[runs.size - 1].high == (listed.get(index - 1)?.high else Int.max_value())
+    // The runs so far are right, and have every possible value up to the last listed run passed.
+    invariant are_filled_below(runs, listed, values, default, gap_start(listed, index))
 
+    spec (start, end) = (gap_start(listed, index), gap_end(listed, index))
     if gap_before(listed, index, values) is some(Range { low, high }) {
-      weight = F64(default_frequency) / F64(gap_count)
-      add_neighbor(edit runs, Run { low, high, destination: default, weight })
+      gap = Run { low, high, destination: default, weight: F64(default_frequency) / F64(gap_count) }
+      spec before = runs
+      add_neighbor(edit runs, gap)
+      proof neighbor_fills_more(runs, before, gap, listed, values, default, start, end)
     }
 
-    if listed.get(index) is some(run) and values.trim(run.low, run.high) is some(kept) {
-      follows_default = runs.last()?.destination == default
-      add_neighbor(edit runs, Run { ..run, low: kept.low, high: kept.high, follows_default })
+    prove are_filled_below(runs, listed, values, default, end)
+    if listed.get(index) is some(run)
+        and values.trim(run.low, run.high) is some(Range { low, high }) {
+      kept = Run {
+        low,
+        high,
+        destination: run.destination,
+        weight: run.weight,
+        follows_default: runs.last()?.destination == default,
+      }
+
+      spec before = runs
+      add_neighbor(edit runs, kept)
+      proof neighbor_fills_more(runs, before, kept, listed, values, default, end, run.high + 1)
     }
   }
 
@@ -425,6 +525,8 @@ fn fill_gaps(
 
 // Adds a run that starts at the next possible value, and joins it to the last one if it can.
 fn add_neighbor(edit runs: List<Run>, run: Run) {
+  claim is_added(runs, old runs, run)
+
   if edit runs.last() is some(last) and last.destination == run.destination {
     last.high = run.high
     last.weight += run.weight
@@ -433,19 +535,18 @@ fn add_neighbor(edit runs: List<Run>, run: Run) {
   }
 }
 
-// Whether the runs send each value where the listed ones do, or to the default if those lack it.
-spec fn are_filled_from(runs: [Run], listed: [Run], default: Destination) -> Bool {
-  every x: Int {
-    every to: Destination {
-      if runs_send(runs, x, to) {
-        runs_send(listed, x, to) or (to == default and every run in listed { not run.has(x) })
-      }
-    }
-  }
-}
-
 fn lowest_in_gaps(listed: [Run], values: ValueSet) -> Int? {
+  proved require are_rising(listed)
+  claim if result is some(x) { values.has(x) and not in_runs(listed, x) }
+  claim every x: Int {
+    if values.has(x) and not in_runs(listed, x) { result is some(found) and found <= x }
+  }
+
   for index in 0..listed.size + 1 {
+    invariant every x: Int {
+      if values.has(x) and x < gap_start(listed, index) { in_runs(listed, x) }
+    }
+
     if gap_before(listed, index, values) is some(gap) { return gap.low }
   }
 
@@ -455,6 +556,16 @@ fn lowest_in_gaps(listed: [Run], values: ValueSet) -> Int? {
 // Returns the lowest and highest possible values of the gap just before a run, if it has any. The
 // index after the last run stands for the end of the integers.
 fn gap_before(listed: [Run], index: Int, values: ValueSet) -> Range? {
+  proved require are_rising(listed), 0 <= index <= listed.size
+
+  spec start = gap_start(listed, index)
+  spec end = gap_end(listed, index)
+
+  claim if result is some(gap) { start <= gap.low <= gap.high < end and values.has(gap.low) }
+  claim every x in start..end {
+    if values.has(x) { result is some(gap) and gap.has(x) }
+  }
+
   low = if index > 0 { try listed[index - 1].high.checked_add(1) } else { Int.min_value() }
   high = if index < listed.size { try listed[index].low.checked_sub(1) } else { Int.max_value() }
   if low <= high { values.trim(low, high) } else { none }

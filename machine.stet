@@ -92,6 +92,13 @@ pub spec fn Code.destination_from(self, at: Int, x: Int) -> Destination? {
   }
 }
 
+// Whether every branch from an index on goes to a later instruction, or leaves the switch.
+pub spec fn Code.jumps_forward_from(self, start: Int) -> Bool {
+  every at, instruction in @instructions {
+    if at >= start and instruction is :branch(_, :instruction(next)) { next > at }
+  }
+}
+
 // Whether this has all of some earlier code's tables, and its instructions from an index on.
 pub spec fn Code.extends(self, earlier: Code, from: Int) -> Bool {
   earlier.tables.is_prefix_of(@tables)

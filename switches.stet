@@ -7,6 +7,7 @@ import ./cases { Analysis }
 import ./clusters
 import ./dense
 import ./machine
+import ./tables
 import ./tree
 import ./values
 
@@ -65,15 +66,46 @@ pub fn compile(switch: [Case], default: Destination, options: Options) -> Compil
   claim never panics except ["deep recursion"]
 
   // It's refused just when it's wrong, and for a true reason.
-  claim succeeds == (cases.all_agree(switch) and every case in switch { case.low <= case.high })
+  claim succeeds == (cases.are_valid(switch) and options.possible.is_valid(switch))
   claim if fails Refusal(refusal) { cases.is_true_of(refusal, switch, options.possible) }
   claim if fails Refusal(refusal) { cases.is_first_fault(refusal, switch, options.possible) }
 
-  // Every integer reaches its own case, or else the default, and meets no fault on the way.
+  // Every possible value reaches its own case, or else the default, and meets no fault on the way.
   claim if succeeds {
     every x: Int {
-      result.code.run(x).destination
-        == (switch.first_where(case => case.low <= x <= case.high)?.destination else default)
+      if options.possible.has(switch, x) {
+        result.code.run(x).destination
+          == (switch.first_where(case => case.low <= x <= case.high)?.destination else default)
+      }
+    }
+  }
+
+  // Even an impossible value can't make it loop.
+  claim if succeeds { result.code.jumps_forward_from(0) }
+
+  // The dead cases are just those that have no possible value, in rising order.
+  claim if succeeds {
+    every index: Int {
+      result.dead_cases.has(index)
+        == (switch.get(index) is some(case)
+          and every x in case.low..=case.high { not options.possible.has(switch, x) })
+    }
+  }
+
+  claim if succeeds {
+    every i in 1..result.dead_cases.size { result.dead_cases[i - 1] < result.dead_cases[i] }
+  }
+
+  // The unlisted value is possible and has no case, and no such value is lower or goes unreported.
+  claim if succeeds and result.lowest_unlisted is some(x) {
+    options.possible.has(switch, x) and not cases.is_listed(switch, x)
+  }
+
+  claim if succeeds {
+    every x: Int {
+      if options.possible.has(switch, x) and not cases.is_listed(switch, x) {
+        result.lowest_unlisted is some(lowest) and lowest <= x
+      }
     }
   }
 
@@ -89,10 +121,22 @@ pub fn compile(switch: [Case], default: Destination, options: Options) -> Compil
     }
   }
 
+  // It still is if the entries for impossible values count as empty.
+  claim if succeeds {
+    every instruction in result.code.instructions {
+      if instruction is :jump_table(base, index) {
+        result.code.tables.get(index) is some(entries)
+          and 100 * tables.filled_entries(entries, base, switch, default, options.possible)
+            >= options.min_density * entries.size
+      }
+    }
+  }
+
   claim if succeeds { result.size == result.code.size() }
 
   Options { table_space, min_density, default_frequency, possible } = options
   analysis = cases.analyze(switch, default, default_frequency, possible)
+  proof tables.entries_are_counted_alike(analysis.values, switch, default, possible)
   if table_space == 0 { return compile_runs(analysis, default, 0, min_density) }
 
   // Tables are chosen before the tree is shaped, so only the finished code shows if they paid.
@@ -108,11 +152,11 @@ fn compile_runs(
   table_space: Size,
   min_density: Percent,
 ) -> Compiled {
-  proved require cases.cover_all(analysis.runs)
+  proved require cases.are_runs_of(analysis.runs, analysis.values)
 
-  Analysis { runs, dead_cases, lowest_unlisted } = take analysis
+  spec goal = tree.Goal { runs: analysis.runs, values: analysis.values, default, min_density }
+  Analysis { runs, values: _, dead_cases, lowest_unlisted } = take analysis
   found = clusters.find(runs, default, table_space, min_density)
-  spec goal = tree.Goal { runs, default, min_density }
   (code, expected_tests) = tree.write_code(runs, found, proof_only(goal))
   Compiled { size: code.size(), code, expected_tests, dead_cases, lowest_unlisted }
 }

@@ -1,9 +1,12 @@
 // Decides which dense stretches of cases get the table space.
 
 import ./bit_tests
-import ./cases { Run, are_rising }
+import ./cases { Case, Possible, Run, are_rising }
 import ./dense { Percent, Stretch, is_dense, times_in }
 import ./machine { Destination, entry_size }
+import ./values { ValueSet, counts_add }
+
+part proofs/tables
 
 // Returns the stretches that become tables, in no particular order. If the space is short, it goes
 // to those that save the most tests for each byte, and a stretch that's too large is cut up.
@@ -170,6 +173,30 @@ pub fn entries(runs: [Run]) -> List<Destination> {
   }
 
   filled
+}
+
+// How many of a table's entries are for possible values, and don't go to the default.
+pub spec fn filled_entries(
+  entries: [Destination],
+  base: Int,
+  switch: [Case],
+  default: Destination,
+  possible: Possible,
+) -> Int {
+  range_list(0, entries.size)
+    .count(i => possible.has(switch, base + i) and entries.get(i) != default)
+}
+
+// How many of a table's entries before an index are for possible values, and don't go to the
+// default.
+pub spec fn used_count(
+  entries: [Destination],
+  base: Int,
+  end: Int,
+  values: ValueSet,
+  default: Destination,
+) -> Int {
+  range_list(0, end).count(i => values.has(base + i) and entries.get(i) != default)
 }
 
 pub spec fn all_dense(cases: [Run], stretches: [Stretch], min_density: Int) -> Bool {

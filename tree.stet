@@ -7,10 +7,11 @@
 // The proof that the code is right rests on Writer.has_written, in proofs/writer.stet.
 
 import ./bit_tests
-import ./cases { Run, cover_all }
+import ./cases { Run, are_rising, are_runs_of, in_runs }
 import ./clusters { Cluster, Technique, filled_is_of_slice }
 import ./machine { Code, Condition, Destination, has_bit }
 import ./tables
+import ./values { ValueSet }
 
 part proofs/pieces, proofs/writer
 
@@ -31,11 +32,28 @@ type Piece { low: Int, high: Int, weight: F64, action: Action }
 // What a node's pieces weigh, without and with the floor, and the index of the heaviest.
 type Node { weight: F64, floored: F64, heaviest: Size }
 
-// What the code is proved against: the runs as they were given, and what makes a table dense.
-pub spec data Goal { runs: List<Run>, default: Destination, min_density: Int }
+// What the code is proved against: the runs as they were given, the possible values, and what makes
+// a table dense.
+pub spec data Goal { runs: List<Run>, values: ValueSet, default: Destination, min_density: Int }
 
 pub spec fn Goal.is_dense(self, entries: [Destination]) -> Bool {
   100 * entries.count(entry => entry != @default) >= @min_density * entries.size
+}
+
+// Whether a table is still dense if the entries for impossible values count as empty.
+pub spec fn Goal.is_dense_at(self, base: Int, entries: [Destination]) -> Bool {
+  opaque
+
+  100 * tables.used_count(entries, base, entries.size, @values, @default)
+    >= @min_density * entries.size
+}
+
+pub spec fn Goal.has_dense_jumps(self, code: Code) -> Bool {
+  every instruction in code.instructions {
+    if instruction is :jump_table(base, index) {
+      index < code.tables.size and @is_dense_at(base, code.tables[index])
+    }
+  }
 }
 
 pub spec fn table_bytes(code: Code) -> Int { 4 * code.tables.sum(entries => entries.size) }
@@ -55,15 +73,17 @@ type Writer {
 
 // Returns the code, and the number of tests that it runs on average.
 pub fn write_code(take runs: List<Run>, clusters: [Cluster], goal: ProofOnly<Goal>) -> (Code, F64) {
-  proved require identical(goal.runs, runs), cover_all(runs)
+  proved require identical(goal.runs, runs), are_runs_of(runs, goal.values)
   proved require every cluster in clusters { cluster.suits(runs, goal.default, goal.min_density) }
   proved require every cluster in clusters { cluster.table_size() <= Size.largest() }
   claim every x: Int {
-    any run in runs {
-      run.has(x) and result.0.destination_from(0, x) == run.destination
+    every run in runs {
+      if run.has(x) { result.0.destination_from(0, x) == run.destination }
     }
   }
 
+  claim result.0.jumps_forward_from(0)
+  claim goal.has_dense_jumps(result.0)
   claim every entries in result.0.tables { goal.is_dense(entries) }
   claim table_bytes(result.0) <= clusters.sum(cluster => cluster.table_size())
 
@@ -76,12 +96,14 @@ pub fn write_code(take runs: List<Run>, clusters: [Cluster], goal: ProofOnly<Goa
 
 // Returns a piece for each cluster, and one for each run that's in no cluster.
 fn to_pieces(runs: [Run], clusters: [Cluster], goal: ProofOnly<Goal>) -> List<Piece> {
-  proved require identical(goal.runs, runs), cover_all(runs)
+  proved require identical(goal.runs, runs), are_runs_of(runs, goal.values)
   proved require every cluster in clusters { cluster.suits(runs, goal.default, goal.min_density) }
   proved require every cluster in clusters { cluster.table_size() <= Size.largest() }
   claim goal.are_sound(result)
   claim every x: Int {
-    in_cluster(result, x) or exits(result, x, goal.destination(x))
+    if goal.has(x) {
+      in_cluster(result, x) or exits(result, x, goal.destination(x))
+    }
   }
 
   claim space_for(result) <= clusters.sum(cluster => cluster.table_size())
@@ -198,6 +220,14 @@ fn Writer.write_shortcut(edit self, edit piece: Piece, node: Node) -> Bool {
 // A condition that holds for one run and for none of the others. It leaves out a bound that would
 // only keep out impossible values.
 fn inside_run(runs: [Run], index: Size) -> Condition {
+  proved require index < runs.size, are_rising(runs)
+  claim result is not :bit_set(_, _)
+  claim every i, run in runs {
+    every x: Int {
+      if run.has(x) { result.answer(x) == (i == index) }
+    }
+  }
+
   Run { low, high, .. } = runs[index]
   if low == high { return :equal(low) }
   if index == 0 and low > Int.min_value() { return :at_most(high) }
@@ -419,6 +449,7 @@ fn Writer.write_table(edit self, start: Size, end: Size) {
   @weighted_tests += runs.sum(run => run.weight)
   @code.instructions.push(:jump_table(runs[0].low, @code.tables.size))
   @code.tables.push(tables.entries(runs))
+  proof table_is_dense(@goal, start, end, @code.tables[@code.tables.size - 1])
 }
 
 // A destination that shortcuts have settled gets no mask. The last of the others needs no test,
@@ -455,9 +486,9 @@ fn Writer.write_bit_tests(edit self, start: Size, end: Size) {
   }
 
   prove every x in runs[0].low..=runs[runs.size - 1].high {
-    if not @is_shortcut(x) { @code.destination_from(at, x) == @goal.destination(x) }
+    if @awaits(x) { @code.destination_from(at, x) == @goal.destination(x) }
   } by {
-    if not @is_shortcut(x) {
+    if @awaits(x) {
       bit_tests_are_right(@code, at, all, masks, runs, @goal.run_at(x) - start, x)
     }
   }

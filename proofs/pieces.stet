@@ -2,16 +2,22 @@
 
 part of tree
 
-// The index of the run that has x.
+// The index of the run that has x, or -1 if none does.
 spec fn Goal.run_at(self, x: Int) -> Int {
   opaque
 
-  claim if cover_all(@runs) and Int.min_value() <= x <= Int.max_value() {
-    0 <= result < @runs.size and @runs[result].has(x)
+  claim result == -1 or (0 <= result < @runs.size and @runs[result].has(x))
+  claim if are_rising(@runs) {
+    every i, run in @runs {
+      if run.has(x) { result == i }
+    }
   }
 
-  @runs.find_where(run => x <= run.high) else 0
+  @runs.find_where(run => run.has(x)) else -1
 }
+
+// Whether x is in a run. If it isn't, it's impossible, and the code owes it nothing.
+spec fn Goal.has(self, x: Int) -> Bool { @run_at(x) >= 0 }
 
 // Where x has to go.
 spec fn Goal.destination(self, x: Int) -> Destination { @runs.get(@run_at(x))?.destination else 0 }
@@ -76,7 +82,9 @@ spec fn Goal.are_pieces_up_to(self, pieces: [Piece], end: Int) -> Bool {
 
   if end == 0 { return pieces.size == 0 }
   @are_sound(pieces) and pieces[pieces.size - 1].high == @runs[end - 1].high and every x: Int {
-    if x <= @runs[end - 1].high { in_cluster(pieces, x) or exits(pieces, x, @destination(x)) }
+    if @has(x) and x <= @runs[end - 1].high {
+      in_cluster(pieces, x) or exits(pieces, x, @destination(x))
+    }
   }
 }
 

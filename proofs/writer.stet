@@ -5,12 +5,16 @@ part of tree
 // Whether two lists of runs differ only in their weights.
 spec fn have_same_values(a: [Run], b: [Run]) -> Bool {
   a.size == b.size and every i in 0..a.size {
-    a[i].low == b[i].low and a[i].high == b[i].high and a[i].destination == b[i].destination
+    a[i].low == b[i].low
+      and a[i].high == b[i].high
+      and a[i].destination == b[i].destination
+      and a[i].holes == b[i].holes
   }
 }
 
 spec fn Writer.is_valid(self) -> Bool {
-  cover_all(@goal.runs)
+  are_runs_of(@goal.runs, @goal.values)
+    and @goal.has_dense_jumps(@code)
     and have_same_values(@runs, @goal.runs)
     and every entries in @code.tables { @goal.is_dense(entries) }
 }
@@ -19,14 +23,21 @@ spec fn Writer.can_write(self, pieces: [Piece]) -> Bool { @is_valid() and @goal.
 
 // Whether this is an earlier writer that has only added to its code.
 spec fn Writer.follows(self, earlier: Writer) -> Bool {
-  identical(@goal, earlier.goal) and @is_valid() and @code.extends(earlier.code, 0)
+  identical(@goal, earlier.goal)
+    and @is_valid()
+    and @code.extends(earlier.code, 0)
+    and @code.jumps_forward_from(earlier.code.instructions.size)
 }
 
 spec fn Writer.is_shortcut(self, x: Int) -> Bool { @shortcuts.has(@goal.run_at(x)) }
 
+// Whether x is in a run that no shortcut has taken.
+spec fn Writer.awaits(self, x: Int) -> Bool { @goal.has(x) and not @is_shortcut(x) }
+
 // Whether a node with these pieces owes x its destination.
 spec fn Writer.serves(self, pieces: [Piece], x: Int) -> Bool {
-  exits(pieces, x, @goal.destination(x)) or (in_cluster(pieces, x) and not @is_shortcut(x))
+  @goal.has(x)
+    and (exits(pieces, x, @goal.destination(x)) or (in_cluster(pieces, x) and @awaits(x)))
 }
 
 // Whether what's been added since an earlier writer is a whole node for some pieces. It sends all
@@ -103,16 +114,14 @@ spec fn Writer.has_shortcut(self, earlier: Writer, cluster: Piece, left: Piece) 
     and left.high == cluster.high
     and (left.action == cluster.action or left.action is :exit(_))
     and (every x: Int {
-      if condition.answer(x) == false {
+      if not @goal.has(x) or condition.answer(x) == false {
         @is_shortcut(x) == earlier.is_shortcut(x)
       } else {
         condition.answer(x) == true and cluster.has(x) and to == @goal.destination(x)
       }
     })
     and every x: Int {
-      if left.action is :exit(only) and left.has(x) and not @is_shortcut(x) {
-        only == @goal.destination(x)
-      }
+      if left.action is :exit(only) and left.has(x) and @awaits(x) { only == @goal.destination(x) }
     }
 }
 
@@ -190,7 +199,7 @@ spec fn Writer.has_settled(self, earlier: Writer, start: Int, end: Int) -> Bool 
     and identical(@shortcuts, earlier.shortcuts)
     and 0 <= start < end <= @goal.runs.size
     and every x in @goal.runs[start].low..=@goal.runs[end - 1].high {
-      if not @is_shortcut(x) {
+      if @awaits(x) {
         @code.destination_from(earlier.code.instructions.size, x) == @goal.destination(x)
       }
     }
@@ -203,6 +212,21 @@ proof fn same_values_fill_alike(a: [Run], b: [Run], default: Destination) {
   if a.size > 0 {
     same_values_fill_alike(a[..a.size - 1], b[..b.size - 1], default)
   }
+}
+
+proof fn table_is_dense(goal: Goal, start: Int, end: Int, entries: [Destination]) {
+  require are_runs_of(goal.runs, goal.values), goal.suits(:jump_table, start, end)
+
+  spec (runs, base) = (goal.runs[start..end], goal.runs[start].low)
+
+  require entries.size == goal.width(start, end)
+  require every run in runs {
+    every x in run.low..=run.high { entries.get(x - base) == run.destination }
+  }
+
+  claim goal.is_dense_at(base, entries)
+
+  tables.runs_are_used(runs, entries, base, goal.values, goal.default)
 }
 
 // Whether the instructions from an index on are those for the first few of some masks. Each mask
