@@ -1,7 +1,7 @@
 // The cases of a switch, and how they're merged into runs that cover every possible value.
 
 import ./machine { Destination }
-import ./values { Range, ValueSet, counts_add, in_ranges }
+import ./values { Range, ValueSet }
 
 part proofs/cases
 
@@ -264,8 +264,6 @@ pub fn analyze(
   if not dead_cases.is_empty() { listed = merge_live(cases, values) }
 
   var runs = fill_gaps(listed, values, default, default_frequency)
-  proof filled_runs_are_right(runs, listed, cases, values, default)
-  spec filled = runs
   count_holes(edit runs, values)
 
   // Frequencies that are all 0 say nothing, and there would be no average to take.
@@ -273,7 +271,6 @@ pub fn analyze(
     for edit run in runs { run.weight = 1.0 }
   }
 
-  proof same_runs_are_right(runs, filled, cases, values, default)
   lowest_unlisted = lowest_in_gaps(listed, values)
   proof gaps_are_unlisted(listed, cases, values)
   Analysis { runs, values: proof_only(values), dead_cases, lowest_unlisted }
@@ -299,7 +296,6 @@ fn possible_values(possible: Possible, listed: [Run], cases: ProofOnly<List<Case
     fail Refusal.backward_possible_range(index)
   }
 
-  prove every x: Int { in_ranges(ranges, x) == possible.has(cases, x) }
   if ranges.is_empty() { fail Refusal.no_possible_value }
   prove possible.has(cases, ranges[0].low)
   ValueSet.of(ranges)
@@ -313,10 +309,6 @@ fn find_dead(cases: [Case], values: ValueSet) -> List<Int> {
 
   var dead = List<Int>()
   for index, case in cases {
-    invariant dead.size <= index and every earlier in dead { 0 <= earlier < index }
-    invariant every i in 1..dead.size { dead[i - 1] < dead[i] }
-    invariant every i in 0..index { dead.has(i) != cases[i].is_live(values) }
-
     if case.is_dead(values) { dead.push(index) }
   }
 
@@ -340,12 +332,6 @@ fn merge_live(cases: [Case], values: ValueSet) -> List<Run> {
     if case.is_live(values) { live.has(case) }
   }
 
-  prove every x: Int {
-    every to: Destination {
-      if values.has(x) { cases_send(live, x, to) == cases_send(cases, x, to) }
-    }
-  }
-
   merge(live)
 }
 
@@ -354,13 +340,7 @@ fn count_holes(edit runs: List<Run>, values: ValueSet) {
   claim never panics
   claim have_same_spans(runs, old runs) and every run in runs { run.has_true_holes(values) }
 
-  if values.has_every_integer() {
-    prove every run in runs { run.has_true_holes(values) } by {
-      counts_add(values, run.low, run.low, run.high + 1)
-    }
-
-    return
-  }
+  if values.has_every_integer() { return }
 
   for edit run in runs {
     run.holes = u64(run.width() - values.count(run.low, run.high))

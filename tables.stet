@@ -4,7 +4,7 @@ import ./bit_tests
 import ./cases { Case, Possible, Run, are_rising }
 import ./dense { Percent, Stretch, is_dense, times_in }
 import ./machine { Destination, entry_size }
-import ./values { ValueSet, counts_add }
+import ./values { ValueSet }
 
 part proofs/tables
 

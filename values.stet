@@ -46,15 +46,12 @@ pub fn ValueSet.of(take ranges: List<Range>) -> ValueSet {
   claim every x: Int { result.has(x) == in_ranges(old ranges, x) }
 
   if not ranges.is_sorted_by(range => range.low) { ranges.sort_by_int(range => range.low) }
-  prove every i in 0..ranges.size {
-    every j in 0..i { ranges[j].low <= ranges[i].low }
-  }
 
-  prove every range in ranges { range.low <= range.high }
   prove every x: Int { in_ranges(ranges, x) == in_ranges(old ranges, x) }
 
   var joined = List<Range>()
   for at, range in ranges {
+    // The joined ranges have just the values so far, and the next range can only meet the last.
     invariant are_apart(joined)
     invariant if joined.last() is some(last) { at > 0 and last.low <= ranges[at - 1].low }
     invariant every x: Int { in_ranges(joined, x) == in_ranges(ranges[..at], x) }
@@ -106,24 +103,22 @@ pub fn ValueSet.count(self, low: Int, high: Int) -> i128 {
   var total = i128(0)
   spec var end = low
   for at, range in met {
+    // Every value below the end has been counted.
     invariant end == if at == 0 { low } else { min(high, met[at - 1].high) + 1 }
     invariant total == @count_in(low, end) and at <= total <= end - low
 
     (first, last) = (max(low, range.low), min(high, range.high))
     proof counts_add(self, low, end, first)
     proof counts_add(self, low, first, last + 1)
-    prove every x in end..first { not @has(x) }
-    prove every x in first..last + 1 { @has(x) }
     total += i128(last) - first + 1
     spec end = last + 1
   }
 
   prove every x in end..high + 1 { not @has(x) }
-  proof counts_add(self, low, end, high + 1)
   total
 }
 
-pub proof fn counts_add(set: ValueSet, start: Int, middle: Int, end: Int) {
+proof fn counts_add(set: ValueSet, start: Int, middle: Int, end: Int) {
   require start <= middle <= end
 
   spec added = set.count_in(middle, end)
@@ -145,7 +140,5 @@ fn ValueSet.ranges_that_meet(self, low: Int, high: Int) -> [Range] {
 
   start = @ranges.partition_point(range => range.high < low)
   end = @ranges.partition_point(range => range.low <= high)
-  prove every i, range in @ranges { (i < start) == (range.high < low) }
-  prove every i, range in @ranges { (i < end) == (range.low <= high) }
   @ranges[start..end]
 }

@@ -111,25 +111,6 @@ proof fn neighbor_fills_more(
   }
 
   claim are_filled_below(runs, listed, values, default, end)
-
-  prove every i, had in before { runs[i].low == had.low and runs[i].high >= had.high }
-  prove every x: Int {
-    if run.has(x) { runs[runs.size - 1].has(x) }
-  }
-}
-
-proof fn filled_runs_are_right(
-  runs: [Run],
-  listed: [Run],
-  cases: [Case],
-  values: ValueSet,
-  default: Destination,
-) {
-  require are_filled_below(runs, listed, values, default, Int.max_value() + 1)
-  require send_alike(listed, cases, values)
-  claim are_right_for(runs, cases, values, default)
-
-  gaps_are_unlisted(listed, cases, values)
 }
 
 // Counting holes, and changing weights.
@@ -138,17 +119,4 @@ spec fn have_same_spans(a: [Run], b: [Run]) -> Bool {
   a.size == b.size and every i in 0..a.size {
     a[i].low == b[i].low and a[i].high == b[i].high and a[i].destination == b[i].destination
   }
-}
-
-proof fn same_runs_are_right(
-  runs: [Run],
-  before: [Run],
-  cases: [Case],
-  values: ValueSet,
-  default: Destination,
-) {
-  require have_same_spans(runs, before),
-    are_rising(before),
-    are_right_for(before, cases, values, default)
-  claim are_rising(runs) and are_right_for(runs, cases, values, default)
 }

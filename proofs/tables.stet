@@ -23,14 +23,10 @@ pub proof fn runs_are_used(
   decreases runs.size
 
   spec (start, end) = (last.low - base, last.high + 1 - base)
-  prove every i in start..end { entries.get(i) == last.destination } by {
-    prove entries.get((base + i) - base) == last.destination
-  }
 
   more_are_used(entries, base, start, end, values, default)
   if runs.size > 1 {
     runs_are_used(runs[..runs.size - 1], entries, base, values, default)
-    more_are_used(entries, base, runs[runs.size - 2].high + 1 - base, start, values, default)
   }
 }
 
