@@ -48,11 +48,44 @@ destination is any u32. A frequency is a count in any unit, and is 1 if you leav
 | Option | What it says | Default |
 |-|-|-|
 | `table_space` | The most bytes for all the tables together, at 4 for each entry, from 0 to 2^56 | Required |
-| `min_density` | The least percentage of a table's entries that don't go to the default, from 1 to 100 | 40 |
+| `min_density` | The least percentage of a table's entries that are possible and don't go to the default, from 1 to 100 | 40 |
 | `default_frequency` | How often no case matches | 1 |
+| `possible` | Which values can occur, as below | `:every_integer` |
 
 `compile` fails with `:overlap`, which names two cases and a value that they send to different
-destinations, or with `:backward_range`, which names a case whose low is above its high.
+destinations, or with `:backward_range`, which names a case whose low is above its high. After
+those, it fails with `:backward_possible_range`, which names the first such range in `possible`, or
+with `:no_possible_value`.
+
+## Saying which values can occur
+If you switch on an enum's tag or a byte, say so, and the code won't guard against other values.
+
+| `possible` | The possible values |
+|-|-|
+| `:every_integer` | All of them |
+| `:ranges([Range(0, 255)])` | Those in any of the ranges, which include both ends. They may be in any order, and may touch or overlap |
+| `:listed` | Only those that the cases list, including the cases that go to the default |
+
+A full enum of 8 takes 66 bytes and 2 tests by default. With
+`Options { table_space: 256, possible: :listed }` it takes 45 bytes and 1 test:
+```text
+0: exit table0[x]
+table0: [1, 2, 3, 4, 5, 6, 7, 8]
+```
+
+**Warning: an impossible value may reach any destination, or read outside a table or a mask.** The
+code still never loops. `code.run` reports such a read as a `Fault`, but on a real processor it could
+jump anywhere. So only rule out values that really can't occur, and check untrusted input first.
+
+A case with no possible value is *dead*, and is dropped along with its frequency. Any other is cut
+down to its possible values, and keeps its whole frequency. Values with only impossible ones between
+them are neighbors, so their cases can merge. A table's entry for an impossible value takes its 4
+bytes, and counts as empty whatever it holds.
+
+In all three forms, the result has two fields for warning your own users:
+- `dead_cases` has the indexes of the dead cases, in rising order.
+- `lowest_unlisted` is the lowest possible value that no case lists, or none if the switch is
+  exhaustive. A case that goes to the default does list its values.
 
 ## What table space promises
 The *plain code* is what you'd get for the same cases, default and other options with a table space
@@ -78,10 +111,12 @@ branch's target is `:exit(destination)` or `:instruction(index)`.
 | `:jump_table(base, index)` | Leaves for entry x - base of a table | 13 | 1 |
 | `:exit(destination)` | Leaves the switch | 5 | 0 |
 
-Tables and masks have no bounds checks of their own, since earlier branches keep x in range.
+Tables and masks have no bounds checks of their own, since earlier branches keep a possible x in
+range.
 
 ## How it works
-1. Neighbors are merged, and the gaps are given to the default (cases.stet).
+1. The cases are cut down to the possible values (values.stet), neighbors are merged, and the gaps
+   are given to the default (cases.stet).
 2. The cases are divided into the fewest dense stretches and single cases (dense.stet).
 3. Table space goes to the stretches that save the most tests for each byte, and one that's too
    large keeps a table for its hottest part (tables.stet). Close cases with few destinations get
@@ -93,20 +128,23 @@ Tables and masks have no bounds checks of their own, since earlier branches keep
 
 Steps 3 and 4 are heuristics, so the average isn't always the lowest possible. Compiling takes
 n log n time. A million shuffled cases take 0.2 to 0.7 s with no table space, and 0.3 to 1.3 s with
-some.
+some. With a million possible ranges too, they take up to about 1.5 s, however wide those are.
 
 ## What's proved
 These hold for every switch and every choice of options. They're claims on `compile`, in
 switches.stet and proved.stet, about what it returns.
-- Every integer reaches its own case, or else the default, including the smallest and the largest.
-  On the way, the code never jumps backward, runs off its end, or reads outside a table or a mask.
-- Every table meets the density threshold, and all the tables together fit the table space, at 4
-  bytes for each entry.
+- Every possible value reaches its own case, or else the default, including the smallest and the
+  largest. On the way, the code never runs off its end, or reads outside a table or a mask.
+- Every branch goes forward, so not even an impossible value can loop.
+- The dead cases and the lowest unlisted value are exactly right.
+- Every table that the code jumps through meets the density threshold, with impossible values
+  counted as empty. All the tables together fit the table space, at 4 bytes for each entry.
 - If the returned size is above the plain code's, the returned average is below it. If the average
   is above the plain code's by more than NOTES.md's margin for rounding, the size is below it.
-- A switch is refused just when it has a backward range, or overlapping cases with different
-  destinations. The refusal names a fault that's really there: the first backward range, or else two
-  cases that disagree at the lowest disputed value.
+- A switch is refused just when it has a backward range, overlapping cases with different
+  destinations, or no possible value. The refusal names a fault that's really there: the first
+  backward case, or else two cases that disagree at the lowest disputed value, or else the first
+  backward possible range, or else that nothing is possible.
 - `compile` always ends, and never panics unless it runs out of stack. So it returns code for every
   valid switch that it has the stack and the memory for.
 
@@ -119,7 +157,7 @@ rule them out for every call of `compile`.
 The proofs stop here:
 - They're about the machine that `code.run` defines. Its listing is only tested, and translating the
   code for a real processor is up to you.
-- They only cover the instructions that some value reaches. That there are no others is only tested.
+- They allow instructions that no possible value needs. That there are none is only tested.
 - The size is proved to be `code.size()`. That this counts the bytes listed above is only tested.
   The prover lists it and `code.table_size()` as assumed to return, but `compile` calls both itself.
 - The search tree is written by a recursion. That it stays shallow is only tested, and the stack is
@@ -133,12 +171,15 @@ Generated and handwritten switches are held against a plain list of cases, at ev
 either could change its answer (tests/model.tests). That checks the rules on destinations,
 density, space and the plain code again, and also that:
 - The size and the expected number of tests are those of the code.
-- Some value reaches each instruction, and each branch can go both ways.
-- No value takes more than a logarithmic number of tests, and common cases take few. NOTES.md has
-  both bounds.
-- A table has at least 4 cases, and no range of more than 64 values.
+- Some possible value reaches each instruction, and possible values take each branch both ways. No
+  range check has a bound with only impossible values beyond it.
+- No possible value takes more than a logarithmic number of tests, and common cases take few.
+  NOTES.md has both bounds.
+- An impossible value never runs off the end of the code.
+- A table has one jump, at least 4 cases, and no case that spans more than 64 integers.
 
 Other tests check that:
+- The code doesn't depend on how the possible values are written, or on any dead case.
 - The code with tables is kept unless the plain code beats it, judged in exact arithmetic on small
   switches. Rounding decides nothing there, and a real difference of 1e-12 does.
 - No division has fewer parts than step 2's, and scattered cases average within 1.5 tests of their
@@ -146,4 +187,4 @@ Other tests check that:
 - Neighbors are merged, the defaults are those above, and examples get the tables, bit tests and
   shortcuts that NOTES.md describes.
 
-test/large.stet checks and times switches of a million cases.
+test/large.stet checks and times switches of a million cases, some with a million possible ranges.
