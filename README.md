@@ -74,8 +74,8 @@ table0: [1, 2, 3, 4, 5, 6, 7, 8]
 ```
 
 **Warning: an impossible value may reach any destination, or read outside a table or a mask.** The
-code still never loops. `code.run` reports such a read as a `Fault`, but on a real processor it could
-jump anywhere. So only rule out values that really can't occur, and check untrusted input first.
+code still never loops. `code.run` reports such a read as a `Fault`, but on a real processor it
+could jump anywhere. So only rule out values that really can't occur, and check untrusted input.
 
 A case with no possible value is *dead*, and is dropped along with its frequency. Any other is cut
 down to its possible values, and keeps its whole frequency. Values with only impossible ones between
@@ -187,4 +187,5 @@ Other tests check that:
 - Neighbors are merged, the defaults are those above, and examples get the tables, bit tests and
   shortcuts that NOTES.md describes.
 
-test/large.stet checks and times switches of a million cases, some with a million possible ranges.
+test/large.stet checks and times switches of a million cases, and test/large_possible.stet adds a
+million possible ranges.
