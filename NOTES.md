@@ -1,12 +1,16 @@
 # Notes
 
 ## Open questions
-This has the answer that the package uses for now.
+Each has the answer that the package uses for now.
 
-- **Do impossible values count toward the 64 that a table allows one merged case?** Yes, since that
-  limit saves bytes, and their entries take bytes too. So if 0 and 100 go to one destination and
-  nothing between them is possible, they're never in a table, however low the density threshold is.
-  The alternative is to count only the possible values, and leave the rest to the threshold.
+- **Is a table padded if that would break rule 4, 5 or 8 below?** No. The ticket on padding doesn't
+  name those rules, so they win, and the switch gets the code that it would have without padding. So
+  0 to 3 in order isn't padded to 0 to 15 at the usual density, and a density of 100 rules out all
+  padding. The alternative is to exempt the new entries from the density threshold or the space.
+- **Is a table padded if the plain code would beat it unpadded, but doesn't once it's padded?** Yes.
+  A table counts as picked once its cluster is given the space, before any hot case is tested ahead
+  of it and before it's compared with the plain code. Otherwise a hot case could stop the padding.
+  The alternative is to pad only a table that would have been in the returned code.
 
 ## Rules that must always hold
 1. Every possible value reaches its own case, or else the default. Unless I say otherwise, every
@@ -16,15 +20,17 @@ This has the answer that the package uses for now.
 3. Cases that overlap and have different destinations are refused, and the refusal names two that
    really do. A switch with no such overlap, no backward range and some possible value is never
    refused.
-4. No table is less dense than I asked for. An impossible value's entry counts as empty.
-5. All the tables together never take more space than I allowed.
+4. No table is less dense than I asked for. An impossible value's entry counts as empty, and so does
+   padding.
+5. All the tables together, with any padding, never take more space than I allowed.
 6. The size and the expected number of tests are those of the code that I was given.
 7. Common cases take few tests, and a rare case is never left at the end of a long chain.
 8. If allowing table space makes my code slower than allowing none, it makes it smaller. If it makes
    it larger, it makes it faster.
 9. Nothing is spent on guarding against impossible values. Some possible value reaches each
    instruction, and possible values take each branch both ways.
-10. The dead cases and the lowest unlisted value that I'm told of are exactly right.
+10. The dead cases and the lowest unlisted value that I'm told of are exactly right. Padding doesn't
+    change them.
 11. The code depends on which values are possible, and not on how I wrote them.
 
 ## Other rules that a user would notice
@@ -44,7 +50,13 @@ This has the answer that the package uses for now.
   below say how each of the two is written.
 - Two averages count as equal if they differ by at most 8(n + 1) / 2^52 of the larger, where n counts
   the cases as they were listed, without the dead ones. Rounding can't explain more than that.
-- A table needs at least 4 cases, and never holds one that spans more than 64 integers.
+- A table needs at least 4 cases, and never holds one that spans more than 64 integers. Impossible
+  values inside a merged case count toward the 64.
+- A table that's picked for all the cases is padded to run from the lowest possible value to the
+  highest, if that adds at most 64 entries at both ends together. Entries for impossible values
+  count, and every new entry goes to the default. The code is then one jump, with nothing tested
+  ahead of it. A table is padded all the way or not at all, and a mask never is.
+- If the plain code beats a padded table, the unpadded code is still kept unless it's beaten too.
 - Bit tests span at most 64 integers. They need 3 cases for one destination, 5 for two and 6 for
   three. 4 are enough for two destinations if they leave no gap, since one bit test settles those.
   Impossible values alone are no gap.
