@@ -4,9 +4,10 @@
 pub module
 
 import ./cases { Analysis }
-import ./clusters
+import ./clusters { Cluster }
 import ./dense
 import ./machine
+import ./padding
 import ./tables
 import ./tree
 import ./values
@@ -137,26 +138,33 @@ pub fn compile(switch: [Case], default: Destination, options: Options) -> Compil
   Options { table_space, min_density, default_frequency, possible } = options
   analysis = cases.analyze(switch, default, default_frequency, possible)
   proof tables.entries_are_counted_alike(analysis.values, switch, default, possible)
-  if table_space == 0 { return compile_runs(analysis, default, 0, min_density) }
+  masks = clusters.find(analysis.runs, default, 0, min_density)
+  if table_space == 0 { return compile_runs(analysis, masks, default, min_density) }
 
   // Tables are chosen before the tree is shaped, so only the finished code shows if they paid.
   live_count = switch.size - analysis.dead_cases.size
-  plain = compile_runs(analysis, default, 0, min_density)
-  tabled = compile_runs(analysis, default, table_space, min_density)
+  plain = compile_runs(analysis, masks, default, min_density)
+  found = clusters.find(analysis.runs, default, table_space, min_density)
+  if padding.padded_code(analysis.runs, found, default, table_space, min_density) is some(code) {
+    Analysis { dead_cases, lowest_unlisted, .. } = analysis
+    padded = Compiled { size: code.size(), code, expected_tests: 1.0, dead_cases, lowest_unlisted }
+    if not beats(plain, padded, live_count) { return padded }
+  }
+
+  tabled = compile_runs(analysis, found, default, min_density)
   if beats(plain, tabled, live_count) { plain } else { tabled }
 }
 
 fn compile_runs(
   take analysis: Analysis,
+  found: [Cluster],
   default: Destination,
-  table_space: Size,
   min_density: Percent,
 ) -> Compiled {
   proved require cases.are_runs_of(analysis.runs, analysis.values)
 
   spec goal = tree.Goal { runs: analysis.runs, values: analysis.values, default, min_density }
   Analysis { runs, values: _, dead_cases, lowest_unlisted } = take analysis
-  found = clusters.find(runs, default, table_space, min_density)
   (code, expected_tests) = tree.write_code(runs, found, proof_only(goal))
   Compiled { size: code.size(), code, expected_tests, dead_cases, lowest_unlisted }
 }

@@ -1,0 +1,46 @@
+// Pads a switch's only table out to every possible value, so that it needs no range check.
+
+import ./cases { Run }
+import ./clusters { Cluster }
+import ./dense { Percent }
+import ./machine { Code, Destination, entry_size }
+import ./tables
+
+// The most entries that padding may add, at both ends together.
+const most_added = 64
+
+// Returns one jump through a padded table, if the clusters are one table that has every case and
+// may be padded.
+pub fn padded_code(
+  runs: [Run],
+  found: [Cluster],
+  default: Destination,
+  table_space: Size,
+  min_density: Percent,
+) -> Code? {
+  [Cluster { low, high, technique: :jump_table }] = found else return none
+
+  (lowest, highest) = (runs[0].low, runs[runs.size - 1].high)
+  size = i128(highest) - lowest + 1
+  added = size - (i128(high) - low + 1)
+  if added == 0 or added > most_added { return none }
+
+  // Neighbors never have the same destination, so the default has at most one run at each end.
+  start = if runs[0].destination == default { 1 } else { 0 }
+  end = if runs[runs.size - 1].destination == default { runs.size - 1 } else { runs.size }
+  if runs[start].low != low or runs[end - 1].high != high { return none }
+
+  // The new entries take space, and count as empty.
+  if size * entry_size > table_space { return none }
+  if 100 * filled_count(runs, default) < min_density * size { return none }
+
+  var entries = List.filled(low - lowest, default)
+  entries.append(tables.entries(runs[start..end]))
+  entries.grow_to(Int(size), default)
+  Code { instructions: [:jump_table(lowest, 0)], tables: [entries] }
+}
+
+// Counts the possible values that don't go to the default.
+fn filled_count(runs: [Run], default: Destination) -> i128 {
+  runs.sum(run => if run.destination == default { 0 } else { run.width() - run.holes })
+}
