@@ -91,6 +91,45 @@ test "they hold if only the listed values are" (seed: Int) {
   }
 }
 
+// Returns some close cases, with possible values that end near them. Its table is often padded, or
+// misses that by one rule.
+fn small_enum(edit rng: Rng) -> Switch {
+  var cases = List<Case>(), ranges = List<Range>()
+  lowest = pick(edit rng, [Int.min_value(), -20, 0])
+  reaches = [0, 1, 3, 32, 33, 64]
+  var next = lowest + pick(edit rng, reaches)
+  (profile, destinations) = (rng.below(5), pick(edit rng, [2, 3, 50, 50]))
+  (widest_range, widest_gap) = (pick(edit rng, [0, 0, 3, 70]), pick(edit rng, [0, 0, 2]))
+  for _ in 0..rng.between(3, 12) {
+    high = next + rng.between(0, widest_range)
+    cases.push(Case.range(next, high, u32(rng.below(destinations)), frequency(edit rng, profile)))
+    if rng.chance(0.9) { ranges.push(Range(next, high)) }
+    next = high + 1 + rng.between(0, widest_gap)
+  }
+
+  highest = next - 1 + pick(edit rng, reaches)
+  ranges.extend([Range(lowest, lowest), Range(highest, highest)])
+  if rng.chance(0.5) { ranges.push(Range(lowest, highest)) }
+  if rng.chance(0.5) {
+    cases = cases.map(case => Case { ..case, low: ~case.high, high: ~case.low })
+    ranges = ranges.map(range => Range(~range.high, ~range.low))
+  }
+
+  options = Options {
+    table_space: 4 * (highest - lowest + 1) + pick(edit rng, [-1, 0, 4096]),
+    min_density: pick(edit rng, [1, 1, 10, 40, 75]),
+    default_frequency: frequency(edit rng, profile),
+    possible: :ranges(ranges),
+  }
+
+  Switch { cases, default: u32(rng.below(2)), options }
+}
+
+test "they hold if the possible values end near the cases" (seed: Int) {
+  var rng = random.new(seed)
+  for _ in 0..20 { _ = checked(small_enum(edit rng)) }
+}
+
 // Returns the same values as other ranges, some of which touch or overlap.
 fn rewritten(edit rng: Rng, ranges: [Range]) -> Possible {
   var parts = List<Range>()

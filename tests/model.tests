@@ -111,7 +111,53 @@ pub fn checked(switch: Switch) -> Compiled {
   if compiled.size > plain.size { expect compiled.expected_tests < plain.expected_tests }
   if compiled.expected_tests > plain.expected_tests + 1e-9 { expect compiled.size < plain.size }
 
+  // A table is padded just when the rules say. Any other has a case at each end.
+  if padded_size(switch, merged) is some(size)
+      and not beats_one_jump(plain, size, switch.cases.size - compiled.dead_cases.size) {
+    expect code.instructions == [:jump_table(values[0], 0)] and code.tables[0].size == size
+
+    listed = values.filter(x => destination_of(switch, x) != switch.default)
+    for offset, entry in code.tables[0] {
+      is_new = not (listed[0] <= values[0] + offset <= listed[listed.size - 1])
+      if is_new { expect entry == switch.default }
+    }
+  } else {
+    for entries in code.tables {
+      expect entries[0] != switch.default and entries[entries.size - 1] != switch.default
+    }
+  }
+
   compiled
+}
+
+// Returns how many entries the switch's table has once it's padded, if it may be. The chunks are
+// the telling values that are possible, with one for each merged case or gap.
+fn padded_size(switch: Switch, chunks: [[Int]]) -> Int? {
+  spans = chunks.map(chunk => (chunk[0], chunk[chunk.size - 1]))
+  held = spans.filter(((low, _)) => destination_of(switch, low) != switch.default)
+  if held.size < 4 or held.any(((low, high)) => i128(high) - low >= 64) { return none }
+
+  (first, last) = (held[0].0, held[held.size - 1].1)
+  width = i128(last) - first + 1
+  destinations = Set.of(held.map(((low, _)) => destination_of(switch, low))).size
+  has_gap = spans.count(((low, _)) => first <= low <= last) > held.size
+  if width <= 64 and (destinations == 1 or (destinations == 2 and not has_gap)) { return none }
+
+  // If the padded table is dense enough and fits, so was the one that was picked.
+  size = i128(spans[spans.size - 1].1) - spans[0].0 + 1
+  filled = held.sum(((low, high)) => {
+    List.filled_by(high - low + 1, i => low + i).count(x => is_possible(switch, x))
+  })
+
+  if size - width > 64 or 4 * size > switch.options.table_space { return none }
+  if 100 * filled < size * switch.options.min_density { return none }
+  Int(size)
+}
+
+// No code that tells cases apart is faster than one jump, so it has to be smaller and as fast.
+fn beats_one_jump(plain: Compiled, entry_count: Int, live_count: Int) -> Bool {
+  rounding = 8.0 * F64(live_count + 1) * F64.epsilon() * plain.expected_tests
+  plain.size < 13 + 4 * entry_count and plain.expected_tests - 1.0 <= rounding
 }
 
 fn bases_of(code: Code, table_index: Int) -> List<Int> {
