@@ -1,6 +1,6 @@
 // Pads a switch's only table out to every possible value, so that it needs no range check.
 
-import ./cases { Run }
+import ./cases { Run, are_rising }
 import ./clusters { Cluster }
 import ./dense { Percent }
 import ./machine { Code, Destination, entry_size }
@@ -18,6 +18,23 @@ pub fn padded_code(
   table_space: Size,
   min_density: Percent,
 ) -> Code? {
+  proved require runs.size > 0, are_rising(runs)
+  proved require every cluster in found { cluster.suits(runs, default, min_density) }
+  claim never panics
+
+  // The table is right for every run, fits the space and is dense enough.
+  claim if result is some(code) {
+    code.tables is [entries]
+      and code.instructions == [:jump_table(runs[0].low, 0)]
+      and entries.size == runs[runs.size - 1].high - runs[0].low + 1
+      and 4 * entries.size <= table_space
+      and 100 * runs.sum(run => run.filled(default)) >= min_density * entries.size
+      and entries.count(entry => entry != default) >= runs.sum(run => run.filled(default))
+      and every run in runs {
+        every x in run.low..=run.high { entries.get(x - runs[0].low) == run.destination }
+      }
+  }
+
   [Cluster { low, high, technique: :jump_table }] = found else return none
 
   (lowest, highest) = (runs[0].low, runs[runs.size - 1].high)

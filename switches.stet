@@ -146,6 +146,13 @@ pub fn compile(switch: [Case], default: Destination, options: Options) -> Compil
   plain = compile_runs(analysis, masks, default, min_density)
   found = clusters.find(analysis.runs, default, table_space, min_density)
   if padding.padded_code(analysis.runs, found, default, table_space, min_density) is some(code) {
+    proof tables.runs_are_used(
+      analysis.runs,
+      code.tables[0],
+      analysis.runs[0].low,
+      analysis.values,
+      default,
+    )
     Analysis { dead_cases, lowest_unlisted, .. } = analysis
     padded = Compiled { size: code.size(), code, expected_tests: 1.0, dead_cases, lowest_unlisted }
     if not beats(plain, padded, live_count) { return padded }
@@ -162,6 +169,8 @@ fn compile_runs(
   min_density: Percent,
 ) -> Compiled {
   proved require cases.are_runs_of(analysis.runs, analysis.values)
+  proved require every cluster in found { cluster.suits(analysis.runs, default, min_density) }
+  proved require every cluster in found { cluster.table_size() <= Size.largest() }
 
   spec goal = tree.Goal { runs: analysis.runs, values: analysis.values, default, min_density }
   Analysis { runs, values: _, dead_cases, lowest_unlisted } = take analysis
