@@ -87,6 +87,28 @@ In all three forms, the result has two fields for warning your own users:
 - `lowest_unlisted` is the lowest possible value that no case lists, or none if the switch is
   exhaustive. A case that goes to the default does list its values.
 
+## When a table is padded
+An enum of 8 with 7 listed also takes 45 bytes and 1 test, if 0 to 7 are possible. Its table is
+padded with the default, so that it needs no range check:
+```text
+0: exit table0[x]
+table0: [1, 2, 3, 4, 5, 6, 7, 0]
+```
+
+A table is padded when all of these are so:
+- That one table is picked, in step 3 below, for all the live cases that don't go to the default. It
+  doesn't matter if a hot case would be tested ahead of it.
+- Making it run from the lowest possible value to the highest adds at most 64 entries, counting both
+  ends together. Entries for impossible values count too.
+- With the new entries, it still fits `table_space` and meets `min_density`. They count as empty, so
+  a small table may need a lower `min_density` to be padded.
+- The plain code doesn't beat it, as below. That can only happen if the plain code averages 1 test
+  too.
+
+The new entries all go to the default, and the code is one jump with nothing tested ahead of it. A
+table is padded all the way or not at all, and masks aren't padded. Padding doesn't change
+`dead_cases` or `lowest_unlisted`.
+
 ## What table space promises
 The *plain code* is what you'd get for the same cases, default and other options with a table space
 of 0. It *beats* other code if it's no worse in size or in expected tests, and better in at least
@@ -122,17 +144,17 @@ range.
    large keeps a table for its hottest part (tables.stet). Close cases with few destinations get
    bit tests (bit_tests.stet), and the rest get comparisons.
 4. A search tree joins them. Each node tests for something heavy, or else halves the weight
-   (tree.stet).
+   (tree.stet). A table that's padded needs no tree (padding.stet).
 5. If there's table space, steps 2 to 4 are also done without it. That plain code is returned if it
-   beats the other (switches.stet).
+   beats the other (switches.stet). If it beats a padded table, the unpadded code is tried next.
 
 Steps 3 and 4 are heuristics, so the average isn't always the lowest possible. Compiling takes
 n log n time. A million shuffled cases take 0.2 to 0.7 s with no table space, and 0.3 to 1.3 s with
 some. With a million possible ranges too, they take up to about 1.5 s, however wide those are.
 
 ## What's proved
-These hold for every switch and every choice of options. They're claims on `compile`, in
-switches.stet and proved.stet, about what it returns.
+These hold for every switch and every choice of options, with or without padding. They're claims on
+`compile`, in switches.stet and proved.stet, about what it returns.
 - Every possible value reaches its own case, or else the default, including the smallest and the
   largest. On the way, the code never runs off its end, or reads outside a table or a mask.
 - Every branch goes forward, so not even an impossible value can loop.
@@ -163,8 +185,8 @@ The proofs stop here:
 - The search tree is written by a recursion. That it stays shallow is only tested, and the stack is
   checked as it runs.
 - The returned averages are compared, but that each is right for its code is only tested.
-- Nothing else is proved about frequencies, or about which technique is chosen. Code with no tables
-  at all would satisfy every claim.
+- Nothing else is proved about frequencies, about which technique is chosen, or about when a table
+  is padded. Code with no tables at all would satisfy every claim.
 
 ## What's only tested
 Generated and handwritten switches are held against a plain list of cases, at every value where
@@ -177,6 +199,7 @@ density, space and the plain code again, and also that:
   NOTES.md has both bounds.
 - An impossible value never runs off the end of the code.
 - A table has one jump, at least 4 cases, and no case that spans more than 64 integers.
+- A table is padded just when the rules above say, and every new entry goes to the default.
 
 Other tests check that:
 - The code doesn't depend on how the possible values are written, or on any dead case.
@@ -187,5 +210,5 @@ Other tests check that:
 - Neighbors are merged, the defaults are those above, and examples get the tables, bit tests and
   shortcuts that NOTES.md describes.
 
-test/large.stet checks and times switches of a million cases, and test/large_possible.stet adds a
-million possible ranges.
+test/large.stet checks and times switches of a million cases, test/large_possible.stet adds a
+million possible ranges, and test/large_padded.stet pads a table of a million.
