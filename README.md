@@ -161,8 +161,9 @@ These hold for every switch and every choice of options, with or without padding
 - The dead cases and the lowest unlisted value are exactly right.
 - Every table that the code jumps through meets the density threshold, with impossible values
   counted as empty. All the tables together fit the table space, at 4 bytes for each entry.
-- If the returned size is above the plain code's, the returned average is below it. If the average
-  is above the plain code's by more than NOTES.md's margin for rounding, the size is below it.
+- Code that's larger than the plain code is faster, and code that's slower by more than rounding is
+  smaller, going by the returned `size` and `expected_tests`. That the larger code is faster by more
+  than rounding is only tested. NOTES.md gives the margin for rounding.
 - A switch is refused just when it has a backward range, overlapping cases with different
   destinations, or no possible value. The refusal names a fault that's really there: the first
   backward case, or else two cases that disagree at the lowest disputed value, or else the first
@@ -170,21 +171,21 @@ These hold for every switch and every choice of options, with or without padding
 - `compile` always ends, and never panics unless it runs out of stack. So it returns code for every
   valid switch that it has the stack and the memory for.
 
-`code.run` also ends and never panics, on any code. It fails with a `Fault` if the code is wrong in
-one of the ways above.
+`code.run(x)` also ends and never panics, on any code. It fails with a `Fault` just when that x runs
+off the end of the code, takes a branch that doesn't go forward, or reads outside a table or a mask.
+It can't tell that a destination is wrong, or that x is impossible.
 
 `stet add` reports guards, panics and loops that its quick check couldn't rule out. The claims above
-rule them out for every call of `compile`.
+rule them out for every call of `compile`. Likewise, `stet prove` says it assumes that `code.size()`
+and `code.table_size()` return. They do for any code from `compile`, which calls both itself.
 
 The proofs stop here:
 - They're about the machine that `code.run` defines. Its listing is only tested, and translating the
   code for a real processor is up to you.
 - They allow instructions that no possible value needs. That there are none is only tested.
-- The size is proved to be `code.size()`. That this counts the bytes listed above is only tested.
-  The prover lists it and `code.table_size()` as assumed to return, but `compile` calls both itself.
-- The search tree is written by a recursion. That it stays shallow is only tested, and the stack is
-  checked as it runs.
-- The returned averages are compared, but that each is right for its code is only tested.
+- That `size` and `expected_tests` are right for the code is only tested. `size` is proved to equal
+  `code.size()`, but not to count the bytes listed under "The machine".
+- That `compile` needs little stack, even for a large switch, is only tested.
 - Nothing else is proved about frequencies, about which technique is chosen, or about when a table
   is padded. Code with no tables at all would satisfy every claim.
 
