@@ -1,16 +1,7 @@
 # Notes
 
 ## Open questions
-Each has the answer that the package uses for now.
-
-- **Is a table padded if that would break rule 4, 5 or 8 below?** No. The ticket on padding doesn't
-  name those rules, so they win, and the switch gets the code that it would have without padding. So
-  0 to 3 in order isn't padded to 0 to 15 at the usual density, and a density of 100 rules out all
-  padding. The alternative is to exempt the new entries from the density threshold or the space.
-- **Is a table padded if the plain code would beat it unpadded, but doesn't once it's padded?** Yes.
-  A table counts as picked once its cluster is given the space, before any hot case is tested ahead
-  of it and before it's compared with the plain code. Otherwise a hot case could stop the padding.
-  The alternative is to pad only a table that would have been in the returned code.
+None.
 
 ## Rules that must always hold
 1. Every possible value reaches its own case, or else the default. Unless I say otherwise, every
@@ -48,6 +39,7 @@ Each has the answer that the package uses for now.
   lowest value, even an impossible one. A fault in the possible values comes after those.
 - The code with tables is kept unless the plain code beats it, so it's kept in a tie. The rules
   below say how each of the two is written.
+- Two limits on table space that are both above 0 aren't compared with each other.
 - Two averages count as equal if they differ by at most 8(n + 1) / 2^52 of the larger, where n counts
   the cases as they were listed, without the dead ones. Rounding can't explain more than that.
 - A table needs at least 4 cases, and never holds one that spans more than 64 integers. Impossible
@@ -56,6 +48,10 @@ Each has the answer that the package uses for now.
   highest, if that adds at most 64 entries at both ends together. Entries for impossible values
   count, and every new entry goes to the default. The code is then one jump, with nothing tested
   ahead of it. A table is padded all the way or not at all, and a mask never is.
+- A table isn't padded if that would break rule 4, 5 or 8. So 0 to 3 in order isn't padded to 0 to
+  15 at the usual density, and a density of 100 rules out all padding.
+- A table is padded if the plain code only beats it unpadded. It counts as picked once its cluster
+  is given the space, before any hot case is tested ahead of it.
 - If the plain code beats a padded table, the unpadded code is still kept unless it's beaten too.
 - Bit tests span at most 64 integers. They need 3 cases for one destination, 5 for two and 6 for
   three. 4 are enough for two destinations if they leave no gap, since one bit test settles those.
@@ -71,5 +67,6 @@ Each has the answer that the package uses for now.
 - A table that isn't written doesn't pass its space on, so some space may go unused while a colder
   cluster gets comparisons.
 - A destination whose cases were all tested ahead of their cluster gets no bit test.
-- With n cases, no possible value takes more than 2b + 22 tests, where b is the number of bits in n.
-- A case that has a share p of the traffic never takes more than 2 log2(1/p) + 4 tests.
+- The tree is a heuristic, and these two bounds are all that rule 7 asks of it.
+  - With n cases, no possible value takes more than 2b + 22 tests, where n has b bits.
+  - A case that has a share p of the traffic never takes more than 2 log2(1/p) + 4 tests.
