@@ -1,5 +1,5 @@
 import switches { Case, Compiled, Options, Percent }
-import ./model { Switch, checked }
+import ./model { Switch, checked, spans }
 
 fn tabled(cases: [Case], table_space: Size = 4096, min_density: Percent = 40) -> Compiled {
   checked(Switch { cases, options: Options { table_space, min_density, default_frequency: 0 } })
@@ -12,18 +12,6 @@ fn distinct_cases(values: [Int]) -> List<Case> {
 
 fn block(low: Int, count: Size, frequency: u64 = 1) -> List<Case> {
   List.filled_by(count, i => Case.value(low + i, u32(i + 1), frequency))
-}
-
-// The first value and the number of entries of each table, in rising order.
-fn spans(compiled: Compiled) -> List<(Int, Int)> {
-  code = compiled.code
-  code.instructions
-    .filter_map(each => if each is :jump_table(base, index) {
-      (base, code.tables[index].size)
-    } else {
-      none
-    })
-    .sorted()
 }
 
 test "dense cases become a table behind one range check, and its holes go to the default" {

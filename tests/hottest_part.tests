@@ -1,0 +1,66 @@
+// Which cases get a table when their cluster is too large for the space.
+
+import switches { Case, Compiled, Options, Possible, Range }
+import ./model { Switch, checked, spans }
+
+fn compiled(cases: [Case], table_space: Size, possible: Possible = :every_integer) -> Compiled {
+  checked(Switch { cases, options: Options { table_space, possible } })
+}
+
+// The values from 0 go to 1, 2, 3 and so on. Each busy part has its first value, its last value and
+// the frequency of each.
+fn in_order(count: Size, busy: [(Int, Int, u64)], others: u64 = 0) -> List<Case> {
+  List.filled_by(count, x => {
+    frequency = busy.first_where(((low, high, _)) => low <= x <= high).map(part => part.2)
+    Case.value(x, u32(x + 1), frequency else others)
+  })
+}
+
+fn has_table_for(result: Compiled, low: Int, high: Int) -> Bool {
+  spans(result).any(((base, size)) => base <= low and high <= base + (size - 1))
+}
+
+fn two_busy_parts() -> List<Case> { in_order(256, [(120, 135, 100), (0, 15, 20)]) }
+
+test "cases that never occur don't take the hottest part's space" {
+  result = compiled(two_busy_parts(), 512, each(Possible.every_integer, :ranges([Range(0, 255)])))
+  expect has_table_for(result, 120, 135) and result.expected_tests <= 2.524
+}
+
+test "the hottest part has one table at every limit that it fits" {
+  for table_space in 64..=1024 {
+    result = switches.compile(two_busy_parts(), 0, Options { table_space })
+    expect (table_space, has_table_for(result, 120, 135)) == (table_space, true)
+  }
+}
+
+test "small warm parts don't crowd it out, even at the ends of the integers" {
+  base = each(0, Int.min_value(), Int.max_value() - 39)
+  cases = in_order(40, [(4, 7, 100), (32, 35, 20), (36, 39, 30)])
+    .map(case => Case.value(base + case.low, case.destination, case.frequency))
+  result = compiled(cases, 128)
+  expect has_table_for(result, base + 4, base + 7) and result.expected_tests <= 2.773
+}
+
+test "nor do they if every case occurs" {
+  result = compiled(in_order(100, [(0, 7, 40), (24, 31, 10), (60, 67, 100)], others: 1), 256)
+  expect has_table_for(result, 60, 67) and result.expected_tests <= 3.470
+}
+
+test "it keeps its table if another cluster takes some of the space" {
+  other = List.filled_by(8, i => Case.value(5000 + i, u32(300 + i), 30))
+  result = compiled(two_busy_parts() + other, each(540, 544))
+  expect has_table_for(result, 120, 135) and result.expected_tests <= 2.971
+}
+
+test "one distant case doesn't cost a cluster its table" {
+  result = compiled(in_order(6, [], others: 10) + [Case.value(14, 7, 31)], each(44, 48, 52))
+  expect spans(result) == [(0, 6)]
+  expect result.size == 76 and result.expected_tests.to_fixed(3) == "2.000"
+}
+
+test "a lone hot case needs no table" {
+  result = compiled(in_order(100, [(5, 5, 10_000), (64, 71, 100)]), 32)
+  expect spans(result) == [(64, 8)]
+  expect result.size == 1430 and result.expected_tests.to_fixed(3) == "1.149"
+}
