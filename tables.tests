@@ -1,7 +1,94 @@
+import random { Rng }
+
 test "the impossible values between runs have entries too" {
   runs = [(-2, -1), (0, 0), (3, 4)].map(((low, high)) => {
     Run { low, high, destination: u32(high + 2), weight: 1.0 }
   })
 
   expect entries(runs) == [1, 1, 2, 6, 6, 6, 6]
+}
+
+// Returns some dense, holey and sparse stretches of cases, each with a typical weight of its own.
+fn random_cases(edit rng: Rng) -> List<Run> {
+  var cases = List<Run>(), next = -40, gap = 0
+  for _ in 0..rng.between(1, 7) {
+    (widest_gap, widest_range) = (pick(edit rng, [0, 0, 2, 8]), pick(edit rng, [0, 0, 4]))
+    (level, spread) = (pick(edit rng, [0, 0, 1, 20, 100]), pick(edit rng, [0, 0, 30]))
+    destinations = pick(edit rng, [2, 50, 50])
+    for _ in 0..rng.between(1, 12) {
+      width = rng.between(0, widest_range)
+      cases.push(Run {
+        low: next,
+        high: next + width,
+        destination: u32(1 + cases.size % destinations),
+        weight: if rng.chance(0.03) { 1e12 } else { F64(level + rng.between(0, spread)) },
+        holes: u64(rng.between(0, max(width - 1, 0))),
+        follows_default: gap > 0,
+      })
+
+      gap = if rng.chance(0.03) { 1000 } else { rng.between(0, widest_gap) }
+      next += width + 1 + gap
+    }
+  }
+
+  cases
+}
+
+fn pick(edit rng: Rng, choices: [Int]) -> Int { choices[rng.below(choices.size)] }
+
+fn bytes_of(cases: [Run], stretch: Stretch) -> Int {
+  4 * (cases[stretch.end - 1].high - cases[stretch.start].low + 1)
+}
+
+// Tries every start for every end.
+fn every_part(cases: [Run], cluster: Stretch, space: Int, min_density: Percent) -> List<Stretch> {
+  var found = List<Stretch>()
+  for start in cluster.start..cluster.end {
+    for end in start + 4..=cluster.end {
+      bytes = bytes_of(cases, Stretch { start, end })
+      filled = cases[start..end].sum(case => case.high - case.low + 1 - Int(case.holes))
+      if bytes <= space and 400 * filled >= min_density * bytes {
+        found.push(Stretch { start, end })
+      }
+    }
+  }
+
+  found
+}
+
+// A part's traffic without its most common case, and then with it, as README.md ranks them.
+fn heat_of(cases: [Run], part: Stretch) -> (F64, F64) {
+  weights = cases[part.start..part.end].map(case => case.weight).sorted_by(weight => -weight)
+  (weights[1..].sum(), weights.sum())
+}
+
+fn overlap(a: Stretch, b: Stretch) -> Bool { a.start < b.end and b.start < a.end }
+
+test "no part that a cluster had room for is hotter than its hottest table" (seed: Int) {
+  var rng = random.new(seed)
+  for _ in 0..20 {
+    cases = random_cases(edit rng)
+    space = rng.below(pick(edit rng, [64, 256, 512]))
+    min_density = Percent(pick(edit rng, [10, 40, 40, 75, 100]))
+    clusters = dense.find(cases, Stretch { start: 0, end: cases.size }, min_density)
+      .filter(cluster => not bit_tests.fit_one_mask(cases[cluster.start..cluster.end]))
+
+    chosen = choose(cases, clusters, space, min_density)
+    unspent = space - chosen.sum(stretch => bytes_of(cases, stretch))
+    for cluster in clusters {
+      own = chosen.filter(stretch => overlap(stretch, cluster))
+      room = unspent + own.sum(stretch => bytes_of(cases, stretch))
+      masked = every_part(cases, cluster, space, min_density)
+        .filter(part => bit_tests.fit_one_mask(cases[part.start..part.end]))
+      expect not own.any(stretch => masked.has(stretch))
+
+      // The one excuse is that its table would break up a hotter part that was left to a mask.
+      spared = masked.filter(part => not own.any(stretch => overlap(stretch, part)))
+      for part in every_part(cases, cluster, room, min_density) {
+        heat = heat_of(cases, part)
+        expect own.any(stretch => heat_of(cases, stretch) >= heat)
+          or spared.any(other => overlap(other, part) and heat_of(cases, other) >= heat)
+      }
+    }
+  }
 }

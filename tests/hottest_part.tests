@@ -64,3 +64,14 @@ test "a lone hot case needs no table" {
   expect spans(result) == [(64, 8)]
   expect result.size == 1430 and result.expected_tests.to_fixed(3) == "1.149"
 }
+
+// The hot part has two thirds of the traffic, so this holds however parts are ranked.
+test "a plainly hottest part gets one table, wherever it is and whatever the limit" {
+  warm = each(0, 16, 32)
+  for low in 0..=36 {
+    cases = in_order(40, [(low, low + 3, 100), (warm, warm + 7, 24)])
+    for table_space in 16..=160 by 4 {
+      expect has_table_for(switches.compile(cases, 0, Options { table_space }), low, low + 3)
+    }
+  }
+}
