@@ -23,6 +23,10 @@ None.
 10. The dead cases and the lowest unlisted value that I'm told of are exactly right. Padding doesn't
     change them.
 11. The code depends on which values are possible, and not on how I wrote them.
+12. A cluster that's too large never spends its space on colder cases, or leaves it unused, while its
+    hottest part goes without a table. The exceptions are a part that one mask settles, a table
+    that's left nothing to decide, and code that the plain code beats. README.md says which part is
+    hottest.
 
 ## Other rules that a user would notice
 - Each instruction that chooses where to go is one test, including a jump through a table. So a
@@ -60,7 +64,8 @@ None.
 - A part that's cut from a cluster that's too large gets no table either, if one bit test would
   settle it. It's left to the usual rule for bit tests, which works upward from the lowest case. So
   its neighbors may join it or split it, and then it gets more than one, or some comparisons.
-  Even a hot part isn't promised its one mask.
+  Even a hot part isn't promised its one mask. If it's the hottest part, the space goes first to the
+  hottest one outside it that needs a table.
 - A case that has much of the traffic is tested ahead of its cluster. If that leaves the cluster
   nothing to decide, it isn't written. Nothing is tested ahead of a cluster that has every possible
   value.

@@ -6,6 +6,7 @@
 // start in logarithmic time.
 
 import ./cases { Run }
+import ./machine { entry_size }
 
 part proofs/dense
 
@@ -21,6 +22,10 @@ pub type Percent = Int where 1 <= it <= 100
 pub data Stretch { start: Size, end: Size }
 
 pub spec fn Stretch.lies_in(self, cases: [Run]) -> Bool { @start < @end <= cases.size }
+
+pub spec fn Stretch.holds(self, other: Stretch) -> Bool {
+  @start <= other.start <= other.end <= @end
+}
 
 // How many times a stretch has the case with this index, which is 0 or 1.
 pub spec fn Stretch.times(self, index: Int) -> Int {
@@ -43,6 +48,11 @@ pub spec fn is_dense(cases: [Run], stretch: Stretch, min_density: Int) -> Bool {
   stretch.start + fewest_cases <= stretch.end <= cases.size
     and 100 * value_count(cases[stretch.start..stretch.end])
       >= min_density * (cases[stretch.end - 1].high - cases[stretch.start].low + 1)
+}
+
+// The bytes that a stretch's table would take.
+pub fn table_size(cases: [Run], stretch: Stretch) -> i128 {
+  (i128(cases[stretch.end - 1].high) - cases[stretch.start].low + 1) * entry_size
 }
 
 // Returns the dense stretches inside another, in rising order. The cases are runs in rising order,

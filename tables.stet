@@ -2,14 +2,21 @@
 
 import ./bit_tests
 import ./cases { Case, Possible, Run, are_rising }
-import ./dense { Percent, Stretch, is_dense, times_in }
+import ./dense { Percent, Stretch, is_dense, table_size, times_in }
 import ./machine { Destination, entry_size }
+import ./parts
 import ./values { ValueSet }
 
 part proofs/tables
 
+// A stretch that wants a table, and the tests that it would save for each byte.
+data Bid { stretch: Stretch, saving: F64 }
+
+// The part of a stretch that gets a table, and what's left to bid for more.
+data Cut { tabled: Stretch, rest: List<Stretch> }
+
 // Returns the stretches that become tables, in no particular order. If the space is short, it goes
-// to those that save the most tests for each byte, and a stretch that's too large is cut up.
+// to those that save the most tests for each byte, and each spends it on its hottest part first.
 pub fn choose(
   cases: [Run],
   candidates: [Stretch],
@@ -24,53 +31,40 @@ pub fn choose(
 
   if candidates.sum(stretch => table_size(cases, stretch)) <= space { return candidates }
 
-  // Cutting comes before ranking, so that a large cold stretch doesn't hide a hot part.
-  var parts = List<Stretch>()
-  for at, stretch in candidates {
-    invariant all_dense(cases, parts, min_density)
-    invariant every index: Int { times_in(parts, index) <= times_in(candidates[..at], index) }
+  var bids = Heap<Bid>()
+  add_bids(edit bids, cases, candidates, space, min_density)
 
-    parts.append(cut_to_fit(cases, stretch, space, min_density))
-  }
-
-  ranked = best_first(cases, parts)
   var chosen = List<Stretch>(), left = space
-  for at, part in ranked {
-    invariant chosen.sum(stretch => bytes_needed(cases, stretch)) + left == space
-    invariant all_dense(cases, chosen, min_density)
-    invariant every index: Int { times_in(chosen, index) <= times_in(ranked[..at], index) }
-
-    spec earlier = chosen
-    cuts = best_first(cases, cut_to_fit(cases, part, left, min_density))
-    for cut, stretch in cuts {
-      invariant chosen.sum(each => bytes_needed(cases, each)) + left == space
-      invariant every index: Int {
-        times_in(chosen, index) <= times_in(earlier, index) + times_in(cuts[..cut], index)
-      }
-
-      size = table_size(cases, stretch)
-      if size <= left {
-        chosen.push(stretch)
-        left = Size(left - size)
-      }
+  while left >= dense.fewest_cases * entry_size and bids.pop(goes_first) is some(bid) {
+    // Others may have taken space since the bid, so all of its stretch is searched again.
+    Cut { tabled, rest } = cut(cases, bid.stretch, left, min_density) else continue
+    chosen.push(tabled)
+    left = Size(left - table_size(cases, tabled))
+    for stretch in rest {
+      add_bids(edit bids, cases, shortened(stretch, bid.stretch), left, min_density)
     }
   }
 
   chosen
 }
 
-fn best_first(cases: [Run], stretches: [Stretch]) -> List<Stretch> {
-  proved require every stretch in stretches { stretch.lies_in(cases) }
-  claim never panics
-  claim every stretch in result { stretches.has(stretch) }
-  claim every index: Int { times_in(result, index) == times_in(stretches, index) }
+// A stretch bids with just its next table, so that a large cold one doesn't hide a hot part.
+fn add_bids(
+  edit bids: Heap<Bid>,
+  cases: [Run],
+  stretches: [Stretch],
+  space: Size,
+  min_density: Percent,
+) {
+  for stretch in stretches {
+    Cut { tabled, .. } = cut(cases, stretch, space, min_density) else continue
+    saving = tests_saved(cases[tabled.start..tabled.end]) / F64(table_size(cases, tabled))
+    bids.push(Bid { stretch, saving }, goes_first)
+  }
+}
 
-  var ranked = stretches.map(stretch => {
-    (tests_saved(cases[stretch.start..stretch.end]) / F64(table_size(cases, stretch)), stretch)
-  })
-
-  ranked.sort_by(((saving, _)) => -saving)
-  ranked.map(((_, stretch)) => stretch)
+fn goes_first(a: Bid, b: Bid) -> Bool {
+  (-a.saving, a.stretch.start) < (-b.saving, b.stretch.start)
 }
 
 // Estimates the comparisons that it would take to tell some cases apart, from their entropy.
@@ -83,63 +77,37 @@ fn tests_saved(cases: [Run]) -> F64 {
   })
 }
 
-// Returns dense parts of a stretch that would each fit the space. No cut falls in the heaviest
-// window that fits.
-fn cut_to_fit(cases: [Run], stretch: Stretch, space: Size, min_density: Percent) -> List<Stretch> {
-  proved require is_dense(cases, stretch, min_density)
-  claim never panics
-  claim all_dense(cases, result, min_density)
-  claim every index: Int { times_in(result, index) <= stretch.times(index) }
-
-  if table_size(cases, stretch) <= space { return [stretch] }
-  if space < dense.fewest_cases * entry_size { return [] }
-
-  heaviest = heaviest_window_start(cases, stretch, space)
-  var parts = List<Stretch>(), start = stretch.start
-  for end in stretch.start + 1..stretch.end + 1 {
-    invariant stretch.start <= start < end
-    invariant all_dense(cases, parts, min_density)
-    invariant every index: Int {
-      times_in(parts, index) <= if index < start { stretch.times(index) } else { 0 }
-    }
-
-    if end == heaviest
-        or end == stretch.end
-        or table_size(cases, Stretch { start, end: end + 1 }) > space {
-      parts.append(dense.find(cases, Stretch { start, end }, min_density))
-      start = end
-    }
+// Cuts a table from a stretch, for its hottest part. If one mask settles that, it's left to the bit
+// tests, and the table is for the hottest part outside it that needs one.
+fn cut(cases: [Run], stretch: Stretch, space: Size, min_density: Percent) -> Cut? {
+  hottest = try parts.hottest(cases, parts.longest(cases, stretch, space, min_density))
+  (below, above) = around(hottest, stretch)
+  if not bit_tests.fit_one_mask(cases[hottest.start..hottest.end]) {
+    return Cut { tabled: hottest, rest: [below, above] }
   }
 
-  // A part that has come down to one mask is left to the bit tests.
-  parts.retain(part => not bit_tests.fit_one_mask(cases[part.start..part.end]))
-  parts
+  var others = parts.longest(cases, below, space, min_density)
+  others.append(parts.longest(cases, above, space, min_density))
+  others.retain(part => not bit_tests.fit_one_mask(cases[part.start..part.end]))
+  tabled = try parts.hottest(cases, others)
+  (side, other_side) = if tabled.end <= below.end { (below, above) } else { (above, below) }
+  (before, after) = around(tabled, side)
+  Cut { tabled, rest: [before, after, other_side] }
 }
 
-// Slides a window as wide as the space along a stretch, and returns where it holds the most weight.
-fn heaviest_window_start(cases: [Run], stretch: Stretch, space: Size) -> Size {
-  proved require stretch.lies_in(cases)
-  claim never panics
-
-  var start = stretch.start, weight = 0.0, best_start = start, best_weight = 0.0
-  for last in stretch.start..stretch.end {
-    invariant stretch.start <= start <= last
-
-    weight += cases[last].weight
-    while start <= last and table_size(cases, Stretch { start, end: last + 1 }) > space {
-      weight -= cases[start].weight
-      start += 1
-    }
-
-    if weight > best_weight { (best_start, best_weight) = (start, weight) }
-  }
-
-  best_start
+// Returns what a stretch has below one of its parts, and above it. Either may be empty.
+fn around(part: Stretch, whole: Stretch) -> (Stretch, Stretch) {
+  (Stretch { start: whole.start, end: part.start }, Stretch { start: part.end, end: whole.end })
 }
 
-// The bytes that a stretch's table would take.
-fn table_size(cases: [Run], stretch: Stretch) -> i128 {
-  (i128(cases[stretch.end - 1].high) - cases[stretch.start].low + 1) * entry_size
+// Halves what's left of a stretch, if it's still most of it. Otherwise each of many small tables
+// could cost a search of nearly all the cases.
+fn shortened(rest: Stretch, whole: Stretch) -> List<Stretch> {
+  Stretch { start, end } = rest
+  if 4 * (end - start) <= 3 * (whole.end - whole.start) { return [rest] }
+
+  middle = (start + end) / 2
+  [Stretch { start, end: middle }, Stretch { start: middle, end }]
 }
 
 // Returns a table's entries, from its runs including those that go to the default. The impossible

@@ -82,13 +82,28 @@ test "no part that a cluster had room for is hotter than its hottest table" (see
         .filter(part => bit_tests.fit_one_mask(cases[part.start..part.end]))
       expect not own.any(stretch => masked.has(stretch))
 
-      // The one excuse is that its table would break up a hotter part that was left to a mask.
+      // A part needs no table if a mask settles it, or if that would break up a hotter one's mask.
       spared = masked.filter(part => not own.any(stretch => overlap(stretch, part)))
       for part in every_part(cases, cluster, room, min_density) {
+        if masked.has(part) { continue }
         heat = heat_of(cases, part)
         expect own.any(stretch => heat_of(cases, stretch) >= heat)
           or spared.any(other => overlap(other, part) and heat_of(cases, other) >= heat)
       }
     }
+  }
+}
+
+test "the search finds the part that trying them all does, even in a tie" (seed: Int) {
+  var rng = random.new(seed)
+  for _ in 0..20 {
+    cases = random_cases(edit rng)
+    start = rng.between(0, cases.size / 4)
+    within = Stretch { start, end: cases.size - rng.between(0, cases.size / 4) }
+    space = rng.below(pick(edit rng, [64, 256, 512]))
+    min_density = Percent(rng.between(1, 100))
+    expected = every_part(cases, within, space, min_density)
+      .max_by(part => (heat_of(cases, part), part.end - part.start))
+    expect parts.hottest(cases, parts.longest(cases, within, space, min_density)) == expected
   }
 }

@@ -1,0 +1,84 @@
+// Finds the hottest part of a stretch of cases, in linear time. A part is some cases in a row that
+// are enough for a table, meet the density threshold and fit the space.
+
+import ./cases { Run, are_rising }
+import ./dense { Percent, Stretch, is_dense, table_size, value_count }
+
+// Where a part might end. As in dense.stet, it's dense just when it ends no lower than it starts.
+data End { index: Size, level: i128 }
+
+// The weight of some cases' heaviest, and of all the rest.
+data Heat { heaviest: F64 = 0.0, rest: F64 = 0.0 }
+
+// Returns the parts of a stretch that lie in no longer one. Both their starts and their ends rise.
+// One more case never makes a part colder, so the hottest is among them.
+pub fn longest(cases: [Run], within: Stretch, space: Size, min_density: Percent) -> List<Stretch> {
+  proved require within.start <= within.end <= cases.size
+  claim never panics
+  claim every part in result { is_dense(cases, part, min_density) and within.holds(part) }
+
+  // These ends fit the space, lie beyond the last part, and are each higher than all the later
+  // ones.
+  var ends = Deque<End>(), reach = within.start
+  var found = List<Stretch>(), filled_to_start = i128(0), filled_to_reach = i128(0)
+  for start in within.start..within.end {
+    while reach < within.end and table_size(cases, Stretch { start, end: reach + 1 }) <= space {
+      filled_to_reach += cases[reach].width() - cases[reach].holes
+      level = 100 * filled_to_reach - (i128(cases[reach].high) + 1) * min_density
+      while ends.last() is some(last) and last.level <= level { ends.pop_back() }
+      reach += 1
+      ends.push_back(End { index: reach, level })
+    }
+
+    start_level = 100 * filled_to_start - i128(cases[start].low) * min_density
+    var end = start
+    while ends.first() is some(first) and first.level >= start_level {
+      end = first.index
+      ends.pop_front()
+    }
+
+    if end - start >= dense.fewest_cases { found.push(Stretch { start, end }) }
+    filled_to_start += cases[start].width() - cases[start].holes
+  }
+
+  found
+}
+
+// Returns the part with the most weight apart from its heaviest case, which one comparison could
+// settle. Ties go to the most weight in all, then to the most cases, and then to the first. Both
+// the parts' starts and their ends have to rise.
+pub fn hottest(cases: [Run], parts: [Stretch]) -> Stretch? {
+  proved require every part in parts { part.lies_in(cases) }
+  claim never panics
+  claim if result is some(part) { parts.has(part) } else { parts.size == 0 }
+
+  // A sliding total would lose small weights to rounding once it had passed a huge one. So a part's
+  // heat is joined from two sides of a pivot. Entry i of `below` is for the i cases just below it.
+  var pivot = 0, below = List<Heat>(), above = Heat {}, done = 0
+  var best: Stretch? = none, best_rank = (0.0, 0.0, 0)
+  for part in parts {
+    if not (0 <= pivot - part.start < below.size) {
+      (pivot, done, above) = (part.end, part.end, Heat {})
+      below.clear()
+      below.push(Heat {})
+      for case in reverse cases[part.start..pivot] {
+        below.push(below[below.size - 1].with_case(case))
+      }
+    }
+
+    for index in done..part.end { above = above.with_case(cases[index]) }
+    done = part.end
+    heat = below[pivot - part.start].join(above)
+    rank = (heat.rest, heat.heaviest, part.end - part.start)
+    if best is none or rank > best_rank { (best, best_rank) = (part, rank) }
+  }
+
+  best
+}
+
+fn Heat.with_case(self, case: Run) -> Heat { @join(Heat { heaviest: case.weight }) }
+
+fn Heat.join(self, other: Heat) -> Heat {
+  rest = @rest + other.rest + min(@heaviest, other.heaviest)
+  Heat { heaviest: max(@heaviest, other.heaviest), rest }
+}
