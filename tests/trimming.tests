@@ -1,0 +1,44 @@
+// Tables whose first or last cases are tested ahead of them.
+
+import switches { Case, Compiled, Options, Range }
+import ./model { Switch, checked, spans }
+
+const usual = Options { table_space: 4096 }
+
+fn compiled(cases: [Case], options: Options = usual) -> Compiled {
+  checked(Switch { cases, options })
+}
+
+// The values from low to high go to 1, 2, 3 and so on.
+fn in_order(low: Int, high: Int, frequency: u64 = 10) -> List<Case> {
+  List.filled_by(high - low + 1, i => Case.value(low + i, u32(i + 1), frequency))
+}
+
+test "a table doesn't reach out to a distant case that's tested ahead of it" {
+  hot = each(600, -345)
+  result = compiled(in_order(0, 255, 100) + [Case.value(hot, 257, 30_000)])
+  expect result.code.instructions
+    == [:branch(:equal(hot), :exit(257)), :branch(:outside(0, 255), :exit(0)), :jump_table(0, 0)]
+  expect result.size == 1071 and result.expected_tests.to_fixed(3) == "1.921"
+}
+
+test "it does reach one that isn't tested ahead" {
+  result = compiled(in_order(0, 255, 100) + [Case.value(600, 257, 100)])
+  expect spans(result) == [(0, 601)] and result.size == 2438
+}
+
+test "a neighbor that's tested ahead is left out too, unless the table is padded" {
+  cases = in_order(0, 5) + [Case.value(6, 7, 1000)]
+  result = compiled(cases)
+  expect result.code.instructions
+    == [:branch(:equal(6), :exit(7)), :branch(:outside(0, 5), :exit(0)), :jump_table(0, 0)]
+  expect result.size == 71
+
+  padded = compiled(cases, Options { ..usual, possible: :ranges([Range(0, 7)]) })
+  expect padded.size == 45 and padded.expected_tests == 1.0
+}
+
+test "a table keeps such a case if it would have fewer than 4 without it" {
+  result = compiled(in_order(0, 2) + [Case.value(3, 4, 1000)])
+  expect spans(result) == [(0, 4)] and result.size == 63
+}
