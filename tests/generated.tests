@@ -130,6 +130,50 @@ test "they hold if the possible values end near the cases" (seed: Int) {
   for _ in 0..20 { _ = checked(small_enum(edit rng)) }
 }
 
+// Returns a few clusters whose outer cases are often hot, wide or distant. A cluster's neighbor may
+// be a gap, a case or the end of the integers.
+fn hot_ends(edit rng: Rng) -> Switch {
+  var cases = List<Case>(), next = pick(edit rng, [Int.min_value(), 0])
+  for _ in 0..rng.between(1, 3) {
+    (count, destinations) = (rng.between(4, 12), pick(edit rng, [4, 50]))
+    for index in 0..count {
+      is_outer = index < 2 or index >= count - 3
+      high = next + if is_outer { pick(edit rng, [0, 0, 9]) } else { 0 }
+      weight = if is_outer and rng.chance(0.5) { 1 << rng.below(20) } else { rng.below(10) }
+      cases.push(Case.range(next, high, u32(rng.below(destinations)), u64(weight)))
+      next = high + 1 + if is_outer { pick(edit rng, [0, 0, 1, 9]) } else { 0 }
+    }
+
+    if rng.chance(0.5) {
+      cases.push(Case.range(next, next + 999, 99, frequency(edit rng, 1)))
+    }
+
+    next += 1000
+  }
+
+  if rng.chance(0.5) {
+    cases = cases.map(case => Case { ..case, low: ~case.high, high: ~case.low })
+  }
+
+  options = Options {
+    table_space: pick(edit rng, [64, 4096, 4096]),
+    min_density: pick(edit rng, [10, 40, 40, 75]),
+    default_frequency: u64(pick(edit rng, [0, 1, 1000])),
+    possible: match rng.below(4) {
+      0 => :listed
+      1 => :ranges(random_ranges(edit rng, cases))
+      else => :every_integer
+    },
+  }
+
+  Switch { cases, options }
+}
+
+test "they hold if the cases at a cluster's ends are tested ahead of it" (seed: Int) {
+  var rng = random.new(seed)
+  for _ in 0..20 { _ = checked(hot_ends(edit rng)) }
+}
+
 // Returns the same values as other ranges, some of which touch or overlap.
 fn rewritten(edit rng: Rng, ranges: [Range]) -> Possible {
   var parts = List<Range>()

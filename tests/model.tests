@@ -85,6 +85,19 @@ pub fn checked(switch: Switch) -> Compiled {
     })
 
     expect held.size >= 4 and held.all(chunk => chunk[chunk.size - 1] - chunk[0] < 64)
+
+    // A case at either end that never arrives is only there because the rest need it.
+    arrivals = held.map(chunk => {
+      steps_of(code, chunk[0]).any(step => code.instructions[step.at] == :jump_table(base, index))
+    })
+
+    first = arrivals.find(true) else panic("some case reaches each table")
+    last = arrivals.find_last_where(arrives => arrives) else first
+    for start in 0..=first {
+      for end in last + 1..=held.size {
+        expect end - start == held.size or not could_be_table(switch, held[start..end])
+      }
+    }
   }
 
   entry_count = code.tables.sum(entries => entries.size)
@@ -128,6 +141,14 @@ pub fn checked(switch: Switch) -> Compiled {
   }
 
   compiled
+}
+
+// Whether some merged cases are enough for a table, and dense enough. Each has all of its possible
+// values.
+fn could_be_table(switch: Switch, held: [[Int]]) -> Bool {
+  values = held.flat_map(chunk => copy chunk)
+  width = values[values.size - 1] - values[0] + 1
+  held.size >= 4 and 100 * values.size >= switch.options.min_density * width
 }
 
 // Returns how many entries the switch's table has once it's padded, if it may be. The chunks are
