@@ -69,8 +69,11 @@ None.
 - A case that has much of the traffic is tested ahead of its cluster. If that leaves the cluster
   nothing to decide, it isn't written. Nothing is tested ahead of a cluster that has every possible
   value.
-- A table that isn't written doesn't pass its space on, so some space may go unused while a colder
-  cluster gets comparisons.
+- A table doesn't begin or end with a case that's tested ahead of it, unless the rest would have
+  fewer than 4 cases or miss the density threshold. It's trimmed to the narrowest that those allow,
+  even where that costs a branch, and stays a table even if one mask would now settle it.
+- A table that's trimmed, or isn't written, doesn't pass its space on, so some space may go unused
+  while colder cases get comparisons.
 - A destination whose cases were all tested ahead of their cluster gets no bit test.
 - The tree is a heuristic, and these two bounds are all that rule 7 asks of it.
   - With n cases, no possible value takes more than 2b + 22 tests, where n has b bits.

@@ -49,15 +49,10 @@ pub fn padded_code(
 
   // The new entries take space, and count as empty.
   if size * entry_size > table_space { return none }
-  if 100 * filled_count(runs, default) < min_density * size { return none }
+  if 100 * tables.filled_count(runs, default) < min_density * size { return none }
 
   var entries = List.filled(low - lowest, default)
   entries.append(tables.entries(runs[start..end]))
   entries.grow_to(Int(size), default)
   Code { instructions: [:jump_table(lowest, 0)], tables: [entries] }
-}
-
-// Counts the possible values that don't go to the default.
-fn filled_count(runs: [Run], default: Destination) -> i128 {
-  runs.sum(run => if run.destination == default { 0 } else { run.width() - run.holes })
 }

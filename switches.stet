@@ -174,7 +174,7 @@ fn compile_runs(
 
   spec goal = tree.Goal { runs: analysis.runs, values: analysis.values, default, min_density }
   Analysis { runs, values: _, dead_cases, lowest_unlisted } = take analysis
-  (code, expected_tests) = tree.write_code(runs, found, proof_only(goal))
+  (code, expected_tests) = tree.write_code(runs, found, default, min_density, proof_only(goal))
   Compiled { size: code.size(), code, expected_tests, dead_cases, lowest_unlisted }
 }
 

@@ -176,3 +176,8 @@ pub spec fn bytes_needed(cases: [Run], stretch: Stretch) -> Int {
   last = cases.get(stretch.end - 1) else return 0
   4 * (last.high - first.low + 1)
 }
+
+// Counts the possible values that don't go to the default.
+pub fn filled_count(runs: [Run], default: Destination) -> i128 {
+  runs.sum(run => if run.destination == default { 0 } else { run.width() - run.holes })
+}

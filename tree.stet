@@ -9,8 +9,10 @@
 import ./bit_tests
 import ./cases { Run, are_rising, are_runs_of, in_runs }
 import ./clusters { Cluster, Technique, filled_is_of_slice }
+import ./dense { Percent }
 import ./machine { Code, Condition, Destination, has_bit }
 import ./tables
+import ./trimming
 import ./values { ValueSet }
 
 part proofs/pieces, proofs/writer
@@ -61,6 +63,8 @@ pub spec fn table_bytes(code: Code) -> Int { 4 * code.tables.sum(entries => entr
 type Writer {
   goal: ProofOnly<Goal>,
   runs: List<Run>,
+  default: Destination,
+  min_density: Percent,
   code: Code = Code {},
   floor_weight: F64,
 
@@ -72,7 +76,14 @@ type Writer {
 }
 
 // Returns the code, and the number of tests that it runs on average.
-pub fn write_code(take runs: List<Run>, clusters: [Cluster], goal: ProofOnly<Goal>) -> (Code, F64) {
+pub fn write_code(
+  take runs: List<Run>,
+  clusters: [Cluster],
+  default: Destination,
+  min_density: Percent,
+  goal: ProofOnly<Goal>,
+) -> (Code, F64) {
+  proved require goal.default == default, goal.min_density == min_density
   proved require identical(goal.runs, runs), are_runs_of(runs, goal.values)
   proved require every cluster in clusters { cluster.suits(runs, goal.default, goal.min_density) }
   proved require every cluster in clusters { cluster.table_size() <= Size.largest() }
@@ -89,7 +100,8 @@ pub fn write_code(take runs: List<Run>, clusters: [Cluster], goal: ProofOnly<Goa
 
   var pieces = to_pieces(runs, clusters, goal)
   total = pieces.sum(piece => piece.weight)
-  var writer = Writer { goal, runs, floor_weight: floor_share * total / F64(pieces.size) }
+  floor_weight = floor_share * total / F64(pieces.size)
+  var writer = Writer { goal, runs, default, min_density, floor_weight }
   writer.write_node(edit pieces)
   (take writer.code, writer.weighted_tests / total)
 }
@@ -144,6 +156,7 @@ fn Writer.write_node(edit self, edit pieces: [Piece]) {
   claim terminates
   decreases (pieces.size, 3)
 
+  earlier_shortcuts = @shortcuts.size
   var size = pieces.size, node = @weigh(pieces)
   for _ in 0..@runs.size {  // No run gets a second shortcut.
     // The shortcuts so far are right, if the node goes on to serve the pieces that are left.
@@ -156,6 +169,13 @@ fn Writer.write_node(edit self, edit pieces: [Piece]) {
     proof shortcut_is_branch(before, self, had, changed, node.heaviest, pieces[..size])
     proof branch_leaves_rest(before, self, had, pieces[..size])
     node = @weigh(pieces[..size])
+  }
+
+  // Tables are trimmed once the node has all of its shortcuts, and before their bounds are checked.
+  if @shortcuts.size > earlier_shortcuts and @trimmed(pieces[..size]) is some(found) {
+    var trimmed = found
+    size = join_matching(edit trimmed, @goal)
+    return @write_node(edit trimmed[..size])
   }
 
   if size == 1 { @write_leaf(pieces[0]) } else { @write_choice(edit pieces[..size], node) }
@@ -251,6 +271,43 @@ fn Writer.only_destination(self, start: Size, end: Size) -> Destination? {
   }
 
   found
+}
+
+// Returns some pieces with their tables trimmed, or none if no table can be.
+fn Writer.trimmed(self, pieces: [Piece]) -> List<Piece>? {
+  var trimmed = List<Piece>(), done = 0
+  for index, piece in pieces {
+    :cluster(:jump_table, start, end) = piece.action else continue
+    (from, to) =
+      trimming.narrowest(@runs, start, end, @shortcuts, @default, @min_density) else continue
+    trimmed.extend(pieces[done..index])
+    trimmed.append(@exits_left(start, from) + [@table_piece(from, to)] + @exits_left(to, end))
+    done = index + 1
+  }
+
+  if done == 0 { return none }
+  trimmed.extend(pieces[done..])
+  trimmed
+}
+
+// Returns a piece for each of some runs that no shortcut has taken.
+fn Writer.exits_left(self, start: Size, end: Size) -> List<Piece> {
+  var pieces = List<Piece>()
+  for index in start..end {
+    if @shortcuts.has(index) { continue }
+    Run { low, high, destination, weight, .. } = @runs[index]
+    pieces.push(Piece { low, high, weight, action: :exit(destination) })
+  }
+
+  pieces
+}
+
+// Returns a piece for a table, or for its one destination if shortcuts leave it nothing to decide.
+fn Writer.table_piece(self, start: Size, end: Size) -> Piece {
+  weight = @runs[start..end].sum(run => run.weight)
+  action = @only_destination(start, end).map(only => Action.exit(only))
+    else Action.cluster(:jump_table, start, end)
+  Piece { low: @runs[start].low, high: @runs[end - 1].high, weight, action }
 }
 
 // Joins neighbors that have the same action, and returns how many pieces are left at the front.

@@ -42,3 +42,36 @@ test "a table keeps such a case if it would have fewer than 4 without it" {
   result = compiled(in_order(0, 2) + [Case.value(3, 4, 1000)])
   expect spans(result) == [(0, 4)] and result.size == 63
 }
+
+test "it still loses as many as it can" {
+  result =
+    compiled(in_order(0, 2) + [Case.value(3, 4, 1000), Case.value(4, 5, each(u64(200), 5000))])
+  expect spans(result) == [(0, 4)]
+}
+
+test "it keeps one that the rest would be too sparse without" {
+  cases = List.filled_by(8, i => Case.value(3 * i, u32(i + 1), 10)) + [Case.range(22, 29, 9, 1000)]
+  expect spans(compiled(cases, Options { ..usual, min_density: 37 })) == [(0, 30)]
+  expect spans(compiled(cases, Options { ..usual, min_density: 36 })) == [(0, 22)]
+}
+
+test "it loses both ends, even if it would be too sparse without just the hotter one" {
+  cases = [Case.range(-20, -1, 20, 10_000)] + in_order(0, 7) + [Case.value(40, 21, 1000)]
+  expect spans(compiled(cases)) == [(0, 8)]
+}
+
+test "a gap that it loses still goes to the default, with no other gap to join" {
+  (low, high) = (Int.min_value(), Int.max_value())
+  sides = [Case.range(low, -1, 20), Case.range(16, high, 21)]
+  result = compiled(in_order(0, 7) + [Case.value(15, 9, 1000)] + sides)
+  expect spans(result) == [(0, 8)] and result.code.run(10).destination == 0
+}
+
+test "a table isn't written if it has nothing to decide once it's trimmed" {
+  cases = [(0, 1), (1, 30), (2, 100), (3, 300), (8, 1000)].map(
+    ((x, frequency)) => Case.value(x, u32(x + 1), u64(frequency))
+  )
+  result = compiled(cases + in_order(1000, 1099, 0))
+  expect [8, 3, 2, 1].map(x => result.code.run(x).tests) == [1, 2, 3, 4]
+  expect spans(result) == [(1000, 100)]
+}

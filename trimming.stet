@@ -1,0 +1,57 @@
+// Trims the ends of a table, where its cases are tested ahead of it and never arrive.
+
+import ./cases { Run }
+import ./dense { Percent, fewest_cases }
+import ./machine { Destination }
+import ./tables { filled_count }
+
+// Of the runs from start up to end, returns those of the narrowest table that has every case that
+// still arrives, or none if it needs them all. The shortcuts are the indexes of the runs that
+// don't.
+pub fn narrowest(
+  runs: [Run],
+  start: Size,
+  end: Size,
+  shortcuts: Set<Int>,
+  default: Destination,
+  min_density: Percent,
+) -> (Size, Size)? {
+  var core_start = start, core_end = end
+  while core_start < end and is_spare(runs, core_start, shortcuts, default) { core_start += 1 }
+  while core_start < core_end and is_spare(runs, core_end - 1, shortcuts, default) { core_end -= 1 }
+  if core_start == start and core_end == end { return none }
+
+  // Losing one case may leave a table too sparse where losing two doesn't, so every pair of ends is
+  // tried. There are few, since each shortcut takes much of the traffic.
+  core_filled = filled_count(runs[core_start..core_end], default)
+  var best: (Size, Size)? = none, best_width = width_of(runs[start..end])
+  for from in start..core_start + 1 {
+    for to in core_end..end + 1 {
+      if not has_cases_for_table(runs[from..to], default) { continue }
+
+      width = width_of(runs[from..to])
+      filled = filled_count(runs[from..core_start], default)
+        + core_filled
+        + filled_count(runs[core_end..to], default)
+      if width < best_width and 100 * filled >= min_density * width {
+        (best, best_width) = ((from, to), width)
+      }
+    }
+  }
+
+  best
+}
+
+fn is_spare(runs: [Run], index: Int, shortcuts: Set<Int>, default: Destination) -> Bool {
+  runs[index].destination == default or shortcuts.has(index)
+}
+
+// Whether some runs have enough cases, with one at each end.
+fn has_cases_for_table(runs: [Run], default: Destination) -> Bool {
+  // Neighbors never both go to the default, so it's enough to count the first few.
+  runs.first_items(2 * fewest_cases).count(run => run.destination != default) >= fewest_cases
+    and runs[0].destination != default
+    and runs[runs.size - 1].destination != default
+}
+
+fn width_of(runs: [Run]) -> i128 { i128(runs[runs.size - 1].high) - runs[0].low + 1 }
