@@ -4,28 +4,57 @@
 import ./cases { Run, are_rising }
 import ./dense { Percent, Stretch, is_dense, table_size, value_count }
 
+part proofs/parts
+
 // Where a part might end. As in dense.stet, it's dense just when it ends no lower than it starts.
 data End { index: Size, level: i128 }
 
 // The weight of some cases' heaviest, and of all the rest.
 data Heat { heaviest: F64 = 0.0, rest: F64 = 0.0 }
 
+pub spec fn is_part(
+  cases: [Run],
+  part: Stretch,
+  within: Stretch,
+  space: Int,
+  min_density: Int,
+) -> Bool {
+  within.holds(part)
+    and is_dense(cases, part, min_density)
+    and 4 * (cases[part.end - 1].high - cases[part.start].low + 1) <= space
+}
+
 // Returns the parts of a stretch that lie in no longer one. Both their starts and their ends rise.
 // One more case never makes a part colder, so the hottest is among them.
 pub fn longest(cases: [Run], within: Stretch, space: Size, min_density: Percent) -> List<Stretch> {
-  proved require within.start <= within.end <= cases.size
+  proved require are_rising(cases), within.start <= within.end <= cases.size
   claim never panics
-  claim every part in result { is_dense(cases, part, min_density) and within.holds(part) }
+  claim every part in result { is_part(cases, part, within, space, min_density) }
 
   // These ends fit the space, lie beyond the last part, and are each higher than all the later
   // ones.
   var ends = Deque<End>(), reach = within.start
   var found = List<Stretch>(), filled_to_start = i128(0), filled_to_reach = i128(0)
   for start in within.start..within.end {
+    invariant within.start <= reach <= within.end
+    invariant is_filled(filled_to_start, cases[within.start..start])
+    invariant is_filled(filled_to_reach, cases[within.start..reach])
+    invariant every end in ends.items() { end.suits(cases, within, start, space, min_density) }
+    invariant every part in found { is_part(cases, part, within, space, min_density) }
+
     while reach < within.end and table_size(cases, Stretch { start, end: reach + 1 }) <= space {
+      invariant within.start <= reach <= within.end
+      invariant is_filled(filled_to_reach, cases[within.start..reach])
+      invariant every end in ends.items() { end.suits(cases, within, start, space, min_density) }
+
       filled_to_reach += cases[reach].width() - cases[reach].holes
       level = 100 * filled_to_reach - (i128(cases[reach].high) + 1) * min_density
-      while ends.last() is some(last) and last.level <= level { ends.pop_back() }
+      while ends.last() is some(last) and last.level <= level {
+        invariant every end in ends.items() { end.suits(cases, within, start, space, min_density) }
+
+        ends.pop_back()
+      }
+
       reach += 1
       ends.push_back(End { index: reach, level })
     }
@@ -33,6 +62,11 @@ pub fn longest(cases: [Run], within: Stretch, space: Size, min_density: Percent)
     start_level = 100 * filled_to_start - i128(cases[start].low) * min_density
     var end = start
     while ends.first() is some(first) and first.level >= start_level {
+      invariant every each in ends.items() { each.suits(cases, within, start, space, min_density) }
+      invariant end - start < dense.fewest_cases
+        or is_part(cases, Stretch { start, end }, within, space, min_density)
+
+      proof end_shows_density(cases, within, start, first, space, min_density)
       end = first.index
       ends.pop_front()
     }

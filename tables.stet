@@ -36,11 +36,28 @@ pub fn choose(
 
   var chosen = List<Stretch>(), left = space
   while left >= dense.fewest_cases * entry_size and bids.pop(goes_first) is some(bid) {
+    invariant chosen.sum(stretch => bytes_needed(cases, stretch)) + left == space
+    invariant all_dense(cases, chosen, min_density)
+    invariant are_bids_for(bids.items(), cases)
+
+    // No case is in two tables or bids.
+    invariant every index: Int {
+      times_in(chosen, index) + times_bid(bids.items(), index) <= times_in(candidates, index)
+    }
+
+    decreases (left, bids.size)
+
     // Others may have taken space since the bid, so all of its stretch is searched again.
     Cut { tabled, rest } = cut(cases, bid.stretch, left, min_density) else continue
     chosen.push(tabled)
     left = Size(left - table_size(cases, tabled))
-    for stretch in rest {
+    spec earlier = bids.items()
+    for at, stretch in rest {
+      invariant are_bids_for(bids.items(), cases)
+      invariant every index: Int {
+        times_bid(bids.items(), index) <= times_bid(earlier, index) + times_in(rest[..at], index)
+      }
+
       add_bids(edit bids, cases, shortened(stretch, bid.stretch), left, min_density)
     }
   }
@@ -56,7 +73,22 @@ fn add_bids(
   space: Size,
   min_density: Percent,
 ) {
-  for stretch in stretches {
+  proved require are_rising(cases), are_bids_for(bids.items(), cases)
+  proved require every stretch in stretches { stretch.start <= stretch.end <= cases.size }
+  claim never panics
+  claim are_bids_for(bids.items(), cases)
+  claim every index: Int {
+    times_bid(bids.items(), index)
+      <= times_bid((old bids).items(), index) + times_in(stretches, index)
+  }
+
+  for at, stretch in stretches {
+    invariant are_bids_for(bids.items(), cases)
+    invariant every index: Int {
+      times_bid(bids.items(), index)
+        <= times_bid((old bids).items(), index) + times_in(stretches[..at], index)
+    }
+
     Cut { tabled, .. } = cut(cases, stretch, space, min_density) else continue
     saving = tests_saved(cases[tabled.start..tabled.end]) / F64(table_size(cases, tabled))
     bids.push(Bid { stretch, saving }, goes_first)
@@ -80,6 +112,16 @@ fn tests_saved(cases: [Run]) -> F64 {
 // Cuts a table from a stretch, for its hottest part. If one mask settles that, it's left to the bit
 // tests, and the table is for the hottest part outside it that needs one.
 fn cut(cases: [Run], stretch: Stretch, space: Size, min_density: Percent) -> Cut? {
+  proved require are_rising(cases), stretch.start <= stretch.end <= cases.size
+  claim never panics
+  claim if result is some(Cut { tabled, rest }) {
+    parts.is_part(cases, tabled, stretch, space, min_density)
+      and (every other in rest { stretch.holds(other) })
+      and every index: Int {
+        tabled.times(index) + times_in(rest, index) <= stretch.times(index)
+      }
+  }
+
   hottest = try parts.hottest(cases, parts.longest(cases, stretch, space, min_density))
   (below, above) = around(hottest, stretch)
   if not bit_tests.fit_one_mask(cases[hottest.start..hottest.end]) {
@@ -103,6 +145,10 @@ fn around(part: Stretch, whole: Stretch) -> (Stretch, Stretch) {
 // Halves what's left of a stretch, if it's still most of it. Otherwise each of many small tables
 // could cost a search of nearly all the cases.
 fn shortened(rest: Stretch, whole: Stretch) -> List<Stretch> {
+  proved require whole.holds(rest)
+  claim every half in result { rest.holds(half) }
+  claim every index: Int { times_in(result, index) == rest.times(index) }
+
   Stretch { start, end } = rest
   if 4 * (end - start) <= 3 * (whole.end - whole.start) { return [rest] }
 
@@ -167,6 +213,12 @@ pub spec fn used_count(
   range_list(0, end).count(i => values.has(base + i) and entries.get(i) != default)
 }
 
+spec fn are_bids_for(bids: [Bid], cases: [Run]) -> Bool {
+  every bid in bids { bid.stretch.start <= bid.stretch.end <= cases.size }
+}
+
+spec fn times_bid(bids: [Bid], index: Int) -> Int { bids.sum(bid => bid.stretch.times(index)) }
+
 pub spec fn all_dense(cases: [Run], stretches: [Stretch], min_density: Int) -> Bool {
   every stretch in stretches { is_dense(cases, stretch, min_density) }
 }
@@ -179,5 +231,9 @@ pub spec fn bytes_needed(cases: [Run], stretch: Stretch) -> Int {
 
 // Counts the possible values that don't go to the default.
 pub fn filled_count(runs: [Run], default: Destination) -> i128 {
+  claim never panics
+  claim result == runs.sum(run => run.filled(default))
+  claim -runs.size * (1 << 65) <= result <= runs.size * (1 << 64)
+
   runs.sum(run => if run.destination == default { 0 } else { run.width() - run.holes })
 }

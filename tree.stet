@@ -15,7 +15,7 @@ import ./tables
 import ./trimming
 import ./values { ValueSet }
 
-part proofs/pieces, proofs/writer
+part proofs/pieces, proofs/trimmed, proofs/writer
 
 // A piece with this share of a node's weight is tested for by itself, instead of halving the node.
 // The number is from Dagan, Filmus, Gabizon and Moran, "Twenty (simple) questions".
@@ -154,7 +154,7 @@ fn Writer.write_node(edit self, edit pieces: [Piece]) {
   proved require @can_write(pieces)
   claim @has_written(old self, old pieces)
   claim terminates
-  decreases (pieces.size, 3)
+  decreases (space_for(pieces), pieces.size, 3)
 
   earlier_shortcuts = @shortcuts.size
   var size = pieces.size, node = @weigh(pieces)
@@ -174,7 +174,9 @@ fn Writer.write_node(edit self, edit pieces: [Piece]) {
   // Tables are trimmed once the node has all of its shortcuts, and before their bounds are checked.
   if @shortcuts.size > earlier_shortcuts and @trimmed(pieces[..size]) is some(found) {
     var trimmed = found
+    spec (had, unjoined) = (pieces[..size], trimmed)
     size = join_matching(edit trimmed, @goal)
+    proof replacement_finishes(self, had, unjoined, trimmed[..size])
     return @write_node(edit trimmed[..size])
   }
 
@@ -184,7 +186,7 @@ fn Writer.write_node(edit self, edit pieces: [Piece]) {
 fn Writer.write_choice(edit self, edit pieces: [Piece], node: Node) {
   proved require @can_write(pieces), pieces.size >= 2, node.heaviest < pieces.size
   claim @has_written(old self, old pieces)
-  decreases (pieces.size, 2)
+  decreases (space_for(pieces), pieces.size, 2)
 
   @weighted_tests += node.weight
   if pieces.size == 3 and neighbors_match(pieces, 1) {
@@ -275,28 +277,60 @@ fn Writer.only_destination(self, start: Size, end: Size) -> Destination? {
 
 // Returns some pieces with their tables trimmed, or none if no table can be.
 fn Writer.trimmed(self, pieces: [Piece]) -> List<Piece>? {
+  proved require @can_write(pieces)
+  claim if result is some(found) {
+    found.size > 0 and @can_replace(found, pieces) and space_for(found) < space_for(pieces)
+  }
+
   var trimmed = List<Piece>(), done = 0
   for index, piece in pieces {
-    :cluster(:jump_table, start, end) = piece.action else continue
-    (from, to) =
-      trimming.narrowest(@runs, start, end, @shortcuts, @default, @min_density) else continue
+    invariant 0 <= done <= index and @can_replace(trimmed, pieces[..done])
+    invariant done == 0 or (trimmed.size > 0 and space_for(trimmed) < space_for(pieces[..done]))
+
+    left = @trimmed_table(piece) else continue
+    proof replacements_join(self, pieces, done, index, trimmed, pieces[done..index])
     trimmed.extend(pieces[done..index])
-    trimmed.append(@exits_left(start, from) + [@table_piece(from, to)] + @exits_left(to, end))
+    proof replacements_join(self, pieces, index, index + 1, trimmed, left)
+    trimmed.append(left)
     done = index + 1
   }
 
   if done == 0 { return none }
+  proof replacements_join(self, pieces, done, pieces.size, trimmed, pieces[done..])
   trimmed.extend(pieces[done..])
   trimmed
 }
 
+// Returns the pieces that a table leaves once it's trimmed, or none if it can't be.
+fn Writer.trimmed_table(self, piece: Piece) -> List<Piece>? {
+  proved require @is_valid(), @goal.is_sound(piece)
+  claim if result is some(found) {
+    found.size > 0 and @can_replace(found, [piece]) and space_for(found) < piece.space()
+  }
+
+  :cluster(:jump_table, start, end) = piece.action else return none
+  (from, to) = try trimming.narrowest(@runs, start, end, @shortcuts, @default, @min_density)
+  proof same_values_fill_alike(@runs[from..to], @goal.runs[from..to], @default)
+  (below, kept, above) = (@exits_left(start, from), @table_piece(from, to), @exits_left(to, end))
+  proof covers_join(self, below, [kept], start, from, to)
+  proof covers_join(self, below + [kept], above, start, to, end)
+  below + [kept] + above
+}
+
 // Returns a piece for each of some runs that no shortcut has taken.
 fn Writer.exits_left(self, start: Size, end: Size) -> List<Piece> {
+  proved require @is_valid(), start <= end <= @runs.size
+  claim @covers(result, start, end) and space_for(result) == 0
+
   var pieces = List<Piece>()
   for index in start..end {
+    invariant @covers(pieces, start, index) and space_for(pieces) == 0
+
     if @shortcuts.has(index) { continue }
     Run { low, high, destination, weight, .. } = @runs[index]
-    pieces.push(Piece { low, high, weight, action: :exit(destination) })
+    piece = Piece { low, high, weight, action: :exit(destination) }
+    proof covers_join(self, pieces, [piece], start, index, index + 1)
+    pieces.push(piece)
   }
 
   pieces
@@ -304,6 +338,9 @@ fn Writer.exits_left(self, start: Size, end: Size) -> List<Piece> {
 
 // Returns a piece for a table, or for its one destination if shortcuts leave it nothing to decide.
 fn Writer.table_piece(self, start: Size, end: Size) -> Piece {
+  proved require @is_valid(), @goal.suits(:jump_table, start, end)
+  claim @covers([result], start, end) and result.space() <= 4 * @goal.width(start, end)
+
   weight = @runs[start..end].sum(run => run.weight)
   action = @only_destination(start, end).map(only => Action.exit(only))
     else Action.cluster(:jump_table, start, end)
@@ -373,7 +410,7 @@ fn Writer.single_out(edit self, edit pieces: [Piece], index: Int) {
   require pieces.size >= 2
   proved require @can_write(pieces), 0 <= index < pieces.size
   claim @has_written(old self, old pieces)
-  decreases (pieces.size, 1)
+  decreases (space_for(pieces), pieces.size, 1)
 
   // A cluster's code comes straight after its range check, so that it runs without a jump.
   is_cluster = pieces[index].action is :cluster(_, _, _)
@@ -455,7 +492,7 @@ fn Writer.fork(
   require taken.size > 0, rest.size > 0
   proved require @is_valid(), @goal.splits(condition, whole, taken, rest)
   claim @has_written(old self, whole)
-  decreases (taken.size + rest.size, 0)
+  decreases (space_for(whole), taken.size + rest.size, 0)
 
   if taken is [only] and only.action is :exit(destination) {
     @code.instructions.push(:branch(condition, :exit(destination)))

@@ -1,6 +1,6 @@
 // Trims the ends of a table, where its cases are tested ahead of it and never arrive.
 
-import ./cases { Run }
+import ./cases { Run, are_rising }
 import ./dense { Percent, fewest_cases }
 import ./machine { Destination }
 import ./tables { filled_count }
@@ -16,6 +16,14 @@ pub fn narrowest(
   default: Destination,
   min_density: Percent,
 ) -> (Size, Size)? {
+  proved require are_rising(runs), start < end <= runs.size
+  claim never panics
+  claim if result is some((from, to)) {
+    start <= from < to <= end
+      and width_of(runs[from..to]) < width_of(runs[start..end])
+      and are_dense(runs[from..to], default, min_density)
+  }
+
   var core_start = start, core_end = end
   while core_start < end and is_spare(runs, core_start, shortcuts, default) { core_start += 1 }
   while core_start < core_end and is_spare(runs, core_end - 1, shortcuts, default) { core_end -= 1 }
@@ -26,13 +34,28 @@ pub fn narrowest(
   core_filled = filled_count(runs[core_start..core_end], default)
   var best: (Size, Size)? = none, best_width = width_of(runs[start..end])
   for from in start..core_start + 1 {
+    invariant best_width <= width_of(runs[start..end])
+    invariant if best is some((low, high)) {
+      start <= low < high <= end
+        and width_of(runs[low..high]) < width_of(runs[start..end])
+        and are_dense(runs[low..high], default, min_density)
+    }
+
     for to in core_end..end + 1 {
+      invariant best_width <= width_of(runs[start..end])
+      invariant if best is some((low, high)) {
+        start <= low < high <= end
+          and width_of(runs[low..high]) < width_of(runs[start..end])
+          and are_dense(runs[low..high], default, min_density)
+      }
+
       if not has_cases_for_table(runs[from..to], default) { continue }
 
       width = width_of(runs[from..to])
       filled = filled_count(runs[from..core_start], default)
         + core_filled
         + filled_count(runs[core_end..to], default)
+      prove filled == runs[from..to].sum(run => run.filled(default))
       if width < best_width and 100 * filled >= min_density * width {
         (best, best_width) = ((from, to), width)
       }
@@ -40,6 +63,12 @@ pub fn narrowest(
   }
 
   best
+}
+
+spec fn are_dense(runs: [Run], default: Destination, min_density: Int) -> Bool {
+  runs.size > 0
+    and 100 * runs.sum(run => run.filled(default))
+      >= min_density * (runs[runs.size - 1].high - runs[0].low + 1)
 }
 
 fn is_spare(runs: [Run], index: Int, shortcuts: Set<Int>, default: Destination) -> Bool {

@@ -16,6 +16,8 @@ spec fn Writer.is_valid(self) -> Bool {
   are_runs_of(@goal.runs, @goal.values)
     and @goal.has_dense_jumps(@code)
     and have_same_values(@runs, @goal.runs)
+    and @default == @goal.default
+    and @min_density == @goal.min_density
     and every entries in @code.tables { @goal.is_dense(entries) }
 }
 

@@ -1,0 +1,78 @@
+// Why a node may go on with its tables trimmed.
+
+part of tree
+
+// Whether some pieces serve all that arrives for the runs from start up to end, and lie among them.
+spec fn Writer.covers(self, pieces: [Piece], start: Int, end: Int) -> Bool {
+  0 <= start <= end <= @goal.runs.size
+    and are_apart(pieces)
+    and (every piece in pieces {
+      @goal.is_sound(piece)
+        and start < end
+        and @goal.runs[start].low <= piece.low
+        and piece.high <= @goal.runs[end - 1].high
+    })
+    and every x: Int {
+      if @awaits(x) and start <= @goal.run_at(x) < end { @serves(pieces, x) }
+    }
+}
+
+proof fn covers_join(writer: Writer, a: [Piece], b: [Piece], start: Int, middle: Int, end: Int) {
+  require are_rising(writer.goal.runs),
+    writer.covers(a, start, middle),
+    writer.covers(b, middle, end)
+  claim writer.covers(a + b, start, end)
+
+  both_serve(writer, a, b)
+}
+
+proof fn both_serve(writer: Writer, a: [Piece], b: [Piece]) {
+  claim every x: Int {
+    writer.serves(a + b, x) == (writer.serves(a, x) or writer.serves(b, x))
+  }
+
+  claim every x: Int {
+    in_cluster(a + b, x) == (in_cluster(a, x) or in_cluster(b, x))
+  }
+}
+
+// Whether some pieces serve all that others do, from within their bounds, clusters and space.
+spec fn Writer.can_replace(self, pieces: [Piece], others: [Piece]) -> Bool {
+  are_apart(pieces)
+    and space_for(pieces) <= space_for(others)
+    and (every piece in pieces {
+      @goal.is_sound(piece)
+        and others.size > 0
+        and others[0].low <= piece.low
+        and piece.high <= others[others.size - 1].high
+    })
+    and (every x: Int {
+      if in_cluster(pieces, x) { in_cluster(others, x) }
+    })
+    and every x: Int {
+      if @serves(others, x) { @serves(pieces, x) }
+    }
+}
+
+proof fn replacements_join(
+  writer: Writer,
+  pieces: [Piece],
+  middle: Int,
+  end: Int,
+  a: [Piece],
+  b: [Piece],
+) {
+  require are_apart(pieces), 0 <= middle <= end <= pieces.size
+  require writer.can_replace(a, pieces[..middle]), writer.can_replace(b, pieces[middle..end])
+  claim writer.can_replace(a + b, pieces[..end])
+
+  prove identical(pieces[..end], pieces[..middle] + pieces[middle..end])
+
+  both_serve(writer, a, b)
+  both_serve(writer, pieces[..middle], pieces[middle..end])
+}
+
+proof fn replacement_finishes(writer: Writer, pieces: [Piece], trimmed: [Piece], joined: [Piece]) {
+  require writer.can_replace(trimmed, pieces), stand_for(joined, trimmed)
+  claim writer.is_left_with(joined, writer, pieces)
+}
