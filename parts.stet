@@ -79,8 +79,8 @@ pub fn longest(cases: [Run], within: Stretch, space: Size, min_density: Percent)
 }
 
 // Returns the part with the most weight apart from its heaviest case, which one comparison could
-// settle. Ties go to the most weight in all, then to the most cases, and then to the first. Both
-// the parts' starts and their ends have to rise.
+// settle. That case breaks a tie, unless it outweighs the rest and so may never arrive. After that,
+// the most cases win, and then the first part. The parts' starts and ends both have to rise.
 pub fn hottest(cases: [Run], parts: [Stretch]) -> Stretch? {
   proved require every part in parts { part.lies_in(cases) }
   claim never panics
@@ -103,7 +103,8 @@ pub fn hottest(cases: [Run], parts: [Stretch]) -> Stretch? {
     for index in done..part.end { above = above.with_case(cases[index]) }
     done = part.end
     heat = below[pivot - part.start].join(above)
-    rank = (heat.rest, heat.heaviest, part.end - part.start)
+    tie_breaker = if heat.heaviest > heat.rest { 0.0 } else { heat.heaviest }
+    rank = (heat.rest, tie_breaker, part.end - part.start)
     if best is none or rank > best_rank { (best, best_rank) = (part, rank) }
   }
 

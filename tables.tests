@@ -56,10 +56,11 @@ fn every_part(cases: [Run], cluster: Stretch, space: Int, min_density: Percent) 
   found
 }
 
-// A part's traffic without its most common case, and then with it, as README.md ranks them.
+// A part's traffic without its most common case, and then with it unless it has more than half.
 fn heat_of(cases: [Run], part: Stretch) -> (F64, F64) {
   weights = cases[part.start..part.end].map(case => case.weight).sorted_by(weight => -weight)
-  (weights[1..].sum(), weights.sum())
+  (rest, total) = (weights[1..].sum(), weights.sum())
+  (rest, if weights[0] > total / 2.0 { rest } else { total })
 }
 
 fn overlap(a: Stretch, b: Stretch) -> Bool { a.start < b.end and b.start < a.end }

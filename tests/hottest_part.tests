@@ -65,6 +65,23 @@ test "a lone hot case needs no table" {
   expect result.size == 1430 and result.expected_tests.to_fixed(3) == "1.149"
 }
 
+test "nor does it pull the table toward it, however near or hot it is" {
+  lone = each(5, 60, 63, 72, 75, 99)
+  cases = in_order(100, [(lone, lone, each(10_000, u64.max_value())), (64, 71, 100)])
+  expect spans(compiled(cases, 32)) == [(64, 8)]
+}
+
+test "a case that's only a little hotter than its neighbors does" {
+  expect has_table_for(compiled(in_order(100, [(50, 50, 20)], others: 10), 32), 50, 50)
+}
+
+test "what the hottest part leaves goes to the next hottest, ahead of a colder cluster" {
+  hot = [0, 100].flat_map(low => List.filled_by(4, i => Case.value(low + i, u32(i + 1), 100)))
+  cold = List.filled_by(200, i => Case.value(200 + i, u32(i + 1), 0))
+  other = List.filled_by(4, i => Case.value(5000 + i, u32(i + 1), 1))
+  expect spans(compiled(hot + cold + other, 32)) == [(0, 4), (100, 4)]
+}
+
 // The hot part has two thirds of the traffic, so this holds however parts are ranked.
 test "a plainly hottest part gets one table, wherever it is and whatever the limit" {
   warm = each(0, 16, 32)
