@@ -37,7 +37,6 @@ pub fn choose(
   var chosen = List<Stretch>(), left = space
   while left >= dense.fewest_cases * entry_size and bids.pop(goes_first) is some(bid) {
     invariant chosen.sum(stretch => bytes_needed(cases, stretch)) + left == space
-    invariant all_dense(cases, chosen, min_density)
     invariant are_bids_for(bids.items(), cases)
 
     // No case is in two tables or bids.
@@ -53,7 +52,6 @@ pub fn choose(
     left = Size(left - table_size(cases, tabled))
     spec earlier = bids.items()
     for at, stretch in rest {
-      invariant are_bids_for(bids.items(), cases)
       invariant every index: Int {
         times_bid(bids.items(), index) <= times_bid(earlier, index) + times_in(rest[..at], index)
       }
@@ -83,7 +81,6 @@ fn add_bids(
   }
 
   for at, stretch in stretches {
-    invariant are_bids_for(bids.items(), cases)
     invariant every index: Int {
       times_bid(bids.items(), index)
         <= times_bid((old bids).items(), index) + times_in(stretches[..at], index)

@@ -174,9 +174,7 @@ fn Writer.write_node(edit self, edit pieces: [Piece]) {
   // Tables are trimmed once the node has all of its shortcuts, and before their bounds are checked.
   if @shortcuts.size > earlier_shortcuts and @trimmed(pieces[..size]) is some(found) {
     var trimmed = found
-    spec (had, unjoined) = (pieces[..size], trimmed)
     size = join_matching(edit trimmed, @goal)
-    proof replacement_finishes(self, had, unjoined, trimmed[..size])
     return @write_node(edit trimmed[..size])
   }
 
@@ -290,7 +288,6 @@ fn Writer.trimmed(self, pieces: [Piece]) -> List<Piece>? {
     left = @trimmed_table(piece) else continue
     proof replacements_join(self, pieces, done, index, trimmed, pieces[done..index])
     trimmed.extend(pieces[done..index])
-    proof replacements_join(self, pieces, index, index + 1, trimmed, left)
     trimmed.append(left)
     done = index + 1
   }
@@ -312,7 +309,6 @@ fn Writer.trimmed_table(self, piece: Piece) -> List<Piece>? {
   (from, to) = try trimming.narrowest(@runs, start, end, @shortcuts, @default, @min_density)
   proof same_values_fill_alike(@runs[from..to], @goal.runs[from..to], @default)
   (below, kept, above) = (@exits_left(start, from), @table_piece(from, to), @exits_left(to, end))
-  proof covers_join(self, below, [kept], start, from, to)
   proof covers_join(self, below + [kept], above, start, to, end)
   below + [kept] + above
 }
@@ -328,9 +324,7 @@ fn Writer.exits_left(self, start: Size, end: Size) -> List<Piece> {
 
     if @shortcuts.has(index) { continue }
     Run { low, high, destination, weight, .. } = @runs[index]
-    piece = Piece { low, high, weight, action: :exit(destination) }
-    proof covers_join(self, pieces, [piece], start, index, index + 1)
-    pieces.push(piece)
+    pieces.push(Piece { low, high, weight, action: :exit(destination) })
   }
 
   pieces

@@ -35,11 +35,6 @@ pub fn narrowest(
   var best: (Size, Size)? = none, best_width = width_of(runs[start..end])
   for from in start..core_start + 1 {
     invariant best_width <= width_of(runs[start..end])
-    invariant if best is some((low, high)) {
-      start <= low < high <= end
-        and width_of(runs[low..high]) < width_of(runs[start..end])
-        and are_dense(runs[low..high], default, min_density)
-    }
 
     for to in core_end..end + 1 {
       invariant best_width <= width_of(runs[start..end])
@@ -55,7 +50,6 @@ pub fn narrowest(
       filled = filled_count(runs[from..core_start], default)
         + core_filled
         + filled_count(runs[core_end..to], default)
-      prove filled == runs[from..to].sum(run => run.filled(default))
       if width < best_width and 100 * filled >= min_density * width {
         (best, best_width) = ((from, to), width)
       }

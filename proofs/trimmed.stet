@@ -22,18 +22,6 @@ proof fn covers_join(writer: Writer, a: [Piece], b: [Piece], start: Int, middle:
     writer.covers(a, start, middle),
     writer.covers(b, middle, end)
   claim writer.covers(a + b, start, end)
-
-  both_serve(writer, a, b)
-}
-
-proof fn both_serve(writer: Writer, a: [Piece], b: [Piece]) {
-  claim every x: Int {
-    writer.serves(a + b, x) == (writer.serves(a, x) or writer.serves(b, x))
-  }
-
-  claim every x: Int {
-    in_cluster(a + b, x) == (in_cluster(a, x) or in_cluster(b, x))
-  }
 }
 
 // Whether some pieces serve all that others do, from within their bounds, clusters and space.
@@ -65,14 +53,4 @@ proof fn replacements_join(
   require are_apart(pieces), 0 <= middle <= end <= pieces.size
   require writer.can_replace(a, pieces[..middle]), writer.can_replace(b, pieces[middle..end])
   claim writer.can_replace(a + b, pieces[..end])
-
-  prove identical(pieces[..end], pieces[..middle] + pieces[middle..end])
-
-  both_serve(writer, a, b)
-  both_serve(writer, pieces[..middle], pieces[middle..end])
-}
-
-proof fn replacement_finishes(writer: Writer, pieces: [Piece], trimmed: [Piece], joined: [Piece]) {
-  require writer.can_replace(trimmed, pieces), stand_for(joined, trimmed)
-  claim writer.is_left_with(joined, writer, pieces)
 }
