@@ -82,7 +82,7 @@ fn pick(cases: [Run], table_space: Size, min_density: Percent) -> List<(Stretch,
 
   // One mask takes as few tests as a table, and none of its space.
   var picked = List<(Stretch, Technique)>(), candidates = List<Stretch>()
-  found = dense.find(cases, Stretch { start: 0, end: cases.size }, min_density)
+  found = dense.find(cases, min_density)
   for at, stretch in found {
     invariant all_fit(cases, picked, min_density) and space_taken(cases, picked) == 0
     invariant tables.all_dense(cases, candidates, min_density)

@@ -55,23 +55,24 @@ pub fn table_size(cases: [Run], stretch: Stretch) -> i128 {
   (i128(cases[stretch.end - 1].high) - cases[stretch.start].low + 1) * entry_size
 }
 
-// Returns the dense stretches inside another, in rising order. The cases are runs in rising order,
-// without those that go to the default.
-pub fn find(cases: [Run], within: Stretch, min_density: Percent) -> List<Stretch> {
-  proved require within.start <= within.end <= cases.size
+// Returns the dense stretches, in rising order. The cases are runs in rising order, without
+// those that go to the default.
+pub fn find(cases: [Run], min_density: Percent) -> List<Stretch> {
   claim never panics
   claim every stretch in result { is_dense(cases, stretch, min_density) }
-  claim every index: Int { times_in(result, index) <= within.times(index) }
+  claim every index: Int {
+    times_in(result, index) <= if 0 <= index < cases.size { 1 } else { 0 }
+  }
 
-  var found = List<Stretch>(), start = within.start
-  for end in within.start..within.end + 1 {
-    invariant within.start <= start <= end
+  var found = List<Stretch>(), start = 0
+  for end in 0..cases.size + 1 {
+    invariant 0 <= start <= end
     invariant every stretch in found { is_dense(cases, stretch, min_density) }
     invariant every index: Int {
-      times_in(found, index) <= if index < start { within.times(index) } else { 0 }
+      times_in(found, index) <= if 0 <= index < start { 1 } else { 0 }
     }
 
-    if end < within.end and cases[end].width() <= widest_range { continue }
+    if end < cases.size and cases[end].width() <= widest_range { continue }
     if end - start >= fewest_cases {
       spec earlier = found
       parts = partition(cases[start..end], min_density)

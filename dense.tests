@@ -5,8 +5,7 @@ fn singles(values: [Int]) -> List<Run> { values.map(x => range(x, x)) }
 fn range(low: Int, high: Int) -> Run { Run { low, high, destination: 1, weight: 1.0 } }
 
 fn found_in(cases: [Run], min_density: Percent) -> List<(Int, Int)> {
-  find(cases, Stretch { start: 0, end: cases.size }, min_density)
-    .map(each => (each.start, each.end))
+  find(cases, min_density).map(each => (each.start, each.end))
 }
 
 test "a stretch that's exactly at the threshold is dense" {

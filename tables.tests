@@ -71,7 +71,7 @@ test "no part that a cluster had room for is hotter than its hottest table" (see
     cases = random_cases(edit rng)
     space = rng.below(pick(edit rng, [64, 256, 512]))
     min_density = Percent(pick(edit rng, [10, 40, 40, 75, 100]))
-    clusters = dense.find(cases, Stretch { start: 0, end: cases.size }, min_density)
+    clusters = dense.find(cases, min_density)
       .filter(cluster => not bit_tests.fit_one_mask(cases[cluster.start..cluster.end]))
 
     chosen = choose(cases, clusters, space, min_density)
