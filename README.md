@@ -120,6 +120,40 @@ save bytes, so you can set one limit for all of your switches.
 Nothing is promised between two limits that are both above 0. The larger one may give code that's
 both slower and larger.
 
+## When the space is short
+Clusters take turns at the space, in order of the tests that their next table would save for each
+byte. That order is a heuristic. But whatever a cluster gets goes first to its hottest part, and one
+that has a part never goes without a table while the space for it is unspent.
+
+A *part* is 4 or more of a cluster's cases in a row, which meet `min_density` and fit the space that's
+left. **The hottest part is the one with the most traffic, not counting its most common case,** since
+one comparison can settle a lone hot case. That case does count in a tie, unless it has over half of
+its part's traffic. Any other tie goes to the part with the most cases, and then to the lowest.
+
+There are three exceptions:
+- A part that one mask settles is left to the bit tests. If it's the hottest, the space goes first to
+  the hottest part outside it that needs a table.
+- A table isn't written if the cases that are tested ahead of it leave it nothing to decide.
+- No table is kept if the plain code beats the code that has them.
+
+The rule has its limits:
+- It goes by traffic, and not by traffic for each byte. So the hottest part may reach across cold
+  cases, and take space that would have saved more elsewhere.
+- It leaves out just one case, so two very hot ones make a part hot. And a lone one that's next to an
+  uneven part can take the place of a case at its far end.
+- It doesn't count traffic that goes to the default. Totals above 2^53 are rounded.
+- It's only a promise about a cluster's first table. What's left on each side takes its turn like a
+  cluster, but is halved first if it has over three quarters of the cases, to keep compiling quick.
+
+## When a table is trimmed
+A case that has much of the traffic is tested ahead of its table. If it's at either end, the table
+leaves out its entries, and the empty ones that lead to it. They stay only if the rest would have
+fewer than 4 cases or miss `min_density`.
+
+The tree then has to send the values of those empty entries to the default. That's usually free, but
+can cost a branch. The bytes saved don't go to another table. A padded table is never trimmed, since
+nothing is tested ahead of it.
+
 ## The machine
 It has one register, x, starts at instruction 0 and only jumps forward. Translate
 `code.instructions` and `code.tables` for your own target, or try a value with `code.run(x)`. A
@@ -141,10 +175,11 @@ range.
    are given to the default (cases.stet).
 2. The cases are divided into the fewest dense stretches and single cases (dense.stet).
 3. Table space goes to the stretches that save the most tests for each byte, and one that's too
-   large keeps a table for its hottest part (tables.stet). Close cases with few destinations get
-   bit tests (bit_tests.stet), and the rest get comparisons.
+   large keeps a table for its hottest part (tables.stet, parts.stet). Close cases with few
+   destinations get bit tests (bit_tests.stet), and the rest get comparisons.
 4. A search tree joins them. Each node tests for something heavy, or else halves the weight
-   (tree.stet). A table that's padded needs no tree (padding.stet).
+   (tree.stet). A table loses the ends that are tested ahead of it (trimming.stet), and one that's
+   padded needs no tree (padding.stet).
 5. If there's table space, steps 2 to 4 are also done without it. That plain code is returned if it
    beats the other (switches.stet). If it beats a padded table, the unpadded code is tried next.
 
@@ -153,8 +188,8 @@ n log n time. A million shuffled cases take 0.2 to 0.7 s with no table space, an
 some. With a million possible ranges too, they take up to about 1.5 s, however wide those are.
 
 ## What's proved
-These hold for every switch and every choice of options, with or without padding. They're claims on
-`compile`, in switches.stet and proved.stet, about what it returns.
+These hold for every switch and every choice of options, with or without padding or trimming.
+They're claims on `compile`, in switches.stet and proved.stet, about what it returns.
 - Every possible value reaches its own case, or else the default, including the smallest and the
   largest. On the way, the code never runs off its end, or reads outside a table or a mask.
 - Every branch goes forward, so not even an impossible value can loop.
@@ -186,8 +221,8 @@ The proofs stop here:
 - That `size` and `expected_tests` are right for the code is only tested. `size` is proved to equal
   `code.size()`, but not to count the bytes listed under "The machine".
 - That `compile` needs little stack, even for a large switch, is only tested.
-- Nothing else is proved about frequencies, about which technique is chosen, or about when a table
-  is padded. Code with no tables at all would satisfy every claim.
+- Nothing else is proved about frequencies, about which technique or part is chosen, or about when a
+  table is padded or trimmed. Code with no tables at all would satisfy every claim.
 
 ## What's only tested
 Generated and handwritten switches are held against a plain list of cases, at every value where
@@ -201,8 +236,11 @@ density, space and the plain code again, and also that:
 - An impossible value never runs off the end of the code.
 - A table has one jump, at least 4 cases, and no case that spans more than 64 integers.
 - A table is padded just when the rules above say, and every new entry goes to the default.
+- No table begins or ends with a case that never arrives, unless the rest need it.
 
 Other tests check that:
+- No part that a cluster had room for is hotter than its hottest table, apart from the exceptions.
+  That's held against a search of every part.
 - The code doesn't depend on how the possible values are written, or on any dead case.
 - The code with tables is kept unless the plain code beats it, judged in exact arithmetic on small
   switches. Rounding decides nothing there, and a real difference of 1e-12 does.
@@ -212,4 +250,5 @@ Other tests check that:
   shortcuts that NOTES.md describes.
 
 test/large.stet checks and times switches of a million cases, test/large_possible.stet adds a
-million possible ranges, and test/large_padded.stet pads a table of a million.
+million possible ranges, test/large_padded.stet pads a table of a million, and
+test/large_cluster.stet cuts 20,000 tables from one cluster.
