@@ -23,8 +23,8 @@ None.
 10. The dead cases and the lowest unlisted value that I'm told of are exactly right. Padding doesn't
     change them.
 11. The code depends on which values are possible, and not on how I wrote them.
-12. A cluster that's too large never spends its space on colder cases, or leaves it unused, while its
-    hottest part goes without a table. The exceptions are a part that one mask settles, a table
+12. A cluster that's too large never spends its space on colder cases, or leaves it unused, while
+    its hottest part goes without a table. The exceptions are a part that one mask settles, a table
     that's left nothing to decide, and code that the plain code beats. README.md says which part is
     hottest.
 
@@ -44,8 +44,9 @@ None.
 - The code with tables is kept unless the plain code beats it, so it's kept in a tie. The rules
   below say how each of the two is written.
 - Two limits on table space that are both above 0 aren't compared with each other.
-- Two averages count as equal if they differ by at most 8(n + 1) / 2^52 of the larger, where n counts
-  the cases as they were listed, without the dead ones. Rounding can't explain more than that.
+- Two averages count as equal if they differ by at most 8(n + 1) / 2^52 of the larger, where n
+  counts the cases as they were listed, without the dead ones. Rounding can't explain more than
+  that.
 - A table needs at least 4 cases, and never holds one that spans more than 64 integers. Impossible
   values inside a merged case count toward the 64.
 - A table that's picked for all the cases is padded to run from the lowest possible value to the

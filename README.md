@@ -125,22 +125,23 @@ Clusters take turns at the space, in order of the tests that their next table wo
 byte. That order is a heuristic. But whatever a cluster gets goes first to its hottest part, and one
 that has a part never goes without a table while the space for it is unspent.
 
-A *part* is 4 or more of a cluster's cases in a row, which meet `min_density` and fit the space that's
-left. **The hottest part is the one with the most traffic, not counting its most common case,** since
-one comparison can settle a lone hot case. That case does count in a tie, unless it has over half of
-its part's traffic. Any other tie goes to the part with the most cases, and then to the lowest.
+A *part* is 4 or more of a cluster's cases in a row, which meet `min_density` and fit the space
+that's left. **The hottest part is the one with the most traffic, not counting its most common
+case,** since one comparison can settle a lone hot case. That case does count in a tie, unless it
+has over half of its part's traffic. Any other tie goes to the part with the most cases, and then to
+the lowest.
 
 There are three exceptions:
-- A part that one mask settles is left to the bit tests. If it's the hottest, the space goes first to
-  the hottest part outside it that needs a table.
+- A part that one mask settles is left to the bit tests. If it's the hottest, the space goes first
+  to the hottest part outside it that needs a table.
 - A table isn't written if the cases that are tested ahead of it leave it nothing to decide.
 - No table is kept if the plain code beats the code that has them.
 
 The rule has its limits:
 - It goes by traffic, and not by traffic for each byte. So the hottest part may reach across cold
   cases, and take space that would have saved more elsewhere.
-- It leaves out just one case, so two very hot ones make a part hot. And a lone one that's next to an
-  uneven part can take the place of a case at its far end.
+- It leaves out just one case, so two very hot ones make a part hot. And a lone one that's next to
+  an uneven part can take the place of a case at its far end.
 - It doesn't count traffic that goes to the default. Totals above 2^53 are rounded.
 - It's only a promise about a cluster's first table. What's left on each side takes its turn like a
   cluster, but is halved first if it has over three quarters of the cases, to keep compiling quick.
