@@ -1,4 +1,5 @@
 import random { Rng }
+import ./tests/helpers { pick }
 
 test "the impossible values between runs have entries too" {
   runs = [(-2, -1), (0, 0), (3, 4)].map(((low, high)) => {
@@ -33,8 +34,6 @@ fn random_cases(edit rng: Rng) -> List<Run> {
 
   cases
 }
-
-fn pick(edit rng: Rng, choices: [Int]) -> Int { choices[rng.below(choices.size)] }
 
 fn bytes_of(cases: [Run], stretch: Stretch) -> Int {
   4 * (cases[stretch.end - 1].high - cases[stretch.start].low + 1)

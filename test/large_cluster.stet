@@ -3,12 +3,11 @@
 // minutes.
 
 import switches { Case, Options }
+import ./support/wrong { WrongCode }
 
 const island_count = 50_000
 const island_step = 30
 const cold_count = 400_000  // On each side.
-
-data WrongCode { problem: Text }
 
 fn main() {
   var cases = List<Case>()

@@ -2,10 +2,9 @@
 
 import random
 import switches { Case, Options, Range }
+import ./support/wrong { WrongCode }
 
 const case_count = 1_000_000
-
-data WrongCode { problem: Text }
 
 fn main() {
   var rng = random.new(1)

@@ -1,48 +1,46 @@
-import switches { Case, Code, Compiled, Options }
-import ./model { Switch, checked }
+import switches { Case, Code, Compiled }
+import ./helpers { compiled, in_order }
 
-fn masked(cases: [Case]) -> Compiled {
-  checked(Switch { cases, options: Options { table_space: 0, default_frequency: 0 } })
-}
+fn masked(cases: [Case]) -> Compiled { compiled(cases, 0, default_frequency: 0) }
 
 fn mask_count(code: Code) -> Int {
   code.instructions.count(instruction => instruction is :branch(:bit_set(_, _), _))
 }
 
 test "a set of close values takes a range check and one bit test" {
-  compiled = masked([Case.range('\t', '\n', 1), Case.value('\r', 1), Case.value(' ', 1)])
-  expect "{compiled.code}" == """
+  result = masked([Case.range('\t', '\n', 1), Case.value('\r', 1), Case.value(' ', 1)])
+  expect "{result.code}" == """
     0: if x outside 9..=32 exit 0
     1: if bit x - 9 of 0x800013 exit 1
     2: exit 0
     """
 
-  expect compiled.size == 47 and compiled.expected_tests == 2.0
+  expect result.size == 47 and result.expected_tests == 2.0
 }
 
 test "the commonest destination is tested first, and the last needs no test" {
   frequencies = [u64(1), 5, 4]
-  compiled = masked(List.filled_by(9, i => Case.value(i, u32(1 + i % 3), frequencies[i % 3])))
-  expect "{compiled.code}" == """
+  result = masked(List.filled_by(9, i => Case.value(i, u32(1 + i % 3), frequencies[i % 3])))
+  expect "{result.code}" == """
     0: if x outside 0..=8 exit 0
     1: if bit x of 0x92 exit 2
     2: if bit x of 0x124 exit 3
     3: exit 1
     """
 
-  expect compiled.expected_tests == 2.5
+  expect result.expected_tests == 2.5
 }
 
 test "a destination that's been tested ahead of its cluster gets no mask" {
-  compiled = masked([Case.value(0, 2, 96)] + [10, 20, 30, 40].map(x => Case.value(x, 1)))
-  expect "{compiled.code}" == """
+  result = masked([Case.value(0, 2, 96)] + [10, 20, 30, 40].map(x => Case.value(x, 1)))
+  expect "{result.code}" == """
     0: if x == 0 exit 2
     1: if x outside 0..=40 exit 0
     2: if bit x of 0x10040100400 exit 1
     3: exit 0
     """
 
-  expect compiled.size == 60 and compiled.expected_tests == 1.08
+  expect result.size == 60 and result.expected_tests == 1.08
 }
 
 test "a mask holds 64 values and no more, anywhere among the integers" {
@@ -55,11 +53,9 @@ test "a mask holds 64 values and no more, anywhere among the integers" {
 test "cases get bit tests before, between and after the dense clusters" {
   var cases = List<Case>()
   for low in [0, 2000, 4000] { cases.extend([0, 20, 40].map(x => Case.value(low + x, 1))) }
-  for low in [1000, 3000] {
-    cases.extend([0, 1, 2, 3].map(x => Case.value(low + x, u32(1 + x))))
-  }
+  for low in [1000, 3000] { cases.extend(in_order(low, low + 3)) }
 
-  code = checked(Switch { cases, options: Options { table_space: 32 } }).code
+  code = compiled(cases, 32).code
   bases = code.instructions.filter_map(each => {
     if each is :branch(:bit_set(base, _), _) { base } else { none }
   })

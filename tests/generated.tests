@@ -2,6 +2,7 @@
 
 import random { Rng }
 import switches { Case, Compiled, Options, Possible, Range }
+import ./helpers { pick }
 import ./model { Switch, checked, disagree }
 
 // Returns stretches of dense, holey and scattered cases, in no order. They may reach either end of
@@ -65,8 +66,6 @@ fn frequency(edit rng: Rng, profile: Int) -> u64 {
     else => if rng.chance(0.1) { 1000 } else { 0 }
   }
 }
-
-fn pick(edit rng: Rng, choices: [Int]) -> Int { choices[rng.below(choices.size)] }
 
 test "every rule holds for switches of mixed shapes" (seed: Int) {
   var rng = random.new(seed)

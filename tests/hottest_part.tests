@@ -1,18 +1,14 @@
 // Which cases get a table when their cluster is too large for the space.
 
-import switches { Case, Compiled, Options, Possible, Range }
-import ./model { Switch, checked, spans }
-
-fn compiled(cases: [Case], table_space: Size, possible: Possible = :every_integer) -> Compiled {
-  checked(Switch { cases, options: Options { table_space, possible } })
-}
+import switches { Case, Compiled, Options, Possible }
+import ./helpers { compiled, in_order, only, spans }
 
 // The values from 0 go to 1, 2, 3 and so on. Each busy part has its first value, its last value and
 // the frequency of each.
-fn in_order(count: Size, busy: [(Int, Int, u64)], others: u64 = 0) -> List<Case> {
-  List.filled_by(count, x => {
-    frequency = busy.first_where(((low, high, _)) => low <= x <= high).map(part => part.2)
-    Case.value(x, u32(x + 1), frequency else others)
+fn busy_cluster(count: Size, busy: [(Int, Int, u64)], others: u64 = 0) -> List<Case> {
+  in_order(0, count - 1).map(case => {
+    frequency = busy.first_where(((low, high, _)) => low <= case.low <= high).map(part => part.2)
+    Case { ..case, frequency: frequency else others }
   })
 }
 
@@ -20,10 +16,10 @@ fn has_table_for(result: Compiled, low: Int, high: Int) -> Bool {
   spans(result).any(((base, size)) => base <= low and high <= base + (size - 1))
 }
 
-fn two_busy_parts() -> List<Case> { in_order(256, [(120, 135, 100), (0, 15, 20)]) }
+fn two_busy_parts() -> List<Case> { busy_cluster(256, [(120, 135, 100), (0, 15, 20)]) }
 
 test "cases that never occur don't take the hottest part's space" {
-  result = compiled(two_busy_parts(), 512, each(Possible.every_integer, :ranges([Range(0, 255)])))
+  result = compiled(two_busy_parts(), 512, possible: each(Possible.every_integer, only(0, 255)))
   expect has_table_for(result, 120, 135) and result.expected_tests <= 2.524
 }
 
@@ -36,49 +32,48 @@ test "the hottest part has one table at every limit that it fits" {
 
 test "small warm parts don't crowd it out, even at the ends of the integers" {
   base = each(0, Int.min_value(), Int.max_value() - 39)
-  cases = in_order(40, [(4, 7, 100), (32, 35, 20), (36, 39, 30)])
+  cases = busy_cluster(40, [(4, 7, 100), (32, 35, 20), (36, 39, 30)])
     .map(case => Case.value(base + case.low, case.destination, case.frequency))
   result = compiled(cases, 128)
   expect has_table_for(result, base + 4, base + 7) and result.expected_tests <= 2.773
 }
 
 test "nor do they if every case occurs" {
-  result = compiled(in_order(100, [(0, 7, 40), (24, 31, 10), (60, 67, 100)], others: 1), 256)
+  result = compiled(busy_cluster(100, [(0, 7, 40), (24, 31, 10), (60, 67, 100)], others: 1), 256)
   expect has_table_for(result, 60, 67) and result.expected_tests <= 3.470
 }
 
 test "it keeps its table if another cluster takes some of the space" {
-  other = List.filled_by(8, i => Case.value(5000 + i, u32(300 + i), 30))
+  other = in_order(5000, 5007, 30, first: 300)
   result = compiled(two_busy_parts() + other, each(540, 544))
   expect has_table_for(result, 120, 135) and result.expected_tests <= 2.971
 }
 
 test "one distant case doesn't cost a cluster its table" {
-  result = compiled(in_order(6, [], others: 10) + [Case.value(14, 7, 31)], each(44, 48, 52))
+  result = compiled(in_order(0, 5, 10) + [Case.value(14, 7, 31)], each(44, 48, 52))
   expect spans(result) == [(0, 6)]
   expect result.size == 76 and result.expected_tests.to_fixed(3) == "2.000"
 }
 
 test "a lone hot case needs no table" {
-  result = compiled(in_order(100, [(5, 5, 10_000), (64, 71, 100)]), 32)
+  result = compiled(busy_cluster(100, [(5, 5, 10_000), (64, 71, 100)]), 32)
   expect spans(result) == [(64, 8)]
   expect result.size == 1430 and result.expected_tests.to_fixed(3) == "1.149"
 }
 
 test "nor does it pull the table toward it, however near or hot it is" {
   lone = each(5, 60, 63, 72, 75, 99)
-  cases = in_order(100, [(lone, lone, each(10_000, u64.max_value())), (64, 71, 100)])
+  cases = busy_cluster(100, [(lone, lone, each(10_000, u64.max_value())), (64, 71, 100)])
   expect spans(compiled(cases, 32)) == [(64, 8)]
 }
 
 test "a case that's only a little hotter than its neighbors does" {
-  expect has_table_for(compiled(in_order(100, [(50, 50, 20)], others: 10), 32), 50, 50)
+  expect has_table_for(compiled(busy_cluster(100, [(50, 50, 20)], others: 10), 32), 50, 50)
 }
 
 test "what the hottest part leaves goes to the next hottest, ahead of a colder cluster" {
-  hot = [0, 100].flat_map(low => List.filled_by(4, i => Case.value(low + i, u32(i + 1), 100)))
-  cold = List.filled_by(200, i => Case.value(200 + i, u32(i + 1), 0))
-  other = List.filled_by(4, i => Case.value(5000 + i, u32(i + 1), 1))
+  hot = in_order(0, 3, 100) + in_order(100, 103, 100)
+  (cold, other) = (in_order(200, 399, 0), in_order(5000, 5003, 1))
   expect spans(compiled(hot + cold + other, 32)) == [(0, 4), (100, 4)]
 }
 
@@ -86,7 +81,7 @@ test "what the hottest part leaves goes to the next hottest, ahead of a colder c
 test "a plainly hottest part gets one table, wherever it is and whatever the limit" {
   warm = each(0, 16, 32)
   for low in 0..=36 {
-    cases = in_order(40, [(low, low + 3, 100), (warm, warm + 7, 24)])
+    cases = busy_cluster(40, [(low, low + 3, 100), (warm, warm + 7, 24)])
     for table_space in 16..=160 by 4 {
       expect has_table_for(switches.compile(cases, 0, Options { table_space }), low, low + 3)
     }

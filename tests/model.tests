@@ -181,18 +181,6 @@ fn beats_one_jump(plain: Compiled, entry_count: Int, live_count: Int) -> Bool {
   plain.size < 13 + 4 * entry_count and plain.expected_tests - 1.0 <= rounding
 }
 
-// The first value and the number of entries of each table, in rising order.
-pub fn spans(compiled: Compiled) -> List<(Int, Int)> {
-  code = compiled.code
-  code.instructions
-    .filter_map(each => if each is :jump_table(base, index) {
-      (base, code.tables[index].size)
-    } else {
-      none
-    })
-    .sorted()
-}
-
 fn bases_of(code: Code, table_index: Int) -> List<Int> {
   code.instructions.filter_map(each => {
     if each is :jump_table(base, index) and index == table_index { base } else { none }

@@ -1,11 +1,7 @@
 // How code that may use tables compares with the plain code, which has a table space of 0.
 
-import switches { Case, Compiled, Options }
-import ./model { Switch, checked }
-
-fn compiled(cases: [Case], table_space: Size, default_frequency: u64 = 1) -> Compiled {
-  checked(Switch { cases, options: Options { table_space, default_frequency } })
-}
+import switches { Case }
+import ./helpers { compiled }
 
 // Each row has a value, its destination and its frequency.
 fn values(rows: [(Int, u32, u64)]) -> List<Case> {
@@ -25,12 +21,13 @@ test "nor does ample space" {
 }
 
 test "space doesn't buy more bytes for the same tests" {
-  result = compiled(values([(0, 2, 1), (3, 2, 1), (6, 2, 1), (8, 3, 1)]), 256, 0)
+  result = compiled(values([(0, 2, 1), (3, 2, 1), (6, 2, 1), (8, 3, 1)]), 256, default_frequency: 0)
   expect result.size <= 65 and result.expected_tests <= 2.0
 }
 
 test "or more tests for the same bytes" {
-  result = compiled(values([(0, 1, 1), (2, 6, 10), (4, 2, 1), (5, 3, 10), (8, 2, 1)]), 256, 0)
+  cases = values([(0, 1, 1), (2, 6, 10), (4, 2, 1), (5, 3, 10), (8, 2, 1)])
+  result = compiled(cases, 256, default_frequency: 0)
   expect result.size <= 70 and result.expected_tests <= 1.827
 }
 
@@ -42,7 +39,8 @@ test "a table may spend bytes to save tests" {
 
 test "a table may spend tests to save bytes" {
   cases = values([(0, 1, 1), (1, 2, 1), (2, 1, 1), (3, 2, 50), (4, 5, 50)])
-  (result, plain) = (compiled(cases, 256, 0), compiled(cases, 0, 0))
+  result = compiled(cases, 256, default_frequency: 0)
+  plain = compiled(cases, 0, default_frequency: 0)
   expect result.code.tables.size == 1 and result.size == 54 and result.expected_tests == 2.0
   expect plain.size == 73 and plain.expected_tests.to_fixed(3) == "1.573"
 }
@@ -57,14 +55,16 @@ test "the example in README.md keeps its table" {
 
 test "code that ties with the plain code on both counts is kept" {
   cases = values([(0, 4, 66), (1, 1, 11), (2, 2, 99), (3, 1, 13)])
-  (result, plain) = (compiled(cases, 32, 3), compiled(cases, 0, 3))
+  result = compiled(cases, 32, default_frequency: 3)
+  plain = compiled(cases, 0, default_frequency: 3)
   expect result.size == plain.size and result.expected_tests == plain.expected_tests
   expect result.code != plain.code
 }
 
 test "so is code that only rounding makes slower" {
   cases = values([(0, 1, 27), (1, 2, 16), (4, 3, 2), (5, 1, 6)])
-  (result, plain) = (compiled(cases, 32, 2), compiled(cases, 0, 2))
+  result = compiled(cases, 32, default_frequency: 2)
+  plain = compiled(cases, 0, default_frequency: 2)
   expect result.size == plain.size and 0.0 < result.expected_tests - plain.expected_tests < 1e-15
 }
 
@@ -76,6 +76,7 @@ test "a larger table that only rounding makes faster isn't kept" {
 
 test "a real saving counts, even if a very common case makes it tiny" {
   cases = values([(0, 1, 1), (3, 1, 1), (6, 1, 1), (9, 4, 1), (1000, 9, 1_000_000_000_000)])
-  (result, plain) = (compiled(cases, 256, 4), compiled(cases, 0, 4))
+  result = compiled(cases, 256, default_frequency: 4)
+  plain = compiled(cases, 0, default_frequency: 4)
   expect result.size > plain.size and 0.0 < plain.expected_tests - result.expected_tests < 1e-11
 }

@@ -1,34 +1,25 @@
 // Switches on values that can't be just any integer.
 
 import switches { Case, Compiled, Condition, Options, Overlap, Possible, Range }
+import ./helpers { compiled, in_order, only }
 import ./model { Switch, checked }
-
-const usual = Options { table_space: 256 }
-
-fn compiled(cases: [Case], possible: Possible, options: Options = usual) -> Compiled {
-  checked(Switch { cases, options: Options { ..options, possible } })
-}
-
-fn only(low: Int, high: Int) -> Possible { :ranges([Range(low, high)]) }
 
 fn sent(values: [Int], destination: u32) -> List<Case> {
   values.map(x => Case.value(x, destination))
 }
 
-fn full_enum() -> List<Case> { List.filled_by(8, i => Case.value(i, u32(i + 1))) }
-
 test "a full enum takes one jump through a table, however common one case is" {
-  var cases = full_enum()
+  var cases = in_order(0, 7)
   cases[3].frequency = each(u64(1), 1000)
-  result =
-    compiled(cases, each(only(0, 7), :listed, :ranges([Range(4, 7), Range(0, 2), Range(2, 3)])))
+  possible = each(only(0, 7), :listed, :ranges([Range(4, 7), Range(0, 2), Range(2, 3)]))
+  result = compiled(cases, 256, possible: possible)
   expect "{result.code}" == "0: exit table0[x]\ntable0: [1, 2, 3, 4, 5, 6, 7, 8]"
   expect result.size == 45 and result.expected_tests == 1.0
   expect result.dead_cases == [] and result.lowest_unlisted is none
 }
 
 test "every integer is possible unless I say otherwise" {
-  result = checked(Switch { cases: full_enum(), options: usual })
+  result = checked(Switch { cases: in_order(0, 7), options: Options { table_space: 256 } })
   expect result.size == 66 and result.lowest_unlisted == Int.min_value()
 }
 
@@ -42,41 +33,40 @@ test "the first byte of a UTF-8 character needs no check that it's a byte" {
     Case.range(248, 255, 6, 0),
   ]
 
-  plain = Options { table_space: 0 }
-  result = compiled(cases, only(0, 255), plain)
+  result = compiled(cases, 0, possible: only(0, 255))
   expect result.size <= 86 and result.expected_tests <= 1.18
-  expect compiled(cases, :every_integer, plain).size == 131
+  expect compiled(cases, 0, possible: :every_integer).size == 131
 }
 
 test "cases merge across impossible values, however far apart they are" {
   (low, high) = ([Int.min_value(), 1, 1000], [5000, Int.max_value()])
-  two = compiled(sent(low, 1) + sent(high, 2), :listed)
+  two = compiled(sent(low, 1) + sent(high, 2), 256, possible: :listed)
   expect two.size == 18 and two.expected_tests == 1.0
 
-  one = compiled(sent(low, 1) + sent(high, 1), :listed)
+  one = compiled(sent(low, 1) + sent(high, 1), 256, possible: :listed)
   expect "{one.code}" == "0: exit 1" and one.size == 5 and one.expected_tests == 0.0
 }
 
 test "impossible values alone are no gap for a bit test" {
-  result = compiled(sent([0, 4, 8], 1) + sent([2, 6, 10], 2), :listed)
+  result = compiled(sent([0, 4, 8], 1) + sent([2, 6, 10], 2), 256, possible: :listed)
   expect "{result.code}" == "0: if bit x of 0x111 exit 1\n1: exit 2"
   expect result.size == 26 and result.expected_tests == 1.0
 }
 
 test "an impossible value's entry is empty, even inside a merged case" {
   cases = sent([0, 9], 1) + [Case.value(10, 2), Case.value(20, 3), Case.value(30, 4)]
-  dense = compiled(cases, :listed, Options { ..usual, min_density: 16 })
+  dense = compiled(cases, 256, min_density: 16, possible: :listed)
   expect dense.code.tables.map(entries => entries.size) == [31]
   expect dense.size == 137 and dense.expected_tests == 1.0
 
-  sparse = compiled(cases, :listed, Options { ..usual, min_density: 17 })
+  sparse = compiled(cases, 256, min_density: 17, possible: :listed)
   expect sparse.code.tables == [] and sparse.size <= 44 and sparse.expected_tests <= 2.0
 }
 
 test "impossible values count toward the 64 that a table allows one case" {
   high = each(63, 64)
   cases = sent([0, high], 1) + [2, 3, 4].map(i => Case.value(high + i, u32(i)))
-  result = compiled(cases, :listed, Options { table_space: 1000, min_density: 1 })
+  result = compiled(cases, 1000, min_density: 1, possible: :listed)
   expect result.code.tables.is_empty() == (high == 64)
 }
 
@@ -88,7 +78,7 @@ test "a hot range at either end of the possible values checks just its other bou
   })
 
   cases[hot].frequency = 1000
-  code = compiled(cases, :listed).code
+  code = compiled(cases, 256, possible: :listed).code
   expect code.instructions[0] == :branch(check, :exit(cases[hot].destination))
 }
 
@@ -99,24 +89,27 @@ test "dead cases are dropped and reported, and the others keep their whole frequ
     Case.range(250, 300, 3, 1),
     Case.value(400, 2, 7),
   ]
-  options = Options { ..usual, default_frequency: 4 }
-  result = compiled(cases, only(0, 255), options)
+
+  result = compiled(cases, 256, default_frequency: 4, possible: only(0, 255))
   expect result.dead_cases == [0, 3] and result.lowest_unlisted == 1
   expect result.size <= 39 and result.expected_tests == 1.5
 
   code = result.code
   expect 3 * code.run(0).tests + 4 * code.run(1).tests + code.run(250).tests == 12
-  expect compiled(cases[..] + [Case.range(1, 9, 0)], only(0, 255), options).lowest_unlisted == 10
+
+  more = cases[..] + [Case.range(1, 9, 0)]
+  expect compiled(more, 256, default_frequency: 4, possible: only(0, 255)).lowest_unlisted == 10
 }
 
 test "with no live case, everything goes to the default" {
-  (empty, dead) = (compiled([], only(5, 5)), compiled([Case.value(6, 1)], only(5, 5)))
+  empty = compiled([], 256, possible: only(5, 5))
+  dead = compiled([Case.value(6, 1)], 256, possible: only(5, 5))
   expect "{empty.code}" == "0: exit 0" and empty.lowest_unlisted == 5 and empty.dead_cases == []
   expect dead == Compiled { ..empty, dead_cases: [0] }
 }
 
 fn compile(cases: [Case], possible: Possible) -> Compiled {
-  switches.compile(cases, 0, Options { ..usual, possible })
+  switches.compile(cases, 0, Options { table_space: 256, possible })
 }
 
 test "the first backward possible range is refused" {

@@ -1,8 +1,9 @@
 import switches { Case, Compiled, Options, Percent }
-import ./model { Switch, checked, spans }
+import ./helpers { compiled, in_order, spans }
+import ./model { Switch, checked }
 
 fn tabled(cases: [Case], table_space: Size = 4096, min_density: Percent = 40) -> Compiled {
-  checked(Switch { cases, options: Options { table_space, min_density, default_frequency: 0 } })
+  compiled(cases, table_space, min_density, default_frequency: 0)
 }
 
 // Each value gets a destination of its own.
@@ -10,20 +11,15 @@ fn distinct_cases(values: [Int]) -> List<Case> {
   List.filled_by(values.size, i => Case.value(values[i], u32(i + 1)))
 }
 
-fn block(low: Int, count: Size, frequency: u64 = 1) -> List<Case> {
-  List.filled_by(count, i => Case.value(low + i, u32(i + 1), frequency))
-}
-
 test "dense cases become a table behind one range check, and its holes go to the default" {
-  compiled =
-    tabled([Case.value(10, 1), Case.range(11, 13, 2), Case.value(15, 3), Case.value(16, 4)])
-  expect "{compiled.code}" == """
+  result = tabled([Case.value(10, 1), Case.range(11, 13, 2), Case.value(15, 3), Case.value(16, 4)])
+  expect "{result.code}" == """
     0: if x outside 10..=16 exit 0
     1: exit table0[x - 10]
     table0: [1, 2, 2, 2, 0, 3, 4]
     """
 
-  expect compiled.size == 21 + 13 + 7 * 4 and compiled.expected_tests == 2.0
+  expect result.size == 21 + 13 + 7 * 4 and result.expected_tests == 2.0
 }
 
 test "a table has to meet the density threshold" {
@@ -46,35 +42,35 @@ test "cases that go to the default don't make a table denser" {
 }
 
 test "a table has to fit the space that remains" {
-  cases = block(0, 4) + block(1000, 4)
+  cases = in_order(0, 3) + in_order(1000, 1003)
   expect [0, 15, 16, 31, 32].map(space => spans(tabled(cases, space)).size) == [0, 0, 1, 1, 2]
 }
 
 test "tables can hold the smallest and largest values" {
   (low, high) = (Int.min_value(), Int.max_value())
-  compiled = tabled(block(low, 5) + block(high - 4, 5), 1 << 56, 1)
-  expect spans(compiled) == [(low, 5), (high - 4, 5)]
-  expect compiled.code.run(low).destination == 1 and compiled.code.run(high).destination == 5
+  result = tabled(in_order(low, low + 4) + in_order(high - 4, high), 1 << 56, 1)
+  expect spans(result) == [(low, 5), (high - 4, 5)]
+  expect result.code.run(low).destination == 1 and result.code.run(high).destination == 5
 }
 
 test "what one mask can settle takes no table space" {
   one_destination = List.filled_by(8, i => Case.value(2 * i, 1))
   two_without_gaps = List.filled_by(8, i => Case.value(i, u32(1 + i % 2)))
   whole_word_of_ranges = List.filled_by(4, i => Case.range(16 * i, 16 * i + 15, u32(1 + i % 2)))
-  compiled = tabled(each(one_destination, two_without_gaps, whole_word_of_ranges))
-  expect spans(compiled) == [] and compiled.expected_tests == 2.0
+  result = tabled(each(one_destination, two_without_gaps, whole_word_of_ranges))
+  expect spans(result) == [] and result.expected_tests == 2.0
 }
 
 test "nor does a part that's cut from a larger cluster, if one mask can settle it" {
   hot = List.filled_by(8, i => Case.value(20 + i, u32(101 + i % 2), 50))
-  compiled = tabled(block(0, 20) + hot, 32)
-  expect spans(compiled) == [(0, 8)]
-  expect compiled.code.instructions.any(each => each is :branch(:bit_set(_, _), :exit(101 | 102)))
+  result = tabled(in_order(0, 19) + hot, 32)
+  expect spans(result) == [(0, 8)]
+  expect result.code.instructions.any(each => each is :branch(:bit_set(_, _), :exit(101 | 102)))
 }
 
 test "such a part gets its mask, even if it's as small as a table can be" {
   hot = List.filled_by(4, i => Case.value(20 + i, u32(101 + i % 2), 50))
-  expect tabled(block(0, 20, 0) + hot, 16).expected_tests == 2.0
+  expect tabled(in_order(0, 19, 0) + hot, 16).expected_tests == 2.0
 }
 
 test "what one mask can settle isn't left to comparisons, wherever it is in a larger cluster" {
@@ -87,7 +83,10 @@ test "what one mask can settle isn't left to comparisons, wherever it is in a la
   })
 
   end = hot[count - 1].high + 1
-  code = tabled(block(0, low, 0) + hot + block(end, 20, 0), each(0, 4 * (end - low))).code
+  code = tabled(
+    in_order(0, low - 1, 0) + hot + in_order(end, end + 19, 0),
+    each(0, 4 * (end - low)),
+  ).code
   expect code.instructions.all(instruction => {
     if instruction is :branch(check, :exit(101 | 102)) { check is :bit_set(_, _) } else { true }
   })
@@ -98,59 +97,59 @@ test "what would take two masks gets a table" {
 }
 
 test "short space goes to the hotter cluster, wherever it is" {
-  expect spans(tabled(block(0, 8, 1) + block(1000, 8, 9), 32)) == [(1000, 8)]
-  expect spans(tabled(block(0, 8, 9) + block(1000, 8, 1), 32)) == [(0, 8)]
+  expect spans(tabled(in_order(0, 7, 1) + in_order(1000, 1007, 9), 32)) == [(1000, 8)]
+  expect spans(tabled(in_order(0, 7, 9) + in_order(1000, 1007, 1), 32)) == [(0, 8)]
 }
 
 test "two small clusters get it, if they save more together than a large one" {
-  cases = block(0, 8, 2) + block(1000, 4, 4) + block(2000, 4, 4)
+  cases = in_order(0, 7, 2) + in_order(1000, 1003, 4) + in_order(2000, 2003, 4)
   expect spans(tabled(cases, 32)) == [(1000, 4), (2000, 4)]
 }
 
 test "short space isn't spent on a cluster whose traffic is all one case" {
-  var lopsided = block(0, 8, 0)
+  var lopsided = in_order(0, 7, 0)
   lopsided[3].frequency = 1000
-  expect spans(tabled(lopsided + block(1000, 8, 1), 32)) == [(1000, 8)]
+  expect spans(tabled(lopsided + in_order(1000, 1007, 1), 32)) == [(1000, 8)]
 }
 
 test "a cluster that's too large keeps a table for its hottest part" {
-  cases = block(0, 37, 1) + block(37, 10, 50) + block(47, 53, 1)
+  cases = in_order(0, 36, 1) + in_order(37, 46, 50) + in_order(47, 99, 1)
   expect spans(tabled(cases, 40)) == [(37, 10)]
 }
 
 test "that part can be the smallest table, and start with its coldest case" {
-  cases = block(0, 9, 0) + [Case.value(9, 50, 10)] + block(10, 3, 11) + block(13, 9, 0)
+  cases = in_order(0, 8, 0) + [Case.value(9, 50, 10)] + in_order(10, 12, 11) + in_order(13, 21, 0)
   expect spans(tabled(cases, 16)) == [(9, 4)]
 }
 
 test "that part outranks a cluster that's warmer than the whole" {
-  cases = block(0, 200, 0) + block(200, 10, 50) + block(5000, 10, 20)
+  cases = in_order(0, 199, 0) + in_order(200, 209, 50) + in_order(5000, 5009, 20)
   expect spans(tabled(cases, 40)) == [(200, 10)]
 }
 
 test "what one cluster leaves goes to part of the next" {
-  cases = block(0, 20, 1) + block(1000, 20, 9)
+  cases = in_order(0, 19, 1) + in_order(1000, 1019, 9)
   expect spans(tabled(cases, 120)) == [(0, 10), (1000, 20)]
 }
 
 test "and to the hottest part of it" {
-  cases = block(0, 12, 1) + block(12, 8, 3) + block(1000, 20, 9)
+  cases = in_order(0, 11, 1) + in_order(12, 19, 3) + in_order(1000, 1019, 9)
   expect spans(tabled(cases, 112)) == [(12, 8), (1000, 20)]
 }
 
 test "a part has to meet the density threshold by itself" {
-  var cases = block(0, 30, 0)
+  var cases = in_order(0, 29, 0)
   for i in 0..4 { cases.push(Case.value(40 + 5 * i, u32(i + 1), 100)) }
   expect spans(tabled(cases)) == [(0, 56)]
   expect spans(tabled(cases, 64)) == [(0, 16)]
 }
 
 test "a case that outweighs all the rest is tested ahead of its table" {
-  var cases = block(0, 7, 2)
+  var cases = in_order(0, 6, 2)
   cases[2].frequency = 60
   cases[5].frequency = 30
-  compiled = tabled(cases)
-  expect "{compiled.code}" == """
+  result = tabled(cases)
+  expect "{result.code}" == """
     0: if x == 2 exit 3
     1: if x == 5 exit 6
     2: if x outside 0..=6 exit 0
@@ -158,26 +157,26 @@ test "a case that outweighs all the rest is tested ahead of its table" {
     table0: [1, 2, 3, 4, 5, 6, 7]
     """
 
-  expect compiled.expected_tests == 1.6
+  expect result.expected_tests == 1.6
 }
 
 test "a case with just half of the traffic isn't" {
-  var cases = block(0, 5, 10)
+  var cases = in_order(0, 4, 10)
   cases[2].frequency = 40
   expect tabled(cases).code.instructions.size == 2
 }
 
 test "a smaller share is enough, if the rest of its cluster is cold" {
-  var cases = block(0, 8, 0) + [Case.value(1000, 1, 35), Case.value(2000, 2, 25)]
+  var cases = in_order(0, 7, 0) + [Case.value(1000, 1, 35), Case.value(2000, 2, 25)]
   cases[2].frequency = 40
-  compiled = tabled(cases)
-  expect compiled.code.run(2).tests == 1 and spans(compiled) == [(0, 8)]
-  expect compiled.expected_tests == tabled(cases, 0).expected_tests
+  result = tabled(cases)
+  expect result.code.run(2).tests == 1 and spans(result) == [(0, 8)]
+  expect result.expected_tests == tabled(cases, 0).expected_tests
 }
 
 test "a table isn't written if shortcuts leave it nothing to decide" {
-  compiled = tabled(List.filled_by(4, i => Case.value(2 * i, u32(i + 1), [u64(5), 60, 10, 25][i])))
-  expect "{compiled.code}" == """
+  result = tabled(List.filled_by(4, i => Case.value(2 * i, u32(i + 1), [u64(5), 60, 10, 25][i])))
+  expect "{result.code}" == """
     0: if x == 2 exit 2
     1: if x == 6 exit 4
     2: if x == 4 exit 3
@@ -185,5 +184,5 @@ test "a table isn't written if shortcuts leave it nothing to decide" {
     4: exit 0
     """
 
-  expect compiled.expected_tests == 1.6
+  expect result.expected_tests == 1.6
 }

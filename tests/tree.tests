@@ -2,10 +2,11 @@
 
 import random
 import switches { Case, Compiled, Options }
+import ./helpers { compiled }
 import ./model { Switch, checked }
 
 fn compared(cases: [Case], default_frequency: u64 = 0) -> Compiled {
-  checked(Switch { cases, options: Options { table_space: 0, default_frequency } })
+  compiled(cases, 0, default_frequency: default_frequency)
 }
 
 fn scattered(frequencies: [u64]) -> List<Case> {
@@ -13,35 +14,35 @@ fn scattered(frequencies: [u64]) -> List<Case> {
 }
 
 test "a switch with one destination needs no test" {
-  compiled = compared([])
-  expect "{compiled.code}" == "0: exit 0"
-  expect compiled.size == 5 and compiled.expected_tests == 0.0
+  result = compared([])
+  expect "{result.code}" == "0: exit 0"
+  expect result.size == 5 and result.expected_tests == 0.0
   expect "{compared([Case.range(Int.min_value(), Int.max_value(), 7)]).code}" == "0: exit 7"
 }
 
 test "one range takes one test, even if the default is far more common" {
-  compiled = compared([Case.range(3, 9, 1)], 1000)
-  expect "{compiled.code}" == "0: if x within 3..=9 exit 1\n1: exit 0"
-  expect compiled.size == 26 and compiled.expected_tests == 1.0
+  result = compared([Case.range(3, 9, 1)], 1000)
+  expect "{result.code}" == "0: if x within 3..=9 exit 1\n1: exit 0"
+  expect result.size == 26 and result.expected_tests == 1.0
 }
 
 test "a few cases are tried in order of frequency" {
-  compiled = compared(scattered([10, 30, 60]))
-  expect "{compiled.code}" == """
+  result = compared(scattered([10, 30, 60]))
+  expect "{result.code}" == """
     0: if x == 2000 exit 3
     1: if x == 1000 exit 2
     2: if x == 0 exit 1
     3: exit 0
     """
 
-  expect compiled.expected_tests == 1.5
+  expect result.expected_tests == 1.5
 }
 
 test "a case and the default each have a frequency of 1 unless I give another" {
   hot = Case.value(0, 1, frequency: 6)
   plain = each(Case.value(9, 2), Case.range(9, 12, 2), Case { low: 9, high: 9, destination: 2 })
-  compiled = checked(Switch { cases: [hot, plain], options: Options { table_space: 0 } })
-  expect compiled.expected_tests == (6.0 * 1.0 + 1.0 * 2.0 + 1.0 * 2.0) / 8.0
+  result = checked(Switch { cases: [hot, plain], options: Options { table_space: 0 } })
+  expect result.expected_tests == (6.0 * 1.0 + 1.0 * 2.0 + 1.0 * 2.0) / 8.0
 }
 
 test "ranges with no gaps need no checks of their bounds" {

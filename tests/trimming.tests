@@ -1,18 +1,7 @@
 // Tables whose first or last cases are tested ahead of them.
 
-import switches { Case, Compiled, Options, Range }
-import ./model { Switch, checked, spans }
-
-const usual = Options { table_space: 4096 }
-
-fn compiled(cases: [Case], options: Options = usual) -> Compiled {
-  checked(Switch { cases, options })
-}
-
-// The values from low to high go to 1, 2, 3 and so on.
-fn in_order(low: Int, high: Int, frequency: u64 = 10) -> List<Case> {
-  List.filled_by(high - low + 1, i => Case.value(low + i, u32(i + 1), frequency))
-}
+import switches { Case }
+import ./helpers { compiled, in_order, only, spans }
 
 test "a table doesn't reach out to a distant case that's tested ahead of it" {
   hot = each(600, -345)
@@ -28,42 +17,42 @@ test "it does reach one that isn't tested ahead" {
 }
 
 test "a neighbor that's tested ahead is left out too, unless the table is padded" {
-  cases = in_order(0, 5) + [Case.value(6, 7, 1000)]
+  cases = in_order(0, 5, 10) + [Case.value(6, 7, 1000)]
   result = compiled(cases)
   expect result.code.instructions
     == [:branch(:equal(6), :exit(7)), :branch(:outside(0, 5), :exit(0)), :jump_table(0, 0)]
   expect result.size == 71
 
-  padded = compiled(cases, Options { ..usual, possible: :ranges([Range(0, 7)]) })
+  padded = compiled(cases, possible: only(0, 7))
   expect padded.size == 45 and padded.expected_tests == 1.0
 }
 
 test "a table keeps such a case if it would have fewer than 4 without it" {
-  result = compiled(in_order(0, 2) + [Case.value(3, 4, 1000)])
+  result = compiled(in_order(0, 2, 10) + [Case.value(3, 4, 1000)])
   expect spans(result) == [(0, 4)] and result.size == 63
 }
 
 test "it still loses as many as it can" {
   result =
-    compiled(in_order(0, 2) + [Case.value(3, 4, 1000), Case.value(4, 5, each(u64(200), 5000))])
+    compiled(in_order(0, 2, 10) + [Case.value(3, 4, 1000), Case.value(4, 5, each(u64(200), 5000))])
   expect spans(result) == [(0, 4)]
 }
 
 test "it keeps one that the rest would be too sparse without" {
   cases = List.filled_by(8, i => Case.value(3 * i, u32(i + 1), 10)) + [Case.range(22, 29, 9, 1000)]
-  expect spans(compiled(cases, Options { ..usual, min_density: 37 })) == [(0, 30)]
-  expect spans(compiled(cases, Options { ..usual, min_density: 36 })) == [(0, 22)]
+  expect spans(compiled(cases, min_density: 37)) == [(0, 30)]
+  expect spans(compiled(cases, min_density: 36)) == [(0, 22)]
 }
 
 test "it loses both ends, even if it would be too sparse without just the hotter one" {
-  cases = [Case.range(-20, -1, 20, 10_000)] + in_order(0, 7) + [Case.value(40, 21, 1000)]
+  cases = [Case.range(-20, -1, 20, 10_000)] + in_order(0, 7, 10) + [Case.value(40, 21, 1000)]
   expect spans(compiled(cases)) == [(0, 8)]
 }
 
 test "a gap that it loses still goes to the default, with no other gap to join" {
   (low, high) = (Int.min_value(), Int.max_value())
   sides = [Case.range(low, -1, 20), Case.range(16, high, 21)]
-  result = compiled(in_order(0, 7) + [Case.value(15, 9, 1000)] + sides)
+  result = compiled(in_order(0, 7, 10) + [Case.value(15, 9, 1000)] + sides)
   expect spans(result) == [(0, 8)] and result.code.run(10).destination == 0
 }
 

@@ -3,6 +3,7 @@
 
 import random { Rng }
 import switches { Case, Compiled, Options, Possible, Range }
+import ./wrong { WrongCode }
 
 const case_count = 1_000_000
 const default = u32(0)
@@ -29,8 +30,6 @@ fn Domain.has(self, index: Int) -> (Bool, Bool) {
     :wide => (index > 0, index > 0)
   }
 }
-
-data WrongCode { problem: Text }
 
 // Returns cases in rising order, with a long gap now and then.
 fn make_cases(edit rng: Rng, shape: Shape, profile: Profile) -> List<Case> {
