@@ -20,6 +20,15 @@ pub fn compiled(
   checked(Switch { cases, default, options })
 }
 
+// The same, where the default never occurs, so that only the cases shape the code.
+pub fn tabled(
+  cases: [Case],
+  table_space: Size = usual.table_space,
+  min_density: Percent = usual.min_density,
+) -> Compiled {
+  compiled(cases, table_space, min_density, default_frequency: 0)
+}
+
 pub fn only(low: Int, high: Int) -> Possible { :ranges([Range(low, high)]) }
 
 // The values from low to high go to 1, 2, 3 and so on, or count up from another first destination.

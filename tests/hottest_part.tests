@@ -1,7 +1,7 @@
 // Which cases get a table when their cluster is too large for the space.
 
 import switches { Case, Compiled, Options, Possible }
-import ./helpers { compiled, in_order, only, spans }
+import ./helpers { compiled, in_order, only, spans, tabled }
 
 // The values from 0 go to 1, 2, 3 and so on. Each busy part has its first value, its last value and
 // the frequency of each.
@@ -14,6 +14,38 @@ fn busy_cluster(count: Size, busy: [(Int, Int, u64)], others: u64 = 0) -> List<C
 
 fn has_table_for(result: Compiled, low: Int, high: Int) -> Bool {
   spans(result).any(((base, size)) => base <= low and high <= base + (size - 1))
+}
+
+test "a cluster that's too large keeps a table for its hottest part" {
+  cases = in_order(0, 36, 1) + in_order(37, 46, 50) + in_order(47, 99, 1)
+  expect spans(tabled(cases, 40)) == [(37, 10)]
+}
+
+test "that part can be the smallest table, and start with its coldest case" {
+  cases = in_order(0, 8, 0) + [Case.value(9, 50, 10)] + in_order(10, 12, 11) + in_order(13, 21, 0)
+  expect spans(tabled(cases, 16)) == [(9, 4)]
+}
+
+test "that part outranks a cluster that's warmer than the whole" {
+  cases = in_order(0, 199, 0) + in_order(200, 209, 50) + in_order(5000, 5009, 20)
+  expect spans(tabled(cases, 40)) == [(200, 10)]
+}
+
+test "what one cluster leaves goes to part of the next" {
+  cases = in_order(0, 19, 1) + in_order(1000, 1019, 9)
+  expect spans(tabled(cases, 120)) == [(0, 10), (1000, 20)]
+}
+
+test "and to the hottest part of it" {
+  cases = in_order(0, 11, 1) + in_order(12, 19, 3) + in_order(1000, 1019, 9)
+  expect spans(tabled(cases, 112)) == [(12, 8), (1000, 20)]
+}
+
+test "a part has to meet the density threshold by itself" {
+  var cases = in_order(0, 29, 0)
+  for i in 0..4 { cases.push(Case.value(40 + 5 * i, u32(i + 1), 100)) }
+  expect spans(tabled(cases)) == [(0, 56)]
+  expect spans(tabled(cases, 64)) == [(0, 16)]
 }
 
 fn two_busy_parts() -> List<Case> { busy_cluster(256, [(120, 135, 100), (0, 15, 20)]) }
@@ -86,4 +118,35 @@ test "a plainly hottest part gets one table, wherever it is and whatever the lim
       expect has_table_for(switches.compile(cases, 0, Options { table_space }), low, low + 3)
     }
   }
+}
+
+test "a part that's cut from a larger cluster takes no space, if one mask can settle it" {
+  hot = List.filled_by(8, i => Case.value(20 + i, u32(101 + i % 2), 50))
+  result = tabled(in_order(0, 19) + hot, 32)
+  expect spans(result) == [(0, 8)]
+  expect result.code.instructions.any(each => each is :branch(:bit_set(_, _), :exit(101 | 102)))
+}
+
+test "such a part gets its mask, even if it's as small as a table can be" {
+  hot = List.filled_by(4, i => Case.value(20 + i, u32(101 + i % 2), 50))
+  expect tabled(in_order(0, 19, 0) + hot, 16).expected_tests == 2.0
+}
+
+test "what one mask can settle isn't left to comparisons, wherever it is in a larger cluster" {
+  // They have one destination and gaps between them, or two destinations and no gaps.
+  (destinations, gap) = each((1, 1), (2, 0))
+  (count, width, low) = (each(4..9), each(1, 3), each(0, 1, 20))
+  hot = List.filled_by(count, i => {
+    first = low + i * (width + gap)
+    Case.range(first, first + width - 1, u32(101 + i % destinations), 50)
+  })
+
+  end = hot[count - 1].high + 1
+  code = tabled(
+    in_order(0, low - 1, 0) + hot + in_order(end, end + 19, 0),
+    each(0, 4 * (end - low)),
+  ).code
+  expect code.instructions.all(instruction => {
+    if instruction is :branch(check, :exit(101 | 102)) { check is :bit_set(_, _) } else { true }
+  })
 }

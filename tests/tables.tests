@@ -1,10 +1,9 @@
-import switches { Case, Compiled, Options, Percent }
-import ./helpers { compiled, in_order, spans }
-import ./model { Switch, checked }
+// Which clusters get a table, and what's tested ahead of one. A cluster that's too large for the
+// space is in hottest_part.tests.
 
-fn tabled(cases: [Case], table_space: Size = 4096, min_density: Percent = 40) -> Compiled {
-  compiled(cases, table_space, min_density, default_frequency: 0)
-}
+import switches { Case, Options }
+import ./helpers { in_order, spans, tabled }
+import ./model { Switch, checked }
 
 // Each value gets a destination of its own.
 fn distinct_cases(values: [Int]) -> List<Case> {
@@ -61,37 +60,6 @@ test "what one mask can settle takes no table space" {
   expect spans(result) == [] and result.expected_tests == 2.0
 }
 
-test "nor does a part that's cut from a larger cluster, if one mask can settle it" {
-  hot = List.filled_by(8, i => Case.value(20 + i, u32(101 + i % 2), 50))
-  result = tabled(in_order(0, 19) + hot, 32)
-  expect spans(result) == [(0, 8)]
-  expect result.code.instructions.any(each => each is :branch(:bit_set(_, _), :exit(101 | 102)))
-}
-
-test "such a part gets its mask, even if it's as small as a table can be" {
-  hot = List.filled_by(4, i => Case.value(20 + i, u32(101 + i % 2), 50))
-  expect tabled(in_order(0, 19, 0) + hot, 16).expected_tests == 2.0
-}
-
-test "what one mask can settle isn't left to comparisons, wherever it is in a larger cluster" {
-  // They have one destination and gaps between them, or two destinations and no gaps.
-  (destinations, gap) = each((1, 1), (2, 0))
-  (count, width, low) = (each(4..9), each(1, 3), each(0, 1, 20))
-  hot = List.filled_by(count, i => {
-    first = low + i * (width + gap)
-    Case.range(first, first + width - 1, u32(101 + i % destinations), 50)
-  })
-
-  end = hot[count - 1].high + 1
-  code = tabled(
-    in_order(0, low - 1, 0) + hot + in_order(end, end + 19, 0),
-    each(0, 4 * (end - low)),
-  ).code
-  expect code.instructions.all(instruction => {
-    if instruction is :branch(check, :exit(101 | 102)) { check is :bit_set(_, _) } else { true }
-  })
-}
-
 test "what would take two masks gets a table" {
   expect spans(tabled(List.filled_by(8, i => Case.value(2 * i, u32(1 + i % 2))))) == [(0, 15)]
 }
@@ -110,38 +78,6 @@ test "short space isn't spent on a cluster whose traffic is all one case" {
   var lopsided = in_order(0, 7, 0)
   lopsided[3].frequency = 1000
   expect spans(tabled(lopsided + in_order(1000, 1007, 1), 32)) == [(1000, 8)]
-}
-
-test "a cluster that's too large keeps a table for its hottest part" {
-  cases = in_order(0, 36, 1) + in_order(37, 46, 50) + in_order(47, 99, 1)
-  expect spans(tabled(cases, 40)) == [(37, 10)]
-}
-
-test "that part can be the smallest table, and start with its coldest case" {
-  cases = in_order(0, 8, 0) + [Case.value(9, 50, 10)] + in_order(10, 12, 11) + in_order(13, 21, 0)
-  expect spans(tabled(cases, 16)) == [(9, 4)]
-}
-
-test "that part outranks a cluster that's warmer than the whole" {
-  cases = in_order(0, 199, 0) + in_order(200, 209, 50) + in_order(5000, 5009, 20)
-  expect spans(tabled(cases, 40)) == [(200, 10)]
-}
-
-test "what one cluster leaves goes to part of the next" {
-  cases = in_order(0, 19, 1) + in_order(1000, 1019, 9)
-  expect spans(tabled(cases, 120)) == [(0, 10), (1000, 20)]
-}
-
-test "and to the hottest part of it" {
-  cases = in_order(0, 11, 1) + in_order(12, 19, 3) + in_order(1000, 1019, 9)
-  expect spans(tabled(cases, 112)) == [(12, 8), (1000, 20)]
-}
-
-test "a part has to meet the density threshold by itself" {
-  var cases = in_order(0, 29, 0)
-  for i in 0..4 { cases.push(Case.value(40 + 5 * i, u32(i + 1), 100)) }
-  expect spans(tabled(cases)) == [(0, 56)]
-  expect spans(tabled(cases, 64)) == [(0, 16)]
 }
 
 test "a case that outweighs all the rest is tested ahead of its table" {
