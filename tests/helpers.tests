@@ -49,3 +49,6 @@ pub fn spans(result: Compiled) -> List<(Int, Int)> {
     })
     .sorted()
 }
+
+// The bytes, and the expected tests to three places.
+pub fn cost(result: Compiled) -> (Int, Text) { (result.size, result.expected_tests.to_fixed(3)) }

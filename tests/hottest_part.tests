@@ -1,7 +1,7 @@
 // Which cases get a table when their cluster is too large for the space.
 
 import switches { Case, Compiled, Options, Possible }
-import ./helpers { compiled, in_order, only, spans, tabled }
+import ./helpers { compiled, cost, in_order, only, spans, tabled }
 
 // The values from 0 go to 1, 2, 3 and so on. Each busy part has its first value, its last value and
 // the frequency of each.
@@ -84,13 +84,13 @@ test "it keeps its table if another cluster takes some of the space" {
 test "one distant case doesn't cost a cluster its table" {
   result = compiled(in_order(0, 5, 10) + [Case.value(14, 7, 31)], each(44, 48, 52))
   expect spans(result) == [(0, 6)]
-  expect result.size == 76 and result.expected_tests.to_fixed(3) == "2.000"
+  expect cost(result) == (76, "2.000")
 }
 
 test "a lone hot case needs no table" {
   result = compiled(busy_cluster(100, [(5, 5, 10_000), (64, 71, 100)]), 32)
   expect spans(result) == [(64, 8)]
-  expect result.size == 1430 and result.expected_tests.to_fixed(3) == "1.149"
+  expect cost(result) == (1430, "1.149")
 }
 
 test "nor does it pull the table toward it, however near or hot it is" {
@@ -101,6 +101,17 @@ test "nor does it pull the table toward it, however near or hot it is" {
 
 test "a case that's only a little hotter than its neighbors does" {
   expect has_table_for(compiled(busy_cluster(100, [(50, 50, 20)], others: 10), 32), 50, 50)
+}
+
+test "a tie between parts of one length goes to the lower" {
+  result = compiled(busy_cluster(40, [(8, 11, 10), (28, 31, 10)]), 16)
+  expect spans(result) == [(8, 4)] and cost(result) == (591, "2.778")
+}
+
+test "any other tie goes to the part with more cases" {
+  sparse = List.filled_by(4, i => Case.value(2 * i, u32(i + 1), 10))
+  result = compiled(sparse + in_order(7, 26, 0, first: 5) + in_order(27, 30, 10, first: 25), 28)
+  expect spans(result) == [(24, 7)] and cost(result) == (406, "2.773")
 }
 
 test "what the hottest part leaves goes to the next hottest, ahead of a colder cluster" {

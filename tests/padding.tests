@@ -103,7 +103,13 @@ test "a padded table has to meet the density threshold" {
   expect compiled(in_order(0, 3), possible: only(0, 10)).code.tables == [[1, 2, 3, 4]]
 }
 
-test "impossible values inside a merged case don't help it to" {
+test "so a threshold of 100 rules out all padding" {
+  result = compiled(in_order(0, 6), min_density: 100, possible: only(0, 7))
+  expect result.code.tables == [[1, 2, 3, 4, 5, 6, 7]]
+  expect result.size == 54 and result.expected_tests == 1.875
+}
+
+test "impossible values inside a merged case don't help a padded table meet the threshold" {
   cases = [Case.value(0, 9), Case.value(3, 9)] + in_order(4, 6)
   last = each(11, 12)
   result = compiled(cases, possible: :ranges([Range(0, 0), Range(3, last)]))

@@ -1,7 +1,7 @@
 // How code that may use tables compares with the plain code, which has a table space of 0.
 
 import switches { Case }
-import ./helpers { compiled }
+import ./helpers { compiled, cost }
 
 // Each row has a value, its destination and its frequency.
 fn values(rows: [(Int, u32, u64)]) -> List<Case> {
@@ -34,7 +34,7 @@ test "or more tests for the same bytes" {
 test "a table may spend bytes to save tests" {
   result = compiled(even_numbers(), 252)
   expect result.code.tables.map(entries => entries.size) == [63]
-  expect result.size == 286 and result.expected_tests.to_fixed(3) == "1.998"
+  expect cost(result) == (286, "1.998")
 }
 
 test "a table may spend tests to save bytes" {
@@ -42,7 +42,7 @@ test "a table may spend tests to save bytes" {
   result = compiled(cases, 256, default_frequency: 0)
   plain = compiled(cases, 0, default_frequency: 0)
   expect result.code.tables.size == 1 and result.size == 54 and result.expected_tests == 2.0
-  expect plain.size == 73 and plain.expected_tests.to_fixed(3) == "1.573"
+  expect cost(plain) == (73, "1.573")
 }
 
 test "the example in README.md keeps its table" {

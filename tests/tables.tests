@@ -2,7 +2,7 @@
 // space is in hottest_part.tests.
 
 import switches { Case, Options }
-import ./helpers { in_order, spans, tabled }
+import ./helpers { compiled, cost, in_order, spans, tabled }
 import ./model { Switch, checked }
 
 // Each value gets a destination of its own.
@@ -121,4 +121,15 @@ test "a table isn't written if shortcuts leave it nothing to decide" {
     """
 
   expect result.expected_tests == 1.6
+}
+
+test "a hot range at either end of the integers is still checked on both sides" {
+  (low, high) = (Int.min_value(), Int.max_value())
+  bottom = [Case.range(low, low + 3, 9, 1000)] + in_order(low + 4, low + 7, 10)
+  top = bottom.map(case => Case { ..case, low: ~case.high, high: ~case.low })
+  cases = each(bottom, top)
+  result = compiled(cases)
+  expect result.code.instructions[0] == :branch(:within(cases[0].low, cases[0].high), :exit(9))
+  expect result.code.tables.map(entries => entries.size) == [4]
+  expect cost(result) == (63, "1.078")
 }

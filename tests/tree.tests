@@ -45,6 +45,14 @@ test "a case and the default each have a frequency of 1 unless I give another" {
   expect result.expected_tests == (6.0 * 1.0 + 1.0 * 2.0 + 1.0 * 2.0) / 8.0
 }
 
+test "a merged case counts double, even if each half has the largest frequency" {
+  (last, most) = (u32.max_value(), u64.max_value())
+  cases = [Case.value(0, last, most), Case.value(1, last, most), Case.value(1000, 1, most)]
+  result = compiled(cases, default_frequency: most)
+  expect result.code.instructions[0] == :branch(:within(0, 1), :exit(last))
+  expect result.size == 39 and result.expected_tests == 1.5
+}
+
 test "ranges with no gaps need no checks of their bounds" {
   var cases = List.filled_by(8, i => Case.range(i * 1000, i * 1000 + 999, u32(i + 1)))
   cases[0].low = Int.min_value()

@@ -1,14 +1,14 @@
 // Tables whose first or last cases are tested ahead of them.
 
 import switches { Case }
-import ./helpers { compiled, in_order, only, spans }
+import ./helpers { compiled, cost, in_order, only, spans }
 
 test "a table doesn't reach out to a distant case that's tested ahead of it" {
   hot = each(600, -345)
   result = compiled(in_order(0, 255, 100) + [Case.value(hot, 257, 30_000)])
   expect result.code.instructions
     == [:branch(:equal(hot), :exit(257)), :branch(:outside(0, 255), :exit(0)), :jump_table(0, 0)]
-  expect result.size == 1071 and result.expected_tests.to_fixed(3) == "1.921"
+  expect cost(result) == (1071, "1.921")
 }
 
 test "it does reach one that isn't tested ahead" {
@@ -63,4 +63,20 @@ test "a table isn't written if it has nothing to decide once it's trimmed" {
   result = compiled(cases + in_order(1000, 1099, 0))
   expect [8, 3, 2, 1].map(x => result.code.run(x).tests) == [1, 2, 3, 4]
   expect spans(result) == [(1000, 100)]
+}
+
+test "the bytes that trimming saves aren't passed on to another table" {
+  cases = in_order(0, 7, 100) + [Case.value(15, 9, 3000)] + in_order(1000, 1003, first: 20)
+  short = compiled(cases, 64)
+  expect spans(short) == [(0, 8)] and cost(short) == (154, "1.425")
+
+  enough = compiled(cases, 80)
+  expect spans(enough) == [(0, 8), (1000, 4)] and cost(enough) == (129, "1.424")
+}
+
+test "a trimmed table stays a table, even if one mask would now settle it" {
+  by_turns = List.filled_by(8, x => Case.value(x, u32(1 + x % 2), 10))
+  result = compiled(by_turns + [Case.value(8, 3, 1000)] + in_order(1000, 1007, 10, first: 20))
+  expect result.code.instructions[0] == :branch(:equal(8), :exit(3))
+  expect spans(result) == [(0, 8), (1000, 8)] and cost(result) == (145, "1.346")
 }
