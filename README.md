@@ -173,7 +173,7 @@ range.
 
 ## How it works
 1. The cases are cut down to the possible values (values.stet), neighbors are merged, and the gaps
-   are given to the default (cases.stet).
+   are given to the default (merging.stet).
 2. The cases are divided into the fewest dense stretches and single cases (dense.stet).
 3. Table space goes to the stretches that save the most tests for each byte, and one that's too
    large keeps a table for its hottest part (tables.stet, parts.stet). Close cases with few

@@ -1,8 +1,8 @@
 // Bit tests settle a cluster of close cases that have few destinations, and need no table space.
 
-import ./cases { Run, are_rising, runs_send }
 import ./dense
 import ./machine { Destination, has_bit, mask_bits }
+import ./merging { Run, are_rising, runs_send }
 
 // How many cases a cluster needs before bit tests beat comparisons, if it has one destination, two
 // or three. With more destinations they seldom do. These are the numbers that LLVM uses.

@@ -1,9 +1,9 @@
 // Finds the clusters of cases that something better than comparisons can settle.
 
 import ./bit_tests
-import ./cases { Run, are_rising }
 import ./dense { Percent, Stretch, is_dense, times_in, value_count }
 import ./machine { Destination, mask_bits }
+import ./merging { Run, are_rising }
 import ./tables
 
 part proofs/clusters

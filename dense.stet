@@ -5,8 +5,8 @@
 // stretch is dense just when it ends no lower than it starts, and a Fenwick tree finds the best
 // start in logarithmic time.
 
-import ./cases { Run }
 import ./machine { entry_size }
+import ./merging { Run }
 
 part proofs/dense
 

@@ -1,9 +1,9 @@
 // Pads a switch's only table out to every possible value, so that it needs no range check.
 
-import ./cases { Run, are_rising }
 import ./clusters { Cluster }
 import ./dense { Percent }
 import ./machine { Code, Destination, entry_size }
+import ./merging { Run, are_rising }
 import ./tables
 
 // The most entries that padding may add, at both ends together.

@@ -1,8 +1,8 @@
 // Finds the hottest part of a stretch of cases, in linear time. A part is some cases in a row that
 // are enough for a table, meet the density threshold and fit the space.
 
-import ./cases { Run, are_rising }
 import ./dense { Percent, Stretch, is_dense, table_size, value_count }
+import ./merging { Run, are_rising }
 
 part proofs/parts
 

@@ -3,21 +3,22 @@
 
 pub module
 
-import ./cases { Analysis }
 import ./clusters { Cluster }
 import ./dense
+import ./input
 import ./machine
+import ./merging { Analysis }
 import ./padding
 import ./tables
 import ./tree
 import ./values
 
-pub type Case = cases.Case
-pub type Overlap = cases.Overlap
+pub type Case = input.Case
+pub type Overlap = input.Overlap
 pub type Percent = dense.Percent
-pub type Possible = cases.Possible
+pub type Possible = input.Possible
 pub type Range = values.Range
-pub type Refusal = cases.Refusal
+pub type Refusal = input.Refusal
 
 pub type Code = machine.Code
 pub type Condition = machine.Condition
@@ -67,9 +68,9 @@ pub fn compile(switch: [Case], default: Destination, options: Options) -> Compil
   claim never panics except ["deep recursion"]
 
   // It's refused just when it's wrong, and for a true reason.
-  claim succeeds == (cases.are_valid(switch) and options.possible.is_valid(switch))
-  claim if fails Refusal(refusal) { cases.is_true_of(refusal, switch, options.possible) }
-  claim if fails Refusal(refusal) { cases.is_first_fault(refusal, switch, options.possible) }
+  claim succeeds == (input.are_valid(switch) and options.possible.is_valid(switch))
+  claim if fails Refusal(refusal) { input.is_true_of(refusal, switch, options.possible) }
+  claim if fails Refusal(refusal) { input.is_first_fault(refusal, switch, options.possible) }
 
   // Every possible value reaches its own case, or else the default, and meets no fault on the way.
   claim if succeeds {
@@ -99,12 +100,12 @@ pub fn compile(switch: [Case], default: Destination, options: Options) -> Compil
 
   // The unlisted value is possible and has no case, and no such value is lower or goes unreported.
   claim if succeeds and result.lowest_unlisted is some(x) {
-    options.possible.has(switch, x) and not cases.is_listed(switch, x)
+    options.possible.has(switch, x) and not input.is_listed(switch, x)
   }
 
   claim if succeeds {
     every x: Int {
-      if options.possible.has(switch, x) and not cases.is_listed(switch, x) {
+      if options.possible.has(switch, x) and not input.is_listed(switch, x) {
         result.lowest_unlisted is some(lowest) and lowest <= x
       }
     }
@@ -136,7 +137,7 @@ pub fn compile(switch: [Case], default: Destination, options: Options) -> Compil
   claim if succeeds { result.size == result.code.size() }
 
   Options { table_space, min_density, default_frequency, possible } = options
-  analysis = cases.analyze(switch, default, default_frequency, possible)
+  analysis = merging.analyze(switch, default, default_frequency, possible)
   proof tables.entries_are_counted_alike(analysis.values, switch, default, possible)
   masks = clusters.find(analysis.runs, default, 0, min_density)
   if table_space == 0 { return compile_runs(analysis, masks, default, min_density) }
@@ -168,7 +169,7 @@ fn compile_runs(
   default: Destination,
   min_density: Percent,
 ) -> Compiled {
-  proved require cases.are_runs_of(analysis.runs, analysis.values)
+  proved require merging.are_runs_of(analysis.runs, analysis.values)
   proved require every cluster in found { cluster.suits(analysis.runs, default, min_density) }
   proved require every cluster in found { cluster.table_size() <= Size.largest() }
 

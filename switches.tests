@@ -25,7 +25,7 @@ test "the code with tables is kept unless the plain code beats it in exact arith
   for _ in 0..100 {
     switch = close_cases(edit rng)
     options = Options { table_space: rng.between(1, 64), default_frequency: u64(rng.below(6)) }
-    analysis = cases.analyze(switch, 0, options.default_frequency, options.possible)
+    analysis = merging.analyze(switch, 0, options.default_frequency, options.possible)
     found = clusters.find(analysis.runs, 0, options.table_space, options.min_density)
     tabled = compile_runs(analysis, found, 0, options.min_density)
     plain = compile(switch, 0, Options { ..options, table_space: 0 })

@@ -1,9 +1,10 @@
 // Decides which dense stretches of cases get the table space.
 
 import ./bit_tests
-import ./cases { Case, Possible, Run, are_rising }
 import ./dense { Percent, Stretch, is_dense, table_size, times_in }
+import ./input { Case, Possible }
 import ./machine { Destination, entry_size }
+import ./merging { Run, are_rising }
 import ./parts
 import ./values { ValueSet }
 

@@ -7,10 +7,10 @@
 // The proof that the code is right rests on Writer.has_written, in proofs/writer.stet.
 
 import ./bit_tests
-import ./cases { Run, are_rising, are_runs_of, in_runs }
 import ./clusters { Cluster, Technique, filled_is_of_slice }
 import ./dense { Percent }
 import ./machine { Code, Condition, Destination, has_bit }
+import ./merging { Run, are_rising, are_runs_of, in_runs }
 import ./tables
 import ./trimming
 import ./values { ValueSet }

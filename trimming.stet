@@ -1,8 +1,8 @@
 // Trims the ends of a table, where its cases are tested ahead of it and never arrive.
 
-import ./cases { Run, are_rising }
 import ./dense { Percent, fewest_cases }
 import ./machine { Destination }
+import ./merging { Run, are_rising }
 import ./tables { filled_count }
 
 // Of the runs from start up to end, returns those of the narrowest table that has every case that

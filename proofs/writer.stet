@@ -256,7 +256,7 @@ proof fn bit_tests_are_right(
   index: Int,
   x: Int,
 ) {
-  require cases.are_rising(runs), bit_tests.fit_a_word(runs)
+  require merging.are_rising(runs), bit_tests.fit_a_word(runs)
   require 0 <= index < runs.size, runs[index].has(x)
 
   spec (bit, to) = (x - runs[0].low, runs[index].destination)

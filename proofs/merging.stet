@@ -1,7 +1,7 @@
 // Why the runs are right for every possible value, though they're cut down and joined across
 // others.
 
-part of cases
+part of merging
 
 // Whether some runs and some cases send each possible value to the same place, or both lack it.
 spec fn send_alike(runs: [Run], cases: [Case], values: ValueSet) -> Bool {
