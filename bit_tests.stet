@@ -1,12 +1,12 @@
-// Bit tests settle a cluster of close cases that have few destinations, and need no table space.
+// Bit tests settle a cluster of close arms that have few destinations, and need no table space.
 
 import ./dense
 import ./machine { Destination, has_bit, mask_bits }
 import ./merging { Run, are_rising, runs_send }
 
-// How many cases a cluster needs before bit tests beat comparisons, if it has one destination, two
+// How many arms a cluster needs before bit tests beat comparisons, if it has one destination, two
 // or three. With more destinations they seldom do. These are the numbers that LLVM uses.
-const fewest_cases = [3, 5, 6]
+const fewest_for_masks = [3, 5, 6]
 
 // The values in a cluster that go to one destination. Bit 0 is the cluster's lowest value.
 pub data Mask { bits: u64, destination: Destination, weight: F64 }
@@ -15,24 +15,24 @@ pub spec fn fit_a_word(runs: [Run]) -> Bool {
   runs.size > 0 and runs[runs.size - 1].high - runs[0].low < mask_bits
 }
 
-// Returns how many cases, from the first on, are worth making into one cluster of bit tests. The
-// cases are runs in rising order, without those that go to the default.
-pub fn cluster_size(cases: [Run]) -> Int? {
-  claim if result is some(size) { 0 < size <= cases.size and fit_a_word(cases[..size]) }
+// Returns how many arms, from the first on, are worth making into one cluster of bit tests. The
+// arms have to be in rising order.
+pub fn cluster_size(arms: [Run]) -> Int? {
+  claim if result is some(size) { 0 < size <= arms.size and fit_a_word(arms[..size]) }
 
   var seen = [Destination(0); 3], seen_count = 0, best: Int? = none
-  for index, case in cases {
-    if i128(case.high) - cases[0].low >= mask_bits { break }
-    if not seen[..seen_count].has(case.destination) {
+  for index, arm in arms {
+    if i128(arm.high) - arms[0].low >= mask_bits { break }
+    if not seen[..seen_count].has(arm.destination) {
       if seen_count == seen.size { break }
-      seen[seen_count] = case.destination
+      seen[seen_count] = arm.destination
       seen_count += 1
     }
 
-    // Cases that would be enough for a table are enough for the one mask that can replace it.
+    // Arms that would be enough for a table are enough for the one mask that can replace it.
     count = index + 1
-    if count >= fewest_cases[seen_count - 1]
-        or (count >= dense.fewest_cases and fit_one_mask(cases[..count])) {
+    if count >= fewest_for_masks[seen_count - 1]
+        or (count >= dense.fewest_for_table and fit_one_mask(arms[..count])) {
       best = count
     }
   }
@@ -40,18 +40,18 @@ pub fn cluster_size(cases: [Run]) -> Int? {
   best
 }
 
-// Whether a single bit test settles all of these cases. It does if they have one destination, or
+// Whether a single bit test settles all of these arms. It does if they have one destination, or
 // have two and leave no gap for the default.
-pub fn fit_one_mask(cases: [Run]) -> Bool {
-  claim if result { fit_a_word(cases) }
+pub fn fit_one_mask(arms: [Run]) -> Bool {
+  claim if result { fit_a_word(arms) }
 
-  width = i128(cases[cases.size - 1].high) - cases[0].low + 1
+  width = i128(arms[arms.size - 1].high) - arms[0].low + 1
   if width > mask_bits { return false }
 
-  first = cases[0].destination
-  other = cases.first_where(case => case.destination != first) else return true
-  not cases[1..].any(case => case.follows_default)
-    and cases.all(case => case.destination == first or case.destination == other.destination)
+  first = arms[0].destination
+  other = arms.first_where(arm => arm.destination != first) else return true
+  not arms[1..].any(arm => arm.follows_default)
+    and arms.all(arm => arm.destination == first or arm.destination == other.destination)
 }
 
 // Whether some masks send the same values to the same destinations as some runs, if bit 0 is base.

@@ -1,6 +1,6 @@
-test "one mask settles two destinations, unless the default comes between their cases" {
+test "one mask settles two destinations, unless the default comes between their arms" {
   after_default = each(0..4)
-  cases = List.filled_by(4, i => Run {
+  arms = List.filled_by(4, i => Run {
     low: 5 * i,
     high: 5 * i,
     destination: u32(1 + i % 2),
@@ -8,5 +8,5 @@ test "one mask settles two destinations, unless the default comes between their 
     follows_default: i == after_default,
   })
 
-  expect fit_one_mask(cases) == (after_default == 0)
+  expect fit_one_mask(arms) == (after_default == 0)
 }

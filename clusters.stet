@@ -1,4 +1,4 @@
-// Finds the clusters of cases that something better than comparisons can settle.
+// Finds the clusters of arms that something better than comparisons can settle.
 
 import ./bit_tests
 import ./dense { Percent, Stretch, is_dense, times_in, value_count }
@@ -43,28 +43,28 @@ pub fn find(
   claim every cluster in result { cluster.suits(runs, default, min_density) }
   claim result.sum(cluster => cluster.table_size()) <= table_space
 
-  cases = runs.filter(run => run.destination != default)
-  proof cases_keep_order(runs, default)
-  picked = pick(cases, table_space, min_density)
+  arms = runs.filter(run => run.destination != default)
+  proof arms_keep_order(runs, default)
+  picked = pick(arms, table_space, min_density)
 
-  // The cases that are left between those may still suit bit tests.
+  // The arms that are left between those may still suit bit tests.
   var clusters = List<Cluster>(), done = 0
   for at, (stretch, technique) in picked {
     invariant done == if at == 0 { 0 } else { picked[at - 1].0.end }
-    invariant every cluster in clusters { cluster.suits(cases, default, min_density) }
-    invariant clusters.sum(cluster => cluster.table_size()) == space_taken(cases, picked[..at])
+    invariant every cluster in clusters { cluster.suits(arms, default, min_density) }
+    invariant clusters.sum(cluster => cluster.table_size()) == space_taken(arms, picked[..at])
 
-    add_bit_tests(edit clusters, cases, done, stretch.start)
+    add_bit_tests(edit clusters, arms, done, stretch.start)
     proof if technique is :jump_table {
-      filled_is_of_slice(cases, default, stretch.start, stretch.end)
-      cases_are_filled(cases[stretch.start..stretch.end], default)
+      filled_is_of_slice(arms, default, stretch.start, stretch.end)
+      arms_are_filled(arms[stretch.start..stretch.end], default)
     }
 
-    clusters.push(cluster_of(cases[stretch.start..stretch.end], technique))
+    clusters.push(cluster_of(arms[stretch.start..stretch.end], technique))
     done = stretch.end
   }
 
-  add_bit_tests(edit clusters, cases, done, cases.size)
+  add_bit_tests(edit clusters, arms, done, arms.size)
   prove every cluster in clusters { cluster.suits(runs, default, min_density) } by {
     default_adds_nothing(runs, default, cluster.low, cluster.high)
   }
@@ -73,24 +73,24 @@ pub fn find(
 }
 
 // Returns the dense stretches that get a table or a single mask, in rising order.
-fn pick(cases: [Run], table_space: Size, min_density: Percent) -> List<(Stretch, Technique)> {
-  proved require are_rising(cases)
+fn pick(arms: [Run], table_space: Size, min_density: Percent) -> List<(Stretch, Technique)> {
+  proved require are_rising(arms)
   claim never panics
-  claim all_fit(cases, result, min_density)
-  claim space_taken(cases, result) <= table_space
+  claim all_fit(arms, result, min_density)
+  claim space_taken(arms, result) <= table_space
   claim every i in 1..result.size { result[i - 1].0.end <= result[i].0.start }
 
   // One mask takes as few tests as a table, and none of its space.
   var picked = List<(Stretch, Technique)>(), candidates = List<Stretch>()
-  found = dense.find(cases, min_density)
+  found = dense.find(arms, min_density)
   for at, stretch in found {
-    invariant all_fit(cases, picked, min_density) and space_taken(cases, picked) == 0
-    invariant tables.all_dense(cases, candidates, min_density)
+    invariant all_fit(arms, picked, min_density) and space_taken(arms, picked) == 0
+    invariant tables.all_dense(arms, candidates, min_density)
     invariant every index: Int {
       times_picked(picked, index) + times_in(candidates, index) == times_in(found[..at], index)
     }
 
-    if bit_tests.fit_one_mask(cases[stretch.start..stretch.end]) {
+    if bit_tests.fit_one_mask(arms[stretch.start..stretch.end]) {
       picked.push((stretch, :bit_tests))
     } else {
       candidates.push(stretch)
@@ -98,11 +98,10 @@ fn pick(cases: [Run], table_space: Size, min_density: Percent) -> List<(Stretch,
   }
 
   spec masked = picked
-  chosen = tables.choose(cases, candidates, table_space, min_density)
+  chosen = tables.choose(arms, candidates, table_space, min_density)
   for at, stretch in chosen {
-    invariant all_fit(cases, picked, min_density)
-    invariant space_taken(cases, picked)
-      == chosen[..at].sum(each => tables.bytes_needed(cases, each))
+    invariant all_fit(arms, picked, min_density)
+    invariant space_taken(arms, picked) == chosen[..at].sum(each => tables.bytes_needed(arms, each))
     invariant every index: Int {
       times_picked(picked, index) == times_picked(masked, index) + times_in(chosen[..at], index)
     }
@@ -112,7 +111,7 @@ fn pick(cases: [Run], table_space: Size, min_density: Percent) -> List<(Stretch,
 
   prove every index: Int { times_picked(picked, index) <= 1 }
   picked.sort_by_int(((stretch, _)) => stretch.start)
-  prove all_fit(cases, picked, min_density)
+  prove all_fit(arms, picked, min_density)
   prove every index: Int { times_picked(picked, index) <= 1 }
   prove every i in 1..picked.size { picked[i - 1].0.end <= picked[i].0.start } by {
     neighbors_are_counted(picked, i, picked[i].0.start)
@@ -121,17 +120,17 @@ fn pick(cases: [Run], table_space: Size, min_density: Percent) -> List<(Stretch,
   picked
 }
 
-// Adds clusters of bit tests for the cases from index first up to index end.
-fn add_bit_tests(edit clusters: List<Cluster>, cases: [Run], first: Size, end: Size) {
-  proved require are_rising(cases), first <= end <= cases.size
-  claim adds_only_masks(old clusters, clusters, cases)
+// Adds clusters of bit tests for the arms from index first up to index end.
+fn add_bit_tests(edit clusters: List<Cluster>, arms: [Run], first: Size, end: Size) {
+  proved require are_rising(arms), first <= end <= arms.size
+  claim adds_only_masks(old clusters, clusters, arms)
 
   var start = first
   while start < end {
     decreases end - start
 
-    if bit_tests.cluster_size(cases[start..end]) is some(size) {
-      clusters.push(cluster_of(cases[start..start + size], :bit_tests))
+    if bit_tests.cluster_size(arms[start..end]) is some(size) {
+      clusters.push(cluster_of(arms[start..start + size], :bit_tests))
       start += size
     } else {
       start += 1
@@ -139,6 +138,6 @@ fn add_bit_tests(edit clusters: List<Cluster>, cases: [Run], first: Size, end: S
   }
 }
 
-fn cluster_of(cases: [Run], technique: Technique) -> Cluster {
-  Cluster { low: cases[0].low, high: cases[cases.size - 1].high, technique }
+fn cluster_of(arms: [Run], technique: Technique) -> Cluster {
+  Cluster { low: arms[0].low, high: arms[arms.size - 1].high, technique }
 }

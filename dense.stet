@@ -1,4 +1,4 @@
-// Divides cases into as few parts as possible, where a part is one case or a dense stretch.
+// Divides arms into as few parts as possible, where a part is one arm or a dense stretch.
 //
 // A stretch's subset needn't be dense, so taking the longest one first can lose. The usual exact
 // method tries every start for every end. Here each start and each end gets a level, such that a
@@ -10,81 +10,78 @@ import ./merging { Run }
 
 part proofs/dense
 
-// Comparisons settle fewer cases than this about as quickly as a table does.
-pub const fewest_cases = 4
+// Comparisons settle fewer arms than this about as quickly as a table does.
+pub const fewest_for_table = 4
 
 // A wider range would fill hundreds of bytes with one destination, to save a comparison or two.
 const widest_range = 64
 
 pub type Percent = Int where 1 <= it <= 100
 
-// The cases from index start up to, but not including, index end.
+// The arms from index start up to, but not including, index end.
 pub data Stretch { start: Size, end: Size }
 
-pub spec fn Stretch.lies_in(self, cases: [Run]) -> Bool { @start < @end <= cases.size }
+pub spec fn Stretch.lies_in(self, arms: [Run]) -> Bool { @start < @end <= arms.size }
 
 pub spec fn Stretch.holds(self, other: Stretch) -> Bool {
   @start <= other.start <= other.end <= @end
 }
 
-// How many times a stretch has the case with this index, which is 0 or 1.
+// How many times a stretch has the arm with this index, which is 0 or 1.
 pub spec fn Stretch.times(self, index: Int) -> Int {
   if @start <= index < @end { 1 } else { 0 }
 }
 
-// How many of the stretches have the case with this index. If that's never more than 1, none of
+// How many of the stretches have the arm with this index. If that's never more than 1, none of
 // them overlap, whatever order they're in.
 pub spec fn times_in(stretches: [Stretch], index: Int) -> Int {
   stretches.sum(stretch => stretch.times(index))
 }
 
-// The number of possible values that some cases have.
-pub spec fn value_count(cases: [Run]) -> Int {
-  cases.sum(case => case.high - case.low + 1 - case.holes)
-}
+// The number of possible values that some arms have.
+pub spec fn value_count(arms: [Run]) -> Int { arms.sum(arm => arm.high - arm.low + 1 - arm.holes) }
 
-// Whether a stretch has enough cases for a table, and they fill enough of it.
-pub spec fn is_dense(cases: [Run], stretch: Stretch, min_density: Int) -> Bool {
-  stretch.start + fewest_cases <= stretch.end <= cases.size
-    and 100 * value_count(cases[stretch.start..stretch.end])
-      >= min_density * (cases[stretch.end - 1].high - cases[stretch.start].low + 1)
+// Whether a stretch has enough arms for a table, and they fill enough of it.
+pub spec fn is_dense(arms: [Run], stretch: Stretch, min_density: Int) -> Bool {
+  stretch.start + fewest_for_table <= stretch.end <= arms.size
+    and 100 * value_count(arms[stretch.start..stretch.end])
+      >= min_density * (arms[stretch.end - 1].high - arms[stretch.start].low + 1)
 }
 
 // The bytes that a stretch's table would take.
-pub fn table_size(cases: [Run], stretch: Stretch) -> i128 {
-  (i128(cases[stretch.end - 1].high) - cases[stretch.start].low + 1) * entry_size
+pub fn table_size(arms: [Run], stretch: Stretch) -> i128 {
+  (i128(arms[stretch.end - 1].high) - arms[stretch.start].low + 1) * entry_size
 }
 
-// Returns the dense stretches, in rising order. The cases are runs in rising order, without
-// those that go to the default.
-pub fn find(cases: [Run], min_density: Percent) -> List<Stretch> {
+// Returns the dense stretches of some arms. Both are in rising order.
+pub fn find(arms: [Run], min_density: Percent) -> List<Stretch> {
   claim never panics
-  claim every stretch in result { is_dense(cases, stretch, min_density) }
+  claim every stretch in result { is_dense(arms, stretch, min_density) }
   claim every index: Int {
-    times_in(result, index) <= if 0 <= index < cases.size { 1 } else { 0 }
+    times_in(result, index) <= if 0 <= index < arms.size { 1 } else { 0 }
   }
 
   var found = List<Stretch>(), start = 0
-  for end in 0..cases.size + 1 {
+  for end in 0..arms.size + 1 {
     invariant 0 <= start <= end
-    invariant every stretch in found { is_dense(cases, stretch, min_density) }
+    invariant every stretch in found { is_dense(arms, stretch, min_density) }
     invariant every index: Int {
       times_in(found, index) <= if 0 <= index < start { 1 } else { 0 }
     }
 
-    if end < cases.size and cases[end].width() <= widest_range { continue }
-    if end - start >= fewest_cases {
+    if end < arms.size and arms[end].width() <= widest_range { continue }
+    if end - start >= fewest_for_table {
       spec earlier = found
-      parts = partition(cases[start..end], min_density)
+      parts = partition(arms[start..end], min_density)
       for at, part in parts {
-        invariant every stretch in found { is_dense(cases, stretch, min_density) }
+        invariant every stretch in found { is_dense(arms, stretch, min_density) }
         invariant every index: Int {
           times_in(found, index) == times_in(earlier, index) + times_in(parts[..at], index - start)
         }
 
         prove identical(
-          cases[start..end][part.start..part.end],
-          cases[start + part.start..start + part.end],
+          arms[start..end][part.start..part.end],
+          arms[start + part.start..start + part.end],
         )
         found.push(Stretch { start: start + part.start, end: start + part.end })
       }
@@ -96,49 +93,49 @@ pub fn find(cases: [Run], min_density: Percent) -> List<Stretch> {
   found
 }
 
-// The best division of the cases before some index: its number of parts, and where the last starts.
+// The best division of the arms before some index: its number of parts, and where the last starts.
 data Division { parts: Size, last_start: Size }
 
-fn partition(cases: [Run], min_density: Percent) -> List<Stretch> {
+fn partition(arms: [Run], min_density: Percent) -> List<Stretch> {
   claim never panics
-  claim every stretch in result { is_dense(cases, stretch, min_density) }
+  claim every stretch in result { is_dense(arms, stretch, min_density) }
   claim every index: Int {
-    times_in(result, index) <= if 0 <= index < cases.size { 1 } else { 0 }
+    times_in(result, index) <= if 0 <= index < arms.size { 1 } else { 0 }
   }
 
-  // A level is 100 for each possible value of the cases so far, less min_density for each integer
+  // A level is 100 for each possible value of the arms so far, less min_density for each integer
   // passed.
-  var start_levels = [i128(0); fewest_cases], filled = i128(0)
-  var starts = Starts.new(cases.size)
-  var best = List.filled(cases.size + 1, Division { parts: 0, last_start: 0 })
-  for index, case in cases {
-    invariant filled == value_count(cases[..index])
+  var start_levels = [i128(0); fewest_for_table], filled = i128(0)
+  var starts = Starts.new(arms.size)
+  var best = List.filled(arms.size + 1, Division { parts: 0, last_start: 0 })
+  for index, arm in arms {
+    invariant filled == value_count(arms[..index])
     invariant -index * (1 << 65) <= filled <= index * (1 << 64)
-    invariant every start in max(index - fewest_cases, 0)..index {
-      start_levels[start % fewest_cases] == start_level(cases, start, min_density)
+    invariant every start in max(index - fewest_for_table, 0)..index {
+      start_levels[start % fewest_for_table] == start_level(arms, start, min_density)
     }
 
-    invariant every node in starts.nodes { is_start_for(node, cases, index, min_density) }
+    invariant every node in starts.nodes { is_start_for(node, arms, index, min_density) }
     invariant starts.most_parts <= index
-    invariant best.size == cases.size + 1 and every end in 0..index + 1 { best[end].parts <= end }
-    invariant every end in 1..index + 1 { is_part(cases, best[end].last_start, end, min_density) }
+    invariant best.size == arms.size + 1 and every end in 0..index + 1 { best[end].parts <= end }
+    invariant every end in 1..index + 1 { is_part(arms, best[end].last_start, end, min_density) }
 
-    start_levels[index % fewest_cases] = 100 * filled - i128(case.low) * min_density
-    filled += case.width() - case.holes
-    end_level = 100 * filled - (i128(case.high) + 1) * min_density
+    start_levels[index % fewest_for_table] = 100 * filled - i128(arm.low) * min_density
+    filled += arm.width() - arm.holes
+    end_level = 100 * filled - (i128(arm.high) + 1) * min_density
 
-    // A start is held back until a stretch from it would have enough cases.
-    if Size.of(index + 1 - fewest_cases) is some(start) {
+    // A start is held back until a stretch from it would have enough arms.
+    if Size.of(index + 1 - fewest_for_table) is some(start) {
       starts.add(best[start].parts, Start {
-        level: start_levels[start % fewest_cases],
+        level: start_levels[start % fewest_for_table],
         index: start,
       })
     }
 
-    prove every node in starts.nodes { is_start_for(node, cases, index + 1, min_density) }
+    prove every node in starts.nodes { is_start_for(node, arms, index + 1, min_density) }
     best[index + 1] = Division { parts: best[index].parts + 1, last_start: index }
     if starts.first_at_most(end_level) is some(start) and best[start].parts < best[index].parts {
-      proof levels_show_density(cases, start, index + 1, min_density)
+      proof levels_show_density(arms, start, index + 1, min_density)
       best[index + 1] = Division { parts: best[start].parts + 1, last_start: start }
     }
   }
@@ -177,9 +174,9 @@ data Start { level: i128, index: Size }
 // numbers from n less its lowest bit, up to n - 1.
 type Starts { nodes: List<Start>, most_parts: Size = 0 }
 
-fn Starts.new(case_count: Size) -> Starts {
+fn Starts.new(arm_count: Size) -> Starts {
   unused = Start { level: i128.max_value(), index: 0 }
-  Starts { nodes: List.filled((1 << case_count.bit_width()) + 1, unused) }
+  Starts { nodes: List.filled((1 << arm_count.bit_width()) + 1, unused) }
 }
 
 fn Starts.add(edit self, parts_before: Size, start: Start) {

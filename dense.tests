@@ -4,8 +4,8 @@ fn singles(values: [Int]) -> List<Run> { values.map(x => range(x, x)) }
 
 fn range(low: Int, high: Int) -> Run { Run { low, high, destination: 1, weight: 1.0 } }
 
-fn found_in(cases: [Run], min_density: Percent) -> List<(Int, Int)> {
-  find(cases, min_density).map(each => (each.start, each.end))
+fn found_in(arms: [Run], min_density: Percent) -> List<(Int, Int)> {
+  find(arms, min_density).map(each => (each.start, each.end))
 }
 
 test "a stretch that's exactly at the threshold is dense" {
@@ -14,10 +14,10 @@ test "a stretch that's exactly at the threshold is dense" {
   expect found_in(singles([0, 1, 2, 10]), 40) == []
 }
 
-test "the impossible values inside a case count as empty" {
-  cases = [Run { ..range(0, 9), holes: 8 }] + singles([10, 20, 30])
-  expect found_in(cases, 16) == [(0, 4)]
-  expect found_in(cases, 17) == []
+test "the impossible values inside an arm count as empty" {
+  arms = [Run { ..range(0, 9), holes: 8 }] + singles([10, 20, 30])
+  expect found_in(arms, 16) == [(0, 4)]
+  expect found_in(arms, 17) == []
 }
 
 test "a stretch stops short, if that lets the next one start" {
@@ -36,41 +36,41 @@ test "a wide range is left out" {
   expect found_in(around[..4] + [range(4, 68)] + around[4..], 40) == [(0, 4), (5, 9)]
 }
 
-fn is_plainly_dense(cases: [Run], min_density: Percent) -> Bool {
-  filled = cases.sum(case => case.high - case.low + 1)
-  entries = cases[cases.size - 1].high - cases[0].low + 1
-  cases.size >= 4 and filled * 100 >= entries * min_density
+fn is_plainly_dense(arms: [Run], min_density: Percent) -> Bool {
+  filled = arms.sum(arm => arm.high - arm.low + 1)
+  entries = arms[arms.size - 1].high - arms[0].low + 1
+  arms.size >= 4 and filled * 100 >= entries * min_density
 }
 
 // Tries every start for every end.
-fn fewest_parts(cases: [Run], min_density: Percent) -> Int {
+fn fewest_parts(arms: [Run], min_density: Percent) -> Int {
   var fewest: List<Int> = [0]
-  for end in 1..=cases.size {
+  for end in 1..=arms.size {
     var parts = fewest[end - 1] + 1
     for start in 0..end {
-      if is_plainly_dense(cases[start..end], min_density) { parts = min(parts, fewest[start] + 1) }
+      if is_plainly_dense(arms[start..end], min_density) { parts = min(parts, fewest[start] + 1) }
     }
 
     fewest.push(parts)
   }
 
-  fewest[cases.size]
+  fewest[arms.size]
 }
 
 test "no division has fewer parts" (seed: Int, min_density: Percent) {
-  var rng = random.new(seed), cases = List<Run>(), next = -50
+  var rng = random.new(seed), arms = List<Run>(), next = -50
   for _ in 0..rng.below(70) {
     high = next + rng.below(2)
-    cases.push(range(next, high))
+    arms.push(range(next, high))
     next = high + 1 + rng.below((if rng.chance(0.2) { 1500 } else { 200 }) / min_density)
   }
 
-  var parts = cases.size, done = 0
-  for (start, end) in found_in(cases, min_density) {
-    expect start >= done and is_plainly_dense(cases[start..end], min_density)
+  var parts = arms.size, done = 0
+  for (start, end) in found_in(arms, min_density) {
+    expect start >= done and is_plainly_dense(arms[start..end], min_density)
     parts -= end - start - 1
     done = end
   }
 
-  expect parts == fewest_parts(cases, min_density)
+  expect parts == fewest_parts(arms, min_density)
 }

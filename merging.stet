@@ -11,6 +11,8 @@ part proofs/merging
 
 // Neighboring values with one destination. Values with only impossible ones between them are
 // neighbors, so a run starts and ends at possible values, but may have others inside it.
+//
+// An arm is a run that doesn't go to the default. Clusters are looked for in a list of just those.
 pub data Run {
   low: Int,
   high: Int,
@@ -22,7 +24,9 @@ pub data Run {
   // How many of the integers from low to high are impossible.
   holes: u64 = 0,
 
-  // Whether the run before this one goes to the default.
+  // Whether the run before this arm goes to the default. A list of arms can't otherwise tell if the
+  // integers between two of them are the default's or all impossible, which decides whether two
+  // destinations need one mask or two.
   follows_default: Bool = false,
 }
 

@@ -1,4 +1,4 @@
-// Finds the hottest part of a stretch of cases, in linear time. A part is some cases in a row that
+// Finds the hottest part of a stretch of arms, in linear time. A part is some arms in a row that
 // are enough for a table, meet the density threshold and fit the space.
 
 import ./dense { Percent, Stretch, is_dense, table_size, value_count }
@@ -9,27 +9,27 @@ part proofs/parts
 // Where a part might end. As in dense.stet, it's dense just when it ends no lower than it starts.
 data End { index: Size, level: i128 }
 
-// The weight of some cases' heaviest, and of all the rest.
+// The weight of some arms' heaviest, and of all the rest.
 data Heat { heaviest: F64 = 0.0, rest: F64 = 0.0 }
 
 pub spec fn is_part(
-  cases: [Run],
+  arms: [Run],
   part: Stretch,
   within: Stretch,
   space: Int,
   min_density: Int,
 ) -> Bool {
   within.holds(part)
-    and is_dense(cases, part, min_density)
-    and 4 * (cases[part.end - 1].high - cases[part.start].low + 1) <= space
+    and is_dense(arms, part, min_density)
+    and 4 * (arms[part.end - 1].high - arms[part.start].low + 1) <= space
 }
 
 // Returns the parts of a stretch that lie in no longer one. Both their starts and their ends rise.
-// One more case never makes a part colder, so the hottest is among them.
-pub fn longest(cases: [Run], within: Stretch, space: Size, min_density: Percent) -> List<Stretch> {
-  proved require are_rising(cases), within.start <= within.end <= cases.size
+// One more arm never makes a part colder, so the hottest is among them.
+pub fn longest(arms: [Run], within: Stretch, space: Size, min_density: Percent) -> List<Stretch> {
+  proved require are_rising(arms), within.start <= within.end <= arms.size
   claim never panics
-  claim every part in result { is_part(cases, part, within, space, min_density) }
+  claim every part in result { is_part(arms, part, within, space, min_density) }
 
   // These ends fit the space, lie beyond the last part, and are each higher than all the later
   // ones.
@@ -37,20 +37,20 @@ pub fn longest(cases: [Run], within: Stretch, space: Size, min_density: Percent)
   var found = List<Stretch>(), filled_to_start = i128(0), filled_to_reach = i128(0)
   for start in within.start..within.end {
     invariant within.start <= reach <= within.end
-    invariant is_filled(filled_to_start, cases[within.start..start])
-    invariant is_filled(filled_to_reach, cases[within.start..reach])
-    invariant every end in ends.items() { end.suits(cases, within, start, space, min_density) }
-    invariant every part in found { is_part(cases, part, within, space, min_density) }
+    invariant is_filled(filled_to_start, arms[within.start..start])
+    invariant is_filled(filled_to_reach, arms[within.start..reach])
+    invariant every end in ends.items() { end.suits(arms, within, start, space, min_density) }
+    invariant every part in found { is_part(arms, part, within, space, min_density) }
 
-    while reach < within.end and table_size(cases, Stretch { start, end: reach + 1 }) <= space {
+    while reach < within.end and table_size(arms, Stretch { start, end: reach + 1 }) <= space {
       invariant within.start <= reach <= within.end
-      invariant is_filled(filled_to_reach, cases[within.start..reach])
-      invariant every end in ends.items() { end.suits(cases, within, start, space, min_density) }
+      invariant is_filled(filled_to_reach, arms[within.start..reach])
+      invariant every end in ends.items() { end.suits(arms, within, start, space, min_density) }
 
-      filled_to_reach += cases[reach].width() - cases[reach].holes
-      level = 100 * filled_to_reach - (i128(cases[reach].high) + 1) * min_density
+      filled_to_reach += arms[reach].width() - arms[reach].holes
+      level = 100 * filled_to_reach - (i128(arms[reach].high) + 1) * min_density
       while ends.last() is some(last) and last.level <= level {
-        invariant every end in ends.items() { end.suits(cases, within, start, space, min_density) }
+        invariant every end in ends.items() { end.suits(arms, within, start, space, min_density) }
 
         ends.pop_back()
       }
@@ -59,35 +59,35 @@ pub fn longest(cases: [Run], within: Stretch, space: Size, min_density: Percent)
       ends.push_back(End { index: reach, level })
     }
 
-    start_level = 100 * filled_to_start - i128(cases[start].low) * min_density
+    start_level = 100 * filled_to_start - i128(arms[start].low) * min_density
     var end = start
     while ends.first() is some(first) and first.level >= start_level {
-      invariant every each in ends.items() { each.suits(cases, within, start, space, min_density) }
-      invariant end - start < dense.fewest_cases
-        or is_part(cases, Stretch { start, end }, within, space, min_density)
+      invariant every each in ends.items() { each.suits(arms, within, start, space, min_density) }
+      invariant end - start < dense.fewest_for_table
+        or is_part(arms, Stretch { start, end }, within, space, min_density)
 
-      proof end_shows_density(cases, within, start, first, space, min_density)
+      proof end_shows_density(arms, within, start, first, space, min_density)
       end = first.index
       ends.pop_front()
     }
 
-    if end - start >= dense.fewest_cases { found.push(Stretch { start, end }) }
-    filled_to_start += cases[start].width() - cases[start].holes
+    if end - start >= dense.fewest_for_table { found.push(Stretch { start, end }) }
+    filled_to_start += arms[start].width() - arms[start].holes
   }
 
   found
 }
 
-// Returns the part with the most weight apart from its heaviest case, which one comparison could
-// settle. That case breaks a tie, unless it outweighs the rest and so may never arrive. After that,
-// the most cases win, and then the first part. The parts' starts and ends both have to rise.
-pub fn hottest(cases: [Run], parts: [Stretch]) -> Stretch? {
-  proved require every part in parts { part.lies_in(cases) }
+// Returns the part with the most weight apart from its heaviest arm, which one comparison could
+// settle. That arm breaks a tie, unless it outweighs the rest and so may never arrive. After that,
+// the most arms win, and then the first part. The parts' starts and ends both have to rise.
+pub fn hottest(arms: [Run], parts: [Stretch]) -> Stretch? {
+  proved require every part in parts { part.lies_in(arms) }
   claim never panics
   claim if result is some(part) { parts.has(part) } else { parts.size == 0 }
 
   // A sliding total would lose small weights to rounding once it had passed a huge one. So a part's
-  // heat is joined from two sides of a pivot. Entry i of `below` is for the i cases just below it.
+  // heat is joined from two sides of a pivot. Entry i of `below` is for the i arms just below it.
   var pivot = 0, below = List<Heat>(), above = Heat {}, done = 0
   var best: Stretch? = none, best_rank = (0.0, 0.0, 0)
   for part in parts {
@@ -95,12 +95,10 @@ pub fn hottest(cases: [Run], parts: [Stretch]) -> Stretch? {
       (pivot, done, above) = (part.end, part.end, Heat {})
       below.clear()
       below.push(Heat {})
-      for case in reverse cases[part.start..pivot] {
-        below.push(below[below.size - 1].with_case(case))
-      }
+      for arm in reverse arms[part.start..pivot] { below.push(below[below.size - 1].with_arm(arm)) }
     }
 
-    for index in done..part.end { above = above.with_case(cases[index]) }
+    for index in done..part.end { above = above.with_arm(arms[index]) }
     done = part.end
     heat = below[pivot - part.start].join(above)
     tie_breaker = if heat.heaviest > heat.rest { 0.0 } else { heat.heaviest }
@@ -111,7 +109,7 @@ pub fn hottest(cases: [Run], parts: [Stretch]) -> Stretch? {
   best
 }
 
-fn Heat.with_case(self, case: Run) -> Heat { @join(Heat { heaviest: case.weight }) }
+fn Heat.with_arm(self, arm: Run) -> Heat { @join(Heat { heaviest: arm.weight }) }
 
 fn Heat.join(self, other: Heat) -> Heat {
   rest = @rest + other.rest + min(@heaviest, other.heaviest)

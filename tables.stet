@@ -1,4 +1,4 @@
-// Decides which dense stretches of cases get the table space.
+// Decides which dense stretches of arms get the table space.
 
 import ./bit_tests
 import ./dense { Percent, Stretch, is_dense, table_size, times_in }
@@ -19,28 +19,28 @@ data Cut { tabled: Stretch, rest: List<Stretch> }
 // Returns the stretches that become tables, in no particular order. If the space is short, it goes
 // to those that save the most tests for each byte, and each spends it on its hottest part first.
 pub fn choose(
-  cases: [Run],
+  arms: [Run],
   candidates: [Stretch],
   space: Size,
   min_density: Percent,
 ) -> List<Stretch> {
-  proved require are_rising(cases), all_dense(cases, candidates, min_density)
+  proved require are_rising(arms), all_dense(arms, candidates, min_density)
   claim never panics
-  claim result.sum(stretch => bytes_needed(cases, stretch)) <= space
-  claim all_dense(cases, result, min_density)
+  claim result.sum(stretch => bytes_needed(arms, stretch)) <= space
+  claim all_dense(arms, result, min_density)
   claim every index: Int { times_in(result, index) <= times_in(candidates, index) }
 
-  if candidates.sum(stretch => table_size(cases, stretch)) <= space { return candidates }
+  if candidates.sum(stretch => table_size(arms, stretch)) <= space { return candidates }
 
   var bids = Heap<Bid>()
-  add_bids(edit bids, cases, candidates, space, min_density)
+  add_bids(edit bids, arms, candidates, space, min_density)
 
   var chosen = List<Stretch>(), left = space
-  while left >= dense.fewest_cases * entry_size and bids.pop(goes_first) is some(bid) {
-    invariant chosen.sum(stretch => bytes_needed(cases, stretch)) + left == space
-    invariant are_bids_for(bids.items(), cases)
+  while left >= dense.fewest_for_table * entry_size and bids.pop(goes_first) is some(bid) {
+    invariant chosen.sum(stretch => bytes_needed(arms, stretch)) + left == space
+    invariant are_bids_for(bids.items(), arms)
 
-    // No case is in two tables or bids.
+    // No arm is in two tables or bids.
     invariant every index: Int {
       times_in(chosen, index) + times_bid(bids.items(), index) <= times_in(candidates, index)
     }
@@ -48,16 +48,16 @@ pub fn choose(
     decreases (left, bids.size)
 
     // Others may have taken space since the bid, so all of its stretch is searched again.
-    Cut { tabled, rest } = cut(cases, bid.stretch, left, min_density) else continue
+    Cut { tabled, rest } = cut(arms, bid.stretch, left, min_density) else continue
     chosen.push(tabled)
-    left = Size(left - table_size(cases, tabled))
+    left = Size(left - table_size(arms, tabled))
     spec earlier = bids.items()
     for at, stretch in rest {
       invariant every index: Int {
         times_bid(bids.items(), index) <= times_bid(earlier, index) + times_in(rest[..at], index)
       }
 
-      add_bids(edit bids, cases, shortened(stretch, bid.stretch), left, min_density)
+      add_bids(edit bids, arms, shortened(stretch, bid.stretch), left, min_density)
     }
   }
 
@@ -67,15 +67,15 @@ pub fn choose(
 // A stretch bids with just its next table, so that a large cold one doesn't hide a hot part.
 fn add_bids(
   edit bids: Heap<Bid>,
-  cases: [Run],
+  arms: [Run],
   stretches: [Stretch],
   space: Size,
   min_density: Percent,
 ) {
-  proved require are_rising(cases), are_bids_for(bids.items(), cases)
-  proved require every stretch in stretches { stretch.start <= stretch.end <= cases.size }
+  proved require are_rising(arms), are_bids_for(bids.items(), arms)
+  proved require every stretch in stretches { stretch.start <= stretch.end <= arms.size }
   claim never panics
-  claim are_bids_for(bids.items(), cases)
+  claim are_bids_for(bids.items(), arms)
   claim every index: Int {
     times_bid(bids.items(), index)
       <= times_bid((old bids).items(), index) + times_in(stretches, index)
@@ -87,8 +87,8 @@ fn add_bids(
         <= times_bid((old bids).items(), index) + times_in(stretches[..at], index)
     }
 
-    Cut { tabled, .. } = cut(cases, stretch, space, min_density) else continue
-    saving = tests_saved(cases[tabled.start..tabled.end]) / F64(table_size(cases, tabled))
+    Cut { tabled, .. } = cut(arms, stretch, space, min_density) else continue
+    saving = tests_saved(arms[tabled.start..tabled.end]) / F64(table_size(arms, tabled))
     bids.push(Bid { stretch, saving }, goes_first)
   }
 }
@@ -97,39 +97,35 @@ fn goes_first(a: Bid, b: Bid) -> Bool {
   (-a.saving, a.stretch.start) < (-b.saving, b.stretch.start)
 }
 
-// Estimates the comparisons that it would take to tell some cases apart, from their entropy.
-fn tests_saved(cases: [Run]) -> F64 {
-  total = cases.sum(case => case.weight)
-  cases.sum(case => if case.weight > 0.0 {
-    case.weight * (total / case.weight).log2()
-  } else {
-    0.0
-  })
+// Estimates the comparisons that it would take to tell some arms apart, from their entropy.
+fn tests_saved(arms: [Run]) -> F64 {
+  total = arms.sum(arm => arm.weight)
+  arms.sum(arm => if arm.weight > 0.0 { arm.weight * (total / arm.weight).log2() } else { 0.0 })
 }
 
 // Cuts a table from a stretch, for its hottest part. If one mask settles that, it's left to the bit
 // tests, and the table is for the hottest part outside it that needs one.
-fn cut(cases: [Run], stretch: Stretch, space: Size, min_density: Percent) -> Cut? {
-  proved require are_rising(cases), stretch.start <= stretch.end <= cases.size
+fn cut(arms: [Run], stretch: Stretch, space: Size, min_density: Percent) -> Cut? {
+  proved require are_rising(arms), stretch.start <= stretch.end <= arms.size
   claim never panics
   claim if result is some(Cut { tabled, rest }) {
-    parts.is_part(cases, tabled, stretch, space, min_density)
+    parts.is_part(arms, tabled, stretch, space, min_density)
       and (every other in rest { stretch.holds(other) })
       and every index: Int {
         tabled.times(index) + times_in(rest, index) <= stretch.times(index)
       }
   }
 
-  hottest = try parts.hottest(cases, parts.longest(cases, stretch, space, min_density))
+  hottest = try parts.hottest(arms, parts.longest(arms, stretch, space, min_density))
   (below, above) = around(hottest, stretch)
-  if not bit_tests.fit_one_mask(cases[hottest.start..hottest.end]) {
+  if not bit_tests.fit_one_mask(arms[hottest.start..hottest.end]) {
     return Cut { tabled: hottest, rest: [below, above] }
   }
 
-  var others = parts.longest(cases, below, space, min_density)
-  others.append(parts.longest(cases, above, space, min_density))
-  others.retain(part => not bit_tests.fit_one_mask(cases[part.start..part.end]))
-  tabled = try parts.hottest(cases, others)
+  var others = parts.longest(arms, below, space, min_density)
+  others.append(parts.longest(arms, above, space, min_density))
+  others.retain(part => not bit_tests.fit_one_mask(arms[part.start..part.end]))
+  tabled = try parts.hottest(arms, others)
   (side, other_side) = if tabled.end <= below.end { (below, above) } else { (above, below) }
   (before, after) = around(tabled, side)
   Cut { tabled, rest: [before, after, other_side] }
@@ -141,7 +137,7 @@ fn around(part: Stretch, whole: Stretch) -> (Stretch, Stretch) {
 }
 
 // Halves what's left of a stretch, if it's still most of it. Otherwise each of many small tables
-// could cost a search of nearly all the cases.
+// could cost a search of nearly all the arms.
 fn shortened(rest: Stretch, whole: Stretch) -> List<Stretch> {
   proved require whole.holds(rest)
   claim every half in result { rest.holds(half) }
@@ -211,19 +207,19 @@ pub spec fn used_count(
   range_list(0, end).count(i => values.has(base + i) and entries.get(i) != default)
 }
 
-spec fn are_bids_for(bids: [Bid], cases: [Run]) -> Bool {
-  every bid in bids { bid.stretch.start <= bid.stretch.end <= cases.size }
+spec fn are_bids_for(bids: [Bid], arms: [Run]) -> Bool {
+  every bid in bids { bid.stretch.start <= bid.stretch.end <= arms.size }
 }
 
 spec fn times_bid(bids: [Bid], index: Int) -> Int { bids.sum(bid => bid.stretch.times(index)) }
 
-pub spec fn all_dense(cases: [Run], stretches: [Stretch], min_density: Int) -> Bool {
-  every stretch in stretches { is_dense(cases, stretch, min_density) }
+pub spec fn all_dense(arms: [Run], stretches: [Stretch], min_density: Int) -> Bool {
+  every stretch in stretches { is_dense(arms, stretch, min_density) }
 }
 
-pub spec fn bytes_needed(cases: [Run], stretch: Stretch) -> Int {
-  first = cases.get(stretch.start) else return 0
-  last = cases.get(stretch.end - 1) else return 0
+pub spec fn bytes_needed(arms: [Run], stretch: Stretch) -> Int {
+  first = arms.get(stretch.start) else return 0
+  last = arms.get(stretch.end - 1) else return 0
   4 * (last.high - first.low + 1)
 }
 

@@ -1,11 +1,11 @@
-// Trims the ends of a table, where its cases are tested ahead of it and never arrive.
+// Trims the ends of a table, where its arms are tested ahead of it and never arrive.
 
-import ./dense { Percent, fewest_cases }
+import ./dense { Percent, fewest_for_table }
 import ./machine { Destination }
 import ./merging { Run, are_rising }
 import ./tables { filled_count }
 
-// Of the runs from start up to end, returns those of the narrowest table that has every case that
+// Of the runs from start up to end, returns those of the narrowest table that has every arm that
 // still arrives, or none if it needs them all. The shortcuts are the indexes of the runs that
 // don't.
 pub fn narrowest(
@@ -29,7 +29,7 @@ pub fn narrowest(
   while core_start < core_end and is_spare(runs, core_end - 1, shortcuts, default) { core_end -= 1 }
   if core_start == start and core_end == end { return none }
 
-  // Losing one case may leave a table too sparse where losing two doesn't, so every pair of ends is
+  // Losing one arm may leave a table too sparse where losing two doesn't, so every pair of ends is
   // tried. There are few, since each shortcut takes much of the traffic.
   core_filled = filled_count(runs[core_start..core_end], default)
   var best: (Size, Size)? = none, best_width = width_of(runs[start..end])
@@ -44,7 +44,7 @@ pub fn narrowest(
           and are_dense(runs[low..high], default, min_density)
       }
 
-      if not has_cases_for_table(runs[from..to], default) { continue }
+      if not has_arms_for_table(runs[from..to], default) { continue }
 
       width = width_of(runs[from..to])
       filled = filled_count(runs[from..core_start], default)
@@ -69,10 +69,11 @@ fn is_spare(runs: [Run], index: Int, shortcuts: Set<Int>, default: Destination) 
   runs[index].destination == default or shortcuts.has(index)
 }
 
-// Whether some runs have enough cases, with one at each end.
-fn has_cases_for_table(runs: [Run], default: Destination) -> Bool {
+// Whether some runs have enough arms, with one at each end.
+fn has_arms_for_table(runs: [Run], default: Destination) -> Bool {
   // Neighbors never both go to the default, so it's enough to count the first few.
-  runs.first_items(2 * fewest_cases).count(run => run.destination != default) >= fewest_cases
+  runs.first_items(2 * fewest_for_table).count(run => run.destination != default)
+      >= fewest_for_table
     and runs[0].destination != default
     and runs[runs.size - 1].destination != default
 }

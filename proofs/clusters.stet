@@ -1,29 +1,29 @@
-// Why what's known of the stretches of cases holds of the clusters of runs.
+// Why what's known of the stretches of arms holds of the clusters of runs.
 
 part of clusters
 
-spec fn all_fit(cases: [Run], picked: [(Stretch, Technique)], min_density: Int) -> Bool {
+spec fn all_fit(arms: [Run], picked: [(Stretch, Technique)], min_density: Int) -> Bool {
   every (stretch, technique) in picked {
-    is_dense(cases, stretch, min_density)
-      and (technique is :jump_table or bit_tests.fit_a_word(cases[stretch.start..stretch.end]))
+    is_dense(arms, stretch, min_density)
+      and (technique is :jump_table or bit_tests.fit_a_word(arms[stretch.start..stretch.end]))
   }
 }
 
-spec fn space_taken(cases: [Run], picked: [(Stretch, Technique)]) -> Int {
-  picked.sum(each => if each.1 is :jump_table { tables.bytes_needed(cases, each.0) } else { 0 })
+spec fn space_taken(arms: [Run], picked: [(Stretch, Technique)]) -> Int {
+  picked.sum(each => if each.1 is :jump_table { tables.bytes_needed(arms, each.0) } else { 0 })
 }
 
 spec fn times_picked(picked: [(Stretch, Technique)], index: Int) -> Int {
   picked.sum(each => each.0.times(index))
 }
 
-spec fn adds_only_masks(before: [Cluster], after: [Cluster], cases: [Run]) -> Bool {
+spec fn adds_only_masks(before: [Cluster], after: [Cluster], arms: [Run]) -> Bool {
   after.sum(cluster => cluster.table_size()) == before.sum(cluster => cluster.table_size())
     and before.is_prefix_of(after)
     and every i in before.size..after.size {
       after[i].technique is :bit_tests
         and 0 <= after[i].high - after[i].low < mask_bits
-        and any case in cases { case.high == after[i].high }
+        and any arm in arms { arm.high == after[i].high }
     }
 }
 
@@ -36,7 +36,7 @@ spec fn without_default(runs: [Run], default: Destination) -> [Run] {
   runs.filter(run => run.destination != default)
 }
 
-proof fn cases_keep_order(runs: [Run], default: Destination) {
+proof fn arms_keep_order(runs: [Run], default: Destination) {
   require are_rising(runs)
   claim are_rising(without_default(runs, default))
 }
@@ -46,9 +46,9 @@ proof fn default_adds_nothing(runs: [Run], default: Destination, low: Int, high:
     == filled_between(runs, default, low, high)
 }
 
-proof fn cases_are_filled(cases: [Run], default: Destination) {
-  require every case in cases { case.destination != default }
-  claim cases.sum(case => case.filled(default)) == value_count(cases)
+proof fn arms_are_filled(arms: [Run], default: Destination) {
+  require every arm in arms { arm.destination != default }
+  claim arms.sum(arm => arm.filled(default)) == value_count(arms)
 }
 
 pub proof fn filled_is_of_slice(runs: [Run], default: Destination, start: Int, end: Int) {

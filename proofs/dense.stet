@@ -2,32 +2,32 @@
 
 part of dense
 
-spec fn start_level(cases: [Run], start: Int, min_density: Int) -> Int {
-  require 0 <= start < cases.size
+spec fn start_level(arms: [Run], start: Int, min_density: Int) -> Int {
+  require 0 <= start < arms.size
 
-  100 * value_count(cases[..start]) - cases[start].low * min_density
+  100 * value_count(arms[..start]) - arms[start].low * min_density
 }
 
 // Whether a node of the tree is unused, or has a start that's far enough from an end.
-spec fn is_start_for(node: Start, cases: [Run], end: Int, min_density: Int) -> Bool {
+spec fn is_start_for(node: Start, arms: [Run], end: Int, min_density: Int) -> Bool {
   node.level == i128.max_value()
-    or (node.index + fewest_cases <= end <= cases.size
-      and node.level == start_level(cases, node.index, min_density))
+    or (node.index + fewest_for_table <= end <= arms.size
+      and node.level == start_level(arms, node.index, min_density))
 }
 
-// Whether the cases from start up to end are a single one, or a dense stretch.
-spec fn is_part(cases: [Run], start: Size, end: Size, min_density: Int) -> Bool {
-  start + 1 == end or is_dense(cases, Stretch { start, end }, min_density)
+// Whether the arms from start up to end are a single one, or a dense stretch.
+spec fn is_part(arms: [Run], start: Size, end: Size, min_density: Int) -> Bool {
+  start + 1 == end or is_dense(arms, Stretch { start, end }, min_density)
 }
 
-// Whether a stretch has several cases, and is the last part of the best division that ends with it.
+// Whether a stretch has several arms, and is the last part of the best division that ends with it.
 spec fn is_last_part(best: [Division], stretch: Stretch) -> Bool {
   stretch.start + 1 < stretch.end < best.size and best[stretch.end].last_start == stretch.start
 }
 
-proof fn levels_show_density(cases: [Run], start: Size, end: Size, min_density: Int) {
-  require start + fewest_cases <= end <= cases.size
-  require start_level(cases, start, min_density)
-    <= 100 * value_count(cases[..end]) - (cases[end - 1].high + 1) * min_density
-  claim is_dense(cases, Stretch { start, end }, min_density)
+proof fn levels_show_density(arms: [Run], start: Size, end: Size, min_density: Int) {
+  require start + fewest_for_table <= end <= arms.size
+  require start_level(arms, start, min_density)
+    <= 100 * value_count(arms[..end]) - (arms[end - 1].high + 1) * min_density
+  claim is_dense(arms, Stretch { start, end }, min_density)
 }
