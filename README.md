@@ -174,9 +174,9 @@ range.
 ## How it works
 1. The cases are cut down to the possible values (values.stet), neighbors are merged, and the gaps
    are given to the default (merging.stet).
-2. The cases are divided into the fewest dense stretches and single cases (dense.stet).
+2. The cases are divided into the fewest dense stretches and single cases (dividing.stet).
 3. Table space goes to the stretches that save the most tests for each byte, and one that's too
-   large keeps a table for its hottest part (tables.stet, parts.stet). Close cases with few
+   large keeps a table for its hottest part (bidding.stet, parts.stet). Close cases with few
    destinations get bit tests (bit_tests.stet), and the rest get comparisons.
 4. A search tree joins them. Each node tests for something heavy, or else halves the weight
    (tree.stet). A table loses the ends that are tested ahead of it (trimming.stet), and one that's
@@ -245,7 +245,7 @@ Other tests check that:
 - The code doesn't depend on how the possible values are written, or on any dead case.
 - The code with tables is kept unless the plain code beats it, judged in exact arithmetic on small
   switches. Rounding decides nothing there, and a real difference of 1e-12 does.
-- No division has fewer parts than step 2's, and scattered cases average within 1.5 tests of their
+- No division has fewer groups than step 2's, and scattered cases average within 1.5 tests of their
   entropy.
 - Neighbors are merged, the defaults are those above, and examples get the tables, bit tests and
   shortcuts that NOTES.md describes.

@@ -1,6 +1,6 @@
 // Bit tests settle a cluster of close arms that have few destinations, and need no table space.
 
-import ./dense
+import ./dividing
 import ./machine { Destination, has_bit, mask_bits }
 import ./merging { Run, are_rising, runs_send }
 
@@ -32,7 +32,7 @@ pub fn cluster_size(arms: [Run]) -> Int? {
     // Arms that would be enough for a table are enough for the one mask that can replace it.
     count = index + 1
     if count >= fewest_for_masks[seen_count - 1]
-        or (count >= dense.fewest_for_table and fit_one_mask(arms[..count])) {
+        or (count >= dividing.fewest_for_table and fit_one_mask(arms[..count])) {
       best = count
     }
   }

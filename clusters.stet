@@ -1,7 +1,7 @@
 // Finds the clusters of arms that something better than comparisons can settle.
 
 import ./bit_tests
-import ./dense { Percent, Stretch, is_dense, times_in, value_count }
+import ./dividing { Percent, Stretch, is_dense, times_in, value_count }
 import ./machine { Destination, mask_bits }
 import ./merging { Run, are_rising }
 import ./tables
@@ -82,7 +82,7 @@ fn pick(arms: [Run], table_space: Size, min_density: Percent) -> List<(Stretch, 
 
   // One mask takes as few tests as a table, and none of its space.
   var picked = List<(Stretch, Technique)>(), candidates = List<Stretch>()
-  found = dense.find(arms, min_density)
+  found = dividing.find(arms, min_density)
   for at, stretch in found {
     invariant all_fit(arms, picked, min_density) and space_taken(arms, picked) == 0
     invariant tables.all_dense(arms, candidates, min_density)

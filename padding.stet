@@ -1,7 +1,7 @@
 // Pads a switch's only table out to every possible value, so that it needs no range check.
 
 import ./clusters { Cluster }
-import ./dense { Percent }
+import ./dividing { Percent }
 import ./machine { Code, Destination, entry_size }
 import ./merging { Run, are_rising }
 import ./tables

@@ -1,12 +1,13 @@
 // Finds the hottest part of a stretch of arms, in linear time. A part is some arms in a row that
 // are enough for a table, meet the density threshold and fit the space.
 
-import ./dense { Percent, Stretch, is_dense, table_size, value_count }
+import ./dividing { Percent, Stretch, is_dense, table_size, value_count }
 import ./merging { Run, are_rising }
 
 part proofs/parts
 
-// Where a part might end. As in dense.stet, it's dense just when it ends no lower than it starts.
+// Where a part might end. As in dividing.stet, it's dense just when it ends no lower than it
+// starts.
 data End { index: Size, level: i128 }
 
 // The weight of some arms' heaviest, and of all the rest.
@@ -63,7 +64,7 @@ pub fn longest(arms: [Run], within: Stretch, space: Size, min_density: Percent) 
     var end = start
     while ends.first() is some(first) and first.level >= start_level {
       invariant every each in ends.items() { each.suits(arms, within, start, space, min_density) }
-      invariant end - start < dense.fewest_for_table
+      invariant end - start < dividing.fewest_for_table
         or is_part(arms, Stretch { start, end }, within, space, min_density)
 
       proof end_shows_density(arms, within, start, first, space, min_density)
@@ -71,7 +72,7 @@ pub fn longest(arms: [Run], within: Stretch, space: Size, min_density: Percent) 
       ends.pop_front()
     }
 
-    if end - start >= dense.fewest_for_table { found.push(Stretch { start, end }) }
+    if end - start >= dividing.fewest_for_table { found.push(Stretch { start, end }) }
     filled_to_start += arms[start].width() - arms[start].holes
   }
 

@@ -1,7 +1,7 @@
 // Decides which dense stretches of arms get the table space.
 
 import ./bit_tests
-import ./dense { Percent, Stretch, is_dense, table_size, times_in }
+import ./dividing { Percent, Stretch, is_dense, table_size, times_in }
 import ./input { Case, Possible }
 import ./machine { Destination, entry_size }
 import ./merging { Run, are_rising }
@@ -36,7 +36,7 @@ pub fn choose(
   add_bids(edit bids, arms, candidates, space, min_density)
 
   var chosen = List<Stretch>(), left = space
-  while left >= dense.fewest_for_table * entry_size and bids.pop(goes_first) is some(bid) {
+  while left >= dividing.fewest_for_table * entry_size and bids.pop(goes_first) is some(bid) {
     invariant chosen.sum(stretch => bytes_needed(arms, stretch)) + left == space
     invariant are_bids_for(bids.items(), arms)
 

@@ -70,7 +70,7 @@ test "no part that a cluster had room for is hotter than its hottest table" (see
     arms = random_arms(edit rng)
     space = rng.below(pick(edit rng, [64, 256, 512]))
     min_density = Percent(pick(edit rng, [10, 40, 40, 75, 100]))
-    clusters = dense.find(arms, min_density)
+    clusters = dividing.find(arms, min_density)
       .filter(cluster => not bit_tests.fit_one_mask(arms[cluster.start..cluster.end]))
 
     chosen = choose(arms, clusters, space, min_density)

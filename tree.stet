@@ -8,7 +8,7 @@
 
 import ./bit_tests
 import ./clusters { Cluster, Technique, filled_is_of_slice }
-import ./dense { Percent }
+import ./dividing { Percent }
 import ./machine { Code, Condition, Destination, has_bit }
 import ./merging { Run, are_rising, are_runs_of, in_runs }
 import ./tables

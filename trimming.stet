@@ -1,6 +1,6 @@
 // Trims the ends of a table, where its arms are tested ahead of it and never arrive.
 
-import ./dense { Percent, fewest_for_table }
+import ./dividing { Percent, fewest_for_table }
 import ./machine { Destination }
 import ./merging { Run, are_rising }
 import ./tables { filled_count }

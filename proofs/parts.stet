@@ -33,6 +33,6 @@ proof fn end_shows_density(
 ) {
   require end.suits(arms, within, start, space, min_density), within.start <= start < within.end
   require end.level >= 100 * value_count(arms[within.start..start]) - arms[start].low * min_density
-  claim end.index - start < dense.fewest_for_table
+  claim end.index - start < dividing.fewest_for_table
     or is_dense(arms, Stretch { start, end: end.index }, min_density)
 }

@@ -1,6 +1,6 @@
 // Why the stretches that the levels pick are dense.
 
-part of dense
+part of dividing
 
 spec fn start_level(arms: [Run], start: Int, min_density: Int) -> Int {
   require 0 <= start < arms.size
@@ -16,12 +16,12 @@ spec fn is_start_for(node: Start, arms: [Run], end: Int, min_density: Int) -> Bo
 }
 
 // Whether the arms from start up to end are a single one, or a dense stretch.
-spec fn is_part(arms: [Run], start: Size, end: Size, min_density: Int) -> Bool {
+spec fn is_group(arms: [Run], start: Size, end: Size, min_density: Int) -> Bool {
   start + 1 == end or is_dense(arms, Stretch { start, end }, min_density)
 }
 
-// Whether a stretch has several arms, and is the last part of the best division that ends with it.
-spec fn is_last_part(best: [Division], stretch: Stretch) -> Bool {
+// Whether a stretch has several arms, and is the last group of the best division that ends with it.
+spec fn is_last_group(best: [Division], stretch: Stretch) -> Bool {
   stretch.start + 1 < stretch.end < best.size and best[stretch.end].last_start == stretch.start
 }
 

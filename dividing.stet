@@ -1,4 +1,4 @@
-// Divides arms into as few parts as possible, where a part is one arm or a dense stretch.
+// Divides arms into as few groups as possible, where a group is one arm or a dense stretch.
 //
 // A stretch's subset needn't be dense, so taking the longest one first can lose. The usual exact
 // method tries every start for every end. Here each start and each end gets a level, such that a
@@ -8,7 +8,7 @@
 import ./machine { entry_size }
 import ./merging { Run }
 
-part proofs/dense
+part proofs/dividing
 
 // Comparisons settle fewer arms than this about as quickly as a table does.
 pub const fewest_for_table = 4
@@ -72,18 +72,19 @@ pub fn find(arms: [Run], min_density: Percent) -> List<Stretch> {
     if end < arms.size and arms[end].width() <= widest_range { continue }
     if end - start >= fewest_for_table {
       spec earlier = found
-      parts = partition(arms[start..end], min_density)
-      for at, part in parts {
+      stretches = partition(arms[start..end], min_density)
+      for at, one in stretches {
         invariant every stretch in found { is_dense(arms, stretch, min_density) }
         invariant every index: Int {
-          times_in(found, index) == times_in(earlier, index) + times_in(parts[..at], index - start)
+          times_in(found, index)
+            == times_in(earlier, index) + times_in(stretches[..at], index - start)
         }
 
         prove identical(
-          arms[start..end][part.start..part.end],
-          arms[start + part.start..start + part.end],
+          arms[start..end][one.start..one.end],
+          arms[start + one.start..start + one.end],
         )
-        found.push(Stretch { start: start + part.start, end: start + part.end })
+        found.push(Stretch { start: start + one.start, end: start + one.end })
       }
     }
 
@@ -93,8 +94,8 @@ pub fn find(arms: [Run], min_density: Percent) -> List<Stretch> {
   found
 }
 
-// The best division of the arms before some index: its number of parts, and where the last starts.
-data Division { parts: Size, last_start: Size }
+// The best division of the arms before some index: its number of groups, and where the last starts.
+data Division { groups: Size, last_start: Size }
 
 fn partition(arms: [Run], min_density: Percent) -> List<Stretch> {
   claim never panics
@@ -107,7 +108,7 @@ fn partition(arms: [Run], min_density: Percent) -> List<Stretch> {
   // passed.
   var start_levels = [i128(0); fewest_for_table], filled = i128(0)
   var starts = Starts.new(arms.size)
-  var best = List.filled(arms.size + 1, Division { parts: 0, last_start: 0 })
+  var best = List.filled(arms.size + 1, Division { groups: 0, last_start: 0 })
   for index, arm in arms {
     invariant filled == value_count(arms[..index])
     invariant -index * (1 << 65) <= filled <= index * (1 << 64)
@@ -116,9 +117,9 @@ fn partition(arms: [Run], min_density: Percent) -> List<Stretch> {
     }
 
     invariant every node in starts.nodes { is_start_for(node, arms, index, min_density) }
-    invariant starts.most_parts <= index
-    invariant best.size == arms.size + 1 and every end in 0..index + 1 { best[end].parts <= end }
-    invariant every end in 1..index + 1 { is_part(arms, best[end].last_start, end, min_density) }
+    invariant starts.most_groups <= index
+    invariant best.size == arms.size + 1 and every end in 0..index + 1 { best[end].groups <= end }
+    invariant every end in 1..index + 1 { is_group(arms, best[end].last_start, end, min_density) }
 
     start_levels[index % fewest_for_table] = 100 * filled - i128(arm.low) * min_density
     filled += arm.width() - arm.holes
@@ -126,17 +127,17 @@ fn partition(arms: [Run], min_density: Percent) -> List<Stretch> {
 
     // A start is held back until a stretch from it would have enough arms.
     if Size.of(index + 1 - fewest_for_table) is some(start) {
-      starts.add(best[start].parts, Start {
+      starts.add(best[start].groups, Start {
         level: start_levels[start % fewest_for_table],
         index: start,
       })
     }
 
     prove every node in starts.nodes { is_start_for(node, arms, index + 1, min_density) }
-    best[index + 1] = Division { parts: best[index].parts + 1, last_start: index }
-    if starts.first_at_most(end_level) is some(start) and best[start].parts < best[index].parts {
+    best[index + 1] = Division { groups: best[index].groups + 1, last_start: index }
+    if starts.first_at_most(end_level) is some(start) and best[start].groups < best[index].groups {
       proof levels_show_density(arms, start, index + 1, min_density)
-      best[index + 1] = Division { parts: best[start].parts + 1, last_start: start }
+      best[index + 1] = Division { groups: best[start].groups + 1, last_start: start }
     }
   }
 
@@ -146,7 +147,7 @@ fn partition(arms: [Run], min_density: Percent) -> List<Stretch> {
 // Follows the best divisions back from the end.
 fn stretches_of(best: [Division]) -> List<Stretch> {
   proved require best.size > 0, every end in 1..best.size { best[end].last_start < end }
-  claim every stretch in result { is_last_part(best, stretch) }
+  claim every stretch in result { is_last_group(best, stretch) }
   claim every index: Int {
     times_in(result, index) <= if 0 <= index < best.size - 1 { 1 } else { 0 }
   }
@@ -170,36 +171,36 @@ fn stretches_of(best: [Division]) -> List<Stretch> {
 
 data Start { level: i128, index: Size }
 
-// A Fenwick tree of the lowest start, by the number of parts before it. Node n, from 1, covers the
+// A Fenwick tree of the lowest start, by the number of groups before it. Node n, from 1, covers the
 // numbers from n less its lowest bit, up to n - 1.
-type Starts { nodes: List<Start>, most_parts: Size = 0 }
+type Starts { nodes: List<Start>, most_groups: Size = 0 }
 
 fn Starts.new(arm_count: Size) -> Starts {
   unused = Start { level: i128.max_value(), index: 0 }
   Starts { nodes: List.filled((1 << arm_count.bit_width()) + 1, unused) }
 }
 
-fn Starts.add(edit self, parts_before: Size, start: Start) {
-  claim @nodes.size == old @nodes.size and @most_parts == max(old @most_parts, parts_before)
+fn Starts.add(edit self, groups_before: Size, start: Start) {
+  claim @nodes.size == old @nodes.size and @most_groups == max(old @most_groups, groups_before)
   claim every i, node in @nodes { node == start or node == (old @nodes)[i] }
 
-  @most_parts = max(@most_parts, parts_before)
-  var node = parts_before + 1
+  @most_groups = max(@most_groups, groups_before)
+  var node = groups_before + 1
   while node < @nodes.size and start.level < @nodes[node].level {
     @nodes[node] = start
     node += node & -node
   }
 }
 
-// Of the starts that are no higher than a level, returns one with the fewest parts before it.
+// Of the starts that are no higher than a level, returns one with the fewest groups before it.
 fn Starts.first_at_most(self, level: i128) -> Size? {
-  proved require 1 << @most_parts.bit_width() < @nodes.size
+  proved require 1 << @most_groups.bit_width() < @nodes.size
   claim never panics
   claim if result is some(index) {
     any node in @nodes { node.index == index and node.level <= level }
   }
 
-  height = @most_parts.bit_width()
+  height = @most_groups.bit_width()
   var found = @nodes[1 << height], passed = 0
   if found.level > level { return none }
 

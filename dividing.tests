@@ -43,21 +43,21 @@ fn is_plainly_dense(arms: [Run], min_density: Percent) -> Bool {
 }
 
 // Tries every start for every end.
-fn fewest_parts(arms: [Run], min_density: Percent) -> Int {
+fn fewest_groups(arms: [Run], min_density: Percent) -> Int {
   var fewest: List<Int> = [0]
   for end in 1..=arms.size {
-    var parts = fewest[end - 1] + 1
+    var groups = fewest[end - 1] + 1
     for start in 0..end {
-      if is_plainly_dense(arms[start..end], min_density) { parts = min(parts, fewest[start] + 1) }
+      if is_plainly_dense(arms[start..end], min_density) { groups = min(groups, fewest[start] + 1) }
     }
 
-    fewest.push(parts)
+    fewest.push(groups)
   }
 
   fewest[arms.size]
 }
 
-test "no division has fewer parts" (seed: Int, min_density: Percent) {
+test "no division has fewer groups" (seed: Int, min_density: Percent) {
   var rng = random.new(seed), arms = List<Run>(), next = -50
   for _ in 0..rng.below(70) {
     high = next + rng.below(2)
@@ -65,12 +65,12 @@ test "no division has fewer parts" (seed: Int, min_density: Percent) {
     next = high + 1 + rng.below((if rng.chance(0.2) { 1500 } else { 200 }) / min_density)
   }
 
-  var parts = arms.size, done = 0
+  var groups = arms.size, done = 0
   for (start, end) in found_in(arms, min_density) {
     expect start >= done and is_plainly_dense(arms[start..end], min_density)
-    parts -= end - start - 1
+    groups -= end - start - 1
     done = end
   }
 
-  expect parts == fewest_parts(arms, min_density)
+  expect groups == fewest_groups(arms, min_density)
 }
