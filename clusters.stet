@@ -1,10 +1,10 @@
 // Finds the clusters of arms that something better than comparisons can settle.
 
+import ./bidding
 import ./bit_tests
 import ./dividing { Percent, Stretch, is_dense, times_in, value_count }
 import ./machine { Destination, mask_bits }
 import ./merging { Run, are_rising }
-import ./tables
 
 part proofs/clusters
 
@@ -85,7 +85,7 @@ fn pick(arms: [Run], table_space: Size, min_density: Percent) -> List<(Stretch, 
   found = dividing.find(arms, min_density)
   for at, stretch in found {
     invariant all_fit(arms, picked, min_density) and space_taken(arms, picked) == 0
-    invariant tables.all_dense(arms, candidates, min_density)
+    invariant bidding.all_dense(arms, candidates, min_density)
     invariant every index: Int {
       times_picked(picked, index) + times_in(candidates, index) == times_in(found[..at], index)
     }
@@ -98,10 +98,11 @@ fn pick(arms: [Run], table_space: Size, min_density: Percent) -> List<(Stretch, 
   }
 
   spec masked = picked
-  chosen = tables.choose(arms, candidates, table_space, min_density)
+  chosen = bidding.choose(arms, candidates, table_space, min_density)
   for at, stretch in chosen {
     invariant all_fit(arms, picked, min_density)
-    invariant space_taken(arms, picked) == chosen[..at].sum(each => tables.bytes_needed(arms, each))
+    invariant space_taken(arms, picked)
+      == chosen[..at].sum(each => bidding.bytes_needed(arms, each))
     invariant every index: Int {
       times_picked(picked, index) == times_picked(masked, index) + times_in(chosen[..at], index)
     }

@@ -10,7 +10,7 @@ spec fn all_fit(arms: [Run], picked: [(Stretch, Technique)], min_density: Int) -
 }
 
 spec fn space_taken(arms: [Run], picked: [(Stretch, Technique)]) -> Int {
-  picked.sum(each => if each.1 is :jump_table { tables.bytes_needed(arms, each.0) } else { 0 })
+  picked.sum(each => if each.1 is :jump_table { bidding.bytes_needed(arms, each.0) } else { 0 })
 }
 
 spec fn times_picked(picked: [(Stretch, Technique)], index: Int) -> Int {
