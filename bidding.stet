@@ -1,7 +1,8 @@
 // Decides which dense stretches of arms get the table space.
 
 import ./bit_tests
-import ./dividing { Percent, Stretch, is_dense, table_size, times_in }
+import ./density { Percent }
+import ./dividing { Stretch, is_dense, table_size, times_in }
 import ./machine { entry_size }
 import ./merging { Run, are_rising }
 import ./parts

@@ -1,5 +1,6 @@
 // Bit tests settle a cluster of close arms that have few destinations, and need no table space.
 
+import ./density { width, width_of }
 import ./dividing
 import ./machine { Destination, has_bit, mask_bits }
 import ./merging { Run, are_rising, runs_send }
@@ -11,9 +12,7 @@ const fewest_for_masks = [3, 5, 6]
 // The values in a cluster that go to one destination. Bit 0 is the cluster's lowest value.
 pub data Mask { bits: u64, destination: Destination, weight: F64 }
 
-pub spec fn fit_a_word(runs: [Run]) -> Bool {
-  runs.size > 0 and runs[runs.size - 1].high - runs[0].low < mask_bits
-}
+pub spec fn fit_a_word(runs: [Run]) -> Bool { runs.size > 0 and width_of(runs) <= mask_bits }
 
 // Returns how many arms, from the first on, are worth making into one cluster of bit tests. The
 // arms have to be in rising order.
@@ -22,7 +21,7 @@ pub fn cluster_size(arms: [Run]) -> Int? {
 
   var seen = [Destination(0); 3], seen_count = 0, best: Int? = none
   for index, arm in arms {
-    if i128(arm.high) - arms[0].low >= mask_bits { break }
+    if width(arms[..=index]) > mask_bits { break }
     if not seen[..seen_count].has(arm.destination) {
       if seen_count == seen.size { break }
       seen[seen_count] = arm.destination
@@ -45,8 +44,7 @@ pub fn cluster_size(arms: [Run]) -> Int? {
 pub fn fit_one_mask(arms: [Run]) -> Bool {
   claim if result { fit_a_word(arms) }
 
-  width = i128(arms[arms.size - 1].high) - arms[0].low + 1
-  if width > mask_bits { return false }
+  if width(arms) > mask_bits { return false }
 
   first = arms[0].destination
   other = arms.first_where(arm => arm.destination != first) else return true

@@ -2,7 +2,8 @@
 
 import ./bidding
 import ./bit_tests
-import ./dividing { Percent, Stretch, is_dense, times_in, value_count }
+import ./density { Percent, meets_threshold, value_count }
+import ./dividing { Stretch, is_dense, times_in }
 import ./machine { Destination, mask_bits }
 import ./merging { Run, are_rising }
 
@@ -22,7 +23,7 @@ pub spec fn Cluster.suits(self, runs: [Run], default: Destination, min_density: 
   @low <= @high and (any run in runs { run.high == @high }) and match @technique {
     :bit_tests => @high - @low < mask_bits
     :jump_table =>
-      100 * filled_between(runs, default, @low, @high) >= min_density * (@high - @low + 1)
+      meets_threshold(filled_between(runs, default, @low, @high), @high - @low + 1, min_density)
   }
 }
 

@@ -1,10 +1,10 @@
 // Divides arms into as few groups as possible, where a group is one arm or a dense stretch.
 //
 // A stretch's subset needn't be dense, so taking the longest one first can lose. The usual exact
-// method tries every start for every end. Here each start and each end gets a level, such that a
-// stretch is dense just when it ends no lower than it starts, and a Fenwick tree finds the best
-// start in logarithmic time.
+// method tries every start for every end. Here each start and each end gets a level, as
+// density.stet explains, and a Fenwick tree finds the best start in logarithmic time.
 
+import ./density { Percent, level_at, meets_threshold, value_count, width_of }
 import ./machine { entry_size }
 import ./merging { Run }
 
@@ -15,8 +15,6 @@ pub const fewest_for_table = 4
 
 // A wider range would fill hundreds of bytes with one destination, to save a comparison or two.
 const widest_range = 64
-
-pub type Percent = Int where 1 <= it <= 100
 
 // The arms from index start up to, but not including, index end.
 pub data Stretch { start: Size, end: Size }
@@ -38,19 +36,17 @@ pub spec fn times_in(stretches: [Stretch], index: Int) -> Int {
   stretches.sum(stretch => stretch.times(index))
 }
 
-// The number of possible values that some arms have.
-pub spec fn value_count(arms: [Run]) -> Int { arms.sum(arm => arm.high - arm.low + 1 - arm.holes) }
-
 // Whether a stretch has enough arms for a table, and they fill enough of it.
 pub spec fn is_dense(arms: [Run], stretch: Stretch, min_density: Int) -> Bool {
-  stretch.start + fewest_for_table <= stretch.end <= arms.size
-    and 100 * value_count(arms[stretch.start..stretch.end])
-      >= min_density * (arms[stretch.end - 1].high - arms[stretch.start].low + 1)
+  if not (stretch.start + fewest_for_table <= stretch.end <= arms.size) { return false }
+
+  held = arms[stretch.start..stretch.end]
+  meets_threshold(value_count(held), width_of(held), min_density)
 }
 
 // The bytes that a stretch's table would take.
 pub fn table_size(arms: [Run], stretch: Stretch) -> i128 {
-  (i128(arms[stretch.end - 1].high) - arms[stretch.start].low + 1) * entry_size
+  density.width(arms[stretch.start..stretch.end]) * entry_size
 }
 
 // Returns the dense stretches of some arms. Both are in rising order.
@@ -104,8 +100,6 @@ fn partition(arms: [Run], min_density: Percent) -> List<Stretch> {
     times_in(result, index) <= if 0 <= index < arms.size { 1 } else { 0 }
   }
 
-  // A level is 100 for each possible value of the arms so far, less min_density for each integer
-  // passed.
   var start_levels = [i128(0); fewest_for_table], filled = i128(0)
   var starts = Starts.new(arms.size)
   var best = List.filled(arms.size + 1, Division { groups: 0, last_start: 0 })
@@ -113,7 +107,7 @@ fn partition(arms: [Run], min_density: Percent) -> List<Stretch> {
     invariant filled == value_count(arms[..index])
     invariant -index * (1 << 65) <= filled <= index * (1 << 64)
     invariant every start in max(index - fewest_for_table, 0)..index {
-      start_levels[start % fewest_for_table] == start_level(arms, start, min_density)
+      start_levels[start % fewest_for_table] == level_before(arms, start, min_density)
     }
 
     invariant every node in starts.nodes { is_start_for(node, arms, index, min_density) }
@@ -121,9 +115,9 @@ fn partition(arms: [Run], min_density: Percent) -> List<Stretch> {
     invariant best.size == arms.size + 1 and every end in 0..index + 1 { best[end].groups <= end }
     invariant every end in 1..index + 1 { is_group(arms, best[end].last_start, end, min_density) }
 
-    start_levels[index % fewest_for_table] = 100 * filled - i128(arm.low) * min_density
-    filled += arm.width() - arm.holes
-    end_level = 100 * filled - (i128(arm.high) + 1) * min_density
+    start_levels[index % fewest_for_table] = density.start_level(arm, filled, min_density)
+    filled += arm.possible_count()
+    end_level = density.end_level(arm, filled, min_density)
 
     // A start is held back until a stretch from it would have enough arms.
     if Size.of(index + 1 - fewest_for_table) is some(start) {

@@ -33,6 +33,8 @@ pub data Run {
 // The number of integers from low to high, which can be as many as 2^64.
 pub fn Run.width(self) -> i128 { i128(@high) - @low + 1 }
 
+pub fn Run.possible_count(self) -> i128 { @width() - @holes }
+
 pub spec fn Run.has(self, x: Int) -> Bool { @low <= x <= @high }
 
 // How many of a run's values are possible, and don't go to the default.

@@ -1,7 +1,7 @@
 // Pads a switch's only table out to every possible value, so that it needs no range check.
 
 import ./clusters { Cluster }
-import ./dividing { Percent }
+import ./density { Percent, are_dense, filled_count, width_of }
 import ./machine { Code, Destination, entry_size }
 import ./merging { Run, are_rising }
 import ./tables
@@ -26,9 +26,9 @@ pub fn padded_code(
   claim if result is some(code) {
     code.tables is [entries]
       and code.instructions == [:jump_table(runs[0].low, 0)]
-      and entries.size == runs[runs.size - 1].high - runs[0].low + 1
+      and entries.size == width_of(runs)
       and 4 * entries.size <= table_space
-      and 100 * runs.sum(run => run.filled(default)) >= min_density * entries.size
+      and are_dense(runs, default, min_density)
       and entries.count(entry => entry != default) >= runs.sum(run => run.filled(default))
       and every run in runs {
         every x in run.low..=run.high { entries.get(x - runs[0].low) == run.destination }
@@ -37,20 +37,20 @@ pub fn padded_code(
 
   [Cluster { low, high, technique: :jump_table }] = found else return none
 
-  (lowest, highest) = (runs[0].low, runs[runs.size - 1].high)
-  size = i128(highest) - lowest + 1
-  added = size - (i128(high) - low + 1)
-  if added == 0 or added > most_added { return none }
-
   // Neighbors never have the same destination, so the default has at most one run at each end.
   start = if runs[0].destination == default { 1 } else { 0 }
   end = if runs[runs.size - 1].destination == default { runs.size - 1 } else { runs.size }
   if runs[start].low != low or runs[end - 1].high != high { return none }
 
+  size = density.width(runs)
+  added = size - density.width(runs[start..end])
+  if added == 0 or added > most_added { return none }
+
   // The new entries take space, and count as empty.
   if size * entry_size > table_space { return none }
-  if 100 * tables.filled_count(runs, default) < min_density * size { return none }
+  if not density.is_enough(filled_count(runs, default), size, min_density) { return none }
 
+  lowest = runs[0].low
   var entries = List.filled(low - lowest, default)
   entries.append(tables.entries(runs[start..end]))
   entries.grow_to(Int(size), default)

@@ -1,13 +1,13 @@
 // Finds the hottest part of a stretch of arms, in linear time. A part is some arms in a row that
 // are enough for a table, meet the density threshold and fit the space.
 
-import ./dividing { Percent, Stretch, is_dense, table_size, value_count }
+import ./density { Percent, level_at, value_count, width_of }
+import ./dividing { Stretch, is_dense, table_size }
 import ./merging { Run, are_rising }
 
 part proofs/parts
 
-// Where a part might end. As in dividing.stet, it's dense just when it ends no lower than it
-// starts.
+// Where a part might end, and its level there, which density.stet explains.
 data End { index: Size, level: i128 }
 
 // The weight of some arms' heaviest, and of all the rest.
@@ -22,7 +22,7 @@ pub spec fn is_part(
 ) -> Bool {
   within.holds(part)
     and is_dense(arms, part, min_density)
-    and 4 * (arms[part.end - 1].high - arms[part.start].low + 1) <= space
+    and 4 * width_of(arms[part.start..part.end]) <= space
 }
 
 // Returns the parts of a stretch that lie in no longer one. Both their starts and their ends rise.
@@ -43,13 +43,15 @@ pub fn longest(arms: [Run], within: Stretch, space: Size, min_density: Percent) 
     invariant every end in ends.items() { end.suits(arms, within, start, space, min_density) }
     invariant every part in found { is_part(arms, part, within, space, min_density) }
 
-    while reach < within.end and table_size(arms, Stretch { start, end: reach + 1 }) <= space {
+    // The reach is behind the start if the arm before didn't fit by itself.
+    while reach < within.end
+        and (reach < start or table_size(arms, Stretch { start, end: reach + 1 }) <= space) {
       invariant within.start <= reach <= within.end
       invariant is_filled(filled_to_reach, arms[within.start..reach])
       invariant every end in ends.items() { end.suits(arms, within, start, space, min_density) }
 
-      filled_to_reach += arms[reach].width() - arms[reach].holes
-      level = 100 * filled_to_reach - (i128(arms[reach].high) + 1) * min_density
+      filled_to_reach += arms[reach].possible_count()
+      level = density.end_level(arms[reach], filled_to_reach, min_density)
       while ends.last() is some(last) and last.level <= level {
         invariant every end in ends.items() { end.suits(arms, within, start, space, min_density) }
 
@@ -60,7 +62,7 @@ pub fn longest(arms: [Run], within: Stretch, space: Size, min_density: Percent) 
       ends.push_back(End { index: reach, level })
     }
 
-    start_level = 100 * filled_to_start - i128(arms[start].low) * min_density
+    start_level = density.start_level(arms[start], filled_to_start, min_density)
     var end = start
     while ends.first() is some(first) and first.level >= start_level {
       invariant every each in ends.items() { each.suits(arms, within, start, space, min_density) }
@@ -73,7 +75,7 @@ pub fn longest(arms: [Run], within: Stretch, space: Size, min_density: Percent) 
     }
 
     if end - start >= dividing.fewest_for_table { found.push(Stretch { start, end }) }
-    filled_to_start += arms[start].width() - arms[start].holes
+    filled_to_start += arms[start].possible_count()
   }
 
   found

@@ -4,7 +4,7 @@
 pub module
 
 import ./clusters { Cluster }
-import ./dividing
+import ./density
 import ./input
 import ./machine
 import ./merging { Analysis }
@@ -15,7 +15,7 @@ import ./values
 
 pub type Case = input.Case
 pub type Overlap = input.Overlap
-pub type Percent = dividing.Percent
+pub type Percent = density.Percent
 pub type Possible = input.Possible
 pub type Range = values.Range
 pub type Refusal = input.Refusal

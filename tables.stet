@@ -1,5 +1,6 @@
 // Builds a jump table's entries, and counts those that are in use.
 
+import ./density { width_of }
 import ./input { Case, Possible }
 import ./machine { Destination }
 import ./merging { Run, are_rising }
@@ -10,9 +11,9 @@ part proofs/tables
 // Returns a table's entries, from its runs including those that go to the default. The impossible
 // values between two runs go where the second one does.
 pub fn entries(runs: [Run]) -> List<Destination> {
-  proved require are_rising(runs), runs[runs.size - 1].high - runs[0].low < Size.largest()
+  proved require are_rising(runs), runs.size > 0, width_of(runs) <= Size.largest()
   claim never panics
-  claim result.size == runs[runs.size - 1].high - runs[0].low + 1
+  claim result.size == width_of(runs)
   claim every run in runs {
     every x in run.low..=run.high { result.get(x - runs[0].low) == run.destination }
   }
@@ -62,13 +63,4 @@ pub spec fn used_count(
   default: Destination,
 ) -> Int {
   range_list(0, end).count(i => values.has(base + i) and entries.get(i) != default)
-}
-
-// Counts the possible values that don't go to the default.
-pub fn filled_count(runs: [Run], default: Destination) -> i128 {
-  claim never panics
-  claim result == runs.sum(run => run.filled(default))
-  claim -runs.size * (1 << 65) <= result <= runs.size * (1 << 64)
-
-  runs.sum(run => if run.destination == default { 0 } else { run.width() - run.holes })
 }

@@ -8,7 +8,7 @@
 
 import ./bit_tests
 import ./clusters { Cluster, Technique, filled_is_of_slice }
-import ./dividing { Percent }
+import ./density { Percent, are_dense, meets_threshold }
 import ./machine { Code, Condition, Destination, has_bit }
 import ./merging { Run, are_rising, are_runs_of, in_runs }
 import ./tables
@@ -39,15 +39,15 @@ type Node { weight: F64, floored: F64, heaviest: Size }
 pub spec data Goal { runs: List<Run>, values: ValueSet, default: Destination, min_density: Int }
 
 pub spec fn Goal.is_dense(self, entries: [Destination]) -> Bool {
-  100 * entries.count(entry => entry != @default) >= @min_density * entries.size
+  meets_threshold(entries.count(entry => entry != @default), entries.size, @min_density)
 }
 
 // Whether a table is still dense if the entries for impossible values count as empty.
 pub spec fn Goal.is_dense_at(self, base: Int, entries: [Destination]) -> Bool {
   opaque
 
-  100 * tables.used_count(entries, base, entries.size, @values, @default)
-    >= @min_density * entries.size
+  used = tables.used_count(entries, base, entries.size, @values, @default)
+  meets_threshold(used, entries.size, @min_density)
 }
 
 pub spec fn Goal.has_dense_jumps(self, code: Code) -> Bool {

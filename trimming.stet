@@ -1,9 +1,9 @@
 // Trims the ends of a table, where its arms are tested ahead of it and never arrive.
 
-import ./dividing { Percent, fewest_for_table }
+import ./density { Percent, are_dense, filled_count, width_of }
+import ./dividing { fewest_for_table }
 import ./machine { Destination }
 import ./merging { Run, are_rising }
-import ./tables { filled_count }
 
 // Of the runs from start up to end, returns those of the narrowest table that has every arm that
 // still arrives, or none if it needs them all. The shortcuts are the indexes of the runs that
@@ -32,7 +32,7 @@ pub fn narrowest(
   // Losing one arm may leave a table too sparse where losing two doesn't, so every pair of ends is
   // tried. There are few, since each shortcut takes much of the traffic.
   core_filled = filled_count(runs[core_start..core_end], default)
-  var best: (Size, Size)? = none, best_width = width_of(runs[start..end])
+  var best: (Size, Size)? = none, best_width = density.width(runs[start..end])
   for from in start..core_start + 1 {
     invariant best_width <= width_of(runs[start..end])
 
@@ -46,23 +46,17 @@ pub fn narrowest(
 
       if not has_arms_for_table(runs[from..to], default) { continue }
 
-      width = width_of(runs[from..to])
+      width = density.width(runs[from..to])
       filled = filled_count(runs[from..core_start], default)
         + core_filled
         + filled_count(runs[core_end..to], default)
-      if width < best_width and 100 * filled >= min_density * width {
+      if width < best_width and density.is_enough(filled, width, min_density) {
         (best, best_width) = ((from, to), width)
       }
     }
   }
 
   best
-}
-
-spec fn are_dense(runs: [Run], default: Destination, min_density: Int) -> Bool {
-  runs.size > 0
-    and 100 * runs.sum(run => run.filled(default))
-      >= min_density * (runs[runs.size - 1].high - runs[0].low + 1)
 }
 
 fn is_spare(runs: [Run], index: Int, shortcuts: Set<Int>, default: Destination) -> Bool {
@@ -77,5 +71,3 @@ fn has_arms_for_table(runs: [Run], default: Destination) -> Bool {
     and runs[0].destination != default
     and runs[runs.size - 1].destination != default
 }
-
-fn width_of(runs: [Run]) -> i128 { i128(runs[runs.size - 1].high) - runs[0].low + 1 }

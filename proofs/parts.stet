@@ -12,8 +12,7 @@ spec fn End.suits(
   min_density: Int,
 ) -> Bool {
   within.start < @index <= within.end <= arms.size
-    and @level
-      == 100 * value_count(arms[within.start..@index]) - (arms[@index - 1].high + 1) * min_density
+    and @level == level_at(arms[@index - 1].high + 1, arms[within.start..@index], min_density)
     and if arms.get(start) is some(first) { 4 * (arms[@index - 1].high - first.low + 1) <= space }
 }
 
@@ -32,7 +31,7 @@ proof fn end_shows_density(
   min_density: Int,
 ) {
   require end.suits(arms, within, start, space, min_density), within.start <= start < within.end
-  require end.level >= 100 * value_count(arms[within.start..start]) - arms[start].low * min_density
+  require end.level >= level_at(arms[start].low, arms[within.start..start], min_density)
   claim end.index - start < dividing.fewest_for_table
     or is_dense(arms, Stretch { start, end: end.index }, min_density)
 }

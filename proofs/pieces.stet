@@ -32,9 +32,8 @@ spec fn Goal.width(self, start: Int, end: Int) -> Int {
 spec fn Goal.suits(self, technique: Technique, start: Int, end: Int) -> Bool {
   0 <= start < end <= @runs.size and match technique {
     :bit_tests => @width(start, end) <= machine.mask_bits
-    :jump_table => @width(start, end) <= Size.largest()
-      and 100 * @runs[start..end].sum(run => run.filled(@default))
-        >= @min_density * @width(start, end)
+    :jump_table =>
+      @width(start, end) <= Size.largest() and are_dense(@runs[start..end], @default, @min_density)
   }
 }
 
