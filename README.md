@@ -179,7 +179,7 @@ range.
    large keeps a table for its hottest part (bidding.stet, parts.stet). Close cases with few
    destinations get bit tests (bit_tests.stet), and the rest get comparisons.
 4. A search tree joins them. Each node tests for something heavy, or else halves the weight
-   (tree.stet). A table loses the ends that are tested ahead of it (trimming.stet), and one that's
+   (tree.stet). A table loses the ends that are tested ahead of it (tree/trimming.stet), and one that's
    padded needs no tree (padding.stet).
 5. If there's table space, steps 2 to 4 are also done without it. That plain code is returned if it
    beats the other (switches.stet). If it beats a padded table, the unpadded code is tried next.

@@ -1,0 +1,127 @@
+// The pieces that the tree chooses among: how they're made, joined and told apart.
+
+part of tree
+
+// What to do with a value that's known to be in a piece. A cluster has the index of its first run,
+// and the index after its last.
+type Action = exit(Destination) | cluster(Technique, Size, Size)
+
+type Piece { low: Int, high: Int, weight: F64, action: Action }
+
+// Returns a piece for each cluster, and one for each run that's in no cluster.
+fn to_pieces(runs: [Run], clusters: [Cluster], goal: ProofOnly<Goal>) -> List<Piece> {
+  proved require identical(goal.runs, runs), are_runs_of(runs, goal.values)
+  proved require every cluster in clusters { cluster.suits(runs, goal.default, goal.min_density) }
+  proved require every cluster in clusters { cluster.table_size() <= Size.largest() }
+  claim goal.are_sound(result)
+  claim every x: Int {
+    if goal.has(x) {
+      in_cluster(result, x) or exits(result, x, goal.destination(x))
+    }
+  }
+
+  claim space_for(result) <= clusters.sum(cluster => cluster.table_size())
+
+  var pieces = List<Piece>(), start = 0, next_cluster = 0
+  while runs.get(start) is some(run) {
+    invariant goal.are_pieces_up_to(pieces, start)
+    invariant space_for(pieces) == clusters[..next_cluster].sum(each => each.table_size())
+    decreases runs.size - start
+
+    var end = start + 1, action = Action.exit(run.destination)
+    if clusters.get(next_cluster) is some(cluster) and cluster.low == run.low {
+      while runs[end - 1].high < cluster.high {
+        invariant start < end <= runs.size and runs[end - 1].high <= cluster.high
+        decreases runs.size - end
+
+        end += 1
+      }
+
+      proof filled_is_of_slice(runs, goal.default, start, end)
+      action = :cluster(cluster.technique, start, end)
+      next_cluster += 1
+    }
+
+    weight = runs[start..end].sum(each => each.weight)
+    piece = Piece { low: run.low, high: runs[end - 1].high, weight, action }
+    pieces.push(piece)
+    start = end
+  }
+
+  pieces
+}
+
+// Joins neighbors that have the same action, and returns how many pieces are left at the front.
+fn join_matching(edit pieces: [Piece], goal: ProofOnly<Goal>) -> Size {
+  proved require goal.are_sound(pieces)
+  claim result <= pieces.size
+  claim goal.are_sound(pieces[..result]) and stand_for(pieces[..result], old pieces)
+
+  var size: Size = 0
+  for index in 0..pieces.size {
+    invariant size <= index and identical(pieces[index..], (old pieces)[index..])
+
+    // The pieces at the front do all that those before the index did.
+    invariant goal.are_joined(pieces[..size], (old pieces)[..index])
+
+    spec joined = pieces[..size]
+    if size > 0 and pieces[size - 1].action == pieces[index].action {
+      pieces[size - 1].high = pieces[index].high
+      pieces[size - 1].weight += pieces[index].weight
+    } else {
+      pieces[size] = pieces[index]
+      size += 1
+    }
+
+    proof one_more_is_joined(goal, old pieces, index, joined, pieces[..size])
+  }
+
+  size
+}
+
+// Moves one piece to the front, and returns where the others end.
+fn move_to_front(edit pieces: [Piece], index: Int) -> Size {
+  proved require 0 <= index < pieces.size, pieces.size >= 2
+  claim 2 <= result <= pieces.size and identical(pieces[0], (old pieces)[index])
+  claim are_others(pieces[1..result], old pieces, index)
+
+  // Once the piece's values have left, two matching neighbors can be one piece across the hole.
+  var rest_end = pieces.size
+  if neighbors_match(pieces, index) {
+    pieces[index - 1].high = pieces[index + 1].high
+    pieces[index - 1].weight += pieces[index + 1].weight
+    pieces[index + 1..].rotate_left(1)
+    rest_end -= 1
+  }
+
+  pieces[..=index].rotate_right(1)
+  rest_end
+}
+
+fn neighbors_match(pieces: [Piece], index: Int) -> Bool {
+  0 < index < pieces.size - 1 and pieces[index - 1].action == pieces[index + 1].action
+}
+
+// The shortest condition that holds for one piece and for none of the others.
+fn inside(pieces: [Piece], index: Int) -> Condition {
+  proved require 0 <= index < pieces.size, are_apart(pieces)
+  claim singles_out(result, pieces, index, true)
+
+  Piece { low, high, .. } = pieces[index]
+  if low == high { return :equal(low) }
+  if index == 0 { return :at_most(high) }
+  if index == pieces.size - 1 { return :at_least(low) }
+
+  :within(low, high)
+}
+
+// The shortest condition that holds for all the pieces but one.
+fn outside(pieces: [Piece], index: Int) -> Condition {
+  proved require 0 <= index < pieces.size, pieces.size >= 2, are_apart(pieces)
+  claim singles_out(result, pieces, index, false)
+
+  if index == 0 { return :at_least(pieces[1].low) }
+  if index == pieces.size - 1 { return :at_most(pieces[index - 1].high) }
+
+  :outside(pieces[index].low, pieces[index].high)
+}

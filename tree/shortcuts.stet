@@ -1,0 +1,80 @@
+// A shortcut tests for a cluster's hottest run ahead of the cluster.
+
+part of tree
+
+// Tests for a cluster's hottest run ahead of the cluster, and returns true, if that pays.
+fn Writer.write_shortcut(edit self, edit piece: Piece, node: Node) -> Bool {
+  proved require @is_valid(), @goal.is_sound(piece)
+  claim result or (identical(self, old self) and identical(piece, old piece))
+  claim if result { @has_shortcut(old self, old piece, piece) }
+
+  :cluster(_, start, end) = piece.action else return false
+  if piece.weight < heavy_share * node.floored { return false }
+
+  offset = @runs[start..end].find_max_by(run => run.weight) else panic("a cluster has runs")
+  index = start + offset
+  if not shortcut_pays(@runs[index].weight, piece.weight, node.floored) { return false }
+
+  condition = inside_run(@runs, index)
+  edit hot = @runs[index]
+  @code.instructions.push(:branch(condition, :exit(hot.destination)))
+  @weighted_tests += node.weight
+
+  // The run stays in its cluster, where its values no longer arrive.
+  hot.weight = 0.0
+  @shortcuts.add(index)
+  piece.weight = @runs[start..end].sum(run => run.weight)
+  if @only_destination(start, end) is some(destination) { piece.action = :exit(destination) }
+  true
+}
+
+// A shortcut saves the hot run at least one test. But the rest of its cluster still has to be told
+// apart from the node's other pieces. That costs all that remains one test at most, and about the
+// entropy if little of the cluster is left.
+fn shortcut_pays(hot: F64, cluster: F64, node: F64) -> Bool {
+  remaining = node - hot
+  share = min((cluster - hot) / remaining, 0.5)
+  entropy = if share > 0.0 {
+    -share * share.log2() - (1.0 - share) * (1.0 - share).log2()
+  } else {
+    0.0
+  }
+
+  hot >= heavy_share * node and hot > remaining * entropy
+}
+
+// A condition that holds for one run and for none of the others. It leaves out a bound that would
+// only keep out impossible values.
+fn inside_run(runs: [Run], index: Size) -> Condition {
+  proved require index < runs.size, are_rising(runs)
+  claim result is not :bit_set(_, _)
+  claim every i, run in runs {
+    every x: Int {
+      if run.has(x) { result.answer(x) == (i == index) }
+    }
+  }
+
+  Run { low, high, .. } = runs[index]
+  if low == high { return :equal(low) }
+  if index == 0 and low > Int.min_value() { return :at_most(high) }
+  if index == runs.size - 1 and high < Int.max_value() { return :at_least(low) }
+
+  :within(low, high)
+}
+
+// Returns a cluster's one destination, if shortcuts have left it with no other.
+fn Writer.only_destination(self, start: Size, end: Size) -> Destination? {
+  proved require start <= end <= @runs.size
+  claim if result is some(only) { @all_go_to(start, end, only) }
+
+  var found: Destination? = none
+  for index in start..end {
+    invariant every i in start..index { @shortcuts.has(i) or found == @runs[i].destination }
+
+    if @shortcuts.has(index) { continue }
+    if found is some(other) and other != @runs[index].destination { return none }
+    found = @runs[index].destination
+  }
+
+  found
+}

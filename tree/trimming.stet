@@ -1,0 +1,138 @@
+// Trims the ends of a table, where its arms are tested ahead of it and never arrive.
+
+part of tree
+
+// Returns some pieces with their tables trimmed, or none if no table can be.
+fn Writer.trimmed(self, pieces: [Piece]) -> List<Piece>? {
+  proved require @can_write(pieces)
+  claim if result is some(found) {
+    found.size > 0 and @can_replace(found, pieces) and space_for(found) < space_for(pieces)
+  }
+
+  var trimmed = List<Piece>(), done = 0
+  for index, piece in pieces {
+    invariant 0 <= done <= index and @can_replace(trimmed, pieces[..done])
+    invariant done == 0 or (trimmed.size > 0 and space_for(trimmed) < space_for(pieces[..done]))
+
+    left = @trimmed_table(piece) else continue
+    proof replacements_join(self, pieces, done, index, trimmed, pieces[done..index])
+    trimmed.extend(pieces[done..index])
+    trimmed.append(left)
+    done = index + 1
+  }
+
+  if done == 0 { return none }
+  proof replacements_join(self, pieces, done, pieces.size, trimmed, pieces[done..])
+  trimmed.extend(pieces[done..])
+  trimmed
+}
+
+// Returns the pieces that a table leaves once it's trimmed, or none if it can't be.
+fn Writer.trimmed_table(self, piece: Piece) -> List<Piece>? {
+  proved require @is_valid(), @goal.is_sound(piece)
+  claim if result is some(found) {
+    found.size > 0 and @can_replace(found, [piece]) and space_for(found) < piece.space()
+  }
+
+  :cluster(:jump_table, start, end) = piece.action else return none
+  (from, to) = try narrowest(@runs, start, end, @shortcuts, @default, @min_density)
+  proof same_values_fill_alike(@runs[from..to], @goal.runs[from..to], @default)
+  (below, kept, above) = (@exits_left(start, from), @table_piece(from, to), @exits_left(to, end))
+  proof covers_join(self, below + [kept], above, start, to, end)
+  below + [kept] + above
+}
+
+// Returns a piece for each of some runs that no shortcut has taken.
+fn Writer.exits_left(self, start: Size, end: Size) -> List<Piece> {
+  proved require @is_valid(), start <= end <= @runs.size
+  claim @covers(result, start, end) and space_for(result) == 0
+
+  var pieces = List<Piece>()
+  for index in start..end {
+    invariant @covers(pieces, start, index) and space_for(pieces) == 0
+
+    if @shortcuts.has(index) { continue }
+    Run { low, high, destination, weight, .. } = @runs[index]
+    pieces.push(Piece { low, high, weight, action: :exit(destination) })
+  }
+
+  pieces
+}
+
+// Returns a piece for a table, or for its one destination if shortcuts leave it nothing to decide.
+fn Writer.table_piece(self, start: Size, end: Size) -> Piece {
+  proved require @is_valid(), @goal.suits(:jump_table, start, end)
+  claim @covers([result], start, end) and result.space() <= 4 * @goal.width(start, end)
+
+  weight = @runs[start..end].sum(run => run.weight)
+  action = @only_destination(start, end).map(only => Action.exit(only))
+    else Action.cluster(:jump_table, start, end)
+  Piece { low: @runs[start].low, high: @runs[end - 1].high, weight, action }
+}
+
+// Of the runs from start up to end, returns those of the narrowest table that has every arm that
+// still arrives, or none if it needs them all. The shortcuts are the indexes of the runs that
+// don't.
+fn narrowest(
+  runs: [Run],
+  start: Size,
+  end: Size,
+  shortcuts: Set<Int>,
+  default: Destination,
+  min_density: Percent,
+) -> (Size, Size)? {
+  proved require are_rising(runs), start < end <= runs.size
+  claim never panics
+  claim if result is some((from, to)) {
+    start <= from < to <= end
+      and width_of(runs[from..to]) < width_of(runs[start..end])
+      and are_dense(runs[from..to], default, min_density)
+  }
+
+  var core_start = start, core_end = end
+  while core_start < end and is_spare(runs, core_start, shortcuts, default) { core_start += 1 }
+  while core_start < core_end and is_spare(runs, core_end - 1, shortcuts, default) { core_end -= 1 }
+  if core_start == start and core_end == end { return none }
+
+  // Losing one arm may leave a table too sparse where losing two doesn't, so every pair of ends is
+  // tried. There are few, since each shortcut takes much of the traffic.
+  core_filled = filled_count(runs[core_start..core_end], default)
+  var best: (Size, Size)? = none, best_width = density.width(runs[start..end])
+  for from in start..core_start + 1 {
+    invariant best_width <= width_of(runs[start..end])
+
+    for to in core_end..end + 1 {
+      invariant best_width <= width_of(runs[start..end])
+      invariant if best is some((low, high)) {
+        start <= low < high <= end
+          and width_of(runs[low..high]) < width_of(runs[start..end])
+          and are_dense(runs[low..high], default, min_density)
+      }
+
+      if not has_arms_for_table(runs[from..to], default) { continue }
+
+      width = density.width(runs[from..to])
+      filled = filled_count(runs[from..core_start], default)
+        + core_filled
+        + filled_count(runs[core_end..to], default)
+      if width < best_width and density.is_enough(filled, width, min_density) {
+        (best, best_width) = ((from, to), width)
+      }
+    }
+  }
+
+  best
+}
+
+fn is_spare(runs: [Run], index: Int, shortcuts: Set<Int>, default: Destination) -> Bool {
+  runs[index].destination == default or shortcuts.has(index)
+}
+
+// Whether some runs have enough arms, with one at each end.
+fn has_arms_for_table(runs: [Run], default: Destination) -> Bool {
+  // Neighbors never both go to the default, so it's enough to count the first few.
+  runs.first_items(2 * fewest_for_table).count(run => run.destination != default)
+      >= fewest_for_table
+    and runs[0].destination != default
+    and runs[runs.size - 1].destination != default
+}
