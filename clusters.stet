@@ -2,7 +2,7 @@
 
 import ./bidding
 import ./bit_tests
-import ./density { Percent, meets_threshold, value_count }
+import ./density { Percent, are_dense, value_count, width_of }
 import ./dividing { Stretch, is_dense, times_in }
 import ./machine { Destination, mask_bits }
 import ./merging { Run, are_rising }
@@ -11,25 +11,27 @@ part proofs/clusters
 
 pub type Technique = bit_tests | jump_table
 
-// It starts where one run does, and ends where a later one does.
-pub data Cluster { low: Int, high: Int, technique: Technique }
+// The runs from index start up to, but not including, index end. It starts and ends with an arm,
+// and unlike a Stretch, it has the default's runs between those too.
+pub data Cluster { technique: Technique, start: Size, end: Size }
 
-pub spec fn Cluster.table_size(self) -> Int {
-  if @technique is :jump_table { 4 * (@high - @low + 1) } else { 0 }
-}
-
-// Whether a cluster ends where a run does, and its technique may be used for it.
-pub spec fn Cluster.suits(self, runs: [Run], default: Destination, min_density: Int) -> Bool {
-  @low <= @high and (any run in runs { run.high == @high }) and match @technique {
-    :bit_tests => @high - @low < mask_bits
-    :jump_table =>
-      meets_threshold(filled_between(runs, default, @low, @high), @high - @low + 1, min_density)
+pub spec fn Cluster.table_size(self, runs: [Run]) -> Int {
+  if @technique is :jump_table and @start < @end <= runs.size {
+    4 * width_of(runs[@start..@end])
+  } else {
+    0
   }
 }
 
-// How many values don't go to the default, in the runs that lie from low to high.
-pub spec fn filled_between(runs: [Run], default: Destination, low: Int, high: Int) -> Int {
-  runs.sum(run => if low <= run.low and run.high <= high { run.filled(default) } else { 0 })
+// Whether a cluster has some runs, and its technique may be used for them.
+pub spec fn Cluster.suits(self, runs: [Run], default: Destination, min_density: Int) -> Bool {
+  if not (@start < @end <= runs.size) { return false }
+
+  held = runs[@start..@end]
+  match @technique {
+    :bit_tests => width_of(held) <= mask_bits
+    :jump_table => width_of(held) <= Size.largest() and are_dense(held, default, min_density)
+  }
 }
 
 // Returns clusters in rising order. The runs that none of them has are left to comparisons.
@@ -42,7 +44,7 @@ pub fn find(
   proved require are_rising(runs)
   claim never panics
   claim every cluster in result { cluster.suits(runs, default, min_density) }
-  claim result.sum(cluster => cluster.table_size()) <= table_space
+  claim result.sum(cluster => cluster.table_size(runs)) <= table_space
 
   arms = runs.filter(run => run.destination != default)
   proof arms_keep_order(runs, default)
@@ -52,24 +54,17 @@ pub fn find(
   var clusters = List<Cluster>(), done = 0
   for at, (stretch, technique) in picked {
     invariant done == if at == 0 { 0 } else { picked[at - 1].0.end }
-    invariant every cluster in clusters { cluster.suits(arms, default, min_density) }
-    invariant clusters.sum(cluster => cluster.table_size()) == space_taken(arms, picked[..at])
+    invariant every cluster in clusters { cluster.suits(runs, default, min_density) }
+    invariant clusters.sum(cluster => cluster.table_size(runs)) == space_taken(arms, picked[..at])
 
-    add_bit_tests(edit clusters, arms, done, stretch.start)
-    proof if technique is :jump_table {
-      filled_is_of_slice(arms, default, stretch.start, stretch.end)
-      arms_are_filled(arms[stretch.start..stretch.end], default)
-    }
-
-    clusters.push(cluster_of(arms[stretch.start..stretch.end], technique))
+    add_bit_tests(edit clusters, runs, arms[done..stretch.start])
+    cluster = cluster_of(runs, arms[stretch.start..stretch.end], technique)
+    proof cluster_is_filled(runs, default, stretch, cluster)
+    clusters.push(cluster)
     done = stretch.end
   }
 
-  add_bit_tests(edit clusters, arms, done, arms.size)
-  prove every cluster in clusters { cluster.suits(runs, default, min_density) } by {
-    default_adds_nothing(runs, default, cluster.low, cluster.high)
-  }
-
+  add_bit_tests(edit clusters, runs, arms[done..])
   clusters
 }
 
@@ -122,17 +117,17 @@ fn pick(arms: [Run], table_space: Size, min_density: Percent) -> List<(Stretch, 
   picked
 }
 
-// Adds clusters of bit tests for the arms from index first up to index end.
-fn add_bit_tests(edit clusters: List<Cluster>, arms: [Run], first: Size, end: Size) {
-  proved require are_rising(arms), first <= end <= arms.size
-  claim adds_only_masks(old clusters, clusters, arms)
+// Adds clusters of bit tests for some arms in a row.
+fn add_bit_tests(edit clusters: List<Cluster>, runs: [Run], arms: [Run]) {
+  proved require are_rising(runs), are_rising(arms), are_among(arms, runs)
+  claim adds_only_masks(old clusters, clusters, runs)
 
-  var start = first
-  while start < end {
-    decreases end - start
+  var start = 0
+  while start < arms.size {
+    decreases arms.size - start
 
-    if bit_tests.cluster_size(arms[start..end]) is some(size) {
-      clusters.push(cluster_of(arms[start..start + size], :bit_tests))
+    if bit_tests.cluster_size(arms[start..]) is some(size) {
+      clusters.push(cluster_of(runs, arms[start..start + size], :bit_tests))
       start += size
     } else {
       start += 1
@@ -140,6 +135,12 @@ fn add_bit_tests(edit clusters: List<Cluster>, arms: [Run], first: Size, end: Si
   }
 }
 
-fn cluster_of(arms: [Run], technique: Technique) -> Cluster {
-  Cluster { low: arms[0].low, high: arms[arms.size - 1].high, technique }
+// Finds some arms in a row among all the runs.
+fn cluster_of(runs: [Run], arms: [Run], technique: Technique) -> Cluster {
+  proved require are_rising(runs), are_rising(arms), are_among(arms, runs), arms.size > 0
+  claim result.technique == technique and result.spans(runs, arms)
+
+  start = runs.partition_point(run => run.low < arms[0].low)
+  end = runs.partition_point(run => run.low <= arms[arms.size - 1].low)
+  Cluster { technique, start, end }
 }

@@ -35,12 +35,8 @@ pub fn padded_code(
       }
   }
 
-  [Cluster { low, high, technique: :jump_table }] = found else return none
-
-  // Neighbors never have the same destination, so the default has at most one run at each end.
-  start = if runs[0].destination == default { 1 } else { 0 }
-  end = if runs[runs.size - 1].destination == default { runs.size - 1 } else { runs.size }
-  if runs[start].low != low or runs[end - 1].high != high { return none }
+  [Cluster { technique: :jump_table, start, end }] = found else return none
+  if not (are_default(runs[..start], default) and are_default(runs[end..], default)) { return none }
 
   size = density.width(runs)
   added = size - density.width(runs[start..end])
@@ -51,8 +47,12 @@ pub fn padded_code(
   if not density.is_enough(filled_count(runs, default), size, min_density) { return none }
 
   lowest = runs[0].low
-  var entries = List.filled(low - lowest, default)
+  var entries = List.filled(runs[start].low - lowest, default)
   entries.append(tables.entries(runs[start..end]))
   entries.grow_to(Int(size), default)
   Code { instructions: [:jump_table(lowest, 0)], tables: [entries] }
+}
+
+fn are_default(runs: [Run], default: Destination) -> Bool {
+  runs.all(run => run.destination == default)
 }

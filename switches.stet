@@ -171,7 +171,6 @@ fn compile_runs(
 ) -> Compiled {
   proved require merging.are_runs_of(analysis.runs, analysis.values)
   proved require every cluster in found { cluster.suits(analysis.runs, default, min_density) }
-  proved require every cluster in found { cluster.table_size() <= Size.largest() }
 
   spec goal = tree.Goal { runs: analysis.runs, values: analysis.values, default, min_density }
   Analysis { runs, values: _, dead_cases, lowest_unlisted } = take analysis

@@ -7,7 +7,7 @@
 // The proof that the code is right rests on Writer.has_written, in proofs/writer.stet.
 
 import ./bit_tests
-import ./clusters { Cluster, Technique, filled_is_of_slice }
+import ./clusters { Cluster }
 import ./density { Percent, are_dense, filled_count, meets_threshold, width_of }
 import ./dividing { fewest_for_table }
 import ./machine { Code, Condition, Destination, has_bit }
@@ -81,7 +81,6 @@ pub fn write_code(
   proved require goal.default == default, goal.min_density == min_density
   proved require identical(goal.runs, runs), are_runs_of(runs, goal.values)
   proved require every cluster in clusters { cluster.suits(runs, goal.default, goal.min_density) }
-  proved require every cluster in clusters { cluster.table_size() <= Size.largest() }
   claim every x: Int {
     every run in runs {
       if run.has(x) { result.0.destination_from(0, x) == run.destination }
@@ -91,7 +90,7 @@ pub fn write_code(
   claim result.0.jumps_forward_from(0)
   claim goal.has_dense_jumps(result.0)
   claim every entries in result.0.tables { goal.is_dense(entries) }
-  claim table_bytes(result.0) <= clusters.sum(cluster => cluster.table_size())
+  claim table_bytes(result.0) <= clusters.sum(cluster => cluster.table_size(runs))
 
   var pieces = to_pieces(runs, clusters, goal)
   total = pieces.sum(piece => piece.weight)
@@ -186,7 +185,7 @@ fn Writer.single_out(edit self, edit pieces: [Piece], index: Int) {
   decreases (space_for(pieces), pieces.size, 1)
 
   // A cluster's code comes straight after its range check, so that it runs without a jump.
-  is_cluster = pieces[index].action is :cluster(_, _, _)
+  is_cluster = pieces[index].action is :cluster(_)
   condition = if is_cluster { outside(pieces, index) } else { inside(pieces, index) }
 
   rest_end = move_to_front(edit pieces, index)

@@ -17,13 +17,27 @@ spec fn times_picked(picked: [(Stretch, Technique)], index: Int) -> Int {
   picked.sum(each => each.0.times(index))
 }
 
-spec fn adds_only_masks(before: [Cluster], after: [Cluster], arms: [Run]) -> Bool {
-  after.sum(cluster => cluster.table_size()) == before.sum(cluster => cluster.table_size())
+spec fn are_among(arms: [Run], runs: [Run]) -> Bool {
+  every arm in arms {
+    any run in runs { run.low == arm.low and run.high == arm.high }
+  }
+}
+
+// Whether a cluster starts and ends where some arms do.
+spec fn Cluster.spans(self, runs: [Run], arms: [Run]) -> Bool {
+  arms.size > 0
+    and @start < @end <= runs.size
+    and runs[@start].low == arms[0].low
+    and runs[@end - 1].high == arms[arms.size - 1].high
+}
+
+spec fn adds_only_masks(before: [Cluster], after: [Cluster], runs: [Run]) -> Bool {
+  after.sum(cluster => cluster.table_size(runs)) == before.sum(cluster => cluster.table_size(runs))
     and before.is_prefix_of(after)
     and every i in before.size..after.size {
       after[i].technique is :bit_tests
-        and 0 <= after[i].high - after[i].low < mask_bits
-        and any arm in arms { arm.high == after[i].high }
+        and after[i].start < after[i].end <= runs.size
+        and width_of(runs[after[i].start..after[i].end]) <= mask_bits
     }
 }
 
@@ -39,6 +53,12 @@ spec fn without_default(runs: [Run], default: Destination) -> [Run] {
 proof fn arms_keep_order(runs: [Run], default: Destination) {
   require are_rising(runs)
   claim are_rising(without_default(runs, default))
+  claim are_among(without_default(runs, default), runs)
+}
+
+// How many values don't go to the default, in the runs that lie from low to high.
+spec fn filled_between(runs: [Run], default: Destination, low: Int, high: Int) -> Int {
+  runs.sum(run => if low <= run.low and run.high <= high { run.filled(default) } else { 0 })
 }
 
 proof fn default_adds_nothing(runs: [Run], default: Destination, low: Int, high: Int) {
@@ -51,7 +71,7 @@ proof fn arms_are_filled(arms: [Run], default: Destination) {
   claim arms.sum(arm => arm.filled(default)) == value_count(arms)
 }
 
-pub proof fn filled_is_of_slice(runs: [Run], default: Destination, start: Int, end: Int) {
+proof fn filled_is_of_slice(runs: [Run], default: Destination, start: Int, end: Int) {
   require are_rising(runs), 0 <= start < end <= runs.size
   claim filled_between(runs, default, runs[start].low, runs[end - 1].high)
     == runs[start..end].sum(run => run.filled(default))
@@ -60,4 +80,20 @@ pub proof fn filled_is_of_slice(runs: [Run], default: Destination, start: Int, e
   prove filled_between(runs[..start], default, low, high) == 0
   prove filled_between(runs[start..end], default, low, high)
     == runs[start..end].sum(run => run.filled(default))
+}
+
+proof fn cluster_is_filled(runs: [Run], default: Destination, stretch: Stretch, cluster: Cluster) {
+  spec arms = without_default(runs, default)
+
+  require are_rising(runs), stretch.lies_in(arms)
+  require cluster.spans(runs, arms[stretch.start..stretch.end])
+
+  claim runs[cluster.start..cluster.end].sum(run => run.filled(default))
+    == value_count(arms[stretch.start..stretch.end])
+
+  arms_keep_order(runs, default)
+  filled_is_of_slice(runs, default, cluster.start, cluster.end)
+  default_adds_nothing(runs, default, runs[cluster.start].low, runs[cluster.end - 1].high)
+  filled_is_of_slice(arms, default, stretch.start, stretch.end)
+  arms_are_filled(arms[stretch.start..stretch.end], default)
 }

@@ -22,28 +22,15 @@ spec fn Goal.has(self, x: Int) -> Bool { @run_at(x) >= 0 }
 // Where x has to go.
 spec fn Goal.destination(self, x: Int) -> Destination { @runs.get(@run_at(x))?.destination else 0 }
 
-// The number of values in the runs from index start up to index end.
-spec fn Goal.width(self, start: Int, end: Int) -> Int {
-  require 0 <= start < end <= @runs.size
-
-  @runs[end - 1].high - @runs[start].low + 1
-}
-
-spec fn Goal.suits(self, technique: Technique, start: Int, end: Int) -> Bool {
-  0 <= start < end <= @runs.size and match technique {
-    :bit_tests => @width(start, end) <= machine.mask_bits
-    :jump_table =>
-      @width(start, end) <= Size.largest() and are_dense(@runs[start..end], @default, @min_density)
-  }
-}
+spec fn Goal.allows(self, cluster: Cluster) -> Bool { cluster.suits(@runs, @default, @min_density) }
 
 // Whether a piece has some values, and if it's a cluster, has just those of its runs.
 spec fn Goal.is_sound(self, piece: Piece) -> Bool {
   piece.low <= piece.high
-    and if piece.action is :cluster(technique, start, end) {
-      @suits(technique, start, end)
-        and piece.low == @runs[start].low
-        and piece.high == @runs[end - 1].high
+    and if piece.action is :cluster(cluster) {
+      @allows(cluster)
+        and piece.low == @runs[cluster.start].low
+        and piece.high == @runs[cluster.end - 1].high
     }
 }
 
@@ -64,11 +51,15 @@ spec fn exits(pieces: [Piece], x: Int, destination: Destination) -> Bool {
 }
 
 spec fn in_cluster(pieces: [Piece], x: Int) -> Bool {
-  any piece in pieces { piece.has(x) and piece.action is :cluster(_, _, _) }
+  any piece in pieces { piece.has(x) and piece.action is :cluster(_) }
 }
 
 spec fn Piece.space(self) -> Int {
-  if @action is :cluster(:jump_table, _, _) { 4 * max(@high - @low + 1, 0) } else { 0 }
+  if @action is :cluster(cluster) and cluster.technique is :jump_table {
+    4 * max(@high - @low + 1, 0)
+  } else {
+    0
+  }
 }
 
 spec fn space_for(pieces: [Piece]) -> Int { pieces.sum(piece => piece.space()) }

@@ -54,3 +54,11 @@ proof fn replacements_join(
   require writer.can_replace(a, pieces[..middle]), writer.can_replace(b, pieces[middle..end])
   claim writer.can_replace(a + b, pieces[..end])
 }
+
+// Whether a table lies within another, is narrower, and is still dense.
+spec fn Writer.can_shrink_to(self, kept: Cluster, whole: Cluster) -> Bool {
+  kept.technique is :jump_table
+    and whole.start <= kept.start < kept.end <= whole.end <= @runs.size
+    and width_of(@runs[kept.start..kept.end]) < width_of(@runs[whole.start..whole.end])
+    and are_dense(@runs[kept.start..kept.end], @default, @min_density)
+}

@@ -111,7 +111,7 @@ spec fn Writer.all_go_to(self, start: Int, end: Int, destination: Destination) -
 spec fn Writer.has_shortcut(self, earlier: Writer, cluster: Piece, left: Piece) -> Bool {
   @code.instructions.last() is some(:branch(condition, :exit(to)))
     and @has_added(earlier, condition, to)
-    and cluster.action is :cluster(_, _, _)
+    and cluster.action is :cluster(_)
     and left.low == cluster.low
     and left.high == cluster.high
     and (left.action == cluster.action or left.action is :exit(_))
@@ -216,12 +216,14 @@ proof fn same_values_fill_alike(a: [Run], b: [Run], default: Destination) {
   }
 }
 
-proof fn table_is_dense(goal: Goal, start: Int, end: Int, entries: [Destination]) {
-  require are_runs_of(goal.runs, goal.values), goal.suits(:jump_table, start, end)
+proof fn table_is_dense(goal: Goal, cluster: Cluster, entries: [Destination]) {
+  require are_runs_of(goal.runs, goal.values),
+    goal.allows(cluster),
+    cluster.technique is :jump_table
 
-  spec (runs, base) = (goal.runs[start..end], goal.runs[start].low)
+  spec (runs, base) = (goal.runs[cluster.start..cluster.end], goal.runs[cluster.start].low)
 
-  require entries.size == goal.width(start, end)
+  require entries.size == width_of(runs)
   require every run in runs {
     every x in run.low..=run.high { entries.get(x - base) == run.destination }
   }

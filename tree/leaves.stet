@@ -8,36 +8,37 @@ fn Writer.write_leaf(edit self, piece: Piece) {
 
   match piece.action {
     :exit(destination) => @code.instructions.push(:exit(destination))
-    :cluster(:bit_tests, start, end) => @write_bit_tests(start, end)
-    :cluster(:jump_table, start, end) => @write_table(start, end)
+    :cluster(cluster) => match cluster.technique {
+      :bit_tests => @write_bit_tests(cluster)
+      :jump_table => @write_table(cluster)
+    }
   }
 }
 
-fn Writer.write_table(edit self, start: Size, end: Size) {
-  proved require @is_valid(), start < end <= @runs.size
-  proved require @goal.suits(:jump_table, start, end)
-  claim @has_settled(old self, start, end)
-  claim table_bytes(@code) == table_bytes(old @code) + 4 * @goal.width(start, end)
+fn Writer.write_table(edit self, cluster: Cluster) {
+  proved require @is_valid(), @goal.allows(cluster), cluster.technique is :jump_table
+  claim @has_settled(old self, cluster.start, cluster.end)
+  claim table_bytes(@code) == table_bytes(old @code) + cluster.table_size(@goal.runs)
 
-  runs = @runs[start..end]
-  proof same_values_fill_alike(runs, @goal.runs[start..end], @goal.default)
+  runs = @runs[cluster.start..cluster.end]
+  proof same_values_fill_alike(runs, @goal.runs[cluster.start..cluster.end], @goal.default)
   @weighted_tests += runs.sum(run => run.weight)
   @code.instructions.push(:jump_table(runs[0].low, @code.tables.size))
   @code.tables.push(tables.entries(runs))
-  proof table_is_dense(@goal, start, end, @code.tables[@code.tables.size - 1])
+  proof table_is_dense(@goal, cluster, @code.tables[@code.tables.size - 1])
 }
 
 // A destination that shortcuts have settled gets no mask. The last of the others needs no test,
 // since it has every value that's left.
-fn Writer.write_bit_tests(edit self, start: Size, end: Size) {
-  proved require @is_valid(), start < end <= @runs.size
-  proved require @goal.suits(:bit_tests, start, end)
-  claim @has_settled(old self, start, end) and identical(@code.tables, old @code.tables)
+fn Writer.write_bit_tests(edit self, cluster: Cluster) {
+  proved require @is_valid(), @goal.allows(cluster), cluster.technique is :bit_tests
+  claim @has_settled(old self, cluster.start, cluster.end)
+    and identical(@code.tables, old @code.tables)
 
   spec at = @code.instructions.size
-  runs = @runs[start..end]
+  runs = @runs[cluster.start..cluster.end]
   all = bit_tests.masks(runs)
-  left = @destinations_left(start, end)
+  left = @destinations_left(cluster)
   masks = all.filter(mask => left.has(mask.destination))
 
   // Each destination that's left keeps all of its bits.
@@ -64,18 +65,20 @@ fn Writer.write_bit_tests(edit self, start: Size, end: Size) {
     if @awaits(x) { @code.destination_from(at, x) == @goal.destination(x) }
   } by {
     if @awaits(x) {
-      bit_tests_are_right(@code, at, all, masks, runs, @goal.run_at(x) - start, x)
+      bit_tests_are_right(@code, at, all, masks, runs, @goal.run_at(x) - cluster.start, x)
     }
   }
 }
 
 // Returns the destinations of a cluster's runs that no shortcut has taken.
-fn Writer.destinations_left(self, start: Size, end: Size) -> List<Destination> {
-  proved require start <= end <= @runs.size
-  claim every i in start..end { @shortcuts.has(i) or result.has(@runs[i].destination) }
+fn Writer.destinations_left(self, cluster: Cluster) -> List<Destination> {
+  proved require cluster.start <= cluster.end <= @runs.size
+  claim every i in cluster.start..cluster.end {
+    @shortcuts.has(i) or result.has(@runs[i].destination)
+  }
 
   var left = List<Destination>()
-  for index in start..end {
+  for index in cluster.start..cluster.end {
     if not @shortcuts.has(index) { left.push_unique(@runs[index].destination) }
   }
 

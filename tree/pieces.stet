@@ -2,9 +2,8 @@
 
 part of tree
 
-// What to do with a value that's known to be in a piece. A cluster has the index of its first run,
-// and the index after its last.
-type Action = exit(Destination) | cluster(Technique, Size, Size)
+// What to do with a value that's known to be in a piece.
+type Action = exit(Destination) | cluster(Cluster)
 
 type Piece { low: Int, high: Int, weight: F64, action: Action }
 
@@ -12,7 +11,6 @@ type Piece { low: Int, high: Int, weight: F64, action: Action }
 fn to_pieces(runs: [Run], clusters: [Cluster], goal: ProofOnly<Goal>) -> List<Piece> {
   proved require identical(goal.runs, runs), are_runs_of(runs, goal.values)
   proved require every cluster in clusters { cluster.suits(runs, goal.default, goal.min_density) }
-  proved require every cluster in clusters { cluster.table_size() <= Size.largest() }
   claim goal.are_sound(result)
   claim every x: Int {
     if goal.has(x) {
@@ -20,25 +18,17 @@ fn to_pieces(runs: [Run], clusters: [Cluster], goal: ProofOnly<Goal>) -> List<Pi
     }
   }
 
-  claim space_for(result) <= clusters.sum(cluster => cluster.table_size())
+  claim space_for(result) <= clusters.sum(cluster => cluster.table_size(runs))
 
   var pieces = List<Piece>(), start = 0, next_cluster = 0
   while runs.get(start) is some(run) {
     invariant goal.are_pieces_up_to(pieces, start)
-    invariant space_for(pieces) == clusters[..next_cluster].sum(each => each.table_size())
+    invariant space_for(pieces) == clusters[..next_cluster].sum(each => each.table_size(runs))
     decreases runs.size - start
 
     var end = start + 1, action = Action.exit(run.destination)
-    if clusters.get(next_cluster) is some(cluster) and cluster.low == run.low {
-      while runs[end - 1].high < cluster.high {
-        invariant start < end <= runs.size and runs[end - 1].high <= cluster.high
-        decreases runs.size - end
-
-        end += 1
-      }
-
-      proof filled_is_of_slice(runs, goal.default, start, end)
-      action = :cluster(cluster.technique, start, end)
+    if clusters.get(next_cluster) is some(cluster) and cluster.start == start {
+      (end, action) = (cluster.end, :cluster(cluster))
       next_cluster += 1
     }
 

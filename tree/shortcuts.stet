@@ -8,7 +8,8 @@ fn Writer.write_shortcut(edit self, edit piece: Piece, node: Node) -> Bool {
   claim result or (identical(self, old self) and identical(piece, old piece))
   claim if result { @has_shortcut(old self, old piece, piece) }
 
-  :cluster(_, start, end) = piece.action else return false
+  :cluster(cluster) = piece.action else return false
+  Cluster { start, end, .. } = cluster
   if piece.weight < heavy_share * node.floored { return false }
 
   offset = @runs[start..end].find_max_by(run => run.weight) else panic("a cluster has runs")
@@ -24,7 +25,7 @@ fn Writer.write_shortcut(edit self, edit piece: Piece, node: Node) -> Bool {
   hot.weight = 0.0
   @shortcuts.add(index)
   piece.weight = @runs[start..end].sum(run => run.weight)
-  if @only_destination(start, end) is some(destination) { piece.action = :exit(destination) }
+  if @only_destination(cluster) is some(destination) { piece.action = :exit(destination) }
   true
 }
 
@@ -63,13 +64,13 @@ fn inside_run(runs: [Run], index: Size) -> Condition {
 }
 
 // Returns a cluster's one destination, if shortcuts have left it with no other.
-fn Writer.only_destination(self, start: Size, end: Size) -> Destination? {
-  proved require start <= end <= @runs.size
-  claim if result is some(only) { @all_go_to(start, end, only) }
+fn Writer.only_destination(self, cluster: Cluster) -> Destination? {
+  proved require cluster.start <= cluster.end <= @runs.size
+  claim if result is some(only) { @all_go_to(cluster.start, cluster.end, only) }
 
   var found: Destination? = none
-  for index in start..end {
-    invariant every i in start..index { @shortcuts.has(i) or found == @runs[i].destination }
+  for index in cluster.start..cluster.end {
+    invariant every i in cluster.start..index { @shortcuts.has(i) or found == @runs[i].destination }
 
     if @shortcuts.has(index) { continue }
     if found is some(other) and other != @runs[index].destination { return none }

@@ -34,12 +34,19 @@ fn Writer.trimmed_table(self, piece: Piece) -> List<Piece>? {
     found.size > 0 and @can_replace(found, [piece]) and space_for(found) < piece.space()
   }
 
-  :cluster(:jump_table, start, end) = piece.action else return none
-  (from, to) = try narrowest(@runs, start, end, @shortcuts, @default, @min_density)
-  proof same_values_fill_alike(@runs[from..to], @goal.runs[from..to], @default)
-  (below, kept, above) = (@exits_left(start, from), @table_piece(from, to), @exits_left(to, end))
-  proof covers_join(self, below + [kept], above, start, to, end)
-  below + [kept] + above
+  :cluster(whole) = piece.action else return none
+  if whole.technique is not :jump_table { return none }
+
+  kept = try @narrowest(whole)
+  proof same_values_fill_alike(
+    @runs[kept.start..kept.end],
+    @goal.runs[kept.start..kept.end],
+    @default,
+  )
+  (below, above) = (@exits_left(whole.start, kept.start), @exits_left(kept.end, whole.end))
+  middle = @table_piece(kept)
+  proof covers_join(self, below + [middle], above, whole.start, kept.end, whole.end)
+  below + [middle] + above
 }
 
 // Returns a piece for each of some runs that no shortcut has taken.
@@ -60,63 +67,49 @@ fn Writer.exits_left(self, start: Size, end: Size) -> List<Piece> {
 }
 
 // Returns a piece for a table, or for its one destination if shortcuts leave it nothing to decide.
-fn Writer.table_piece(self, start: Size, end: Size) -> Piece {
-  proved require @is_valid(), @goal.suits(:jump_table, start, end)
-  claim @covers([result], start, end) and result.space() <= 4 * @goal.width(start, end)
+fn Writer.table_piece(self, cluster: Cluster) -> Piece {
+  proved require @is_valid(), @goal.allows(cluster), cluster.technique is :jump_table
+  claim @covers([result], cluster.start, cluster.end)
+  claim result.space() <= cluster.table_size(@goal.runs)
 
-  weight = @runs[start..end].sum(run => run.weight)
-  action = @only_destination(start, end).map(only => Action.exit(only))
-    else Action.cluster(:jump_table, start, end)
-  Piece { low: @runs[start].low, high: @runs[end - 1].high, weight, action }
+  runs = @runs[cluster.start..cluster.end]
+  weight = runs.sum(run => run.weight)
+  action = @only_destination(cluster).map(only => Action.exit(only)) else Action.cluster(cluster)
+  Piece { low: runs[0].low, high: runs[runs.size - 1].high, weight, action }
 }
 
-// Of the runs from start up to end, returns those of the narrowest table that has every arm that
-// still arrives, or none if it needs them all. The shortcuts are the indexes of the runs that
-// don't.
-fn narrowest(
-  runs: [Run],
-  start: Size,
-  end: Size,
-  shortcuts: Set<Int>,
-  default: Destination,
-  min_density: Percent,
-) -> (Size, Size)? {
-  proved require are_rising(runs), start < end <= runs.size
+// Returns the narrowest table that has every arm of another that still arrives, or none if it needs
+// them all.
+fn Writer.narrowest(self, whole: Cluster) -> Cluster? {
+  proved require are_rising(@runs), whole.start < whole.end <= @runs.size
   claim never panics
-  claim if result is some((from, to)) {
-    start <= from < to <= end
-      and width_of(runs[from..to]) < width_of(runs[start..end])
-      and are_dense(runs[from..to], default, min_density)
-  }
+  claim if result is some(kept) { @can_shrink_to(kept, whole) }
 
+  Cluster { start, end, .. } = whole
   var core_start = start, core_end = end
-  while core_start < end and is_spare(runs, core_start, shortcuts, default) { core_start += 1 }
-  while core_start < core_end and is_spare(runs, core_end - 1, shortcuts, default) { core_end -= 1 }
+  while core_start < end and @is_spare(core_start) { core_start += 1 }
+  while core_start < core_end and @is_spare(core_end - 1) { core_end -= 1 }
   if core_start == start and core_end == end { return none }
 
   // Losing one arm may leave a table too sparse where losing two doesn't, so every pair of ends is
   // tried. There are few, since each shortcut takes much of the traffic.
-  core_filled = filled_count(runs[core_start..core_end], default)
-  var best: (Size, Size)? = none, best_width = density.width(runs[start..end])
+  core_filled = filled_count(@runs[core_start..core_end], @default)
+  var best: Cluster? = none, best_width = density.width(@runs[start..end])
   for from in start..core_start + 1 {
-    invariant best_width <= width_of(runs[start..end])
+    invariant best_width <= width_of(@runs[start..end])
 
     for to in core_end..end + 1 {
-      invariant best_width <= width_of(runs[start..end])
-      invariant if best is some((low, high)) {
-        start <= low < high <= end
-          and width_of(runs[low..high]) < width_of(runs[start..end])
-          and are_dense(runs[low..high], default, min_density)
-      }
+      invariant best_width <= width_of(@runs[start..end])
+      invariant if best is some(kept) { @can_shrink_to(kept, whole) }
 
-      if not has_arms_for_table(runs[from..to], default) { continue }
+      if not has_arms_for_table(@runs[from..to], @default) { continue }
 
-      width = density.width(runs[from..to])
-      filled = filled_count(runs[from..core_start], default)
+      width = density.width(@runs[from..to])
+      filled = filled_count(@runs[from..core_start], @default)
         + core_filled
-        + filled_count(runs[core_end..to], default)
-      if width < best_width and density.is_enough(filled, width, min_density) {
-        (best, best_width) = ((from, to), width)
+        + filled_count(@runs[core_end..to], @default)
+      if width < best_width and density.is_enough(filled, width, @min_density) {
+        (best, best_width) = (Cluster { technique: :jump_table, start: from, end: to }, width)
       }
     }
   }
@@ -124,8 +117,9 @@ fn narrowest(
   best
 }
 
-fn is_spare(runs: [Run], index: Int, shortcuts: Set<Int>, default: Destination) -> Bool {
-  runs[index].destination == default or shortcuts.has(index)
+// Whether a table could do without a run at its end.
+fn Writer.is_spare(self, index: Int) -> Bool {
+  @runs[index].destination == @default or @shortcuts.has(index)
 }
 
 // Whether some runs have enough arms, with one at each end.
