@@ -66,21 +66,22 @@ pub spec fn masks_send(masks: [Mask], bit: Int, destination: Destination) -> Boo
 }
 
 // Returns a mask for each destination of a cluster's runs, including the default, heaviest first.
-pub fn masks(runs: [Run]) -> List<Mask> {
-  proved require are_rising(runs), fit_a_word(runs)
+// The weights are those that still arrive at each run.
+pub fn masks(runs: [Run], weights: [F64]) -> List<Mask> {
+  proved require are_rising(runs), fit_a_word(runs), weights.size == runs.size
   claim result.size > 0
   claim are_masks_of(result, runs, runs[0].low)
 
   var found = List<Mask>()
-  for at, Run { low, high, destination, weight, .. } in runs {
+  for at, Run { low, high, destination, .. } in runs {
     invariant are_masks_of(found, runs[..at], runs[0].low)
 
     bits = bit_range(low - runs[0].low, high - runs[0].low)
     if edit found.first_where(mask => mask.destination == destination) is some(mask) {
       mask.bits |= bits
-      mask.weight += weight
+      mask.weight += weights[at]
     } else {
-      found.push(Mask { bits, destination, weight })
+      found.push(Mask { bits, destination, weight: weights[at] })
     }
   }
 

@@ -164,7 +164,7 @@ pub fn compile(switch: [Case], default: Destination, options: Options) -> Compil
 }
 
 fn compile_runs(
-  take analysis: Analysis,
+  analysis: Analysis,
   found: [Cluster],
   default: Destination,
   min_density: Percent,
@@ -172,9 +172,8 @@ fn compile_runs(
   proved require merging.are_runs_of(analysis.runs, analysis.values)
   proved require every cluster in found { cluster.suits(analysis.runs, default, min_density) }
 
-  spec goal = tree.Goal { runs: analysis.runs, values: analysis.values, default, min_density }
-  Analysis { runs, values: _, dead_cases, lowest_unlisted } = take analysis
-  (code, expected_tests) = tree.write_code(runs, found, default, min_density, proof_only(goal))
+  Analysis { runs, values, dead_cases, lowest_unlisted } = analysis
+  (code, expected_tests) = tree.write_code(tree.Goal { runs, values, default, min_density }, found)
   Compiled { size: code.size(), code, expected_tests, dead_cases, lowest_unlisted }
 }
 

@@ -29,9 +29,14 @@ const floor_share = 1.0 / 256.0
 // What a node's pieces weigh, without and with the floor, and the index of the heaviest.
 type Node { weight: F64, floored: F64, heaviest: Size }
 
-// What the code is proved against: the runs as they were given, the possible values, and what makes
-// a table dense.
-pub spec data Goal { runs: List<Run>, values: ValueSet, default: Destination, min_density: Int }
+// What the code is written for. Only the proofs need the possible values, since the runs have been
+// cut down to them.
+pub data Goal {
+  runs: [Run],
+  values: ProofOnly<ValueSet>,
+  default: Destination,
+  min_density: Percent,
+}
 
 pub spec fn Goal.is_dense(self, entries: [Destination]) -> Bool {
   meets_threshold(entries.count(entry => entry != @default), entries.size, @min_density)
@@ -56,33 +61,26 @@ pub spec fn Goal.has_dense_jumps(self, code: Code) -> Bool {
 pub spec fn table_bytes(code: Code) -> Int { 4 * code.tables.sum(entries => entries.size) }
 
 type Writer {
-  goal: ProofOnly<Goal>,
-  runs: List<Run>,
-  default: Destination,
-  min_density: Percent,
+  goal: Goal,
   code: Code = Code {},
   floor_weight: F64,
 
   // The indexes of the runs that are tested for ahead of their clusters.
   shortcuts: Set<Int> = Set(),
 
+  // The weight that arrives at each run's piece, which is 0 once the run has a shortcut.
+  weights: List<F64>,
+
   // The total, over the tests written so far, of the weight that reaches each.
   weighted_tests: F64 = 0.0,
 }
 
 // Returns the code, and the number of tests that it runs on average.
-pub fn write_code(
-  take runs: List<Run>,
-  clusters: [Cluster],
-  default: Destination,
-  min_density: Percent,
-  goal: ProofOnly<Goal>,
-) -> (Code, F64) {
-  proved require goal.default == default, goal.min_density == min_density
-  proved require identical(goal.runs, runs), are_runs_of(runs, goal.values)
-  proved require every cluster in clusters { cluster.suits(runs, goal.default, goal.min_density) }
+pub fn write_code(goal: Goal, clusters: [Cluster]) -> (Code, F64) {
+  proved require are_runs_of(goal.runs, goal.values)
+  proved require every cluster in clusters { goal.allows(cluster) }
   claim every x: Int {
-    every run in runs {
+    every run in goal.runs {
       if run.has(x) { result.0.destination_from(0, x) == run.destination }
     }
   }
@@ -90,12 +88,12 @@ pub fn write_code(
   claim result.0.jumps_forward_from(0)
   claim goal.has_dense_jumps(result.0)
   claim every entries in result.0.tables { goal.is_dense(entries) }
-  claim table_bytes(result.0) <= clusters.sum(cluster => cluster.table_size(runs))
+  claim table_bytes(result.0) <= clusters.sum(cluster => cluster.table_size(goal.runs))
 
-  var pieces = to_pieces(runs, clusters, goal)
+  var pieces = to_pieces(goal, clusters)
   total = pieces.sum(piece => piece.weight)
   floor_weight = floor_share * total / F64(pieces.size)
-  var writer = Writer { goal, runs, default, min_density, floor_weight }
+  var writer = Writer { goal, floor_weight, weights: goal.runs.map(run => run.weight) }
   writer.write_node(edit pieces)
   (take writer.code, writer.weighted_tests / total)
 }
@@ -109,14 +107,14 @@ fn Writer.write_node(edit self, edit pieces: [Piece]) {
 
   earlier_shortcuts = @shortcuts.size
   var size = pieces.size, node = @weigh(pieces)
-  for _ in 0..@runs.size {  // No run gets a second shortcut.
+  for _ in 0..@goal.runs.size {  // No run gets a second shortcut.
     // The shortcuts so far are right, if the node goes on to serve the pieces that are left.
     invariant @is_left_with(pieces[..size], old self, old pieces)
 
     spec (before, had) = (self, pieces[..size])
     if size == 1 or not @write_shortcut(edit pieces[node.heaviest], node) { break }
     spec changed = pieces[..size]
-    size = join_matching(edit pieces[..size], @goal)
+    size = join_matching(edit pieces[..size], proof_only(@goal))
     proof shortcut_is_branch(before, self, had, changed, node.heaviest, pieces[..size])
     proof branch_leaves_rest(before, self, had, pieces[..size])
     node = @weigh(pieces[..size])
@@ -125,7 +123,7 @@ fn Writer.write_node(edit self, edit pieces: [Piece]) {
   // Tables are trimmed once the node has all of its shortcuts, and before their bounds are checked.
   if @shortcuts.size > earlier_shortcuts and @trimmed(pieces[..size]) is some(found) {
     var trimmed = found
-    size = join_matching(edit trimmed, @goal)
+    size = join_matching(edit trimmed, proof_only(@goal))
     return @write_node(edit trimmed[..size])
   }
 

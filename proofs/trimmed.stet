@@ -58,7 +58,7 @@ proof fn replacements_join(
 // Whether a table lies within another, is narrower, and is still dense.
 spec fn Writer.can_shrink_to(self, kept: Cluster, whole: Cluster) -> Bool {
   kept.technique is :jump_table
-    and whole.start <= kept.start < kept.end <= whole.end <= @runs.size
-    and width_of(@runs[kept.start..kept.end]) < width_of(@runs[whole.start..whole.end])
-    and are_dense(@runs[kept.start..kept.end], @default, @min_density)
+    and whole.start <= kept.start < kept.end <= whole.end <= @goal.runs.size
+    and width_of(@goal.runs[kept.start..kept.end]) < width_of(@goal.runs[whole.start..whole.end])
+    and are_dense(@goal.runs[kept.start..kept.end], @goal.default, @goal.min_density)
 }

@@ -2,22 +2,10 @@
 
 part of tree
 
-// Whether two lists of runs differ only in their weights.
-spec fn have_same_values(a: [Run], b: [Run]) -> Bool {
-  a.size == b.size and every i in 0..a.size {
-    a[i].low == b[i].low
-      and a[i].high == b[i].high
-      and a[i].destination == b[i].destination
-      and a[i].holes == b[i].holes
-  }
-}
-
 spec fn Writer.is_valid(self) -> Bool {
   are_runs_of(@goal.runs, @goal.values)
     and @goal.has_dense_jumps(@code)
-    and have_same_values(@runs, @goal.runs)
-    and @default == @goal.default
-    and @min_density == @goal.min_density
+    and @weights.size == @goal.runs.size
     and every entries in @code.tables { @goal.is_dense(entries) }
 }
 
@@ -101,9 +89,9 @@ proof fn branch_leaves_rest(earlier: Writer, writer: Writer, pieces: [Piece], re
 // Shortcuts.
 
 spec fn Writer.all_go_to(self, start: Int, end: Int, destination: Destination) -> Bool {
-  0 <= start
-    and end <= @runs.size
-    and every i in start..end { @shortcuts.has(i) or @runs[i].destination == destination }
+  0 <= start and end <= @goal.runs.size and every i in start..end {
+    @shortcuts.has(i) or @goal.runs[i].destination == destination
+  }
 }
 
 // Whether all that's been added since an earlier writer is a shortcut for part of a cluster, and
@@ -205,15 +193,6 @@ spec fn Writer.has_settled(self, earlier: Writer, start: Int, end: Int) -> Bool 
         @code.destination_from(earlier.code.instructions.size, x) == @goal.destination(x)
       }
     }
-}
-
-proof fn same_values_fill_alike(a: [Run], b: [Run], default: Destination) {
-  require have_same_values(a, b)
-  claim a.sum(run => run.filled(default)) == b.sum(run => run.filled(default))
-
-  if a.size > 0 {
-    same_values_fill_alike(a[..a.size - 1], b[..b.size - 1], default)
-  }
 }
 
 proof fn table_is_dense(goal: Goal, cluster: Cluster, entries: [Destination]) {

@@ -20,9 +20,8 @@ fn Writer.write_table(edit self, cluster: Cluster) {
   claim @has_settled(old self, cluster.start, cluster.end)
   claim table_bytes(@code) == table_bytes(old @code) + cluster.table_size(@goal.runs)
 
-  runs = @runs[cluster.start..cluster.end]
-  proof same_values_fill_alike(runs, @goal.runs[cluster.start..cluster.end], @goal.default)
-  @weighted_tests += runs.sum(run => run.weight)
+  runs = @goal.runs[cluster.start..cluster.end]
+  @weighted_tests += @weights[cluster.start..cluster.end].sum()
   @code.instructions.push(:jump_table(runs[0].low, @code.tables.size))
   @code.tables.push(tables.entries(runs))
   proof table_is_dense(@goal, cluster, @code.tables[@code.tables.size - 1])
@@ -36,8 +35,8 @@ fn Writer.write_bit_tests(edit self, cluster: Cluster) {
     and identical(@code.tables, old @code.tables)
 
   spec at = @code.instructions.size
-  runs = @runs[cluster.start..cluster.end]
-  all = bit_tests.masks(runs)
+  runs = @goal.runs[cluster.start..cluster.end]
+  all = bit_tests.masks(runs, @weights[cluster.start..cluster.end])
   left = @destinations_left(cluster)
   masks = all.filter(mask => left.has(mask.destination))
 
@@ -72,14 +71,14 @@ fn Writer.write_bit_tests(edit self, cluster: Cluster) {
 
 // Returns the destinations of a cluster's runs that no shortcut has taken.
 fn Writer.destinations_left(self, cluster: Cluster) -> List<Destination> {
-  proved require cluster.start <= cluster.end <= @runs.size
+  proved require cluster.start <= cluster.end <= @goal.runs.size
   claim every i in cluster.start..cluster.end {
-    @shortcuts.has(i) or result.has(@runs[i].destination)
+    @shortcuts.has(i) or result.has(@goal.runs[i].destination)
   }
 
   var left = List<Destination>()
   for index in cluster.start..cluster.end {
-    if not @shortcuts.has(index) { left.push_unique(@runs[index].destination) }
+    if not @shortcuts.has(index) { left.push_unique(@goal.runs[index].destination) }
   }
 
   left

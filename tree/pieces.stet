@@ -8,9 +8,9 @@ type Action = exit(Destination) | cluster(Cluster)
 type Piece { low: Int, high: Int, weight: F64, action: Action }
 
 // Returns a piece for each cluster, and one for each run that's in no cluster.
-fn to_pieces(runs: [Run], clusters: [Cluster], goal: ProofOnly<Goal>) -> List<Piece> {
-  proved require identical(goal.runs, runs), are_runs_of(runs, goal.values)
-  proved require every cluster in clusters { cluster.suits(runs, goal.default, goal.min_density) }
+fn to_pieces(goal: Goal, clusters: [Cluster]) -> List<Piece> {
+  proved require are_runs_of(goal.runs, goal.values)
+  proved require every cluster in clusters { goal.allows(cluster) }
   claim goal.are_sound(result)
   claim every x: Int {
     if goal.has(x) {
@@ -18,8 +18,9 @@ fn to_pieces(runs: [Run], clusters: [Cluster], goal: ProofOnly<Goal>) -> List<Pi
     }
   }
 
-  claim space_for(result) <= clusters.sum(cluster => cluster.table_size(runs))
+  claim space_for(result) <= clusters.sum(cluster => cluster.table_size(goal.runs))
 
+  runs = goal.runs
   var pieces = List<Piece>(), start = 0, next_cluster = 0
   while runs.get(start) is some(run) {
     invariant goal.are_pieces_up_to(pieces, start)

@@ -12,19 +12,18 @@ fn Writer.write_shortcut(edit self, edit piece: Piece, node: Node) -> Bool {
   Cluster { start, end, .. } = cluster
   if piece.weight < heavy_share * node.floored { return false }
 
-  offset = @runs[start..end].find_max_by(run => run.weight) else panic("a cluster has runs")
+  offset = @weights[start..end].find_max_by(weight => weight) else panic("a cluster has runs")
   index = start + offset
-  if not shortcut_pays(@runs[index].weight, piece.weight, node.floored) { return false }
+  if not shortcut_pays(@weights[index], piece.weight, node.floored) { return false }
 
-  condition = inside_run(@runs, index)
-  edit hot = @runs[index]
-  @code.instructions.push(:branch(condition, :exit(hot.destination)))
+  condition = inside_run(@goal.runs, index)
+  @code.instructions.push(:branch(condition, :exit(@goal.runs[index].destination)))
   @weighted_tests += node.weight
 
   // The run stays in its cluster, where its values no longer arrive.
-  hot.weight = 0.0
+  @weights[index] = 0.0
   @shortcuts.add(index)
-  piece.weight = @runs[start..end].sum(run => run.weight)
+  piece.weight = @weights[start..end].sum()
   if @only_destination(cluster) is some(destination) { piece.action = :exit(destination) }
   true
 }
@@ -65,16 +64,18 @@ fn inside_run(runs: [Run], index: Size) -> Condition {
 
 // Returns a cluster's one destination, if shortcuts have left it with no other.
 fn Writer.only_destination(self, cluster: Cluster) -> Destination? {
-  proved require cluster.start <= cluster.end <= @runs.size
+  proved require cluster.start <= cluster.end <= @goal.runs.size
   claim if result is some(only) { @all_go_to(cluster.start, cluster.end, only) }
 
   var found: Destination? = none
   for index in cluster.start..cluster.end {
-    invariant every i in cluster.start..index { @shortcuts.has(i) or found == @runs[i].destination }
+    invariant every i in cluster.start..index {
+      @shortcuts.has(i) or found == @goal.runs[i].destination
+    }
 
     if @shortcuts.has(index) { continue }
-    if found is some(other) and other != @runs[index].destination { return none }
-    found = @runs[index].destination
+    if found is some(other) and other != @goal.runs[index].destination { return none }
+    found = @goal.runs[index].destination
   }
 
   found

@@ -38,11 +38,6 @@ fn Writer.trimmed_table(self, piece: Piece) -> List<Piece>? {
   if whole.technique is not :jump_table { return none }
 
   kept = try @narrowest(whole)
-  proof same_values_fill_alike(
-    @runs[kept.start..kept.end],
-    @goal.runs[kept.start..kept.end],
-    @default,
-  )
   (below, above) = (@exits_left(whole.start, kept.start), @exits_left(kept.end, whole.end))
   middle = @table_piece(kept)
   proof covers_join(self, below + [middle], above, whole.start, kept.end, whole.end)
@@ -51,7 +46,7 @@ fn Writer.trimmed_table(self, piece: Piece) -> List<Piece>? {
 
 // Returns a piece for each of some runs that no shortcut has taken.
 fn Writer.exits_left(self, start: Size, end: Size) -> List<Piece> {
-  proved require @is_valid(), start <= end <= @runs.size
+  proved require @is_valid(), start <= end <= @goal.runs.size
   claim @covers(result, start, end) and space_for(result) == 0
 
   var pieces = List<Piece>()
@@ -59,8 +54,8 @@ fn Writer.exits_left(self, start: Size, end: Size) -> List<Piece> {
     invariant @covers(pieces, start, index) and space_for(pieces) == 0
 
     if @shortcuts.has(index) { continue }
-    Run { low, high, destination, weight, .. } = @runs[index]
-    pieces.push(Piece { low, high, weight, action: :exit(destination) })
+    Run { low, high, destination, .. } = @goal.runs[index]
+    pieces.push(Piece { low, high, weight: @weights[index], action: :exit(destination) })
   }
 
   pieces
@@ -72,8 +67,8 @@ fn Writer.table_piece(self, cluster: Cluster) -> Piece {
   claim @covers([result], cluster.start, cluster.end)
   claim result.space() <= cluster.table_size(@goal.runs)
 
-  runs = @runs[cluster.start..cluster.end]
-  weight = runs.sum(run => run.weight)
+  runs = @goal.runs[cluster.start..cluster.end]
+  weight = @weights[cluster.start..cluster.end].sum()
   action = @only_destination(cluster).map(only => Action.exit(only)) else Action.cluster(cluster)
   Piece { low: runs[0].low, high: runs[runs.size - 1].high, weight, action }
 }
@@ -81,7 +76,7 @@ fn Writer.table_piece(self, cluster: Cluster) -> Piece {
 // Returns the narrowest table that has every arm of another that still arrives, or none if it needs
 // them all.
 fn Writer.narrowest(self, whole: Cluster) -> Cluster? {
-  proved require are_rising(@runs), whole.start < whole.end <= @runs.size
+  proved require are_rising(@goal.runs), whole.start < whole.end <= @goal.runs.size
   claim never panics
   claim if result is some(kept) { @can_shrink_to(kept, whole) }
 
@@ -93,22 +88,22 @@ fn Writer.narrowest(self, whole: Cluster) -> Cluster? {
 
   // Losing one arm may leave a table too sparse where losing two doesn't, so every pair of ends is
   // tried. There are few, since each shortcut takes much of the traffic.
-  core_filled = filled_count(@runs[core_start..core_end], @default)
-  var best: Cluster? = none, best_width = density.width(@runs[start..end])
+  core_filled = filled_count(@goal.runs[core_start..core_end], @goal.default)
+  var best: Cluster? = none, best_width = density.width(@goal.runs[start..end])
   for from in start..core_start + 1 {
-    invariant best_width <= width_of(@runs[start..end])
+    invariant best_width <= width_of(@goal.runs[start..end])
 
     for to in core_end..end + 1 {
-      invariant best_width <= width_of(@runs[start..end])
+      invariant best_width <= width_of(@goal.runs[start..end])
       invariant if best is some(kept) { @can_shrink_to(kept, whole) }
 
-      if not has_arms_for_table(@runs[from..to], @default) { continue }
+      if not has_arms_for_table(@goal.runs[from..to], @goal.default) { continue }
 
-      width = density.width(@runs[from..to])
-      filled = filled_count(@runs[from..core_start], @default)
+      width = density.width(@goal.runs[from..to])
+      filled = filled_count(@goal.runs[from..core_start], @goal.default)
         + core_filled
-        + filled_count(@runs[core_end..to], @default)
-      if width < best_width and density.is_enough(filled, width, @min_density) {
+        + filled_count(@goal.runs[core_end..to], @goal.default)
+      if width < best_width and density.is_enough(filled, width, @goal.min_density) {
         (best, best_width) = (Cluster { technique: :jump_table, start: from, end: to }, width)
       }
     }
@@ -119,7 +114,7 @@ fn Writer.narrowest(self, whole: Cluster) -> Cluster? {
 
 // Whether a table could do without a run at its end.
 fn Writer.is_spare(self, index: Int) -> Bool {
-  @runs[index].destination == @default or @shortcuts.has(index)
+  @goal.runs[index].destination == @goal.default or @shortcuts.has(index)
 }
 
 // Whether some runs have enough arms, with one at each end.
