@@ -4,6 +4,7 @@ import ./bidding
 import ./bit_tests
 import ./density { Percent, are_dense, value_count, width_of }
 import ./dividing { Stretch, is_dense, times_in }
+import ./drafts { Goal }
 import ./machine { Destination, mask_bits }
 import ./merging { Run, are_rising }
 
@@ -24,28 +25,25 @@ pub spec fn Cluster.table_size(self, runs: [Run]) -> Int {
 }
 
 // Whether a cluster has some runs, and its technique may be used for them.
-pub spec fn Cluster.suits(self, runs: [Run], default: Destination, min_density: Int) -> Bool {
-  if not (@start < @end <= runs.size) { return false }
+pub spec fn Cluster.suits(self, goal: Goal) -> Bool {
+  if not (@start < @end <= goal.runs.size) { return false }
 
-  held = runs[@start..@end]
+  held = goal.runs[@start..@end]
   match @technique {
     :bit_tests => width_of(held) <= mask_bits
-    :jump_table => width_of(held) <= Size.largest() and are_dense(held, default, min_density)
+    :jump_table =>
+      width_of(held) <= Size.largest() and are_dense(held, goal.default, goal.min_density)
   }
 }
 
 // Returns clusters in rising order. The runs that none of them has are left to comparisons.
-pub fn find(
-  runs: [Run],
-  default: Destination,
-  table_space: Size,
-  min_density: Percent,
-) -> List<Cluster> {
-  proved require are_rising(runs)
+pub fn find(goal: Goal, table_space: Size) -> List<Cluster> {
+  proved require are_rising(goal.runs)
   claim never panics
-  claim every cluster in result { cluster.suits(runs, default, min_density) }
-  claim result.sum(cluster => cluster.table_size(runs)) <= table_space
+  claim every cluster in result { cluster.suits(goal) }
+  claim result.sum(cluster => cluster.table_size(goal.runs)) <= table_space
 
+  Goal { runs, default, min_density, .. } = goal
   arms = runs.filter(run => run.destination != default)
   proof arms_keep_order(runs, default)
   picked = pick(arms, table_space, min_density)
@@ -54,7 +52,7 @@ pub fn find(
   var clusters = List<Cluster>(), done = 0
   for at, (stretch, technique) in picked {
     invariant done == if at == 0 { 0 } else { picked[at - 1].0.end }
-    invariant every cluster in clusters { cluster.suits(runs, default, min_density) }
+    invariant every cluster in clusters { cluster.suits(goal) }
     invariant clusters.sum(cluster => cluster.table_size(runs)) == space_taken(arms, picked[..at])
 
     add_bit_tests(edit clusters, runs, arms[done..stretch.start])

@@ -1,40 +1,31 @@
 // Pads a switch's only table out to every possible value, so that it needs no range check.
 
 import ./clusters { Cluster }
-import ./density { Percent, are_dense, filled_count, width_of }
+import ./density { filled_count }
+import ./drafts { Draft, Goal, table_bytes }
 import ./machine { Code, Destination, entry_size }
-import ./merging { Run, are_rising }
+import ./merging { Run, are_runs_of }
 import ./tables
 
 // The most entries that padding may add, at both ends together.
 const most_added = 64
 
-// Returns one jump through a padded table, if the clusters are one table that has every case and
-// may be padded.
-pub fn padded_code(
-  runs: [Run],
-  found: [Cluster],
-  default: Destination,
-  table_space: Size,
-  min_density: Percent,
-) -> Code? {
-  proved require runs.size > 0, are_rising(runs)
-  proved require every cluster in found { cluster.suits(runs, default, min_density) }
-  claim never panics
+// Every possible value takes the jump through the table, and no other test.
+const padded_tests = 1.0
 
-  // The table is right for every run, fits the space and is dense enough.
-  claim if result is some(code) {
-    code.tables is [entries]
-      and code.instructions == [:jump_table(runs[0].low, 0)]
-      and entries.size == width_of(runs)
-      and 4 * entries.size <= table_space
-      and are_dense(runs, default, min_density)
-      and entries.count(entry => entry != default) >= runs.sum(run => run.filled(default))
-      and every run in runs {
-        every x in run.low..=run.high { entries.get(x - runs[0].low) == run.destination }
-      }
+// Returns one jump through a padded table, if the clusters are one table that has every arm and may
+// be padded.
+pub fn write_draft(goal: Goal, found: [Cluster], table_space: Size) -> Draft? {
+  proved require are_runs_of(goal.runs, goal.values)
+  proved require every cluster in found { cluster.suits(goal) }
+  claim never panics
+  claim if result is some(draft) {
+    goal.is_met_by(draft)
+      and draft.size == draft.code.size()
+      and table_bytes(draft.code) <= table_space
   }
 
+  Goal { runs, default, min_density, .. } = goal
   [Cluster { technique: :jump_table, start, end }] = found else return none
   if not (are_default(runs[..start], default) and are_default(runs[end..], default)) { return none }
 
@@ -50,7 +41,8 @@ pub fn padded_code(
   var entries = List.filled(runs[start].low - lowest, default)
   entries.append(tables.entries(runs[start..end]))
   entries.grow_to(Int(size), default)
-  Code { instructions: [:jump_table(lowest, 0)], tables: [entries] }
+  proof tables.runs_are_used(runs, entries, lowest, goal.values, default)
+  Draft(Code { instructions: [:jump_table(lowest, 0)], tables: [entries] }, padded_tests)
 }
 
 fn are_default(runs: [Run], default: Destination) -> Bool {

@@ -3,8 +3,9 @@
 
 pub module
 
-import ./clusters { Cluster }
+import ./clusters
 import ./density
+import ./drafts { Draft, Goal }
 import ./input
 import ./machine
 import ./merging { Analysis }
@@ -139,56 +140,27 @@ pub fn compile(switch: [Case], default: Destination, options: Options) -> Compil
   Options { table_space, min_density, default_frequency, possible } = options
   analysis = merging.analyze(switch, default, default_frequency, possible)
   proof tables.entries_are_counted_alike(analysis.values, switch, default, possible)
-  masks = clusters.find(analysis.runs, default, 0, min_density)
-  if table_space == 0 { return compile_runs(analysis, masks, default, min_density) }
+  Analysis { runs, values, dead_cases, lowest_unlisted } = take analysis
+  goal = Goal { runs, values, default, min_density }
+  live_count = switch.size - dead_cases.size
+  Draft { code, size, expected_tests } = best_draft(goal, table_space, live_count)
+  Compiled { code, size, expected_tests, dead_cases, lowest_unlisted }
+}
 
-  // Tables are chosen before the tree is shaped, so only the finished code shows if they paid.
-  live_count = switch.size - analysis.dead_cases.size
-  plain = compile_runs(analysis, masks, default, min_density)
-  found = clusters.find(analysis.runs, default, table_space, min_density)
-  if padding.padded_code(analysis.runs, found, default, table_space, min_density) is some(code) {
-    proof tables.runs_are_used(
-      analysis.runs,
-      code.tables[0],
-      analysis.runs[0].low,
-      analysis.values,
-      default,
-    )
-    Analysis { dead_cases, lowest_unlisted, .. } = analysis
-    padded = Compiled { size: code.size(), code, expected_tests: 1.0, dead_cases, lowest_unlisted }
-    if not beats(plain, padded, live_count) { return padded }
+// Returns the padded draft, or else the unpadded one, unless the plain one beats it. Tables are
+// chosen before the tree is shaped, so only the finished code shows if they paid.
+fn best_draft(goal: Goal, table_space: Size, live_count: Size) -> Draft {
+  proved require merging.are_runs_of(goal.runs, goal.values)
+
+  plain = tree.write_draft(goal, clusters.find(goal, 0))
+  if table_space == 0 { return plain }
+
+  found = clusters.find(goal, table_space)
+  if padding.write_draft(goal, found, table_space) is some(padded)
+      and not plain.beats(padded, live_count) {
+    return padded
   }
 
-  tabled = compile_runs(analysis, found, default, min_density)
-  if beats(plain, tabled, live_count) { plain } else { tabled }
-}
-
-fn compile_runs(
-  analysis: Analysis,
-  found: [Cluster],
-  default: Destination,
-  min_density: Percent,
-) -> Compiled {
-  proved require merging.are_runs_of(analysis.runs, analysis.values)
-  proved require every cluster in found { cluster.suits(analysis.runs, default, min_density) }
-
-  Analysis { runs, values, dead_cases, lowest_unlisted } = analysis
-  (code, expected_tests) = tree.write_code(tree.Goal { runs, values, default, min_density }, found)
-  Compiled { size: code.size(), code, expected_tests, dead_cases, lowest_unlisted }
-}
-
-// Whether some code is no worse than other code in size or in tests, and better in at least one.
-fn beats(code: Compiled, other: Compiled, case_count: Size) -> Bool {
-  code.size <= other.size
-    and not is_faster(other, code, case_count)
-    and (code.size < other.size or is_faster(code, other, case_count))
-}
-
-// Whether some code takes fewer tests than other code, by more than rounding could explain. On its
-// way into an average, a frequency is rounded at most 8 times for each case and 8 more, by half an
-// epsilon each time. A fixed margin would hide real differences where frequencies are large.
-fn is_faster(code: Compiled, other: Compiled, case_count: Size) -> Bool {
-  rounding = 8.0 * (F64(case_count) + 1.0) * F64.epsilon() * other.expected_tests
-  code.expected_tests < other.expected_tests
-    and other.expected_tests - code.expected_tests > rounding
+  unpadded = tree.write_draft(goal, found)
+  if plain.beats(unpadded, live_count) { plain } else { unpadded }
 }

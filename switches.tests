@@ -20,14 +20,22 @@ fn exact_tests(code: Code, switch: [Case], default_frequency: u64) -> Int {
     + Int(default_frequency) * gaps.sum(x => code.run(x).tests)
 }
 
+// The code with tables, whether or not the plain code beats it.
+fn unpadded(switch: [Case], options: Options) -> Compiled {
+  Analysis { runs, values, dead_cases, lowest_unlisted } =
+    merging.analyze(switch, 0, options.default_frequency, options.possible)
+  goal = Goal { runs, values, default: 0, min_density: options.min_density }
+  Draft { code, size, expected_tests } =
+    tree.write_draft(goal, clusters.find(goal, options.table_space))
+  Compiled { code, size, expected_tests, dead_cases, lowest_unlisted }
+}
+
 test "the code with tables is kept unless the plain code beats it in exact arithmetic" (seed: Int) {
   var rng = random.new(seed)
   for _ in 0..100 {
     switch = close_cases(edit rng)
     options = Options { table_space: rng.between(1, 64), default_frequency: u64(rng.below(6)) }
-    analysis = merging.analyze(switch, 0, options.default_frequency, options.possible)
-    found = clusters.find(analysis.runs, 0, options.table_space, options.min_density)
-    tabled = compile_runs(analysis, found, 0, options.min_density)
+    tabled = unpadded(switch, options)
     plain = compile(switch, 0, Options { ..options, table_space: 0 })
 
     extra_bytes = tabled.size - plain.size

@@ -8,12 +8,12 @@
 
 import ./bit_tests
 import ./clusters { Cluster }
-import ./density { Percent, are_dense, filled_count, meets_threshold, width_of }
+import ./density { are_dense, filled_count, width_of }
 import ./dividing { fewest_for_table }
+import ./drafts { Draft, Goal, table_bytes }
 import ./machine { Code, Condition, Destination, has_bit }
 import ./merging { Run, are_rising, are_runs_of, in_runs }
 import ./tables
-import ./values { ValueSet }
 
 part tree/leaves, tree/pieces, tree/shortcuts, tree/trimming
 part proofs/pieces, proofs/trimmed, proofs/writer
@@ -28,37 +28,6 @@ const floor_share = 1.0 / 256.0
 
 // What a node's pieces weigh, without and with the floor, and the index of the heaviest.
 type Node { weight: F64, floored: F64, heaviest: Size }
-
-// What the code is written for. Only the proofs need the possible values, since the runs have been
-// cut down to them.
-pub data Goal {
-  runs: [Run],
-  values: ProofOnly<ValueSet>,
-  default: Destination,
-  min_density: Percent,
-}
-
-pub spec fn Goal.is_dense(self, entries: [Destination]) -> Bool {
-  meets_threshold(entries.count(entry => entry != @default), entries.size, @min_density)
-}
-
-// Whether a table is still dense if the entries for impossible values count as empty.
-pub spec fn Goal.is_dense_at(self, base: Int, entries: [Destination]) -> Bool {
-  opaque
-
-  used = tables.used_count(entries, base, entries.size, @values, @default)
-  meets_threshold(used, entries.size, @min_density)
-}
-
-pub spec fn Goal.has_dense_jumps(self, code: Code) -> Bool {
-  every instruction in code.instructions {
-    if instruction is :jump_table(base, index) {
-      index < code.tables.size and @is_dense_at(base, code.tables[index])
-    }
-  }
-}
-
-pub spec fn table_bytes(code: Code) -> Int { 4 * code.tables.sum(entries => entries.size) }
 
 type Writer {
   goal: Goal,
@@ -75,27 +44,19 @@ type Writer {
   weighted_tests: F64 = 0.0,
 }
 
-// Returns the code, and the number of tests that it runs on average.
-pub fn write_code(goal: Goal, clusters: [Cluster]) -> (Code, F64) {
+// Returns a search tree over some clusters and the runs that are in none of them.
+pub fn write_draft(goal: Goal, clusters: [Cluster]) -> Draft {
   proved require are_runs_of(goal.runs, goal.values)
-  proved require every cluster in clusters { goal.allows(cluster) }
-  claim every x: Int {
-    every run in goal.runs {
-      if run.has(x) { result.0.destination_from(0, x) == run.destination }
-    }
-  }
-
-  claim result.0.jumps_forward_from(0)
-  claim goal.has_dense_jumps(result.0)
-  claim every entries in result.0.tables { goal.is_dense(entries) }
-  claim table_bytes(result.0) <= clusters.sum(cluster => cluster.table_size(goal.runs))
+  proved require every cluster in clusters { cluster.suits(goal) }
+  claim goal.is_met_by(result) and result.size == result.code.size()
+  claim table_bytes(result.code) <= clusters.sum(cluster => cluster.table_size(goal.runs))
 
   var pieces = to_pieces(goal, clusters)
   total = pieces.sum(piece => piece.weight)
   floor_weight = floor_share * total / F64(pieces.size)
   var writer = Writer { goal, floor_weight, weights: goal.runs.map(run => run.weight) }
   writer.write_node(edit pieces)
-  (take writer.code, writer.weighted_tests / total)
+  Draft(take writer.code, writer.weighted_tests / total)
 }
 
 // allow(deep-input): a node passes on at most 70% of its weight, so the floor keeps it logarithmic.
@@ -213,7 +174,7 @@ fn Writer.fork(
   whole: ProofOnly<List<Piece>>,
 ) {
   require taken.size > 0, rest.size > 0
-  proved require @is_valid(), @goal.splits(condition, whole, taken, rest)
+  proved require @is_valid(), splits(@goal, condition, whole, taken, rest)
   claim @has_written(old self, whole)
   decreases (space_for(whole), taken.size + rest.size, 0)
 

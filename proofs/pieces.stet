@@ -2,35 +2,13 @@
 
 part of tree
 
-// The index of the run that has x, or -1 if none does.
-spec fn Goal.run_at(self, x: Int) -> Int {
-  opaque
-
-  claim result == -1 or (0 <= result < @runs.size and @runs[result].has(x))
-  claim if are_rising(@runs) {
-    every i, run in @runs {
-      if run.has(x) { result == i }
-    }
-  }
-
-  @runs.find_where(run => run.has(x)) else -1
-}
-
-// Whether x is in a run. If it isn't, it's impossible, and the code owes it nothing.
-spec fn Goal.has(self, x: Int) -> Bool { @run_at(x) >= 0 }
-
-// Where x has to go.
-spec fn Goal.destination(self, x: Int) -> Destination { @runs.get(@run_at(x))?.destination else 0 }
-
-spec fn Goal.allows(self, cluster: Cluster) -> Bool { cluster.suits(@runs, @default, @min_density) }
-
 // Whether a piece has some values, and if it's a cluster, has just those of its runs.
-spec fn Goal.is_sound(self, piece: Piece) -> Bool {
+spec fn is_sound(goal: Goal, piece: Piece) -> Bool {
   piece.low <= piece.high
     and if piece.action is :cluster(cluster) {
-      @allows(cluster)
-        and piece.low == @runs[cluster.start].low
-        and piece.high == @runs[cluster.end - 1].high
+      cluster.suits(goal)
+        and piece.low == goal.runs[cluster.start].low
+        and piece.high == goal.runs[cluster.end - 1].high
     }
 }
 
@@ -40,8 +18,8 @@ spec fn are_apart(pieces: [Piece]) -> Bool {
   }
 }
 
-spec fn Goal.are_sound(self, pieces: [Piece]) -> Bool {
-  pieces.size > 0 and are_apart(pieces) and every piece in pieces { @is_sound(piece) }
+spec fn are_sound(goal: Goal, pieces: [Piece]) -> Bool {
+  pieces.size > 0 and are_apart(pieces) and every piece in pieces { is_sound(goal, piece) }
 }
 
 spec fn Piece.has(self, x: Int) -> Bool { @low <= x <= @high }
@@ -67,15 +45,17 @@ spec fn space_for(pieces: [Piece]) -> Int { pieces.sum(piece => piece.space()) }
 // Making the pieces.
 
 // Whether some pieces are right for the runs before an index, and have no other values.
-spec fn Goal.are_pieces_up_to(self, pieces: [Piece], end: Int) -> Bool {
-  require 0 <= end <= @runs.size
+spec fn are_pieces_up_to(goal: Goal, pieces: [Piece], end: Int) -> Bool {
+  require 0 <= end <= goal.runs.size
 
   if end == 0 { return pieces.size == 0 }
-  @are_sound(pieces) and pieces[pieces.size - 1].high == @runs[end - 1].high and every x: Int {
-    if @has(x) and x <= @runs[end - 1].high {
-      in_cluster(pieces, x) or exits(pieces, x, @destination(x))
+  are_sound(goal, pieces)
+    and pieces[pieces.size - 1].high == goal.runs[end - 1].high
+    and every x: Int {
+      if goal.has(x) and x <= goal.runs[end - 1].high {
+        in_cluster(pieces, x) or exits(pieces, x, goal.destination(x))
+      }
     }
-  }
 }
 
 // Joining them.
@@ -91,9 +71,9 @@ spec fn stand_for(pieces: [Piece], others: [Piece]) -> Bool {
     }
 }
 
-spec fn Goal.are_joined(self, joined: [Piece], done: [Piece]) -> Bool {
+spec fn are_joined(goal: Goal, joined: [Piece], done: [Piece]) -> Bool {
   if done.size == 0 { return joined.size == 0 }
-  @are_sound(joined)
+  are_sound(goal, joined)
     and stand_for(joined, done)
     and joined[joined.size - 1].high == done[done.size - 1].high
 }
@@ -104,12 +84,12 @@ spec fn Piece.joins(self, first: Piece, second: Piece) -> Bool {
 }
 
 proof fn one_more_is_joined(goal: Goal, pieces: [Piece], index: Int, had: [Piece], now: [Piece]) {
-  require goal.are_sound(pieces), 0 <= index < pieces.size, goal.are_joined(had, pieces[..index])
+  require are_sound(goal, pieces), 0 <= index < pieces.size, are_joined(goal, had, pieces[..index])
   require identical(now, had + [pieces[index]])
     or (now.size == had.size > 0
       and identical(now[..now.size - 1], had[..had.size - 1])
       and now[now.size - 1].joins(had[had.size - 1], pieces[index]))
-  claim goal.are_joined(now, pieces[..index + 1])
+  claim are_joined(goal, now, pieces[..index + 1])
 
   spec all = had + [pieces[index]]
   adding_keeps_standing(had, pieces[..index], pieces[index])
@@ -131,8 +111,8 @@ spec fn are_joined_at(pieces: [Piece], others: [Piece], index: Int) -> Bool {
 
 // Two clusters never match, since each has just the values of its own runs.
 proof fn joining_stands_for(goal: Goal, pieces: [Piece], index: Int, joined: [Piece]) {
-  require goal.are_sound(pieces), are_joined_at(joined, pieces, index)
-  claim goal.are_sound(joined) and stand_for(joined, pieces)
+  require are_sound(goal, pieces), are_joined_at(joined, pieces, index)
+  claim are_sound(goal, joined) and stand_for(joined, pieces)
 
   prove every i in 0..index { identical(joined[i], pieces[i]) }
   prove every i in index + 1..joined.size { identical(joined[i], pieces[i + 1]) }
@@ -143,15 +123,15 @@ proof fn joining_stands_for(goal: Goal, pieces: [Piece], index: Int, joined: [Pi
 
 // Whether a condition sends each value of a node to a side that does for it what the node would.
 // The sides have no cluster twice, or that the node lacks.
-spec fn Goal.splits(
-  self,
+spec fn splits(
+  goal: Goal,
   condition: Condition,
   whole: [Piece],
   taken: [Piece],
   rest: [Piece],
 ) -> Bool {
-  @are_sound(taken)
-    and @are_sound(rest)
+  are_sound(goal, taken)
+    and are_sound(goal, rest)
     and space_for(whole) == space_for(taken) + space_for(rest)
     and (every x: Int { condition.answer(x) is not none })
     and (every x: Int {
@@ -193,13 +173,13 @@ proof fn one_piece_splits(
   one: [Piece],
   others: [Piece],
 ) {
-  require goal.are_sound(pieces), 0 <= index < pieces.size, pieces.size >= 2
+  require are_sound(goal, pieces), 0 <= index < pieces.size, pieces.size >= 2
   require singles_out(condition, pieces, index, not is_inverted)
   require identical(one, [pieces[index]]), are_others(others, pieces, index)
   claim if is_inverted {
-    goal.splits(condition, pieces, others, one)
+    splits(goal, condition, pieces, others, one)
   } else {
-    goal.splits(condition, pieces, one, others)
+    splits(goal, condition, pieces, one, others)
   }
 
   spec without = pieces[..index] + pieces[index + 1..]

@@ -7,7 +7,7 @@ spec fn Writer.covers(self, pieces: [Piece], start: Int, end: Int) -> Bool {
   0 <= start <= end <= @goal.runs.size
     and are_apart(pieces)
     and (every piece in pieces {
-      @goal.is_sound(piece)
+      is_sound(@goal, piece)
         and start < end
         and @goal.runs[start].low <= piece.low
         and piece.high <= @goal.runs[end - 1].high
@@ -29,7 +29,7 @@ spec fn Writer.can_replace(self, pieces: [Piece], others: [Piece]) -> Bool {
   are_apart(pieces)
     and space_for(pieces) <= space_for(others)
     and (every piece in pieces {
-      @goal.is_sound(piece)
+      is_sound(@goal, piece)
         and others.size > 0
         and others[0].low <= piece.low
         and piece.high <= others[others.size - 1].high

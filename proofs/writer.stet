@@ -9,7 +9,7 @@ spec fn Writer.is_valid(self) -> Bool {
     and every entries in @code.tables { @goal.is_dense(entries) }
 }
 
-spec fn Writer.can_write(self, pieces: [Piece]) -> Bool { @is_valid() and @goal.are_sound(pieces) }
+spec fn Writer.can_write(self, pieces: [Piece]) -> Bool { @is_valid() and are_sound(@goal, pieces) }
 
 // Whether this is an earlier writer that has only added to its code.
 spec fn Writer.follows(self, earlier: Writer) -> Bool {
@@ -146,7 +146,7 @@ proof fn fork_is_right(
 ) {
   spec (at, target) = (earlier.code.instructions.size, fallen.code.instructions.size)
 
-  require earlier.goal.splits(condition, whole, taken, rest)
+  require splits(earlier.goal, condition, whole, taken, rest)
   require pushed.differs_at(earlier, at), pushed.code.instructions.size == at + 1
   require fallen.has_written(pushed, rest)
   require patched.differs_at(fallen, at), patched.code.instructions.size == target
@@ -196,9 +196,7 @@ spec fn Writer.has_settled(self, earlier: Writer, start: Int, end: Int) -> Bool 
 }
 
 proof fn table_is_dense(goal: Goal, cluster: Cluster, entries: [Destination]) {
-  require are_runs_of(goal.runs, goal.values),
-    goal.allows(cluster),
-    cluster.technique is :jump_table
+  require are_runs_of(goal.runs, goal.values), cluster.suits(goal), cluster.technique is :jump_table
 
   spec (runs, base) = (goal.runs[cluster.start..cluster.end], goal.runs[cluster.start].low)
 

@@ -3,7 +3,7 @@
 part of tree
 
 fn Writer.write_leaf(edit self, piece: Piece) {
-  proved require @is_valid(), @goal.is_sound(piece)
+  proved require @is_valid(), is_sound(@goal, piece)
   claim @has_written(old self, [piece])
 
   match piece.action {
@@ -16,7 +16,7 @@ fn Writer.write_leaf(edit self, piece: Piece) {
 }
 
 fn Writer.write_table(edit self, cluster: Cluster) {
-  proved require @is_valid(), @goal.allows(cluster), cluster.technique is :jump_table
+  proved require @is_valid(), cluster.suits(@goal), cluster.technique is :jump_table
   claim @has_settled(old self, cluster.start, cluster.end)
   claim table_bytes(@code) == table_bytes(old @code) + cluster.table_size(@goal.runs)
 
@@ -30,7 +30,7 @@ fn Writer.write_table(edit self, cluster: Cluster) {
 // A destination that shortcuts have settled gets no mask. The last of the others needs no test,
 // since it has every value that's left.
 fn Writer.write_bit_tests(edit self, cluster: Cluster) {
-  proved require @is_valid(), @goal.allows(cluster), cluster.technique is :bit_tests
+  proved require @is_valid(), cluster.suits(@goal), cluster.technique is :bit_tests
   claim @has_settled(old self, cluster.start, cluster.end)
     and identical(@code.tables, old @code.tables)
 

@@ -10,8 +10,8 @@ type Piece { low: Int, high: Int, weight: F64, action: Action }
 // Returns a piece for each cluster, and one for each run that's in no cluster.
 fn to_pieces(goal: Goal, clusters: [Cluster]) -> List<Piece> {
   proved require are_runs_of(goal.runs, goal.values)
-  proved require every cluster in clusters { goal.allows(cluster) }
-  claim goal.are_sound(result)
+  proved require every cluster in clusters { cluster.suits(goal) }
+  claim are_sound(goal, result)
   claim every x: Int {
     if goal.has(x) {
       in_cluster(result, x) or exits(result, x, goal.destination(x))
@@ -23,7 +23,7 @@ fn to_pieces(goal: Goal, clusters: [Cluster]) -> List<Piece> {
   runs = goal.runs
   var pieces = List<Piece>(), start = 0, next_cluster = 0
   while runs.get(start) is some(run) {
-    invariant goal.are_pieces_up_to(pieces, start)
+    invariant are_pieces_up_to(goal, pieces, start)
     invariant space_for(pieces) == clusters[..next_cluster].sum(each => each.table_size(runs))
     decreases runs.size - start
 
@@ -44,16 +44,16 @@ fn to_pieces(goal: Goal, clusters: [Cluster]) -> List<Piece> {
 
 // Joins neighbors that have the same action, and returns how many pieces are left at the front.
 fn join_matching(edit pieces: [Piece], goal: ProofOnly<Goal>) -> Size {
-  proved require goal.are_sound(pieces)
+  proved require are_sound(goal, pieces)
   claim result <= pieces.size
-  claim goal.are_sound(pieces[..result]) and stand_for(pieces[..result], old pieces)
+  claim are_sound(goal, pieces[..result]) and stand_for(pieces[..result], old pieces)
 
   var size: Size = 0
   for index in 0..pieces.size {
     invariant size <= index and identical(pieces[index..], (old pieces)[index..])
 
     // The pieces at the front do all that those before the index did.
-    invariant goal.are_joined(pieces[..size], (old pieces)[..index])
+    invariant are_joined(goal, pieces[..size], (old pieces)[..index])
 
     spec joined = pieces[..size]
     if size > 0 and pieces[size - 1].action == pieces[index].action {

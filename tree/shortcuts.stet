@@ -4,7 +4,7 @@ part of tree
 
 // Tests for a cluster's hottest run ahead of the cluster, and returns true, if that pays.
 fn Writer.write_shortcut(edit self, edit piece: Piece, node: Node) -> Bool {
-  proved require @is_valid(), @goal.is_sound(piece)
+  proved require @is_valid(), is_sound(@goal, piece)
   claim result or (identical(self, old self) and identical(piece, old piece))
   claim if result { @has_shortcut(old self, old piece, piece) }
 

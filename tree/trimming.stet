@@ -29,7 +29,7 @@ fn Writer.trimmed(self, pieces: [Piece]) -> List<Piece>? {
 
 // Returns the pieces that a table leaves once it's trimmed, or none if it can't be.
 fn Writer.trimmed_table(self, piece: Piece) -> List<Piece>? {
-  proved require @is_valid(), @goal.is_sound(piece)
+  proved require @is_valid(), is_sound(@goal, piece)
   claim if result is some(found) {
     found.size > 0 and @can_replace(found, [piece]) and space_for(found) < piece.space()
   }
@@ -63,7 +63,7 @@ fn Writer.exits_left(self, start: Size, end: Size) -> List<Piece> {
 
 // Returns a piece for a table, or for its one destination if shortcuts leave it nothing to decide.
 fn Writer.table_piece(self, cluster: Cluster) -> Piece {
-  proved require @is_valid(), @goal.allows(cluster), cluster.technique is :jump_table
+  proved require @is_valid(), cluster.suits(@goal), cluster.technique is :jump_table
   claim @covers([result], cluster.start, cluster.end)
   claim result.space() <= cluster.table_size(@goal.runs)
 
