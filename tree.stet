@@ -59,6 +59,7 @@ pub fn write_draft(goal: Goal, clusters: [Cluster]) -> Draft {
   Draft(take writer.code, writer.weighted_tests / total)
 }
 
+// Writes a node's shortcuts, if it has any, and then the choice among the pieces that are left.
 // allow(deep-input): a node passes on at most 70% of its weight, so the floor keeps it logarithmic.
 fn Writer.write_node(edit self, edit pieces: [Piece]) {
   proved require @can_write(pieces)
@@ -66,35 +67,21 @@ fn Writer.write_node(edit self, edit pieces: [Piece]) {
   claim terminates
   decreases (space_for(pieces), pieces.size, 3)
 
-  earlier_shortcuts = @shortcuts.size
-  var size = pieces.size, node = @weigh(pieces)
-  for _ in 0..@goal.runs.size {  // No run gets a second shortcut.
-    // The shortcuts so far are right, if the node goes on to serve the pieces that are left.
-    invariant @is_left_with(pieces[..size], old self, old pieces)
-
-    spec (before, had) = (self, pieces[..size])
-    if size == 1 or not @write_shortcut(edit pieces[node.heaviest], node) { break }
-    spec changed = pieces[..size]
-    size = join_matching(edit pieces[..size], proof_only(@goal))
-    proof shortcut_is_branch(before, self, had, changed, node.heaviest, pieces[..size])
-    proof branch_leaves_rest(before, self, had, pieces[..size])
-    node = @weigh(pieces[..size])
+  node = @weigh(pieces)
+  if @find_shortcut(pieces, node) is some(first) {
+    var left = @write_shortcuts(pieces, first)
+    @write_choice(edit left, @weigh(left))
+  } else {
+    @write_choice(edit pieces, node)
   }
-
-  // Tables are trimmed once the node has all of its shortcuts, and before their bounds are checked.
-  if @shortcuts.size > earlier_shortcuts and @trimmed(pieces[..size]) is some(found) {
-    var trimmed = found
-    size = join_matching(edit trimmed, proof_only(@goal))
-    return @write_node(edit trimmed[..size])
-  }
-
-  if size == 1 { @write_leaf(pieces[0]) } else { @write_choice(edit pieces[..size], node) }
 }
 
 fn Writer.write_choice(edit self, edit pieces: [Piece], node: Node) {
-  proved require @can_write(pieces), pieces.size >= 2, node.heaviest < pieces.size
+  proved require @can_write(pieces), node.heaviest < pieces.size
   claim @has_written(old self, old pieces)
   decreases (space_for(pieces), pieces.size, 2)
+
+  if pieces is [only] { return @write_leaf(only) }
 
   @weighted_tests += node.weight
   if pieces.size == 3 and neighbors_match(pieces, 1) {

@@ -88,6 +88,18 @@ proof fn branch_leaves_rest(earlier: Writer, writer: Writer, pieces: [Piece], re
 
 // Shortcuts.
 
+spec fn Shortcut.is_for(self, pieces: [Piece]) -> Bool {
+  @piece < pieces.size
+    and pieces[@piece].action is :cluster(cluster)
+    and cluster.start <= @run < cluster.end
+}
+
+// Whether some pieces need less table space than others, or as much and are no more in number.
+spec fn are_no_more(pieces: [Piece], others: [Piece]) -> Bool {
+  space_for(pieces) < space_for(others)
+    or (space_for(pieces) == space_for(others) and pieces.size <= others.size)
+}
+
 spec fn Writer.all_go_to(self, start: Int, end: Int, destination: Destination) -> Bool {
   0 <= start and end <= @goal.runs.size and every i in start..end {
     @shortcuts.has(i) or @goal.runs[i].destination == destination

@@ -42,11 +42,11 @@ fn to_pieces(goal: Goal, clusters: [Cluster]) -> List<Piece> {
   pieces
 }
 
-// Joins neighbors that have the same action, and returns how many pieces are left at the front.
-fn join_matching(edit pieces: [Piece], goal: ProofOnly<Goal>) -> Size {
+// Joins neighbors that have the same action.
+fn join_matching(edit pieces: List<Piece>, goal: ProofOnly<Goal>) {
   proved require are_sound(goal, pieces)
-  claim result <= pieces.size
-  claim are_sound(goal, pieces[..result]) and stand_for(pieces[..result], old pieces)
+  claim pieces.size <= old pieces.size
+  claim are_sound(goal, pieces) and stand_for(pieces, old pieces)
 
   var size: Size = 0
   for index in 0..pieces.size {
@@ -67,7 +67,7 @@ fn join_matching(edit pieces: [Piece], goal: ProofOnly<Goal>) -> Size {
     proof one_more_is_joined(goal, old pieces, index, joined, pieces[..size])
   }
 
-  size
+  pieces.truncate(size)
 }
 
 // Moves one piece to the front, and returns where the others end.

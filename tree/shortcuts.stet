@@ -2,30 +2,83 @@
 
 part of tree
 
-// Tests for a cluster's hottest run ahead of the cluster, and returns true, if that pays.
-fn Writer.write_shortcut(edit self, edit piece: Piece, node: Node) -> Bool {
-  proved require @is_valid(), is_sound(@goal, piece)
-  claim result or (identical(self, old self) and identical(piece, old piece))
-  claim if result { @has_shortcut(old self, old piece, piece) }
+// The index of a node's piece, the index of a run in that piece's cluster, and the weight that
+// reaches the test for it.
+type Shortcut { piece: Size, run: Size, weight: F64 }
 
-  :cluster(cluster) = piece.action else return false
-  Cluster { start, end, .. } = cluster
-  if piece.weight < heavy_share * node.floored { return false }
+// Returns a shortcut for the hottest run of a node's heaviest piece, if that pays.
+fn Writer.find_shortcut(self, pieces: [Piece], node: Node) -> Shortcut? {
+  proved require @can_write(pieces), node.heaviest < pieces.size
+  claim if result is some(shortcut) { shortcut.is_for(pieces) }
+
+  piece = pieces[node.heaviest]
+  :cluster(Cluster { start, end, .. }) = piece.action else return none
+  if pieces.size == 1 or piece.weight < heavy_share * node.floored { return none }
 
   offset = @weights[start..end].find_max_by(weight => weight) else panic("a cluster has runs")
-  index = start + offset
-  if not shortcut_pays(@weights[index], piece.weight, node.floored) { return false }
+  if not shortcut_pays(@weights[start + offset], piece.weight, node.floored) { return none }
+  Shortcut { piece: node.heaviest, run: start + offset, weight: node.weight }
+}
 
-  condition = inside_run(@goal.runs, index)
-  @code.instructions.push(:branch(condition, :exit(@goal.runs[index].destination)))
-  @weighted_tests += node.weight
+// Writes a node's first shortcut and all that pay after it, and returns the pieces that are left.
+fn Writer.write_shortcuts(edit self, pieces: [Piece], first: Shortcut) -> List<Piece> {
+  proved require @can_write(pieces), first.is_for(pieces)
+  claim @can_write(result) and @is_left_with(result, old self, pieces)
+  claim are_no_more(result, pieces)
+
+  var left = copy pieces, shortcut = first
+  for _ in 0..@goal.runs.size {  // No run gets a second shortcut.
+    // The shortcuts so far are right, if the node goes on to serve the pieces that are left.
+    invariant @can_write(left) and @is_left_with(left, old self, pieces)
+    invariant shortcut.is_for(left) and are_no_more(left, pieces)
+
+    @write_shortcut(edit left, shortcut)
+    var next = @find_shortcut(left, @weigh(left))
+
+    // Tables are only trimmed when no shortcut pays, but one may pay for what's left of them.
+    if next is none and @trim_tables(edit left) { next = @find_shortcut(left, @weigh(left)) }
+    shortcut = next else break
+  }
+
+  left
+}
+
+fn Writer.write_shortcut(edit self, edit pieces: List<Piece>, shortcut: Shortcut) {
+  proved require @can_write(pieces), shortcut.is_for(pieces)
+  claim @can_write(pieces) and @is_left_with(pieces, old self, old pieces)
+  claim are_no_more(pieces, old pieces)
+
+  destination = @goal.runs[shortcut.run].destination
+  @code.instructions.push(:branch(inside_run(@goal.runs, shortcut.run), :exit(destination)))
+  @weighted_tests += shortcut.weight
 
   // The run stays in its cluster, where its values no longer arrive.
-  @weights[index] = 0.0
-  @shortcuts.add(index)
-  piece.weight = @weights[start..end].sum()
-  if @only_destination(cluster) is some(destination) { piece.action = :exit(destination) }
-  true
+  @weights[shortcut.run] = 0.0
+  @shortcuts.add(shortcut.run)
+  :cluster(cluster) = pieces[shortcut.piece].action else panic("a shortcut is for a cluster")
+  pieces[shortcut.piece] = @piece_left_of(cluster)
+
+  spec changed = pieces
+  join_matching(edit pieces, proof_only(@goal))
+  proof shortcut_is_branch(old self, self, old pieces, changed, shortcut.piece, pieces)
+  proof branch_leaves_rest(old self, self, old pieces, pieces)
+}
+
+// Returns a piece for a cluster, or for its one destination if shortcuts leave it nothing to
+// decide.
+fn Writer.piece_left_of(self, cluster: Cluster) -> Piece {
+  proved require @is_valid(), cluster.suits(@goal)
+  claim result.low == @goal.runs[cluster.start].low
+  claim result.high == @goal.runs[cluster.end - 1].high
+  claim match result.action {
+    :cluster(kept) => kept == cluster
+    :exit(only) => @all_go_to(cluster.start, cluster.end, only)
+  }
+
+  runs = @goal.runs[cluster.start..cluster.end]
+  weight = @weights[cluster.start..cluster.end].sum()
+  action = @only_destination(cluster).map(only => Action.exit(only)) else Action.cluster(cluster)
+  Piece { low: runs[0].low, high: runs[runs.size - 1].high, weight, action }
 }
 
 // A shortcut saves the hot run at least one test. But the rest of its cluster still has to be told

@@ -2,12 +2,12 @@
 
 part of tree
 
-// Returns some pieces with their tables trimmed, or none if no table can be.
-fn Writer.trimmed(self, pieces: [Piece]) -> List<Piece>? {
+// Trims a node's tables, and returns false if none can be.
+fn Writer.trim_tables(self, edit pieces: List<Piece>) -> Bool {
   proved require @can_write(pieces)
-  claim if result is some(found) {
-    found.size > 0 and @can_replace(found, pieces) and space_for(found) < space_for(pieces)
-  }
+  claim result or identical(pieces, old pieces)
+  claim @can_write(pieces) and @is_left_with(pieces, self, old pieces)
+  claim are_no_more(pieces, old pieces)
 
   var trimmed = List<Piece>(), done = 0
   for index, piece in pieces {
@@ -21,10 +21,12 @@ fn Writer.trimmed(self, pieces: [Piece]) -> List<Piece>? {
     done = index + 1
   }
 
-  if done == 0 { return none }
+  if done == 0 { return false }
   proof replacements_join(self, pieces, done, pieces.size, trimmed, pieces[done..])
   trimmed.extend(pieces[done..])
-  trimmed
+  join_matching(edit trimmed, proof_only(@goal))
+  pieces = trimmed
+  true
 }
 
 // Returns the pieces that a table leaves once it's trimmed, or none if it can't be.
@@ -39,7 +41,7 @@ fn Writer.trimmed_table(self, piece: Piece) -> List<Piece>? {
 
   kept = try @narrowest(whole)
   (below, above) = (@exits_left(whole.start, kept.start), @exits_left(kept.end, whole.end))
-  middle = @table_piece(kept)
+  middle = @piece_left_of(kept)
   proof covers_join(self, below + [middle], above, whole.start, kept.end, whole.end)
   below + [middle] + above
 }
@@ -59,18 +61,6 @@ fn Writer.exits_left(self, start: Size, end: Size) -> List<Piece> {
   }
 
   pieces
-}
-
-// Returns a piece for a table, or for its one destination if shortcuts leave it nothing to decide.
-fn Writer.table_piece(self, cluster: Cluster) -> Piece {
-  proved require @is_valid(), cluster.suits(@goal), cluster.technique is :jump_table
-  claim @covers([result], cluster.start, cluster.end)
-  claim result.space() <= cluster.table_size(@goal.runs)
-
-  runs = @goal.runs[cluster.start..cluster.end]
-  weight = @weights[cluster.start..cluster.end].sum()
-  action = @only_destination(cluster).map(only => Action.exit(only)) else Action.cluster(cluster)
-  Piece { low: runs[0].low, high: runs[runs.size - 1].high, weight, action }
 }
 
 // Returns the narrowest table that has every arm of another that still arrives, or none if it needs
