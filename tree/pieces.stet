@@ -99,9 +99,14 @@ fn inside(pieces: [Piece], index: Int) -> Condition {
   claim singles_out(result, pieces, index, true)
 
   Piece { low, high, .. } = pieces[index]
+  range_check(low, high, needs_low: index > 0, needs_high: index < pieces.size - 1)
+}
+
+// The shortest condition that holds from low to high, and checks the bounds that are needed.
+fn range_check(low: Int, high: Int, needs_low: Bool, needs_high: Bool) -> Condition {
   if low == high { return :equal(low) }
-  if index == 0 { return :at_most(high) }
-  if index == pieces.size - 1 { return :at_least(low) }
+  if not needs_low { return :at_most(high) }
+  if not needs_high { return :at_least(low) }
 
   :within(low, high)
 }

@@ -96,8 +96,7 @@ fn shortcut_pays(hot: F64, cluster: F64, node: F64) -> Bool {
   hot >= heavy_share * node and hot > remaining * entropy
 }
 
-// A condition that holds for one run and for none of the others. It leaves out a bound that would
-// only keep out impossible values.
+// A condition that holds for one run and for none of the others.
 fn inside_run(runs: [Run], index: Size) -> Condition {
   proved require index < runs.size, are_rising(runs)
   claim result is not :bit_set(_, _)
@@ -107,12 +106,14 @@ fn inside_run(runs: [Run], index: Size) -> Condition {
     }
   }
 
+  // A shortcut drops a bound only if there are impossible values beyond it, and nothing else. At
+  // the ends of the integers there are none, so it keeps a bound that `inside` would drop. That
+  // costs 8 bytes and no test. It's what such switches got before values could be impossible, and
+  // their callers were promised the same code.
   Run { low, high, .. } = runs[index]
-  if low == high { return :equal(low) }
-  if index == 0 and low > Int.min_value() { return :at_most(high) }
-  if index == runs.size - 1 and high < Int.max_value() { return :at_least(low) }
-
-  :within(low, high)
+  needs_low = index > 0 or low == Int.min_value()
+  needs_high = index < runs.size - 1 or high == Int.max_value()
+  range_check(low, high, needs_low, needs_high)
 }
 
 // Returns a cluster's one destination, if shortcuts have left it with no other.
