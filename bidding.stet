@@ -7,6 +7,9 @@ import ./machine { entry_size }
 import ./merging { Run, are_rising }
 import ./parts
 
+// The bytes that the smallest table takes.
+const least_space = dividing.fewest_for_table * entry_size
+
 // A stretch that wants a table, and the tests that it would save for each byte.
 data Bid { stretch: Stretch, saving: F64 }
 
@@ -28,12 +31,13 @@ pub fn choose(
   claim every index: Int { times_in(result, index) <= times_in(candidates, index) }
 
   if candidates.sum(stretch => table_size(arms, stretch)) <= space { return candidates }
+  if space < least_space { return [] }
 
   var bids = Heap<Bid>()
   add_bids(edit bids, arms, candidates, space, min_density)
 
   var chosen = List<Stretch>(), left = space
-  while left >= dividing.fewest_for_table * entry_size and bids.pop(goes_first) is some(bid) {
+  while left >= least_space and bids.pop(goes_first) is some(bid) {
     invariant chosen.sum(stretch => bytes_needed(arms, stretch)) + left == space
     invariant are_bids_for(bids.items(), arms)
 

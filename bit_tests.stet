@@ -1,6 +1,6 @@
 // Bit tests settle a cluster of close arms that have few destinations, and need no table space.
 
-import ./density { width, width_of }
+import ./density { width, width_between, width_of }
 import ./dividing
 import ./machine { Destination, has_bit, mask_bits }
 import ./merging { Run, are_rising, runs_send }
@@ -21,7 +21,7 @@ pub fn cluster_size(arms: [Run]) -> Int? {
 
   var seen = [Destination(0); 3], seen_count = 0, best: Int? = none
   for index, arm in arms {
-    if width(arms[..=index]) > mask_bits { break }
+    if width_between(arms[0], arm) > mask_bits { break }
     if not seen[..seen_count].has(arm.destination) {
       if seen_count == seen.size { break }
       seen[seen_count] = arm.destination
@@ -66,9 +66,9 @@ pub spec fn masks_send(masks: [Mask], bit: Int, destination: Destination) -> Boo
 }
 
 // Returns a mask for each destination of a cluster's runs, including the default, heaviest first.
-// The weights are those that still arrive at each run.
-pub fn masks(runs: [Run], weights: [F64]) -> List<Mask> {
-  proved require are_rising(runs), fit_a_word(runs), weights.size == runs.size
+// A run that has a shortcut keeps its bits, but never arrives, so it adds no weight.
+pub fn masks(runs: [Run], has_shortcut: [Bool]) -> List<Mask> {
+  proved require are_rising(runs), fit_a_word(runs), has_shortcut.size == runs.size
   claim result.size > 0
   claim are_masks_of(result, runs, runs[0].low)
 
@@ -76,12 +76,13 @@ pub fn masks(runs: [Run], weights: [F64]) -> List<Mask> {
   for at, Run { low, high, destination, .. } in runs {
     invariant are_masks_of(found, runs[..at], runs[0].low)
 
+    weight = if has_shortcut[at] { 0.0 } else { runs[at].weight }
     bits = bit_range(low - runs[0].low, high - runs[0].low)
     if edit found.first_where(mask => mask.destination == destination) is some(mask) {
       mask.bits |= bits
-      mask.weight += weights[at]
+      mask.weight += weight
     } else {
-      found.push(Mask { bits, destination, weight: weights[at] })
+      found.push(Mask { bits, destination, weight })
     }
   }
 

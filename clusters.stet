@@ -44,7 +44,7 @@ pub fn find(goal: Goal, table_space: Size) -> List<Cluster> {
   claim result.sum(cluster => cluster.table_size(goal.runs)) <= table_space
 
   Goal { runs, default, min_density, .. } = goal
-  arms = runs.filter(run => run.destination != default)
+  (arms, places) = arms_of(runs, default)
   proof arms_keep_order(runs, default)
   picked = pick(arms, table_space, min_density)
 
@@ -55,15 +55,36 @@ pub fn find(goal: Goal, table_space: Size) -> List<Cluster> {
     invariant every cluster in clusters { cluster.suits(goal) }
     invariant clusters.sum(cluster => cluster.table_size(runs)) == space_taken(arms, picked[..at])
 
-    add_bit_tests(edit clusters, runs, arms[done..stretch.start])
-    cluster = cluster_of(runs, arms[stretch.start..stretch.end], technique)
+    add_bit_tests(edit clusters, arms, places, done, stretch.start, proof_only(runs))
+    cluster = cluster_of(places, stretch, technique)
     proof cluster_is_filled(runs, default, stretch, cluster)
     clusters.push(cluster)
     done = stretch.end
   }
 
-  add_bit_tests(edit clusters, runs, arms[done..])
+  add_bit_tests(edit clusters, arms, places, done, arms.size, proof_only(runs))
   clusters
+}
+
+// Returns the arms, and the index that each has among the runs.
+fn arms_of(runs: [Run], default: Destination) -> (List<Run>, List<Size>) {
+  claim identical(result.0, without_default(runs, default))
+  claim are_placed(result.0, result.1, runs)
+
+  var arms = List<Run>(), places = List<Size>()
+  arms.reserve(runs.size)
+  places.reserve(runs.size)
+  for index, run in runs {
+    invariant identical(arms, without_default(runs[..index], default))
+    invariant are_placed(arms, places, runs[..index])
+
+    if run.destination != default {
+      arms.push(run)
+      places.push(index)
+    }
+  }
+
+  (arms, places)
 }
 
 // Returns the dense stretches that get a table or a single mask, in rising order.
@@ -115,17 +136,24 @@ fn pick(arms: [Run], table_space: Size, min_density: Percent) -> List<(Stretch, 
   picked
 }
 
-// Adds clusters of bit tests for some arms in a row.
-fn add_bit_tests(edit clusters: List<Cluster>, runs: [Run], arms: [Run]) {
-  proved require are_rising(runs), are_rising(arms), are_among(arms, runs)
+// Adds clusters of bit tests for the arms from index first up to index end.
+fn add_bit_tests(
+  edit clusters: List<Cluster>,
+  arms: [Run],
+  places: [Size],
+  first: Size,
+  end: Size,
+  runs: ProofOnly<List<Run>>,
+) {
+  proved require are_placed(arms, places, runs), first <= end <= arms.size
   claim adds_only_masks(old clusters, clusters, runs)
 
-  var start = 0
-  while start < arms.size {
-    decreases arms.size - start
+  var start = first
+  while start < end {
+    decreases end - start
 
-    if bit_tests.cluster_size(arms[start..]) is some(size) {
-      clusters.push(cluster_of(runs, arms[start..start + size], :bit_tests))
+    if bit_tests.cluster_size(arms[start..end]) is some(size) {
+      clusters.push(cluster_of(places, Stretch { start, end: start + size }, :bit_tests))
       start += size
     } else {
       start += 1
@@ -133,12 +161,6 @@ fn add_bit_tests(edit clusters: List<Cluster>, runs: [Run], arms: [Run]) {
   }
 }
 
-// Finds some arms in a row among all the runs.
-fn cluster_of(runs: [Run], arms: [Run], technique: Technique) -> Cluster {
-  proved require are_rising(runs), are_rising(arms), are_among(arms, runs), arms.size > 0
-  claim result.technique == technique and result.spans(runs, arms)
-
-  start = runs.partition_point(run => run.low < arms[0].low)
-  end = runs.partition_point(run => run.low <= arms[arms.size - 1].low)
-  Cluster { technique, start, end }
+fn cluster_of(places: [Size], stretch: Stretch, technique: Technique) -> Cluster {
+  Cluster { technique, start: places[stretch.start], end: places[stretch.end - 1] + 1 }
 }

@@ -5,9 +5,11 @@ import ./merging { Run }
 
 pub type Percent = Int where 1 <= it <= 100
 
-// The number of integers from the start of the first run to the end of the last. A table has an
+// The number of integers from the start of one run to the end of another. A table for them has an
 // entry for each, and a mask has a bit.
-pub fn width(runs: [Run]) -> i128 { i128(runs[runs.size - 1].high) - runs[0].low + 1 }
+pub fn width_between(first: Run, last: Run) -> i128 { i128(last.high) - first.low + 1 }
+
+pub fn width(runs: [Run]) -> i128 { width_between(runs[0], runs[runs.size - 1]) }
 
 // Counts the possible values that don't go to the default.
 pub fn filled_count(runs: [Run], default: Destination) -> i128 {

@@ -46,7 +46,7 @@ pub spec fn is_dense(arms: [Run], stretch: Stretch, min_density: Int) -> Bool {
 
 // The bytes that a stretch's table would take.
 pub fn table_size(arms: [Run], stretch: Stretch) -> i128 {
-  density.width(arms[stretch.start..stretch.end]) * entry_size
+  density.width_between(arms[stretch.start], arms[stretch.end - 1]) * entry_size
 }
 
 // Returns the dense stretches of some arms. Both are in rising order.

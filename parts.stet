@@ -43,9 +43,7 @@ pub fn longest(arms: [Run], within: Stretch, space: Size, min_density: Percent) 
     invariant every end in ends.items() { end.suits(arms, within, start, space, min_density) }
     invariant every part in found { is_part(arms, part, within, space, min_density) }
 
-    // The reach is behind the start if the arm before didn't fit by itself.
-    while reach < within.end
-        and (reach < start or table_size(arms, Stretch { start, end: reach + 1 }) <= space) {
+    while reach < within.end and table_size(arms, Stretch { start, end: reach + 1 }) <= space {
       invariant within.start <= reach <= within.end
       invariant is_filled(filled_to_reach, arms[within.start..reach])
       invariant every end in ends.items() { end.suits(arms, within, start, space, min_density) }

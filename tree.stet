@@ -26,19 +26,17 @@ const heavy_share = 0.3
 // that, cases that were never seen could end up in one long chain.
 const floor_share = 1.0 / 256.0
 
-// What a node's pieces weigh, without and with the floor, and the index of the heaviest.
-type Node { weight: F64, floored: F64, heaviest: Size }
+// How many pieces a node has, what they weigh without and with the floor, and the index of the
+// heaviest. Shortcuts can make pieces join, and those that are left are then at the front.
+type Node { size: Size, weight: F64, floored: F64, heaviest: Size }
 
 type Writer {
   goal: Goal,
   code: Code = Code {},
   floor_weight: F64,
 
-  // The indexes of the runs that are tested for ahead of their clusters.
-  shortcuts: Set<Int> = Set(),
-
-  // The weight that arrives at each run's piece, which is 0 once the run has a shortcut.
-  weights: List<F64>,
+  // Whether each run is tested for ahead of its cluster.
+  has_shortcut: List<Bool>,
 
   // The total, over the tests written so far, of the weight that reaches each.
   weighted_tests: F64 = 0.0,
@@ -54,12 +52,13 @@ pub fn write_draft(goal: Goal, clusters: [Cluster]) -> Draft {
   var pieces = to_pieces(goal, clusters)
   total = pieces.sum(piece => piece.weight)
   floor_weight = floor_share * total / F64(pieces.size)
-  var writer = Writer { goal, floor_weight, weights: goal.runs.map(run => run.weight) }
+  has_shortcut = List.filled(goal.runs.size, false)
+  var writer = Writer { goal, floor_weight, has_shortcut }
   writer.write_node(edit pieces)
   Draft(take writer.code, writer.weighted_tests / total)
 }
 
-// Writes a node's shortcuts, if it has any, and then the choice among the pieces that are left.
+// Writes a node's shortcuts, trims its tables if it had any, and then chooses among what's left.
 // allow(deep-input): a node passes on at most 70% of its weight, so the floor keeps it logarithmic.
 fn Writer.write_node(edit self, edit pieces: [Piece]) {
   proved require @can_write(pieces)
@@ -67,12 +66,15 @@ fn Writer.write_node(edit self, edit pieces: [Piece]) {
   claim terminates
   decreases (space_for(pieces), pieces.size, 3)
 
-  node = @weigh(pieces)
-  if @find_shortcut(pieces, node) is some(first) {
-    var left = @write_shortcuts(pieces, first)
-    @write_choice(edit left, @weigh(left))
+  if pieces is [only] { return @write_leaf(only) }
+
+  var node = @weigh(pieces)
+  if @write_shortcuts(edit pieces, edit node)
+      and @trim_tables(pieces[..node.size], edit node) is some(found) {
+    var trimmed = found
+    @write_choice(edit trimmed[..node.size], node)
   } else {
-    @write_choice(edit pieces, node)
+    @write_choice(edit pieces[..node.size], node)
   }
 }
 
@@ -81,6 +83,7 @@ fn Writer.write_choice(edit self, edit pieces: [Piece], node: Node) {
   claim @has_written(old self, old pieces)
   decreases (space_for(pieces), pieces.size, 2)
 
+  // Shortcuts may have left nothing to choose between.
   if pieces is [only] { return @write_leaf(only) }
 
   @weighted_tests += node.weight
@@ -96,16 +99,17 @@ fn Writer.write_choice(edit self, edit pieces: [Piece], node: Node) {
   }
 }
 
-fn Writer.weigh(self, pieces: [Piece]) -> Node {
-  claim pieces.size == 0 or result.heaviest < pieces.size
+inline fn Writer.weigh(self, pieces: [Piece]) -> Node {
+  claim result.size == pieces.size and (pieces.size == 0 or result.heaviest < pieces.size)
 
-  var weight = 0.0, heaviest = 0
+  var weight = 0.0, heaviest = 0, most = 0.0
   for index, piece in pieces {
     weight += piece.weight
-    if piece.weight > pieces[heaviest].weight { heaviest = index }
+    if piece.weight > most { (heaviest, most) = (index, piece.weight) }
   }
 
-  Node { weight, floored: weight + @floor_weight * F64(pieces.size), heaviest }
+  floored = weight + @floor_weight * F64(pieces.size)
+  Node { size: pieces.size, weight, floored, heaviest }
 }
 
 // Returns how many pieces to put on the left, so that the sides weigh as nearly the same as they

@@ -17,9 +17,13 @@ spec fn times_picked(picked: [(Stretch, Technique)], index: Int) -> Int {
   picked.sum(each => each.0.times(index))
 }
 
-spec fn are_among(arms: [Run], runs: [Run]) -> Bool {
-  every arm in arms {
-    any run in runs { run.low == arm.low and run.high == arm.high }
+// Whether each arm has the values of the run at its place, and the places rise.
+spec fn are_placed(arms: [Run], places: [Size], runs: [Run]) -> Bool {
+  arms.size == places.size and every j, place in places {
+    place < runs.size
+      and runs[place].low == arms[j].low
+      and runs[place].high == arms[j].high
+      and every i in 0..j { places[i] < place }
   }
 }
 
@@ -53,7 +57,6 @@ spec fn without_default(runs: [Run], default: Destination) -> [Run] {
 proof fn arms_keep_order(runs: [Run], default: Destination) {
   require are_rising(runs)
   claim are_rising(without_default(runs, default))
-  claim are_among(without_default(runs, default), runs)
 }
 
 // How many values don't go to the default, in the runs that lie from low to high.

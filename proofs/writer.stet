@@ -5,7 +5,7 @@ part of tree
 spec fn Writer.is_valid(self) -> Bool {
   are_runs_of(@goal.runs, @goal.values)
     and @goal.has_dense_jumps(@code)
-    and @weights.size == @goal.runs.size
+    and @has_shortcut.size == @goal.runs.size
     and every entries in @code.tables { @goal.is_dense(entries) }
 }
 
@@ -19,7 +19,7 @@ spec fn Writer.follows(self, earlier: Writer) -> Bool {
     and @code.jumps_forward_from(earlier.code.instructions.size)
 }
 
-spec fn Writer.is_shortcut(self, x: Int) -> Bool { @shortcuts.has(@goal.run_at(x)) }
+spec fn Writer.is_shortcut(self, x: Int) -> Bool { @has_shortcut.get(@goal.run_at(x)) == true }
 
 // Whether x is in a run that no shortcut has taken.
 spec fn Writer.awaits(self, x: Int) -> Bool { @goal.has(x) and not @is_shortcut(x) }
@@ -88,27 +88,33 @@ proof fn branch_leaves_rest(earlier: Writer, writer: Writer, pieces: [Piece], re
 
 // Shortcuts.
 
-spec fn Shortcut.is_for(self, pieces: [Piece]) -> Bool {
-  @piece < pieces.size
-    and pieces[@piece].action is :cluster(cluster)
-    and cluster.start <= @run < cluster.end
-}
+// Whether a node that an earlier writer began for some pieces can go on with those at the front of
+// others. They need less table space, or as much and are no more in number, so the search ends.
+spec fn Writer.goes_on_with(
+  self,
+  others: [Piece],
+  node: Node,
+  earlier: Writer,
+  pieces: [Piece],
+) -> Bool {
+  if not (node.heaviest < node.size <= others.size) { return false }
 
-// Whether some pieces need less table space than others, or as much and are no more in number.
-spec fn are_no_more(pieces: [Piece], others: [Piece]) -> Bool {
-  space_for(pieces) < space_for(others)
-    or (space_for(pieces) == space_for(others) and pieces.size <= others.size)
+  left = others[..node.size]
+  @can_write(left)
+    and @is_left_with(left, earlier, pieces)
+    and (space_for(left) < space_for(pieces)
+      or (space_for(left) == space_for(pieces) and left.size <= pieces.size))
 }
 
 spec fn Writer.all_go_to(self, start: Int, end: Int, destination: Destination) -> Bool {
   0 <= start and end <= @goal.runs.size and every i in start..end {
-    @shortcuts.has(i) or @goal.runs[i].destination == destination
+    @has_shortcut.get(i) == true or @goal.runs[i].destination == destination
   }
 }
 
 // Whether all that's been added since an earlier writer is a shortcut for part of a cluster, and
 // what's left of that is a piece that's right for its other values.
-spec fn Writer.has_shortcut(self, earlier: Writer, cluster: Piece, left: Piece) -> Bool {
+spec fn Writer.has_added_shortcut(self, earlier: Writer, cluster: Piece, left: Piece) -> Bool {
   @code.instructions.last() is some(:branch(condition, :exit(to)))
     and @has_added(earlier, condition, to)
     and cluster.action is :cluster(_)
@@ -137,7 +143,7 @@ proof fn shortcut_is_branch(
 ) {
   require 0 <= index < pieces.size == changed.size, stand_for(rest, changed)
   require identical(changed, pieces.with_item_at(index, changed[index]))
-  require writer.has_shortcut(earlier, pieces[index], changed[index])
+  require writer.has_added_shortcut(earlier, pieces[index], changed[index])
   claim writer.has_branched(earlier, pieces, rest)
 }
 
@@ -184,7 +190,7 @@ proof fn fork_is_right(
 // Whether two writers differ only in the instruction at an index, which the other may lack.
 spec fn Writer.differs_at(self, other: Writer, at: Int) -> Bool {
   identical(@goal, other.goal)
-    and identical(@shortcuts, other.shortcuts)
+    and identical(@has_shortcut, other.has_shortcut)
     and identical(@code.tables, other.code.tables)
     and other.code.instructions.size <= @code.instructions.size
     and every i, instruction in other.code.instructions {
@@ -198,7 +204,7 @@ spec fn Writer.differs_at(self, other: Writer, at: Int) -> Bool {
 // apart from those that shortcuts have taken.
 spec fn Writer.has_settled(self, earlier: Writer, start: Int, end: Int) -> Bool {
   @follows(earlier)
-    and identical(@shortcuts, earlier.shortcuts)
+    and identical(@has_shortcut, earlier.has_shortcut)
     and 0 <= start < end <= @goal.runs.size
     and every x in @goal.runs[start].low..=@goal.runs[end - 1].high {
       if @awaits(x) {

@@ -21,7 +21,7 @@ fn Writer.write_table(edit self, cluster: Cluster) {
   claim table_bytes(@code) == table_bytes(old @code) + cluster.table_size(@goal.runs)
 
   runs = @goal.runs[cluster.start..cluster.end]
-  @weighted_tests += @weights[cluster.start..cluster.end].sum()
+  @weighted_tests += @cluster_weight(cluster)
   @code.instructions.push(:jump_table(runs[0].low, @code.tables.size))
   @code.tables.push(tables.entries(runs))
   proof table_is_dense(@goal, cluster, @code.tables[@code.tables.size - 1])
@@ -36,9 +36,10 @@ fn Writer.write_bit_tests(edit self, cluster: Cluster) {
 
   spec at = @code.instructions.size
   runs = @goal.runs[cluster.start..cluster.end]
-  all = bit_tests.masks(runs, @weights[cluster.start..cluster.end])
+  var masks = bit_tests.masks(runs, @has_shortcut[cluster.start..cluster.end])
+  spec all = masks
   left = @destinations_left(cluster)
-  masks = all.filter(mask => left.has(mask.destination))
+  masks.retain(mask => left.has(mask.destination))
 
   // Each destination that's left keeps all of its bits.
   prove every bit: Int {
@@ -71,14 +72,14 @@ fn Writer.write_bit_tests(edit self, cluster: Cluster) {
 
 // Returns the destinations of a cluster's runs that no shortcut has taken.
 fn Writer.destinations_left(self, cluster: Cluster) -> List<Destination> {
-  proved require cluster.start <= cluster.end <= @goal.runs.size
+  proved require @is_valid(), cluster.suits(@goal)
   claim every i in cluster.start..cluster.end {
-    @shortcuts.has(i) or result.has(@goal.runs[i].destination)
+    @has_shortcut[i] or result.has(@goal.runs[i].destination)
   }
 
   var left = List<Destination>()
   for index in cluster.start..cluster.end {
-    if not @shortcuts.has(index) { left.push_unique(@goal.runs[index].destination) }
+    if not @has_shortcut[index] { left.push_unique(@goal.runs[index].destination) }
   }
 
   left

@@ -22,31 +22,37 @@ fn to_pieces(goal: Goal, clusters: [Cluster]) -> List<Piece> {
 
   runs = goal.runs
   var pieces = List<Piece>(), start = 0, next_cluster = 0
+  pieces.reserve(runs.size)
   while runs.get(start) is some(run) {
     invariant are_pieces_up_to(goal, pieces, start)
     invariant space_for(pieces) == clusters[..next_cluster].sum(each => each.table_size(runs))
     decreases runs.size - start
 
-    var end = start + 1, action = Action.exit(run.destination)
     if clusters.get(next_cluster) is some(cluster) and cluster.start == start {
-      (end, action) = (cluster.end, :cluster(cluster))
-      next_cluster += 1
-    }
+      high = runs[cluster.end - 1].high
+      weight = runs[start..cluster.end].sum(each => each.weight)
+      pieces.push(Piece { low: run.low, high, weight, action: :cluster(cluster) })
+      (start, next_cluster) = (cluster.end, next_cluster + 1)
+    } else {
+      pieces.push(Piece {
+        low: run.low,
+        high: run.high,
+        weight: run.weight,
+        action: :exit(run.destination),
+      })
 
-    weight = runs[start..end].sum(each => each.weight)
-    piece = Piece { low: run.low, high: runs[end - 1].high, weight, action }
-    pieces.push(piece)
-    start = end
+      start += 1
+    }
   }
 
   pieces
 }
 
-// Joins neighbors that have the same action.
-fn join_matching(edit pieces: List<Piece>, goal: ProofOnly<Goal>) {
+// Joins neighbors that have the same action, and returns how many pieces are left at the front.
+fn join_matching(edit pieces: [Piece], goal: ProofOnly<Goal>) -> Size {
   proved require are_sound(goal, pieces)
-  claim pieces.size <= old pieces.size
-  claim are_sound(goal, pieces) and stand_for(pieces, old pieces)
+  claim result <= pieces.size
+  claim are_sound(goal, pieces[..result]) and stand_for(pieces[..result], old pieces)
 
   var size: Size = 0
   for index in 0..pieces.size {
@@ -67,7 +73,7 @@ fn join_matching(edit pieces: List<Piece>, goal: ProofOnly<Goal>) {
     proof one_more_is_joined(goal, old pieces, index, joined, pieces[..size])
   }
 
-  pieces.truncate(size)
+  size
 }
 
 // Moves one piece to the front, and returns where the others end.

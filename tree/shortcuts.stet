@@ -2,66 +2,63 @@
 
 part of tree
 
-// The index of a node's piece, the index of a run in that piece's cluster, and the weight that
-// reaches the test for it.
-type Shortcut { piece: Size, run: Size, weight: F64 }
+// Writes shortcuts for as long as they pay, and returns false if none does. The node is kept up to
+// date with the pieces that are left.
+inline fn Writer.write_shortcuts(edit self, edit pieces: [Piece], edit node: Node) -> Bool {
+  proved require @can_write(pieces), node.heaviest < node.size == pieces.size
+  claim @goes_on_with(pieces, node, old self, old pieces)
 
-// Returns a shortcut for the hottest run of a node's heaviest piece, if that pays.
-fn Writer.find_shortcut(self, pieces: [Piece], node: Node) -> Shortcut? {
-  proved require @can_write(pieces), node.heaviest < pieces.size
-  claim if result is some(shortcut) { shortcut.is_for(pieces) }
-
-  piece = pieces[node.heaviest]
-  :cluster(Cluster { start, end, .. }) = piece.action else return none
-  if pieces.size == 1 or piece.weight < heavy_share * node.floored { return none }
-
-  offset = @weights[start..end].find_max_by(weight => weight) else panic("a cluster has runs")
-  if not shortcut_pays(@weights[start + offset], piece.weight, node.floored) { return none }
-  Shortcut { piece: node.heaviest, run: start + offset, weight: node.weight }
-}
-
-// Writes a node's first shortcut and all that pay after it, and returns the pieces that are left.
-fn Writer.write_shortcuts(edit self, pieces: [Piece], first: Shortcut) -> List<Piece> {
-  proved require @can_write(pieces), first.is_for(pieces)
-  claim @can_write(result) and @is_left_with(result, old self, pieces)
-  claim are_no_more(result, pieces)
-
-  var left = copy pieces, shortcut = first
+  var has_written = false
   for _ in 0..@goal.runs.size {  // No run gets a second shortcut.
     // The shortcuts so far are right, if the node goes on to serve the pieces that are left.
-    invariant @can_write(left) and @is_left_with(left, old self, pieces)
-    invariant shortcut.is_for(left) and are_no_more(left, pieces)
+    invariant @goes_on_with(pieces, node, old self, old pieces)
 
-    @write_shortcut(edit left, shortcut)
-    var next = @find_shortcut(left, @weigh(left))
-
-    // Tables are only trimmed when no shortcut pays, but one may pay for what's left of them.
-    if next is none and @trim_tables(edit left) { next = @find_shortcut(left, @weigh(left)) }
-    shortcut = next else break
+    spec (before, had, heaviest) = (self, pieces[..node.size], node.heaviest)
+    if node.size == 1 or not @write_shortcut(edit pieces[node.heaviest], node) { break }
+    spec changed = pieces[..node.size]
+    size = join_matching(edit pieces[..node.size], proof_only(@goal))
+    proof shortcut_is_branch(before, self, had, changed, heaviest, pieces[..size])
+    proof branch_leaves_rest(before, self, had, pieces[..size])
+    node = @weigh(pieces[..size])
+    has_written = true
   }
 
-  left
+  has_written
 }
 
-fn Writer.write_shortcut(edit self, edit pieces: List<Piece>, shortcut: Shortcut) {
-  proved require @can_write(pieces), shortcut.is_for(pieces)
-  claim @can_write(pieces) and @is_left_with(pieces, old self, old pieces)
-  claim are_no_more(pieces, old pieces)
+// Tests for a cluster's hottest run ahead of the cluster, and returns true, if that pays.
+fn Writer.write_shortcut(edit self, edit piece: Piece, node: Node) -> Bool {
+  proved require @is_valid(), is_sound(@goal, piece)
+  claim result or (identical(self, old self) and identical(piece, old piece))
+  claim if result { @has_added_shortcut(old self, old piece, piece) }
 
-  destination = @goal.runs[shortcut.run].destination
-  @code.instructions.push(:branch(inside_run(@goal.runs, shortcut.run), :exit(destination)))
-  @weighted_tests += shortcut.weight
+  :cluster(cluster) = piece.action else return false
+  if piece.weight < heavy_share * node.floored { return false }
+
+  index = @hottest_run(cluster)
+  if not shortcut_pays(@weight_left(index), piece.weight, node.floored) { return false }
+
+  destination = @goal.runs[index].destination
+  @code.instructions.push(:branch(inside_run(@goal.runs, index), :exit(destination)))
+  @weighted_tests += node.weight
 
   // The run stays in its cluster, where its values no longer arrive.
-  @weights[shortcut.run] = 0.0
-  @shortcuts.add(shortcut.run)
-  :cluster(cluster) = pieces[shortcut.piece].action else panic("a shortcut is for a cluster")
-  pieces[shortcut.piece] = @piece_left_of(cluster)
+  @has_shortcut[index] = true
+  piece = @piece_left_of(cluster)
+  true
+}
 
-  spec changed = pieces
-  join_matching(edit pieces, proof_only(@goal))
-  proof shortcut_is_branch(old self, self, old pieces, changed, shortcut.piece, pieces)
-  proof branch_leaves_rest(old self, self, old pieces, pieces)
+// Returns the index of the run that has the most weight left, or the first of them in a tie.
+fn Writer.hottest_run(self, cluster: Cluster) -> Size {
+  proved require @is_valid(), cluster.suits(@goal)
+  claim cluster.start <= result < cluster.end
+
+  var hottest = cluster.start, most = 0.0
+  for index in cluster.start..cluster.end {
+    if @weight_left(index) > most { (hottest, most) = (index, @weight_left(index)) }
+  }
+
+  hottest
 }
 
 // Returns a piece for a cluster, or for its one destination if shortcuts leave it nothing to
@@ -76,9 +73,20 @@ fn Writer.piece_left_of(self, cluster: Cluster) -> Piece {
   }
 
   runs = @goal.runs[cluster.start..cluster.end]
-  weight = @weights[cluster.start..cluster.end].sum()
+  weight = @cluster_weight(cluster)
   action = @only_destination(cluster).map(only => Action.exit(only)) else Action.cluster(cluster)
   Piece { low: runs[0].low, high: runs[runs.size - 1].high, weight, action }
+}
+
+// The weight that still arrives at a run's cluster.
+fn Writer.weight_left(self, index: Int) -> F64 {
+  if @has_shortcut[index] { 0.0 } else { @goal.runs[index].weight }
+}
+
+fn Writer.cluster_weight(self, cluster: Cluster) -> F64 {
+  var total = 0.0
+  for index in cluster.start..cluster.end { total += @weight_left(index) }
+  total
 }
 
 // A shortcut saves the hot run at least one test. But the rest of its cluster still has to be told
@@ -118,16 +126,16 @@ fn inside_run(runs: [Run], index: Size) -> Condition {
 
 // Returns a cluster's one destination, if shortcuts have left it with no other.
 fn Writer.only_destination(self, cluster: Cluster) -> Destination? {
-  proved require cluster.start <= cluster.end <= @goal.runs.size
+  proved require @is_valid(), cluster.suits(@goal)
   claim if result is some(only) { @all_go_to(cluster.start, cluster.end, only) }
 
   var found: Destination? = none
   for index in cluster.start..cluster.end {
     invariant every i in cluster.start..index {
-      @shortcuts.has(i) or found == @goal.runs[i].destination
+      @has_shortcut[i] or found == @goal.runs[i].destination
     }
 
-    if @shortcuts.has(index) { continue }
+    if @has_shortcut[index] { continue }
     if found is some(other) and other != @goal.runs[index].destination { return none }
     found = @goal.runs[index].destination
   }

@@ -2,42 +2,63 @@
 
 part of tree
 
-// Trims a node's tables, and returns false if none can be.
-fn Writer.trim_tables(self, edit pieces: List<Piece>) -> Bool {
+// Returns a node's pieces with their tables trimmed, or none if no table can be. A shortcut may pay
+// once a table is narrower, and then let one be trimmed again, so this writes those too.
+fn Writer.trim_tables(edit self, pieces: [Piece], edit node: Node) -> List<Piece>? {
   proved require @can_write(pieces)
-  claim result or identical(pieces, old pieces)
-  claim @can_write(pieces) and @is_left_with(pieces, self, old pieces)
-  claim are_no_more(pieces, old pieces)
+  claim if result is some(left) { @goes_on_with(left, node, old self, pieces) }
+  claim if result is none { identical(self, old self) and identical(node, old node) }
+
+  var left = try @trimmed(pieces)
+  loop {
+    invariant @can_write(left) and @is_left_with(left, old self, pieces)
+    invariant space_for(left) < space_for(pieces)
+    decreases space_for(left)
+
+    node = @weigh(left)
+    if not @write_shortcuts(edit left, edit node) { return left }
+    left = @trimmed(left[..node.size]) else return left
+  }
+}
+
+// Trims each table once, and returns none if no table can be.
+fn Writer.trimmed(self, pieces: [Piece]) -> List<Piece>? {
+  proved require @can_write(pieces)
+  claim if result is some(found) {
+    @can_write(found)
+      and @is_left_with(found, self, pieces)
+      and space_for(found) < space_for(pieces)
+  }
 
   var trimmed = List<Piece>(), done = 0
   for index, piece in pieces {
     invariant 0 <= done <= index and @can_replace(trimmed, pieces[..done])
     invariant done == 0 or (trimmed.size > 0 and space_for(trimmed) < space_for(pieces[..done]))
 
-    left = @trimmed_table(piece) else continue
+    :cluster(cluster) = piece.action else continue
+    if cluster.technique is not :jump_table { continue }
+    left = @trimmed_table(cluster, proof_only(piece)) else continue
     proof replacements_join(self, pieces, done, index, trimmed, pieces[done..index])
     trimmed.extend(pieces[done..index])
     trimmed.append(left)
     done = index + 1
   }
 
-  if done == 0 { return false }
+  if done == 0 { return none }
   proof replacements_join(self, pieces, done, pieces.size, trimmed, pieces[done..])
   trimmed.extend(pieces[done..])
-  join_matching(edit trimmed, proof_only(@goal))
-  pieces = trimmed
-  true
+  size = join_matching(edit trimmed, proof_only(@goal))
+  trimmed.truncate(size)
+  trimmed
 }
 
 // Returns the pieces that a table leaves once it's trimmed, or none if it can't be.
-fn Writer.trimmed_table(self, piece: Piece) -> List<Piece>? {
+fn Writer.trimmed_table(self, whole: Cluster, piece: ProofOnly<Piece>) -> List<Piece>? {
   proved require @is_valid(), is_sound(@goal, piece)
+  proved require piece.action == :cluster(whole), whole.technique is :jump_table
   claim if result is some(found) {
     found.size > 0 and @can_replace(found, [piece]) and space_for(found) < piece.space()
   }
-
-  :cluster(whole) = piece.action else return none
-  if whole.technique is not :jump_table { return none }
 
   kept = try @narrowest(whole)
   (below, above) = (@exits_left(whole.start, kept.start), @exits_left(kept.end, whole.end))
@@ -55,9 +76,9 @@ fn Writer.exits_left(self, start: Size, end: Size) -> List<Piece> {
   for index in start..end {
     invariant @covers(pieces, start, index) and space_for(pieces) == 0
 
-    if @shortcuts.has(index) { continue }
-    Run { low, high, destination, .. } = @goal.runs[index]
-    pieces.push(Piece { low, high, weight: @weights[index], action: :exit(destination) })
+    if @has_shortcut[index] { continue }
+    Run { low, high, destination, weight, .. } = @goal.runs[index]
+    pieces.push(Piece { low, high, weight, action: :exit(destination) })
   }
 
   pieces
@@ -66,7 +87,7 @@ fn Writer.exits_left(self, start: Size, end: Size) -> List<Piece> {
 // Returns the narrowest table that has every arm of another that still arrives, or none if it needs
 // them all.
 fn Writer.narrowest(self, whole: Cluster) -> Cluster? {
-  proved require are_rising(@goal.runs), whole.start < whole.end <= @goal.runs.size
+  proved require @is_valid(), whole.suits(@goal)
   claim never panics
   claim if result is some(kept) { @can_shrink_to(kept, whole) }
 
@@ -104,7 +125,7 @@ fn Writer.narrowest(self, whole: Cluster) -> Cluster? {
 
 // Whether a table could do without a run at its end.
 fn Writer.is_spare(self, index: Int) -> Bool {
-  @goal.runs[index].destination == @goal.default or @shortcuts.has(index)
+  @goal.runs[index].destination == @goal.default or @has_shortcut[index]
 }
 
 // Whether some runs have enough arms, with one at each end.
