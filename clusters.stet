@@ -56,8 +56,13 @@ pub fn find(goal: Goal, table_space: Size) -> List<Cluster> {
     invariant clusters.sum(cluster => cluster.table_size(runs)) == space_taken(arms, picked[..at])
 
     add_bit_tests(edit clusters, arms, places, done, stretch.start, proof_only(runs))
+    prove every each in clusters { each.suits(goal) }
     cluster = cluster_of(places, stretch, technique)
     proof cluster_is_filled(runs, default, stretch, cluster)
+    prove cluster.table_size(runs) <= table_space by {
+      prove space_taken(arms, picked[..at + 1]) <= space_taken(arms, picked)
+    }
+    prove cluster.suits(goal)
     clusters.push(cluster)
     done = stretch.end
   }
