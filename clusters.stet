@@ -62,6 +62,7 @@ pub fn find(goal: Goal, table_space: Size) -> List<Cluster> {
     prove cluster.table_size(runs) <= table_space by {
       prove space_taken(arms, picked[..at + 1]) <= space_taken(arms, picked)
     }
+
     prove cluster.suits(goal)
     clusters.push(cluster)
     done = stretch.end

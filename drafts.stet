@@ -46,15 +46,10 @@ pub spec fn Goal.is_met_by(self, draft: Draft) -> Bool {
     }
   })
     and draft.code.jumps_forward_from(0)
-    and @has_dense_jumps(draft.code)
-    and (every entries in draft.code.tables { @is_dense(entries) })
+    and @has_dense_tables(draft.code)
 }
 
-pub spec fn Goal.is_dense(self, entries: [Destination]) -> Bool {
-  meets_threshold(entries.count(entry => entry != @default), entries.size, @min_density)
-}
-
-// Whether a table is still dense if the entries for impossible values count as empty.
+// Whether a table that starts at some value is dense. Entries for impossible values count as empty.
 pub spec fn Goal.is_dense_at(self, base: Int, entries: [Destination]) -> Bool {
   opaque
 
@@ -62,8 +57,9 @@ pub spec fn Goal.is_dense_at(self, base: Int, entries: [Destination]) -> Bool {
   meets_threshold(used, entries.size, @min_density)
 }
 
-pub spec fn Goal.has_dense_jumps(self, code: Code) -> Bool {
-  every instruction in code.instructions {
+// Whether every table has a jump, and is dense for each one that it has.
+pub spec fn Goal.has_dense_tables(self, code: Code) -> Bool {
+  machine.uses_every_table(code) and every instruction in code.instructions {
     if instruction is :jump_table(base, index) {
       index < code.tables.size and @is_dense_at(base, code.tables[index])
     }

@@ -99,6 +99,13 @@ pub spec fn Code.jumps_forward_from(self, start: Int) -> Bool {
   }
 }
 
+// Whether some instruction jumps through each table.
+pub spec fn uses_every_table(code: Code) -> Bool {
+  every index in 0..code.tables.size {
+    any instruction in code.instructions { instruction is :jump_table(_, used) and used == index }
+  }
+}
+
 // Whether this has all of some earlier code's tables, and its instructions from an index on.
 pub spec fn Code.extends(self, earlier: Code, from: Int) -> Bool {
   earlier.tables.is_prefix_of(@tables)

@@ -112,21 +112,16 @@ pub fn compile(switch: [Case], default: Destination, options: Options) -> Compil
     }
   }
 
-  // The tables fit the space together, and each is dense enough.
+  // The tables fit the space together.
   claim if succeeds { result.code.table_size() <= options.table_space }
   claim if succeeds {
     4 * result.code.tables.sum(entries => entries.size) <= options.table_space
   }
 
+  // Every table is dense enough, with the entries for impossible values counted as empty. Only its
+  // jump says which values those are, so this also says that no table is without one.
   claim if succeeds {
-    every entries in result.code.tables {
-      100 * entries.count(entry => entry != default) >= options.min_density * entries.size
-    }
-  }
-
-  // It still is if the entries for impossible values count as empty.
-  claim if succeeds {
-    every instruction in result.code.instructions {
+    machine.uses_every_table(result.code) and every instruction in result.code.instructions {
       if instruction is :jump_table(base, index) {
         result.code.tables.get(index) is some(entries)
           and 100 * tables.filled_entries(entries, base, switch, default, options.possible)
@@ -151,6 +146,8 @@ pub fn compile(switch: [Case], default: Destination, options: Options) -> Compil
 // chosen before the tree is shaped, so only the finished code shows if they paid.
 fn best_draft(goal: Goal, table_space: Size, live_count: Size) -> Draft {
   proved require merging.are_runs_of(goal.runs, goal.values)
+  claim goal.is_met_by(result) and result.size == result.code.size()
+  claim drafts.table_bytes(result.code) <= table_space
 
   plain = tree.write_draft(goal, clusters.find(goal, 0))
   if table_space == 0 { return plain }

@@ -18,10 +18,6 @@ pub fn entries(runs: [Run]) -> List<Destination> {
     every x in run.low..=run.high { result.get(x - runs[0].low) == run.destination }
   }
 
-  claim every default: Destination {
-    result.count(entry => entry != default) >= runs.sum(run => run.filled(default))
-  }
-
   var filled = List<Destination>()
   for at, run in runs {
     invariant filled.size == if at == 0 { 0 } else { runs[at - 1].high - runs[0].low + 1 }
@@ -29,10 +25,6 @@ pub fn entries(runs: [Run]) -> List<Destination> {
     // Each value of the runs so far has its own entry.
     invariant every done in runs[..at] {
       every x in done.low..=done.high { filled.get(x - runs[0].low) == done.destination }
-    }
-
-    invariant every default: Destination {
-      filled.count(entry => entry != default) >= runs[..at].sum(done => done.filled(default))
     }
 
     filled.grow_to(run.high - runs[0].low + 1, run.destination)

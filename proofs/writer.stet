@@ -4,9 +4,8 @@ part of tree
 
 spec fn Writer.is_valid(self) -> Bool {
   are_runs_of(@goal.runs, @goal.values)
-    and @goal.has_dense_jumps(@code)
+    and @goal.has_dense_tables(@code)
     and @has_shortcut.size == @goal.runs.size
-    and every entries in @code.tables { @goal.is_dense(entries) }
 }
 
 spec fn Writer.can_write(self, pieces: [Piece]) -> Bool { @is_valid() and are_sound(@goal, pieces) }
