@@ -1,7 +1,7 @@
 // Decides which dense stretches of arms get the table space.
 
 import ./bit_tests
-import ./density { Percent }
+import ./density { Percent, width_of }
 import ./dividing { Stretch, is_dense, table_size, times_in }
 import ./machine { entry_size }
 import ./merging { Run, are_rising }
@@ -162,7 +162,5 @@ pub spec fn all_dense(arms: [Run], stretches: [Stretch], min_density: Int) -> Bo
 }
 
 pub spec fn bytes_needed(arms: [Run], stretch: Stretch) -> Int {
-  first = arms.get(stretch.start) else return 0
-  last = arms.get(stretch.end - 1) else return 0
-  4 * (last.high - first.low + 1)
+  if stretch.lies_in(arms) { 4 * width_of(arms[stretch.start..stretch.end]) } else { 0 }
 }

@@ -114,10 +114,10 @@ fn inside_run(runs: [Run], index: Size) -> Condition {
     }
   }
 
-  // A shortcut drops a bound only if there are impossible values beyond it, and nothing else. At
-  // the ends of the integers there are none, so it keeps a bound that `inside` would drop. That
-  // costs 8 bytes and no test. It's what such switches got before values could be impossible, and
-  // their callers were promised the same code.
+  // Unlike `inside`, this only drops a bound that would keep out impossible values alone. A run at
+  // either end of the integers has nothing beyond it, and keeps its bound, for 8 bytes and no test.
+  // The code would be right without it. But such switches got it before values could be impossible,
+  // and their callers were promised the same code.
   Run { low, high, .. } = runs[index]
   needs_low = index > 0 or low == Int.min_value()
   needs_high = index < runs.size - 1 or high == Int.max_value()
