@@ -45,11 +45,20 @@ test "a table may spend tests to save bytes" {
   expect cost(plain) == (73, "1.573")
 }
 
-test "the example in README.md keeps its table" {
+test "the example in README.md gets the code that it shows" {
   rest = values([(10, 1, 1), (15, 3, 1), (16, 4, 1), (500, 5, 20)])
   masked = [1000, 1007, 1030].map(x => Case.value(x, 6))
   result = compiled(rest + [Case.range(11, 13, 2)] + masked, 256)
-  expect result.code.tables == [[1, 2, 2, 2, 0, 3, 4]]
+  expect "{result.code}" == """
+    0: if x == 500 exit 5
+    1: if x outside 10..=16 goto 3
+    2: exit table0[x - 10]
+    3: if x outside 1000..=1030 exit 0
+    4: if bit x - 1000 of 0x40000081 exit 6
+    5: exit 0
+    table0: [1, 2, 2, 2, 0, 3, 4]
+    """
+
   expect result.size == 122 and result.expected_tests.to_fixed(2) == "1.69"
 }
 
