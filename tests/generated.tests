@@ -3,7 +3,8 @@
 import random { Rng }
 import switches { Case, Compiled, Options, Possible, Range }
 import ./helpers { pick }
-import ./model { Switch, checked, disagree }
+import ./model { Switch }
+import ./rules { checked, expect_right_verdict }
 
 // Returns stretches of dense, holey and scattered cases, in no order. They may reach either end of
 // the integers, and some are repeated or go to the default.
@@ -252,32 +253,4 @@ test "so is every list of three ranges among the extreme values" {
       }
     }
   }
-}
-
-fn expect_right_verdict(switch: Switch) {
-  cases = switch.cases
-  are_valid = cases.all(a => a.low <= a.high and not cases.any(b => disagree(a, b)))
-  (backward, is_empty): (Int?, Bool) = match switch.options.possible {
-    :every_integer => (none, false)
-    :ranges(ranges) => (ranges.find_where(range => range.low > range.high), ranges.is_empty())
-    :listed => (none, cases.is_empty())
-  }
-
-  _ = switches.compile(cases, switch.default, switch.options) catch refusal {
-    match refusal {
-      :backward_range(index) => expect cases[index].low > cases[index].high
-      :overlap(overlap) => {
-        (a, b) = (cases[overlap.first], cases[overlap.second])
-        expect a.destination != b.destination
-        expect a.low <= overlap.value <= a.high and b.low <= overlap.value <= b.high
-      }
-      :backward_possible_range(index) => expect are_valid and backward == index
-      :no_possible_value => expect are_valid and is_empty
-    }
-
-    return
-  }
-
-  expect are_valid and backward is none and not is_empty
-  _ = checked(switch)
 }

@@ -2,7 +2,8 @@
 
 import random { Rng }
 import switches { Case, Compiled, Destination, Options, Percent, Possible, Range }
-import ./model { Switch, checked }
+import ./model { Switch }
+import ./rules { checked }
 
 // The package's own defaults, with ample table space.
 const usual = Options { table_space: 4096 }

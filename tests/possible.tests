@@ -2,7 +2,8 @@
 
 import switches { Case, Compiled, Condition, Options, Overlap, Possible, Range }
 import ./helpers { compiled, in_order, only }
-import ./model { Switch, checked }
+import ./model { Switch }
+import ./rules { checked }
 
 fn sent(values: [Int], destination: u32) -> List<Case> {
   values.map(x => Case.value(x, destination))

@@ -3,7 +3,8 @@
 
 import switches { Case, Options }
 import ./helpers { compiled, cost, in_order, spans, tabled }
-import ./model { Switch, checked }
+import ./model { Switch }
+import ./rules { checked }
 
 // Each value gets a destination of its own.
 fn distinct_cases(values: [Int]) -> List<Case> {

@@ -3,7 +3,8 @@
 import random
 import switches { Case, Compiled, Options }
 import ./helpers { compiled }
-import ./model { Switch, checked }
+import ./model { Switch }
+import ./rules { checked }
 
 fn compared(cases: [Case], default_frequency: u64 = 0) -> Compiled {
   compiled(cases, 0, default_frequency: default_frequency)
