@@ -52,18 +52,18 @@ pub fn find(goal: Goal, table_space: Size) -> List<Cluster> {
   var clusters = List<Cluster>(), done = 0
   for at, (stretch, technique) in picked {
     invariant done == if at == 0 { 0 } else { picked[at - 1].0.end }
-    invariant every cluster in clusters { cluster.suits(goal) }
     invariant clusters.sum(cluster => cluster.table_size(runs)) == space_taken(arms, picked[..at])
 
+    // A cluster has the same values as its stretch, so it's as dense and as narrow.
+    invariant every cluster in clusters { cluster.suits(goal) }
+
     add_bit_tests(edit clusters, arms, places, done, stretch.start, proof_only(runs))
-    prove every each in clusters { each.suits(goal) }
     cluster = cluster_of(places, stretch, technique)
     proof cluster_is_filled(runs, default, stretch, cluster)
     prove cluster.table_size(runs) <= table_space by {
       prove space_taken(arms, picked[..at + 1]) <= space_taken(arms, picked)
     }
 
-    prove cluster.suits(goal)
     clusters.push(cluster)
     done = stretch.end
   }
@@ -81,7 +81,6 @@ fn arms_of(runs: [Run], default: Destination) -> (List<Run>, List<Size>) {
   arms.reserve(runs.size)
   places.reserve(runs.size)
   for index, run in runs {
-    invariant identical(arms, without_default(runs[..index], default))
     invariant are_placed(arms, places, runs[..index])
 
     if run.destination != default {
@@ -106,7 +105,6 @@ fn pick(arms: [Run], table_space: Size, min_density: Percent) -> List<(Stretch, 
   found = dividing.find(arms, min_density)
   for at, stretch in found {
     invariant all_fit(arms, picked, min_density) and space_taken(arms, picked) == 0
-    invariant bidding.all_dense(arms, candidates, min_density)
     invariant every index: Int {
       times_picked(picked, index) + times_in(candidates, index) == times_in(found[..at], index)
     }
@@ -121,9 +119,6 @@ fn pick(arms: [Run], table_space: Size, min_density: Percent) -> List<(Stretch, 
   spec masked = picked
   chosen = bidding.choose(arms, candidates, table_space, min_density)
   for at, stretch in chosen {
-    invariant all_fit(arms, picked, min_density)
-    invariant space_taken(arms, picked)
-      == chosen[..at].sum(each => bidding.bytes_needed(arms, each))
     invariant every index: Int {
       times_picked(picked, index) == times_picked(masked, index) + times_in(chosen[..at], index)
     }
@@ -134,7 +129,6 @@ fn pick(arms: [Run], table_space: Size, min_density: Percent) -> List<(Stretch, 
   prove every index: Int { times_picked(picked, index) <= 1 }
   picked.sort_by_int(((stretch, _)) => stretch.start)
   prove all_fit(arms, picked, min_density)
-  prove every index: Int { times_picked(picked, index) <= 1 }
   prove every i in 1..picked.size { picked[i - 1].0.end <= picked[i].0.start } by {
     neighbors_are_counted(picked, i, picked[i].0.start)
   }

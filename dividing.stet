@@ -60,7 +60,6 @@ pub fn find(arms: [Run], min_density: Percent) -> List<Stretch> {
   var found = List<Stretch>(), start = 0
   for end in 0..arms.size + 1 {
     invariant 0 <= start <= end
-    invariant every stretch in found { is_dense(arms, stretch, min_density) }
     invariant every index: Int {
       times_in(found, index) <= if 0 <= index < start { 1 } else { 0 }
     }
@@ -70,16 +69,11 @@ pub fn find(arms: [Run], min_density: Percent) -> List<Stretch> {
       spec earlier = found
       stretches = partition(arms[start..end], min_density)
       for at, one in stretches {
-        invariant every stretch in found { is_dense(arms, stretch, min_density) }
         invariant every index: Int {
           times_in(found, index)
             == times_in(earlier, index) + times_in(stretches[..at], index - start)
         }
 
-        prove identical(
-          arms[start..end][one.start..one.end],
-          arms[start + one.start..start + one.end],
-        )
         found.push(Stretch { start: start + one.start, end: start + one.end })
       }
     }

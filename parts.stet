@@ -37,24 +37,16 @@ pub fn longest(arms: [Run], within: Stretch, space: Size, min_density: Percent) 
   var ends = Deque<End>(), reach = within.start
   var found = List<Stretch>(), filled_to_start = i128(0), filled_to_reach = i128(0)
   for start in within.start..within.end {
-    invariant within.start <= reach <= within.end
-    invariant is_filled(filled_to_start, arms[within.start..start])
     invariant is_filled(filled_to_reach, arms[within.start..reach])
     invariant every end in ends.items() { end.suits(arms, within, start, space, min_density) }
-    invariant every part in found { is_part(arms, part, within, space, min_density) }
 
     while reach < within.end and table_size(arms, Stretch { start, end: reach + 1 }) <= space {
-      invariant within.start <= reach <= within.end
       invariant is_filled(filled_to_reach, arms[within.start..reach])
       invariant every end in ends.items() { end.suits(arms, within, start, space, min_density) }
 
       filled_to_reach += arms[reach].possible_count()
       level = density.end_level(arms[reach], filled_to_reach, min_density)
-      while ends.last() is some(last) and last.level <= level {
-        invariant every end in ends.items() { end.suits(arms, within, start, space, min_density) }
-
-        ends.pop_back()
-      }
+      while ends.last() is some(last) and last.level <= level { ends.pop_back() }
 
       reach += 1
       ends.push_back(End { index: reach, level })

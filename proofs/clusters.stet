@@ -69,11 +69,6 @@ proof fn default_adds_nothing(runs: [Run], default: Destination, low: Int, high:
     == filled_between(runs, default, low, high)
 }
 
-proof fn arms_are_filled(arms: [Run], default: Destination) {
-  require every arm in arms { arm.destination != default }
-  claim arms.sum(arm => arm.filled(default)) == value_count(arms)
-}
-
 proof fn filled_is_of_slice(runs: [Run], default: Destination, start: Int, end: Int) {
   require are_rising(runs), 0 <= start < end <= runs.size
   claim filled_between(runs, default, runs[start].low, runs[end - 1].high)
@@ -81,8 +76,6 @@ proof fn filled_is_of_slice(runs: [Run], default: Destination, start: Int, end: 
 
   spec (low, high) = (runs[start].low, runs[end - 1].high)
   prove filled_between(runs[..start], default, low, high) == 0
-  prove filled_between(runs[start..end], default, low, high)
-    == runs[start..end].sum(run => run.filled(default))
 }
 
 proof fn cluster_is_filled(runs: [Run], default: Destination, stretch: Stretch, cluster: Cluster) {
@@ -98,5 +91,4 @@ proof fn cluster_is_filled(runs: [Run], default: Destination, stretch: Stretch, 
   filled_is_of_slice(runs, default, cluster.start, cluster.end)
   default_adds_nothing(runs, default, runs[cluster.start].low, runs[cluster.end - 1].high)
   filled_is_of_slice(arms, default, stretch.start, stretch.end)
-  arms_are_filled(arms[stretch.start..stretch.end], default)
 }

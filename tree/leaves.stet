@@ -51,7 +51,7 @@ fn Writer.write_bit_tests(edit self, cluster: Cluster) {
   for index, mask in masks {
     // Each mask so far has its instruction, in order.
     invariant @code.instructions.size == at + index
-    invariant has_bit_tests(@code, at, runs[0].low, masks, index)
+      and has_bit_tests(@code, at, runs[0].low, masks, index)
 
     if index == masks.size - 1 {
       @code.instructions.push(:exit(mask.destination))

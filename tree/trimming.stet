@@ -12,7 +12,6 @@ fn Writer.trim_tables(edit self, pieces: [Piece], edit node: Node) -> List<Piece
   var left = try @trimmed(pieces)
   loop {
     invariant @can_write(left) and @is_left_with(left, old self, pieces)
-    invariant space_for(left) < space_for(pieces)
     decreases space_for(left)
 
     node = @weigh(left)
@@ -74,8 +73,6 @@ fn Writer.exits_left(self, start: Size, end: Size) -> List<Piece> {
 
   var pieces = List<Piece>()
   for index in start..end {
-    invariant @covers(pieces, start, index) and space_for(pieces) == 0
-
     if @has_shortcut[index] { continue }
     Run { low, high, destination, weight, .. } = @goal.runs[index]
     pieces.push(Piece { low, high, weight, action: :exit(destination) })
@@ -105,7 +102,6 @@ fn Writer.narrowest(self, whole: Cluster) -> Cluster? {
     invariant best_width <= width_of(@goal.runs[start..end])
 
     for to in core_end..end + 1 {
-      invariant best_width <= width_of(@goal.runs[start..end])
       invariant if best is some(kept) { @can_shrink_to(kept, whole) }
 
       if not has_arms_for_table(@goal.runs[from..to], @goal.default) { continue }
