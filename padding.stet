@@ -1,7 +1,7 @@
 // Pads a switch's only table out to every possible value, so that it needs no range check.
 
 import ./clusters { Cluster }
-import ./density { filled_count }
+import ./density { filled_count, width_of }
 import ./drafts { Draft, Goal, table_bytes }
 import ./machine { Code, Destination, entry_size }
 import ./merging { Run, are_runs_of }
@@ -23,6 +23,13 @@ pub fn write_draft(goal: Goal, found: [Cluster], table_space: Size) -> Draft? {
     goal.is_met_by(draft)
       and draft.size == draft.code.size()
       and table_bytes(draft.code) <= table_space
+  }
+
+  // It's one jump, through a table that reaches from the first run to the last.
+  claim if result is some(draft) {
+    draft.code.instructions == [:jump_table(goal.runs[0].low, 0)]
+      and draft.code.tables is [entries]
+      and entries.size == width_of(goal.runs)
   }
 
   Goal { runs, default, min_density, .. } = goal
