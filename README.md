@@ -166,8 +166,8 @@ The proofs stop here:
 
 ## What's only tested
 Generated and handwritten switches are held against a plain list of cases, at every value where
-either could change its answer. tests/rules.tests has the check for each rule, under its number in
-NOTES.md. Those test most of what's proved again, and they also test these:
+either could change its answer. To find the check for a rule in NOTES.md, look for its number in
+tests/rules.tests. Those checks test most of what's proved again, and they also test these:
 - The size and the expected number of tests are those of the code.
 - Some possible value reaches each instruction, and possible values take each branch both ways. No
   range check has a bound with only impossible values beyond it.
